@@ -7,6 +7,7 @@ import sql { Row }
 import server/auth
 import server/http { Staff }
 import server/tables
+import server/verbs
 
 // ## Callers
 
@@ -21,6 +22,9 @@ pub Role is Row
 
 // The admin has no account, and so can't be on a deal.
 pub const admin_rank = 2
+
+// A coordinator or the admin.
+pub type Office = verbs.HasRole<Text, 1>
 
 data TokenOwner is Row { id: Int, role: Role }
 
@@ -52,3 +56,5 @@ Accounts is tables.Shared {
 pub fn accounts_for_admin(_admin: Staff<Text>) -> sql.Writable<Accounts, sql.Everyone> {
   Accounts.rows()
 }
+
+pub fn directory(_office: Office) -> sql.Rows<Accounts> { Accounts.rows().read_only() }

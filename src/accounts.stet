@@ -1,13 +1,21 @@
 // The admin adds agents and coordinators, and hands out their tokens.
 import json { Json }
+import sql { Row }
 import server/auth
-import server/db { Tx }
+import server/db { Page, Tx }
 import server/http { Staff }
+import server/owned
 import server/row
 import server/verbs { Verbs }
-import ./access { Role }
+import ./access { Office, Role }
 
-pub fn add_routes(edit router: http.Router<Text>) { router.change("POST /accounts", add_account) }
+pub fn add_routes(edit router: http.Router<Text>) {
+  router.change("POST /accounts", add_account)
+  router.read("GET /accounts", list_accounts)
+
+  // A token is never stored, so a retry can't be sent the same one. It gets a new one.
+  router.change("POST /accounts/:id/token", replace_token, key: :ignored)
+}
 
 type Name = Text where not it.is_blank() and it.char_count() <= 100, "must have 1 to 100 characters"
 data NewAccount is Json { name: Name, role: Role }
@@ -20,4 +28,19 @@ fn add_account(admin: Staff<Text>, edit tx: Tx, new: NewAccount) -> http.Respons
     """))
 
   http.json(201, json.object().put("id", id).finish()).with_token("token", token)
+}
+
+data Account is Json, Row { id: Int, name: Text, role: Role }
+
+fn list_accounts(office: Office, paging: owned.Wanted<100>) -> Page<Account> {
+  db.page<Account>(access.directory(office), "id", paging.page())
+}
+
+// The account's last token stops working.
+fn replace_token(admin: Staff<Text>, edit tx: Tx, id: Int) -> http.Response {
+  token = auth.new_token()
+  tx.must_change(
+    "update {access.accounts_for_admin(admin)} set token_hash = {token.hash} where id = {id}"
+  )
+  http.json_with_token(201, "token", token)
 }
