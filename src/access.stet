@@ -1,11 +1,13 @@
 // Who is calling, and which rows they may reach. A statement takes each table from one of these
 // functions, so a handler can't forget to narrow it.
 
+import error
 import json { Json }
 import keys
 import sql { Row }
 import server/auth
-import server/http { Staff }
+import server/db { Tx }
+import server/http { SignedIn, Staff }
 import server/tables
 import server/verbs
 
@@ -44,6 +46,21 @@ pub fn sign_in(request: http.SignInRequest, admin_token: keys.Key) -> auth.SignI
   })
 }
 
+// Someone who is on the deal in the path. To anyone else, that deal doesn't exist.
+pub check Party { pub readonly deal_id: Int, pub readonly account_id: Int }
+
+data InDeal { deal_id: Int }
+
+pub Party is verbs.Caller<Text> {
+  checks = ["on the deal"]
+
+  fn admit(take by: SignedIn<Text>, given: InDeal, edit tx: Tx) -> Party {
+    account_id = error.found(by.id.to_int())
+    deal_id = tx.one<Int>("select id from {deals_with(account_id)} where id = {given.deal_id}")
+    Party { deal_id: error.found(deal_id), account_id }
+  }
+}
+
 // ## Tables
 
 pub type Accounts {}
@@ -58,3 +75,32 @@ pub fn accounts_for_admin(_admin: Staff<Text>) -> sql.Writable<Accounts, sql.Eve
 }
 
 pub fn directory(_office: Office) -> sql.Rows<Accounts> { Accounts.rows().read_only() }
+
+pub fn has_role(edit tx: Tx, account_id: Int, role: Role) -> Bool {
+  tx.one<Role>("select role from {Accounts.rows()} where id = {account_id}") == role
+}
+
+pub type Deals {}
+Deals is tables.Shared { name = "deal" }
+
+fn deals_with(account_id: Int) -> sql.Writable<Deals, sql.Everyone> {
+  Deals.rows().where_any([
+    "buyer_agent_id = {account_id}",
+    "seller_agent_id = {account_id}",
+    "coordinator_id = {account_id}",
+  ])
+}
+
+pub fn deals_of(caller: SignedIn<Text>) -> sql.Rows<Deals> {
+  account_id = caller.id.to_int() else fail error.forbidden("the admin isn't on any deal")
+  deals_with(account_id).read_only()
+}
+
+// These can be added to, and have no rows to read or change.
+pub fn deals_to_open(_office: Office) -> sql.Writable<Deals, sql.Everyone> {
+  Deals.rows().where("false")
+}
+
+pub fn Party.deal(self) -> sql.Writable<Deals, sql.Everyone> {
+  Deals.rows().where("id = {@deal_id}")
+}

@@ -20,5 +20,21 @@ pub Migrations is db.Schema {
           token_hash bytea not null unique)
         """,
     ),
+    db.step(
+      "create_deal",
+      """
+        create table deal (
+          id bigserial primary key,
+          address text not null,
+          closing_on date not null,
+          buyer_agent_id bigint not null references account,
+          seller_agent_id bigint not null references account,
+          coordinator_id bigint not null references account,
+          constraint one_agent_a_side check (buyer_agent_id <> seller_agent_id));
+        create index deal_by_buyer_agent on deal (buyer_agent_id, id);
+        create index deal_by_seller_agent on deal (seller_agent_id, id);
+        create index deal_by_coordinator on deal (coordinator_id, id)
+        """,
+    ),
   ]
 }

@@ -28,3 +28,25 @@ pub fn add_person(name: Str, role: Str) -> Person {
   added = admin().post("/accounts", json.object().put("name", name).put("role", role).finish())
   Person { id: added.int_at("id"), client: with_token(name, added.text_at("token")) }
 }
+
+// A deal's path and its people.
+pub data Sale { path: Text, buyer: Person, seller: Person, coordinator: Person }
+
+pub fn deal_body(address: Str, buyer_id: Int, seller_id: Int, coordinator_id: Int) -> Text {
+  json.object()
+    .put("address", address)
+    .put("closing_on", "2027-03-31")
+    .put("buyer_agent_id", buyer_id)
+    .put("seller_agent_id", seller_id)
+    .put("coordinator_id", coordinator_id)
+    .finish()
+}
+
+pub fn Sale.new(name: Str = "elm") -> Sale {
+  buyer = add_person("{name} buyer", "agent")
+  seller = add_person("{name} seller", "agent")
+  coordinator = add_person("{name} coordinator", "coordinator")
+  body = deal_body("1 {name} Street", buyer.id, seller.id, coordinator.id)
+  id = coordinator.client.post("/deals", body).int_at("id")
+  Sale { path: "/deals/{id}", buyer, seller, coordinator }
+}

@@ -1,0 +1,55 @@
+// Opening a deal, and finding the deals that one is on.
+import error
+import format
+import json { Json }
+import sql { Row }
+import server/db { Page, Tx }
+import server/http { Created, SignedIn }
+import server/owned
+import server/row
+import server/verbs { Verbs }
+import ./access { Office, Party }
+import ./rules/deal { Deal }
+
+pub fn add_routes(edit router: http.Router<Text>) {
+  router.change("POST /deals", open_deal)
+  router.read("GET /deals", list_deals)
+  router.query("GET /deals/:deal_id", show_deal)
+}
+
+data Opened is Json, Row { id: Int }
+
+fn open_deal(office: Office, edit tx: Tx, new: Deal) -> Created<Opened> {
+  check_people(edit tx, new)
+  Created(row.required(tx.execute_one<Opened>("""
+    insert into {access.deals_to_open(office)}
+      (address, closing_on, buyer_agent_id, seller_agent_id, coordinator_id)
+    values ({new.address}, {new.closing_on}, {new.buyer_agent_id}, {new.seller_agent_id},
+      {new.coordinator_id})
+    returning id
+    """)))
+}
+
+fn check_people(edit tx: Tx, new: Deal) {
+  if not access.has_role(edit tx, new.buyer_agent_id, :agent) {
+    fail error.with_field(error.bad_request("must be an agent's id"), "buyer_agent_id")
+  }
+
+  if not access.has_role(edit tx, new.seller_agent_id, :agent) {
+    fail error.with_field(error.bad_request("must be an agent's id"), "seller_agent_id")
+  }
+
+  if not access.has_role(edit tx, new.coordinator_id, :coordinator) {
+    fail error.with_field(error.bad_request("must be a coordinator's id"), "coordinator_id")
+  }
+}
+
+data Listed is Json, Row { id: Int, deal: format.Flat<Deal> }
+
+fn list_deals(caller: SignedIn<Text>, paging: owned.Wanted<100>) -> Page<Listed> {
+  db.page<Listed>(access.deals_of(caller), "id", paging.page())
+}
+
+fn show_deal(party: Party, edit tx: Tx) -> Listed {
+  error.found(tx.find<Listed>(party.deal(), party.deal_id))
+}

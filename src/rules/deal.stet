@@ -1,0 +1,18 @@
+// One sale of one home, and the three people who work on it.
+import json { Json }
+import sql { Row }
+import time { Date }
+
+pub type Address = Text
+  where not it.is_blank() and it.char_count() <= 300, "must have 1 to 300 characters"
+
+pub data Deal {
+  address: Address,
+  closing_on: Date,
+  buyer_agent_id: Int,
+  seller_agent_id: Int,
+  coordinator_id: Int,
+} where buyer_agent_id != seller_agent_id, "one agent can't act for both sides"
+
+pub Deal is Json
+pub Deal is Row
