@@ -8,3 +8,6 @@ limits src/main.stet
   // One file says which rows a statement can reach.
   only src/access may use server/tables
   nobody may use db.unchecked
+
+  // A file only comes from its tables, so an action can't swap it for one that breaks the rules.
+  only src/storage may use src/rules/file.File.restore

@@ -104,3 +104,17 @@ pub fn deals_to_open(_office: Office) -> sql.Writable<Deals, sql.Everyone> {
 pub fn Party.deal(self) -> sql.Writable<Deals, sql.Everyone> {
   Deals.rows().where("id = {@deal_id}")
 }
+
+// ## A deal's file
+
+pub type Defects {}
+
+Defects is tables.OfParent {
+  Parent = Deals
+  name = "defect"
+  parent_column = "deal_id"
+}
+
+pub fn Party.defects(self) -> sql.Writable<Defects> {
+  Defects.under(@deal().as_parents()).writable().under_parent(@deal_id)
+}

@@ -36,5 +36,17 @@ pub Migrations is db.Schema {
         create index deal_by_coordinator on deal (coordinator_id, id)
         """,
     ),
+    db.step(
+      "create_defect",
+      """
+        create table defect (
+          deal_id bigint not null references deal,
+          line bigint not null,
+          description text not null,
+          trade text,
+          requested_at timestamptz not null,
+          primary key (deal_id, line))
+        """,
+    ),
   ]
 }

@@ -50,3 +50,29 @@ pub fn Sale.new(name: Str = "elm") -> Sale {
   id = coordinator.client.post("/deals", body).int_at("id")
   Sale { path: "/deals/{id}", buyer, seller, coordinator }
 }
+
+pub fn Sale.get(self, part: Str) -> Reply { @coordinator.client.get("{@path}/{part}") }
+
+pub fn Sale.post(self, person: Person, part: Str, body: Str = "") -> Reply {
+  person.client.post("{@path}/{part}", body)
+}
+
+// Lines 1 and 2 need licensed trades, and 3 and 4 don't.
+pub fn Sale.request_four(self) -> Reply {
+  @post(
+    @buyer,
+    "defects",
+    """
+      \{"defects": [
+        \{"description": "Double-tapped breaker", "trade": "electrical"},
+        \{"description": "Water heater leaks", "trade": "plumbing"},
+        \{"description": "Torn screen"},
+        \{"description": "Gate sags"}]}
+      """,
+  )
+}
+
+// A conflict's code, or else the status.
+pub fn outcome(reply: Reply) -> Text {
+  if reply.status() == 409 { reply.text_at("code") } else { "{reply.status()}" }
+}

@@ -12,10 +12,12 @@ import ./access
 import ./accounts
 import ./database
 import ./deals
+import ./requests
 
 fn add_routes(edit router: http.Router<Text>) {
   accounts.add_routes(edit router)
   deals.add_routes(edit router)
+  requests.add_routes(edit router)
   router.health("/healthz", () => true)
 }
 

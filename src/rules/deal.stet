@@ -16,3 +16,14 @@ pub data Deal {
 
 pub Deal is Json
 pub Deal is Row
+
+pub type Side = buyer | seller
+pub Side is Json
+pub Side is Row
+
+// Returns the side that this account signs for, if it's one of the agents.
+pub fn Deal.side_of(self, account_id: Int) -> Side? {
+  if account_id == @buyer_agent_id { return :buyer }
+  if account_id == @seller_agent_id { return :seller }
+  none
+}
