@@ -6,6 +6,10 @@ pub const max_lines = 200
 
 pub type Line = Int where 1 <= it <= max_lines
 
+pub type Lines = List<Line>
+  where it.size <= max_lines and every line in it { it.count(each => each == line) == 1 },
+    "can't name a line twice"
+
 pub type Description = Text
   where not it.is_blank() and it.char_count() <= 500, "must have 1 to 500 characters"
 

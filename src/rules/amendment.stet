@@ -1,0 +1,63 @@
+// A numbered amendment: its terms, and who has signed it.
+import json { Json }
+import sql { Row }
+import ./deal { Side }
+import ./defect { Line, Lines }
+
+pub type Usd = Decimal(2)
+pub type Amount = Usd where 0 < it <= 100_000_000
+
+pub table Remedy | is_money: Bool {
+  repair         | false
+  credit         | true
+  holdback       | true
+  waive          | false
+}
+
+pub Remedy is Json
+
+// What's to be done about some lines. `amount` is for all of them together.
+pub data Term { remedy: Remedy, lines: Lines, amount: Amount? = none }
+  where not lines.is_empty(), "needs a line",
+    remedy.is_money or lines.size == 1, "only a credit or a holdback can have several lines",
+    remedy.is_money == (amount is not none),
+    "only a credit or a holdback has an amount, and needs one"
+
+pub Term is Json { is_saved = true }
+
+pub type Terms = List<Term>
+  where 1 <= it.size <= defect.max_lines and names_each_line_once(it),
+    "must have at least one term, and no line in two of them"
+
+fn names_each_line_once(terms: [Term]) -> Bool {
+  every line in 1..=defect.max_lines { terms.count(term => term.lines.has(line)) <= 1 }
+}
+
+pub data Signature is Json { account_id: Int, at: Moment }
+
+// Only an amendment that's `offered` can still change.
+pub type Status = offered | agreed | countered | declined | withdrawn
+pub Status is Json
+pub Status is Row
+
+pub data Amendment {
+  number: Int,
+  offered_by: Side,
+  terms: Terms,
+  status: Status,
+  buyer_signature: Signature?,
+  seller_signature: Signature?,
+}
+
+pub Amendment is Json { writes_null = true }
+
+pub fn Amendment.is_signed_by_both(self) -> Bool {
+  @buyer_signature is not none and @seller_signature is not none
+}
+
+pub fn names(terms: [Term], line: Line) -> Bool { terms.any(term => term.lines.has(line)) }
+
+// Whether `terms` name any of the lines of an earlier term.
+pub fn touches(terms: [Term], earlier: Term) -> Bool {
+  earlier.lines.any(line => names(terms, line))
+}
