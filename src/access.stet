@@ -118,3 +118,15 @@ Defects is tables.OfParent {
 pub fn Party.defects(self) -> sql.Writable<Defects> {
   Defects.under(@deal().as_parents()).writable().under_parent(@deal_id)
 }
+
+pub type Amendments {}
+
+Amendments is tables.OfParent {
+  Parent = Deals
+  name = "amendment"
+  parent_column = "deal_id"
+}
+
+pub fn Party.amendments(self) -> sql.Writable<Amendments> {
+  Amendments.under(@deal().as_parents()).writable().under_parent(@deal_id)
+}

@@ -1,5 +1,6 @@
 // The tables.
 import server/db
+import server/db_rules
 import server/idempotency_sql
 
 pub type Migrations {}
@@ -48,5 +49,33 @@ pub Migrations is db.Schema {
           primary key (deal_id, line))
         """,
     ),
+    db.step(
+      "create_amendment",
+      """
+        create table amendment (
+          deal_id bigint not null references deal,
+          number bigint not null,
+          offered_by text not null,
+          terms jsonb not null,
+          status text not null,
+          buyer_signed_by bigint references account,
+          buyer_signed_at timestamptz,
+          seller_signed_by bigint references account,
+          seller_signed_at timestamptz,
+          primary key (deal_id, number),
+          check ((buyer_signed_by is null) = (buyer_signed_at is null)),
+          check ((seller_signed_by is null) = (seller_signed_at is null)),
+          constraint two_signers check (buyer_signed_by <> seller_signed_by),
+          constraint agreed_by_both check (
+            (status = 'agreed') = (buyer_signed_by is not null and seller_signed_by is not null)));
+        create unique index one_open_amendment on amendment (deal_id) where status = 'offered'
+        """,
+    ),
+    db_rules.on_update(
+      "amendment_is_final",
+      "amendment",
+      "old.status = 'offered' and new.terms = old.terms",
+    ),
+    db_rules.on_delete("amendment_is_kept", "amendment", "false"),
   ]
 }

@@ -1,11 +1,13 @@
 // What the scenes share. Each runs main beside a new database, on a simulated network and clock.
-import json
+import json { Json }
 import keys { FakeKeys }
 import server/db { Schema }
 import server/scenarios { Reply, TestClient, as_user }
 import server/test_db
 import ./database
 import ./main
+import ./rules/amendment { Amount, Term }
+import ./rules/defect { Line, Lines }
 
 const admin_token: Str = "the admin's token for tests"
 
@@ -75,4 +77,26 @@ pub fn Sale.request_four(self) -> Reply {
 // A conflict's code, or else the status.
 pub fn outcome(reply: Reply) -> Text {
   if reply.status() == 409 { reply.text_at("code") } else { "{reply.status()}" }
+}
+
+// ## Amendments
+
+pub fn repair(line: Line) -> Term { Term { remedy: :repair, lines: [line] } }
+pub fn waive(line: Line) -> Term { Term { remedy: :waive, lines: [line] } }
+pub fn credit(lines: Lines, amount: Amount) -> Term { Term { remedy: :credit, lines, amount } }
+pub fn holdback(lines: Lines, amount: Amount) -> Term { Term { remedy: :holdback, lines, amount } }
+
+data Offer is Json { terms: List<Term>, counters: Int? }
+
+pub fn Sale.offer(self, person: Person, terms: List<Term>, counters: Int? = none) -> Reply {
+  @post(person, "amendments", json.encode(Offer { terms, counters }))
+}
+
+pub fn Sale.sign(self, person: Person, number: Int) -> Reply {
+  @post(person, "amendments/{number}/sign")
+}
+
+// The seller's agent offers these terms, and the buyer's signs them.
+pub fn Sale.agree(self, terms: List<Term>) {
+  expect @sign(@buyer, @offer(@seller, terms).int_at("number")).status() == 204
 }

@@ -12,12 +12,14 @@ import ./access
 import ./accounts
 import ./database
 import ./deals
+import ./negotiation
 import ./requests
 
 fn add_routes(edit router: http.Router<Text>) {
   accounts.add_routes(edit router)
   deals.add_routes(edit router)
   requests.add_routes(edit router)
+  negotiation.add_routes(edit router)
   router.health("/healthz", () => true)
 }
 

@@ -42,6 +42,6 @@ test "a deal has up to 200 defects" {
     sale = Sale()
     defects = List.filled(200, `{"description":"Crack"}`).join(",")
     expect sale.post(sale.buyer, "defects", "\{\"defects\":[{defects}]}").int_at("lines.199") == 200
-    expect outcome(sale.post(sale.buyer, "defects", one_defect)) == "too_many_defects"
+    expect outcome(sale.post(sale.buyer, "defects", one_defect)) == "over_quota"
   })
 }

@@ -1,8 +1,11 @@
 // Reads a deal's file from its tables, and saves what an action changed.
 import error
+import json
+import sql { Row }
 import server/db { Tx }
 import ./access { Party }
-import ./rules/deal { Deal }
+import ./rules/amendment { Amendment, Signature, Status, Terms }
+import ./rules/deal { Deal, Side }
 import ./rules/defect { Defect }
 import ./rules/file { File }
 import ./rules/refusal { Refusal }
@@ -11,6 +14,7 @@ pub fn load(edit tx: Tx, party: Party) -> File {
   File.restore(
     error.found(tx.one<Deal>("select * from {party.deal()}")),
     tx.all<Defect>("select * from {party.defects()} order by line"),
+    tx.all<AmendmentRow>("select * from {party.amendments()} order by number").map(from_row),
   )
 }
 
@@ -25,4 +29,57 @@ pub fn change<T: Owned>(edit tx: Tx, party: Party, action: fn(edit File) -> T fa
 
 fn save(edit tx: Tx, party: Party, before: File, after: File) {
   _ = tx.insert_all(party.defects(), after.defects[before.defects.size..])
+
+  // An amendment that was countered has to end before the next is added, as only one may be open.
+  for at, was in before.amendments {
+    now = after.amendments[at]
+    if now != was { tx.save(party.amendments(), to_row(was), to_row(now)) }
+  }
+
+  for added in after.amendments[before.amendments.size..] {
+    tx.insert(party.amendments(), to_row(added))
+  }
+}
+
+// ## Rows
+
+data AmendmentRow {
+  number: Int,
+  offered_by: Side,
+  terms: json.AsText<Terms>,
+  status: Status,
+  buyer_signed_by: Int?,
+  buyer_signed_at: Moment?,
+  seller_signed_by: Int?,
+  seller_signed_at: Moment?,
+}
+
+AmendmentRow is Row { keyed_by = ["number"] }
+
+fn to_row(from: Amendment) -> AmendmentRow {
+  AmendmentRow {
+    number: from.number,
+    offered_by: from.offered_by,
+    terms: json.AsText(from.terms),
+    status: from.status,
+    buyer_signed_by: from.buyer_signature?.account_id,
+    buyer_signed_at: from.buyer_signature?.at,
+    seller_signed_by: from.seller_signature?.account_id,
+    seller_signed_at: from.seller_signature?.at,
+  }
+}
+
+fn from_row(row: AmendmentRow) -> Amendment {
+  Amendment {
+    number: row.number,
+    offered_by: row.offered_by,
+    terms: row.terms.value,
+    status: row.status,
+    buyer_signature: signature(row.buyer_signed_by, row.buyer_signed_at),
+    seller_signature: signature(row.seller_signed_by, row.seller_signed_at),
+  }
+}
+
+fn signature(account_id: Int?, at: Moment?) -> Signature? {
+  Signature { account_id: try account_id, at: try at }
 }

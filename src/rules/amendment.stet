@@ -47,12 +47,34 @@ pub data Amendment {
   status: Status,
   buyer_signature: Signature?,
   seller_signature: Signature?,
-}
+} where (status is :agreed) == (buyer_signature is not none and seller_signature is not none)
 
 pub Amendment is Json { writes_null = true }
 
 pub fn Amendment.is_signed_by_both(self) -> Bool {
   @buyer_signature is not none and @seller_signature is not none
+}
+
+// An offer is signed by the side that makes it.
+pub fn offer(number: Int, side: Side, take terms: Terms, signature: Signature) -> Amendment {
+  Amendment {
+    number,
+    offered_by: side,
+    terms,
+    status: :offered,
+    buyer_signature: if side is :buyer { signature } else { none },
+    seller_signature: if side is :seller { signature } else { none },
+  }
+}
+
+// Returns the offer with the other side's signature added.
+pub fn Amendment.countersigned(self, signature: Signature) -> Amendment {
+  Amendment {
+    ..copy self,
+    status: :agreed,
+    buyer_signature: if @offered_by is :buyer { @buyer_signature } else { signature },
+    seller_signature: if @offered_by is :seller { @seller_signature } else { signature },
+  }
 }
 
 pub fn names(terms: [Term], line: Line) -> Bool { terms.any(term => term.lines.has(line)) }

@@ -1,22 +1,46 @@
 // A deal's file, and every action that can change it. An action takes the account that's acting as
 // `who`, and fails with a Refusal if the rules don't allow it.
-import ./deal { Deal }
-import ./defect { Defect, NewDefect }
-import ./refusal { Refusal }
+import ./amendment { Amendment, Signature, Terms }
+import ./deal { Deal, Side }
+import ./defect { Defect, Line, NewDefect }
+import ./obligations { in_force }
+import ./refusal { Quota, Refusal }
 
-pub type File { pub readonly deal: Deal, pub readonly defects: List<Defect> }
+pub type File {
+  pub readonly deal: Deal,
+  pub readonly defects: List<Defect>,
+  pub readonly amendments: List<Amendment>,
+}
   // A defect is never removed or reworded, and keeps the trade that it was requested with.
   claim every method {
     @defects.size >= old @defects.size and @defects[..old @defects.size] == old @defects
   }
 
-// Returns a file as it was stored. The lists are in the order of their numbers.
-pub fn File.restore(take deal: Deal, take defects: List<Defect>) -> File { File { deal, defects } }
+  // An amendment keeps its terms, and once it's no longer open it doesn't change at all.
+  claim every method {
+    @amendments.size >= old @amendments.size and every at, was in old @amendments {
+      @amendments[at].terms == was.terms and (was.status is :offered or @amendments[at] == was)
+    }
+  }
+
+  // Nothing but the second signature changes an obligation.
+  claim every method except [sign] { in_force(@amendments) == in_force(old @amendments) }
+
+// Returns a file as it was stored. Each list is in the order of its numbers, which count from 1.
+pub fn File.restore(
+  take deal: Deal,
+  take defects: List<Defect>,
+  take amendments: List<Amendment>,
+) -> File {
+  File { deal, defects, amendments }
+}
+
+// ## The request
 
 // Adds defects to the buyer's list, and returns their line numbers.
 pub fn File.request(edit self, who: Int, new: [NewDefect], now: Moment) -> List<Int> {
-  if @deal.side_of(who) != :buyer { fail Refusal.only_buyer_agent }
-  if @defects.size + new.size > defect.max_lines { fail Refusal.too_many_defects }
+  if @deal.side_of(who) != :buyer { fail Refusal.only(:buyer_agent) }
+  check_quota(:defects, @defects.size + new.size)
 
   lines = List.filled_by(new.size, at => @defects.size + at + 1)
   for at, each in new {
@@ -29,4 +53,106 @@ pub fn File.request(edit self, who: Int, new: [NewDefect], now: Moment) -> List<
   }
 
   lines
+}
+
+// ## Amendments
+
+// Only the latest amendment can be open, since a new one has to counter it.
+pub fn File.open_amendment(self) -> Amendment? {
+  last = try @amendments.last()
+  if last.status is :offered { last } else { none }
+}
+
+// Adds an amendment that `who` has signed for their side, and returns its number. If one is open,
+// `counters` has to name it, so that two offers which cross can't end one that nobody has read.
+pub fn File.offer(edit self, who: Int, terms: Terms, counters: Int?, now: Moment) -> Int {
+  // An agent signs only for their own side.
+  claim if succeeds {
+    @amendments.last() is some(made)
+      and made.number == result
+      and made.terms == terms
+      and (made.buyer_signature is none or who == @deal.buyer_agent_id)
+      and (made.seller_signature is none or who == @deal.seller_agent_id)
+  }
+
+  side = @agent_side(who)
+  open = @open_amendment()?.number
+  if counters is not none and counters != open { fail Refusal.not_open }
+  if open is some(number) and counters is none { fail Refusal.must_counter(number) }
+  check_quota(:amendments, @amendments.size + 1)
+  @check_terms(terms)
+
+  @end_open_amendment(:countered)
+  number = @amendments.size + 1
+  @amendments.push(amendment.offer(number, side, terms, Signature { account_id: who, at: now }))
+  number
+}
+
+// Adds the second signature to the open amendment, which puts its terms in force.
+pub fn File.sign(edit self, who: Int, number: Int, now: Moment) {
+  claim if fails { identical(self, old self) }
+
+  // It takes the agent of the side that didn't make the offer.
+  claim if succeeds {
+    (old self).open_amendment() is some(open)
+      and open.number == number
+      and who
+        == (if open.offered_by is :buyer { @deal.seller_agent_id } else { @deal.buyer_agent_id })
+  }
+
+  // Nobody loses an obligation unless the amendment says what becomes of each of its lines.
+  claim every was in in_force(old @amendments) {
+    in_force(@amendments).has(was)
+      or (@amendments.last() is some(signed)
+        and every line in was.term.lines { signed.terms.any(term => term.lines.has(line)) })
+  }
+
+  side = @agent_side(who)
+  open = @find_open(number)
+  if side == open.offered_by { fail Refusal.only(:other_side) }
+  @check_terms(open.terms)
+
+  @amendments[@amendments.size - 1] = open.countersigned(Signature { account_id: who, at: now })
+  prove @amendments[..@amendments.size - 1] == (old @amendments)[..@amendments.size - 1]
+  prove in_force(old @amendments) == in_force(@amendments[..@amendments.size - 1])
+  prove every was in in_force(old @amendments) {
+    in_force(@amendments).has(was) or amendment.touches(open.terms, was.term)
+  }
+}
+
+fn File.find_open(self, number: Int) -> Amendment {
+  if @open_amendment() is some(open) and open.number == number { return open }
+  if 1 <= number <= @amendments.size { fail Refusal.not_open }
+  fail Refusal.no_such_number
+}
+
+fn File.end_open_amendment(edit self, status: amendment.Status) {
+  require status is not :agreed
+
+  open = @open_amendment() else return
+  @amendments[@amendments.size - 1] = Amendment { ..open, status }
+}
+
+fn File.check_terms(self, terms: Terms) {
+  claim if succeeds { obligations.replaces_whole(in_force(@amendments), terms) }
+
+  for term in terms {
+    for line in term.lines { _ = @defect_at(line) }
+  }
+
+  if obligations.left_behind(obligations.agreed(@amendments), terms) is some(line) {
+    fail Refusal.left_behind(line)
+  }
+}
+
+// ## Checks that several actions make
+
+fn File.agent_side(self, who: Int) -> Side { @deal.side_of(who) else fail Refusal.only(:agents) }
+
+fn File.defect_at(self, line: Line) -> read Defect {
+  @defects.first_where(each => each.line == line) else fail Refusal.no_such_line(line)
+}
+
+fn check_quota(quota: Quota, count: Int) {
+  if count > quota.most { fail Refusal.over_quota(quota) }
 }

@@ -83,6 +83,8 @@ pub fn for_line(obligations: [Obligation], line: Line) -> Obligation? {
 // Returns a line that `terms` would leave with nothing, by replacing just part of a credit or a
 // holdback. Nobody could say what the rest of that sum was worth.
 pub fn left_behind(obligations: [Obligation], terms: [Term]) -> Line? {
+  claim (result is none) == replaces_whole(obligations, terms)
+
   for each in obligations {
     if not touches(terms, each.term) { continue }
     for line in each.term.lines {
@@ -91,4 +93,12 @@ pub fn left_behind(obligations: [Obligation], terms: [Term]) -> Line? {
   }
 
   none
+}
+
+pub spec fn replaces_whole(obligations: [Obligation], terms: [Term]) -> Bool {
+  every each in obligations {
+    if touches(terms, each.term) {
+      every line in each.term.lines { amendment.names(terms, line) }
+    }
+  }
 }

@@ -4,14 +4,7 @@ import ./amendment { Signature, Terms }
 const signature = Signature { account_id: 1, at: Moment.epoch() }
 
 fn signed(number: Int, terms: Terms) -> Amendment {
-  Amendment {
-    number,
-    offered_by: :seller,
-    terms,
-    status: :agreed,
-    buyer_signature: signature,
-    seller_signature: signature,
-  }
+  amendment.offer(number, :seller, terms, signature).countersigned(signature)
 }
 
 fn repair(line: Line) -> Term { Term { remedy: :repair, lines: [line] } }
@@ -27,9 +20,8 @@ test "one credit replaces several lines, and leaves the others alone" {
 }
 
 test "one side's signature binds nobody" {
-  offer = Amendment { ..signed(1, [credit_for_two]), status: :offered }
-  expect agreed([Amendment { ..copy offer, buyer_signature: none }]).is_empty()
-  expect agreed([Amendment { ..copy offer, seller_signature: none }]).is_empty()
+  expect agreed([amendment.offer(1, :seller, [credit_for_two], signature)]).is_empty()
+  expect agreed([amendment.offer(1, :buyer, [credit_for_two], signature)]).is_empty()
 }
 
 test "a credit is replaced whole or not at all" {

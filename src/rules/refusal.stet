@@ -2,12 +2,40 @@
 import error
 import ./defect
 
-pub type Refusal = only_buyer_agent | too_many_defects
+pub type Refusal =
+  | only(Allowed)
+  | over_quota(Quota)
+  | no_such_number
+  | no_such_line(Int)
+  | must_counter(Int)
+  | not_open
+  | left_behind(Int)
+
+// Who may take the action.
+pub type Allowed = agents | buyer_agent | other_side
+
+// These bound the size of a file, which is read whole for each request.
+pub table Quota | most: Int {
+  defects       | defect.max_lines
+  amendments    | 200
+}
 
 pub fn Refusal.to_error(self) -> error.Error {
   match self {
-    :only_buyer_agent => error.forbidden("only the buyer's agent may do that")
-    :too_many_defects =>
-      error.conflict("a deal can have {defect.max_lines} defects", code: "too_many_defects")
+    :only(:agents) => error.forbidden("only the deal's agents may do that")
+    :only(:buyer_agent) => error.forbidden("only the buyer's agent may do that")
+    :only(:other_side) => error.forbidden("only the side that received the offer may do that")
+    :over_quota(quota) => error.conflict("a deal can have {quota.most} {quota}", code: "over_quota")
+    :no_such_number => error.not_found()
+    :no_such_line(line) => error.conflict("line {line} wasn't requested", code: "no_such_line")
+    :must_counter(number) => error.conflict(
+      "amendment {number} is open, so a new one has to name it in `counters`",
+      code: "must_counter",
+    )
+    :not_open => error.conflict("that amendment isn't open", code: "not_open")
+    :left_behind(line) => error.conflict(
+      "line {line} shares a sum with a line that's being amended, so it needs a term too",
+      code: "line_left_behind",
+    )
   }
 }

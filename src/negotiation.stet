@@ -1,0 +1,44 @@
+// The agents' offers, counteroffers and signatures.
+import error
+import json { Json }
+import server/db { Tx }
+import server/http { Created }
+import server/verbs { Verbs }
+import ./access { Party }
+import ./rules/amendment { Amendment, Terms }
+import ./storage
+
+pub fn add_routes(edit router: http.Router<Text>) {
+  router.change("POST /deals/:deal_id/amendments", offer)
+  router.query("GET /deals/:deal_id/amendments", list_amendments)
+  router.query("GET /deals/:deal_id/amendments/:number", show_amendment)
+  router.change("POST /deals/:deal_id/amendments/:number/sign", sign)
+}
+
+data Offer is Json { terms: Terms, counters: Int? = none }
+data Offered is Json { number: Int }
+
+fn offer(party: Party, edit tx: Tx, new: Offer) -> Created<Offered> {
+  now = Clock.now()
+  number = storage.change(edit tx, party, file => {
+    file.offer(party.account_id, new.terms, new.counters, now)
+  })
+
+  Created(Offered { number })
+}
+
+data Listed is Json { items: List<Amendment> }
+
+fn list_amendments(party: Party, edit tx: Tx) -> Listed {
+  Listed { items: storage.load(edit tx, party).amendments }
+}
+
+fn show_amendment(party: Party, edit tx: Tx, number: Int) -> Amendment {
+  file = storage.load(edit tx, party)
+  error.found(file.amendments.first_where(each => each.number == number))
+}
+
+fn sign(party: Party, edit tx: Tx, number: Int) {
+  now = Clock.now()
+  storage.change(edit tx, party, file => file.sign(party.account_id, number, now))
+}

@@ -1,0 +1,62 @@
+import keys
+import server/scenarios
+import ./helpers { Sale, credit, outcome, repair, waive, with_server }
+
+with scenarios
+with Keys, keys.KeyChecks = helpers.test_keys()
+
+fn with_request(scene: fn(Sale)) {
+  with_server(() => {
+    sale = Sale()
+    _ = sale.request_four()
+    scene(sale)
+  })
+}
+
+test "an offer has one side's signature, and only the other side can add the second" {
+  with_request(sale => {
+    expect outcome(sale.offer(sale.coordinator, [repair(1)])) == "403"
+    expect sale.offer(sale.seller, [repair(1), credit([2], 450.50), waive(3)]).int_at("number") == 1
+
+    offered = sale.get("amendments/1")
+    expect offered.text_at("status") == "offered" and offered.json_at("buyer_signature") == "null"
+    expect offered.int_at("seller_signature.account_id") == sale.seller.id
+    expect offered.contains(`{"remedy":"credit","lines":[2],"amount":450.50}`)
+
+    expect outcome(sale.sign(sale.seller, 1)) == "403"
+    expect outcome(sale.sign(sale.coordinator, 1)) == "403"
+    expect outcome(sale.sign(sale.buyer, 2)) == "404"
+    expect outcome(sale.sign(sale.buyer, 1)) == "204"
+    expect outcome(sale.sign(sale.buyer, 1)) == "not_open"
+
+    agreed = sale.get("amendments/1")
+    expect agreed.text_at("status") == "agreed"
+    expect agreed.int_at("buyer_signature.account_id") == sale.buyer.id
+    expect agreed.json_at("seller_signature") == offered.json_at("seller_signature")
+  })
+}
+
+test "a counteroffer names the open amendment, which then can't be signed" {
+  with_request(sale => {
+    _ = sale.offer(sale.seller, [credit([1], 100)])
+    expect outcome(sale.offer(sale.buyer, [credit([1], 300)])) == "must_counter"
+    expect outcome(sale.offer(sale.buyer, [credit([1], 300)], counters: 7)) == "not_open"
+    expect sale.offer(sale.buyer, [credit([1], 300)], counters: 1).int_at("number") == 2
+
+    expect sale.get("amendments").text_at("items.0.status") == "countered"
+    expect outcome(sale.sign(sale.buyer, 1)) == "not_open"
+    expect outcome(sale.sign(sale.seller, 2)) == "204"
+    expect outcome(sale.offer(sale.buyer, [credit([1], 400)], counters: 2)) == "not_open"
+  })
+}
+
+test "an amendment names requested lines, each once, and all of a shared credit's" {
+  with_request(sale => {
+    expect outcome(sale.offer(sale.seller, [repair(5)])) == "no_such_line"
+    expect outcome(sale.offer(sale.seller, [repair(1), credit([1, 2], 50)])) == "400"
+
+    sale.agree([credit([1, 2], 900)])
+    expect outcome(sale.offer(sale.seller, [repair(1)])) == "line_left_behind"
+    sale.agree([repair(1), credit([2], 500)])
+  })
+}
