@@ -13,6 +13,8 @@ pub fn add_routes(edit router: http.Router<Text>) {
   router.query("GET /deals/:deal_id/amendments", list_amendments)
   router.query("GET /deals/:deal_id/amendments/:number", show_amendment)
   router.change("POST /deals/:deal_id/amendments/:number/sign", sign)
+  router.change("POST /deals/:deal_id/amendments/:number/decline", decline)
+  router.change("POST /deals/:deal_id/amendments/:number/withdraw", withdraw)
 }
 
 data Offer is Json { terms: Terms, counters: Int? = none }
@@ -41,4 +43,12 @@ fn show_amendment(party: Party, edit tx: Tx, number: Int) -> Amendment {
 fn sign(party: Party, edit tx: Tx, number: Int) {
   now = Clock.now()
   storage.change(edit tx, party, file => file.sign(party.account_id, number, now))
+}
+
+fn decline(party: Party, edit tx: Tx, number: Int) {
+  storage.change(edit tx, party, file => file.decline(party.account_id, number))
+}
+
+fn withdraw(party: Party, edit tx: Tx, number: Int) {
+  storage.change(edit tx, party, file => file.withdraw(party.account_id, number))
 }

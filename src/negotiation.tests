@@ -1,4 +1,5 @@
 import keys
+import tasks
 import server/scenarios
 import ./helpers { Sale, credit, outcome, repair, waive, with_server }
 
@@ -58,5 +59,65 @@ test "an amendment names requested lines, each once, and all of a shared credit'
     sale.agree([credit([1, 2], 900)])
     expect outcome(sale.offer(sale.seller, [repair(1)])) == "line_left_behind"
     sale.agree([repair(1), credit([2], 500)])
+  })
+}
+
+test "an offer is withdrawn by its own side, and declined by the other" {
+  with_request(sale => {
+    _ = sale.offer(sale.seller, [waive(1)])
+    expect outcome(sale.post(sale.buyer, "amendments/1/withdraw")) == "403"
+    expect outcome(sale.post(sale.seller, "amendments/1/decline")) == "403"
+    expect outcome(sale.post(sale.buyer, "amendments/1/decline")) == "204"
+    expect outcome(sale.sign(sale.buyer, 1)) == "not_open"
+
+    _ = sale.offer(sale.buyer, [repair(1)])
+    expect outcome(sale.post(sale.buyer, "amendments/2/withdraw")) == "204"
+    expect outcome(sale.sign(sale.seller, 2)) == "not_open"
+
+    listed = sale.get("amendments")
+    expect listed.text_at("items.0.status") == "declined"
+    expect listed.text_at("items.1.status") == "withdrawn"
+  })
+}
+
+test "when an offer is signed and withdrawn at once, just one of them happens" {
+  with_request(sale => {
+    _ = sale.offer(sale.seller, [credit([1], 100)])
+    outcomes = tasks.map_index(
+      2,
+      i => outcome(
+        if i == 0 {
+          sale.sign(sale.buyer, 1)
+        } else {
+          sale.post(sale.seller, "amendments/1/withdraw")
+        }
+      ),
+    )
+
+    expect outcomes.sorted() == ["204", "not_open"]
+    status = sale.get("amendments/1").text_at("status")
+    expect status == if outcomes[0] == "204" { "agreed" } else { "withdrawn" }
+  })
+}
+
+test "when two offers cross, the later one has to counter the earlier" {
+  with_request(sale => {
+    agents = [sale.buyer, sale.seller]
+    outcomes = tasks.map_index(2, i => outcome(sale.offer(agents[i], [repair(1)])))
+    expect outcomes.sorted() == ["201", "must_counter"]
+    expect sale.get("amendments").int_at("items.size") == 1
+  })
+}
+
+test "a retry doesn't make a second offer, whatever failed" {
+  with_request(sale => {
+    seller = helpers.Person {
+      id: sale.seller.id,
+      client: sale.seller.client.with_header("idempotency-key", "first offer"),
+    }
+
+    _ = simulate(() => sale.offer(seller, [repair(1)]))
+    expect sale.offer(seller, [repair(1)]).int_at("number") == 1
+    expect sale.get("amendments").int_at("items.size") == 1
   })
 }

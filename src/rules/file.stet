@@ -120,6 +120,20 @@ pub fn File.sign(edit self, who: Int, number: Int, now: Moment) {
   }
 }
 
+// Turns down the other side's open amendment, without a counteroffer.
+pub fn File.decline(edit self, who: Int, number: Int) {
+  side = @agent_side(who)
+  if side == @find_open(number).offered_by { fail Refusal.only(:other_side) }
+  @end_open_amendment(:declined)
+}
+
+// Takes back one's own open amendment.
+pub fn File.withdraw(edit self, who: Int, number: Int) {
+  side = @agent_side(who)
+  if side != @find_open(number).offered_by { fail Refusal.only(:offering_side) }
+  @end_open_amendment(:withdrawn)
+}
+
 fn File.find_open(self, number: Int) -> Amendment {
   if @open_amendment() is some(open) and open.number == number { return open }
   if 1 <= number <= @amendments.size { fail Refusal.not_open }

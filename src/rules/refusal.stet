@@ -12,7 +12,7 @@ pub type Refusal =
   | left_behind(Int)
 
 // Who may take the action.
-pub type Allowed = agents | buyer_agent | other_side
+pub type Allowed = agents | buyer_agent | other_side | offering_side
 
 // These bound the size of a file, which is read whole for each request.
 pub table Quota | most: Int {
@@ -25,6 +25,7 @@ pub fn Refusal.to_error(self) -> error.Error {
     :only(:agents) => error.forbidden("only the deal's agents may do that")
     :only(:buyer_agent) => error.forbidden("only the buyer's agent may do that")
     :only(:other_side) => error.forbidden("only the side that received the offer may do that")
+    :only(:offering_side) => error.forbidden("only the side that made the offer may do that")
     :over_quota(quota) => error.conflict("a deal can have {quota.most} {quota}", code: "over_quota")
     :no_such_number => error.not_found()
     :no_such_line(line) => error.conflict("line {line} wasn't requested", code: "no_such_line")
