@@ -130,3 +130,15 @@ Amendments is tables.OfParent {
 pub fn Party.amendments(self) -> sql.Writable<Amendments> {
   Amendments.under(@deal().as_parents()).writable().under_parent(@deal_id)
 }
+
+pub type Receipts {}
+
+Receipts is tables.OfParent {
+  Parent = Deals
+  name = "receipt"
+  parent_column = "deal_id"
+}
+
+pub fn Party.receipts(self) -> sql.Writable<Receipts> {
+  Receipts.under(@deal().as_parents()).writable().under_parent(@deal_id)
+}

@@ -77,5 +77,24 @@ pub Migrations is db.Schema {
       "old.status = 'offered' and new.terms = old.terms",
     ),
     db_rules.on_delete("amendment_is_kept", "amendment", "false"),
+    db.step(
+      "create_receipt",
+      """
+        create table receipt (
+          deal_id bigint not null references deal,
+          number bigint not null,
+          contractor text not null,
+          trade text,
+          license text,
+          invoice text not null,
+          completed_on date not null,
+          lines bigint[] not null,
+          filed_by bigint not null references account,
+          filed_at timestamptz not null,
+          voided_at timestamptz,
+          primary key (deal_id, number),
+          constraint trade_has_license check ((trade is null) = (license is null)))
+        """,
+    ),
   ]
 }

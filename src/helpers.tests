@@ -7,7 +7,7 @@ import server/test_db
 import ./database
 import ./main
 import ./rules/amendment { Amount, Term }
-import ./rules/defect { Line, Lines }
+import ./rules/defect { Line, Lines, Trade }
 
 const admin_token: Str = "the admin's token for tests"
 
@@ -74,6 +74,14 @@ pub fn Sale.request_four(self) -> Reply {
   )
 }
 
+pub fn with_request(scene: fn(Sale)) {
+  with_server(() => {
+    sale = Sale()
+    _ = sale.request_four()
+    scene(sale)
+  })
+}
+
 // A conflict's code, or else the status.
 pub fn outcome(reply: Reply) -> Text {
   if reply.status() == 409 { reply.text_at("code") } else { "{reply.status()}" }
@@ -99,4 +107,17 @@ pub fn Sale.sign(self, person: Person, number: Int) -> Reply {
 // The seller's agent offers these terms, and the buyer's signs them.
 pub fn Sale.agree(self, terms: List<Term>) {
   expect @sign(@buyer, @offer(@seller, terms).int_at("number")).status() == 204
+}
+
+// ## Evidence
+
+pub fn receipt(lines: [Int], trade: Trade? = none) -> Text {
+  var body = json.object()
+    .put("contractor", "Ace Home Services")
+    .put("invoice", "A-100")
+    .put("completed_on", "2027-03-01")
+    .put("lines", lines)
+
+  if trade is some(licensed) { body = body.put("trade", licensed).put("license", "L-1") }
+  body.finish()
 }

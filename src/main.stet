@@ -14,12 +14,14 @@ import ./database
 import ./deals
 import ./negotiation
 import ./requests
+import ./work
 
 fn add_routes(edit router: http.Router<Text>) {
   accounts.add_routes(edit router)
   deals.add_routes(edit router)
   requests.add_routes(edit router)
   negotiation.add_routes(edit router)
+  work.add_routes(edit router)
   router.health("/healthz", () => true)
 }
 

@@ -1,18 +1,10 @@
 import keys
 import tasks
 import server/scenarios
-import ./helpers { Sale, credit, outcome, repair, waive, with_server }
+import ./helpers { credit, outcome, repair, waive, with_request }
 
 with scenarios
 with Keys, keys.KeyChecks = helpers.test_keys()
-
-fn with_request(scene: fn(Sale)) {
-  with_server(() => {
-    sale = Sale()
-    _ = sale.request_four()
-    scene(sale)
-  })
-}
 
 test "an offer has one side's signature, and only the other side can add the second" {
   with_request(sale => {

@@ -7,6 +7,7 @@ import ./access { Party }
 import ./rules/amendment { Amendment, Signature, Status, Terms }
 import ./rules/deal { Deal, Side }
 import ./rules/defect { Defect }
+import ./rules/evidence { Receipt }
 import ./rules/file { File }
 import ./rules/refusal { Refusal }
 
@@ -15,6 +16,7 @@ pub fn load(edit tx: Tx, party: Party) -> File {
     error.found(tx.one<Deal>("select * from {party.deal()}")),
     tx.all<Defect>("select * from {party.defects()} order by line"),
     tx.all<AmendmentRow>("select * from {party.amendments()} order by number").map(from_row),
+    tx.all<Receipt>("select * from {party.receipts()} order by number"),
   )
 }
 
@@ -39,6 +41,9 @@ fn save(edit tx: Tx, party: Party, before: File, after: File) {
   for added in after.amendments[before.amendments.size..] {
     tx.insert(party.amendments(), to_row(added))
   }
+
+  for at, was in before.receipts { tx.save(party.receipts(), was, after.receipts[at]) }
+  _ = tx.insert_all(party.receipts(), after.receipts[before.receipts.size..])
 }
 
 // ## Rows

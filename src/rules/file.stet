@@ -1,8 +1,10 @@
 // A deal's file, and every action that can change it. An action takes the account that's acting as
 // `who`, and fails with a Refusal if the rules don't allow it.
+import time
 import ./amendment { Amendment, Signature, Terms }
 import ./deal { Deal, Side }
 import ./defect { Defect, Line, NewDefect }
+import ./evidence { NewReceipt, Receipt }
 import ./obligations { in_force }
 import ./refusal { Quota, Refusal }
 
@@ -10,6 +12,7 @@ pub type File {
   pub readonly deal: Deal,
   pub readonly defects: List<Defect>,
   pub readonly amendments: List<Amendment>,
+  pub readonly receipts: List<Receipt>,
 }
   // A defect is never removed or reworded, and keeps the trade that it was requested with.
   claim every method {
@@ -31,8 +34,9 @@ pub fn File.restore(
   take deal: Deal,
   take defects: List<Defect>,
   take amendments: List<Amendment>,
+  take receipts: List<Receipt>,
 ) -> File {
-  File { deal, defects, amendments }
+  File { deal, defects, amendments, receipts }
 }
 
 // ## The request
@@ -156,6 +160,61 @@ fn File.check_terms(self, terms: Terms) {
 
   if obligations.left_behind(obligations.agreed(@amendments), terms) is some(line) {
     fail Refusal.left_behind(line)
+  }
+}
+
+// ## Evidence
+
+// The service doesn't know the home's time zone, so a date has come once it has come anywhere.
+const furthest_ahead_of_utc = 14h
+
+// Returns the receipt's number.
+pub fn File.add_receipt(edit self, who: Int, new: NewReceipt, now: Moment) -> Int {
+  @check_keeps_receipts(who)
+  if new.completed_on > time.date(now + furthest_ahead_of_utc) { fail Refusal.work_in_future }
+  check_quota(:receipts, @receipts.size + 1)
+  @check_are_repairs(new.lines)
+
+  number = @receipts.size + 1
+  @receipts.push(Receipt {
+    number,
+    contractor: new.contractor,
+    trade: new.trade,
+    license: new.license,
+    invoice: new.invoice,
+    completed_on: new.completed_on,
+    lines: new.lines,
+    filed_by: who,
+    filed_at: now,
+    voided_at: none,
+  })
+
+  number
+}
+
+// For a receipt that was mistaken or false. It stays on file, and no longer counts.
+pub fn File.void_receipt(edit self, who: Int, number: Int, now: Moment) {
+  @check_keeps_receipts(who)
+  edit receipt =
+    @receipts.first_where(each => each.number == number) else fail Refusal.no_such_number
+
+  if receipt.voided_at is not none { fail Refusal.already_void }
+  receipt.voided_at = now
+}
+
+fn File.check_keeps_receipts(self, who: Int) {
+  if who != @deal.seller_agent_id and who != @deal.coordinator_id {
+    fail Refusal.only(:seller_agent_or_coordinator)
+  }
+}
+
+fn File.check_are_repairs(self, lines: [Line]) {
+  agreed = obligations.agreed(@amendments)
+  for line in lines {
+    _ = @defect_at(line)
+    if obligations.for_line(agreed, line)?.term.remedy != :repair {
+      fail Refusal.not_a_repair(line)
+    }
   }
 }
 

@@ -10,14 +10,18 @@ pub type Refusal =
   | must_counter(Int)
   | not_open
   | left_behind(Int)
+  | not_a_repair(Int)
+  | work_in_future
+  | already_void
 
 // Who may take the action.
-pub type Allowed = agents | buyer_agent | other_side | offering_side
+pub type Allowed = agents | buyer_agent | other_side | offering_side | seller_agent_or_coordinator
 
 // These bound the size of a file, which is read whole for each request.
 pub table Quota | most: Int {
   defects       | defect.max_lines
   amendments    | 200
+  receipts      | 1000
 }
 
 pub fn Refusal.to_error(self) -> error.Error {
@@ -26,6 +30,8 @@ pub fn Refusal.to_error(self) -> error.Error {
     :only(:buyer_agent) => error.forbidden("only the buyer's agent may do that")
     :only(:other_side) => error.forbidden("only the side that received the offer may do that")
     :only(:offering_side) => error.forbidden("only the side that made the offer may do that")
+    :only(:seller_agent_or_coordinator) =>
+      error.forbidden("only the seller's agent or the coordinator may do that")
     :over_quota(quota) => error.conflict("a deal can have {quota.most} {quota}", code: "over_quota")
     :no_such_number => error.not_found()
     :no_such_line(line) => error.conflict("line {line} wasn't requested", code: "no_such_line")
@@ -38,5 +44,9 @@ pub fn Refusal.to_error(self) -> error.Error {
       "line {line} shares a sum with a line that's being amended, so it needs a term too",
       code: "line_left_behind",
     )
+    :not_a_repair(line) =>
+      error.conflict("line {line} isn't an agreed repair", code: "not_a_repair")
+    :work_in_future => error.with_field(error.bad_request("can't be in the future"), "completed_on")
+    :already_void => error.conflict("that receipt is already void", code: "already_void")
   }
 }

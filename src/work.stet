@@ -1,0 +1,33 @@
+// The records of what was done: contractors' receipts.
+import json { Json }
+import server/db { Tx }
+import server/http { Created }
+import server/verbs { Verbs }
+import ./access { Party }
+import ./rules/evidence { NewReceipt, Receipt }
+import ./storage
+
+pub fn add_routes(edit router: http.Router<Text>) {
+  router.change("POST /deals/:deal_id/receipts", add_receipt)
+  router.query("GET /deals/:deal_id/receipts", list_receipts)
+  router.change("POST /deals/:deal_id/receipts/:number/void", void_receipt)
+}
+
+data Added is Json { number: Int }
+
+fn add_receipt(party: Party, edit tx: Tx, new: NewReceipt) -> Created<Added> {
+  now = Clock.now()
+  number = storage.change(edit tx, party, file => file.add_receipt(party.account_id, new, now))
+  Created(Added { number })
+}
+
+data Receipts is Json { items: List<Receipt> }
+
+fn list_receipts(party: Party, edit tx: Tx) -> Receipts {
+  Receipts { items: storage.load(edit tx, party).receipts }
+}
+
+fn void_receipt(party: Party, edit tx: Tx, number: Int) {
+  now = Clock.now()
+  storage.change(edit tx, party, file => file.void_receipt(party.account_id, number, now))
+}

@@ -1,0 +1,50 @@
+import keys
+import server/scenarios
+import ./helpers { credit, outcome, receipt, repair, with_request }
+
+with scenarios
+with Keys, keys.KeyChecks = helpers.test_keys()
+
+test "the seller's agent or the coordinator files a receipt, for agreed repairs only" {
+  with_request(sale => {
+    sale.agree([repair(1), credit([2], 300)])
+    _ = sale.offer(sale.seller, [repair(3)])
+
+    for lines in [[1, 2], [1, 3], [1, 4]] {
+      expect outcome(sale.post(sale.seller, "receipts", receipt(lines))) == "not_a_repair"
+    }
+
+    expect outcome(sale.post(sale.seller, "receipts", receipt([5]))) == "no_such_line"
+    expect outcome(sale.post(sale.buyer, "receipts", receipt([1]))) == "403"
+    expect sale.post(sale.seller, "receipts", receipt([1], :electrical)).int_at("number") == 1
+    expect sale.post(sale.coordinator, "receipts", receipt([1])).int_at("number") == 2
+
+    listed = sale.get("receipts")
+    expect listed.text_at("items.0.trade") == "electrical"
+    expect listed.json_at("items.0.lines") == "[1]"
+    expect listed.int_at("items.1.filed_by") == sale.coordinator.id
+  })
+}
+
+// The clock starts on 2027-03-01.
+test "a trade needs a license, and an estimate for future work isn't a receipt" {
+  with_request(sale => {
+    sale.agree([repair(1)])
+    body = receipt([1], :electrical)
+    expect outcome(sale.post(sale.seller, "receipts", body.replace(`"L-1"`, "null"))) == "400"
+    expect outcome(sale.post(sale.seller, "receipts", body.replace("L-1", " "))) == "400"
+    expect outcome(sale.post(sale.seller, "receipts", body.replace("03-01", "03-02"))) == "400"
+  })
+}
+
+test "a receipt is voided once, and stays on file" {
+  with_request(sale => {
+    sale.agree([repair(1)])
+    _ = sale.post(sale.seller, "receipts", receipt([1]))
+    expect outcome(sale.post(sale.buyer, "receipts/1/void")) == "403"
+    expect outcome(sale.post(sale.coordinator, "receipts/2/void")) == "404"
+    expect outcome(sale.post(sale.coordinator, "receipts/1/void")) == "204"
+    expect outcome(sale.post(sale.seller, "receipts/1/void")) == "already_void"
+    expect sale.get("receipts").is_time_near("items.0.voided_at", 0s)
+  })
+}
