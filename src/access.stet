@@ -142,3 +142,15 @@ Receipts is tables.OfParent {
 pub fn Party.receipts(self) -> sql.Writable<Receipts> {
   Receipts.under(@deal().as_parents()).writable().under_parent(@deal_id)
 }
+
+pub type Walkthroughs {}
+
+Walkthroughs is tables.OfParent {
+  Parent = Deals
+  name = "walkthrough"
+  parent_column = "deal_id"
+}
+
+pub fn Party.walkthroughs(self) -> sql.Writable<Walkthroughs> {
+  Walkthroughs.under(@deal().as_parents()).writable().under_parent(@deal_id)
+}

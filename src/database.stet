@@ -96,5 +96,19 @@ pub Migrations is db.Schema {
           constraint trade_has_license check ((trade is null) = (license is null)))
         """,
     ),
+    db.step(
+      "create_walkthrough",
+      """
+        create table walkthrough (
+          deal_id bigint not null references deal,
+          number bigint not null,
+          done bigint[] not null,
+          not_done bigint[] not null,
+          note text not null,
+          recorded_by bigint not null references account,
+          recorded_at timestamptz not null,
+          primary key (deal_id, number))
+        """,
+    ),
   ]
 }

@@ -121,3 +121,7 @@ pub fn receipt(lines: [Int], trade: Trade? = none) -> Text {
   if trade is some(licensed) { body = body.put("trade", licensed).put("license", "L-1") }
   body.finish()
 }
+
+pub fn Sale.walk(self, done: [Int] = [], not_done: [Int] = []) -> Reply {
+  @post(@buyer, "walkthroughs", json.object().put("done", done).put("not_done", not_done).finish())
+}

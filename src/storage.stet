@@ -7,7 +7,7 @@ import ./access { Party }
 import ./rules/amendment { Amendment, Signature, Status, Terms }
 import ./rules/deal { Deal, Side }
 import ./rules/defect { Defect }
-import ./rules/evidence { Receipt }
+import ./rules/evidence { Receipt, Walkthrough }
 import ./rules/file { File }
 import ./rules/refusal { Refusal }
 
@@ -17,6 +17,7 @@ pub fn load(edit tx: Tx, party: Party) -> File {
     tx.all<Defect>("select * from {party.defects()} order by line"),
     tx.all<AmendmentRow>("select * from {party.amendments()} order by number").map(from_row),
     tx.all<Receipt>("select * from {party.receipts()} order by number"),
+    tx.all<Walkthrough>("select * from {party.walkthroughs()} order by number"),
   )
 }
 
@@ -44,6 +45,7 @@ fn save(edit tx: Tx, party: Party, before: File, after: File) {
 
   for at, was in before.receipts { tx.save(party.receipts(), was, after.receipts[at]) }
   _ = tx.insert_all(party.receipts(), after.receipts[before.receipts.size..])
+  _ = tx.insert_all(party.walkthroughs(), after.walkthroughs[before.walkthroughs.size..])
 }
 
 // ## Rows

@@ -1,16 +1,18 @@
-// The records of what was done: contractors' receipts.
+// The records of what was done: contractors' receipts and the buyer's walkthroughs.
 import json { Json }
 import server/db { Tx }
 import server/http { Created }
 import server/verbs { Verbs }
 import ./access { Party }
-import ./rules/evidence { NewReceipt, Receipt }
+import ./rules/evidence { NewReceipt, NewWalkthrough, Receipt, Walkthrough }
 import ./storage
 
 pub fn add_routes(edit router: http.Router<Text>) {
   router.change("POST /deals/:deal_id/receipts", add_receipt)
   router.query("GET /deals/:deal_id/receipts", list_receipts)
   router.change("POST /deals/:deal_id/receipts/:number/void", void_receipt)
+  router.change("POST /deals/:deal_id/walkthroughs", add_walkthrough)
+  router.query("GET /deals/:deal_id/walkthroughs", list_walkthroughs)
 }
 
 data Added is Json { number: Int }
@@ -30,4 +32,16 @@ fn list_receipts(party: Party, edit tx: Tx) -> Receipts {
 fn void_receipt(party: Party, edit tx: Tx, number: Int) {
   now = Clock.now()
   storage.change(edit tx, party, file => file.void_receipt(party.account_id, number, now))
+}
+
+fn add_walkthrough(party: Party, edit tx: Tx, new: NewWalkthrough) -> Created<Added> {
+  now = Clock.now()
+  number = storage.change(edit tx, party, file => file.add_walkthrough(party.account_id, new, now))
+  Created(Added { number })
+}
+
+data Walkthroughs is Json { items: List<Walkthrough> }
+
+fn list_walkthroughs(party: Party, edit tx: Tx) -> Walkthroughs {
+  Walkthroughs { items: storage.load(edit tx, party).walkthroughs }
 }

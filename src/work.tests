@@ -1,4 +1,5 @@
 import keys
+import tasks
 import server/scenarios
 import ./helpers { credit, outcome, receipt, repair, with_request }
 
@@ -46,5 +47,47 @@ test "a receipt is voided once, and stays on file" {
     expect outcome(sale.post(sale.coordinator, "receipts/1/void")) == "204"
     expect outcome(sale.post(sale.seller, "receipts/1/void")) == "already_void"
     expect sale.get("receipts").is_time_near("items.0.voided_at", 0s)
+  })
+}
+
+test "the buyer's agent records a walkthrough of the agreed repairs" {
+  with_request(sale => {
+    sale.agree([repair(1), credit([2], 300), repair(3)])
+    expect outcome(sale.post(sale.seller, "walkthroughs", `{"done":[1]}`)) == "403"
+    expect outcome(sale.post(sale.coordinator, "walkthroughs", `{"done":[1]}`)) == "403"
+    expect outcome(sale.walk(done: [1], not_done: [1])) == "400"
+    expect outcome(sale.walk()) == "400"
+    expect outcome(sale.walk(done: [2])) == "not_a_repair"
+    expect outcome(sale.walk(not_done: [4])) == "not_a_repair"
+
+    expect sale.walk(done: [1], not_done: [3]).int_at("number") == 1
+    expect sale.get("walkthroughs").json_at("items.0.not_done") == "[3]"
+  })
+}
+
+test "a finished repair can't be credited too, even by an offer that was made earlier" {
+  with_request(sale => {
+    sale.agree([repair(3), repair(4)])
+    _ = sale.offer(sale.seller, [credit([3, 4], 200)])
+    _ = sale.walk(done: [3], not_done: [4])
+
+    expect outcome(sale.sign(sale.buyer, 2)) == "already_repaired"
+    expect outcome(sale.offer(sale.buyer, [credit([3], 50)], counters: 2)) == "already_repaired"
+    expect outcome(sale.offer(sale.buyer, [credit([4], 150)], counters: 2)) == "201"
+  })
+}
+
+test "when a last receipt and a credit for the same repair arrive at once, only one counts" {
+  with_request(sale => {
+    sale.agree([repair(1)])
+    _ = sale.walk(done: [1])
+    _ = sale.offer(sale.seller, [credit([1], 200)])
+
+    outcomes = tasks.map_index(2, i => {
+      if i == 0 { return outcome(sale.sign(sale.buyer, 2)) }
+      outcome(sale.post(sale.coordinator, "receipts", receipt([1], :electrical)))
+    })
+
+    expect outcomes == ["204", "not_a_repair"] or outcomes == ["already_repaired", "201"]
   })
 }

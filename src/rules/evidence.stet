@@ -2,7 +2,9 @@
 import json { Json }
 import sql { Row }
 import time { Date }
-import ./defect { Lines, Trade }
+import ./defect { Defect, Line, Lines, Trade }
+
+// ## Receipts
 
 pub type Label = Text
   where not it.is_blank() and it.char_count() <= 100, "must have 1 to 100 characters"
@@ -37,3 +39,59 @@ pub data Receipt {
 
 pub Receipt is Json { writes_null = true }
 pub Receipt is Row { keyed_by = ["number"] }
+
+// Whether the defect needs a licensed trade, and no receipt of that trade's stands for it.
+pub fn lacks_trade_receipt(receipts: [Receipt], repair: Defect) -> Bool {
+  trade = repair.trade else return false
+  not receipts.any(receipt => {
+    receipt.trade == trade and receipt.voided_at is none and receipt.lines.has(repair.line)
+  })
+}
+
+// ## Walkthroughs
+
+pub type Note = Text where it.char_count() <= 2000, "can have up to 2000 characters"
+
+// The repairs that the buyer found done and not done. Others weren't looked at.
+pub data NewWalkthrough { done: Lines = [], not_done: Lines = [], note: Note = "" }
+  where done.size + not_done.size > 0, "needs a line",
+    every line in done { not not_done.has(line) }, "a line can't be both done and not done"
+
+pub NewWalkthrough is Json
+
+pub data Walkthrough {
+  number: Int,
+  done: Lines,
+  not_done: Lines,
+  note: Note,
+  recorded_by: Int,
+  recorded_at: Moment,
+}
+
+pub Walkthrough is Json
+pub Walkthrough is Row
+
+pub type Finding = not_seen | not_done | done
+pub Finding is Json
+
+// Returns what the buyer found when they last looked at this line.
+pub fn latest_finding(walkthroughs: [Walkthrough], line: Line) -> Finding {
+  // A repair is done just if one walkthrough says so, and neither it nor a later one says
+  // otherwise.
+  claim (result is :done) == any at, visit in walkthroughs {
+    visit.done.has(line)
+      and every later in at..walkthroughs.size { not walkthroughs[later].not_done.has(line) }
+  }
+
+  for visit in reverse walkthroughs {
+    if visit.not_done.has(line) { return :not_done }
+    if visit.done.has(line) { return :done }
+  }
+
+  :not_seen
+}
+
+// A receipt alone doesn't finish a repair, and the buyer's word doesn't stand in for a license.
+pub fn is_finished(repair: Defect, receipts: [Receipt], walkthroughs: [Walkthrough]) -> Bool {
+  latest_finding(walkthroughs, repair.line) is :done and not lacks_trade_receipt(receipts, repair)
+}

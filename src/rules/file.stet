@@ -4,7 +4,7 @@ import time
 import ./amendment { Amendment, Signature, Terms }
 import ./deal { Deal, Side }
 import ./defect { Defect, Line, NewDefect }
-import ./evidence { NewReceipt, Receipt }
+import ./evidence { NewReceipt, NewWalkthrough, Receipt, Walkthrough }
 import ./obligations { in_force }
 import ./refusal { Quota, Refusal }
 
@@ -13,6 +13,7 @@ pub type File {
   pub readonly defects: List<Defect>,
   pub readonly amendments: List<Amendment>,
   pub readonly receipts: List<Receipt>,
+  pub readonly walkthroughs: List<Walkthrough>,
 }
   // A defect is never removed or reworded, and keeps the trade that it was requested with.
   claim every method {
@@ -35,8 +36,9 @@ pub fn File.restore(
   take defects: List<Defect>,
   take amendments: List<Amendment>,
   take receipts: List<Receipt>,
+  take walkthroughs: List<Walkthrough>,
 ) -> File {
-  File { deal, defects, amendments, receipts }
+  File { deal, defects, amendments, receipts, walkthroughs }
 }
 
 // ## The request
@@ -111,9 +113,18 @@ pub fn File.sign(edit self, who: Int, number: Int, now: Moment) {
         and every line in was.term.lines { signed.terms.any(term => term.lines.has(line)) })
   }
 
+  // The seller doesn't take on anything new for a defect that they've already repaired.
+  claim every fixed in @defects {
+    every each in in_force(@amendments) {
+      if @is_finished(fixed) and each.covers(fixed.line) { in_force(old @amendments).has(each) }
+    }
+  }
+
   side = @agent_side(who)
   open = @find_open(number)
   if side == open.offered_by { fail Refusal.only(:other_side) }
+
+  // They were checked when they were offered, but a repair may have been finished since.
   @check_terms(open.terms)
 
   @amendments[@amendments.size - 1] = open.countersigned(Signature { account_id: who, at: now })
@@ -153,9 +164,18 @@ fn File.end_open_amendment(edit self, status: amendment.Status) {
 
 fn File.check_terms(self, terms: Terms) {
   claim if succeeds { obligations.replaces_whole(in_force(@amendments), terms) }
+  claim every each in @defects {
+    if succeeds and @is_finished(each) { not amendment.names(terms, each.line) }
+  }
 
   for term in terms {
     for line in term.lines { _ = @defect_at(line) }
+  }
+
+  for each in @defects {
+    if amendment.names(terms, each.line) and @is_finished(each) {
+      fail Refusal.already_repaired(each.line)
+    }
   }
 
   if obligations.left_behind(obligations.agreed(@amendments), terms) is some(line) {
@@ -200,6 +220,33 @@ pub fn File.void_receipt(edit self, who: Int, number: Int, now: Moment) {
 
   if receipt.voided_at is not none { fail Refusal.already_void }
   receipt.voided_at = now
+}
+
+// Returns the walkthrough's number.
+pub fn File.add_walkthrough(edit self, who: Int, new: NewWalkthrough, now: Moment) -> Int {
+  // The seller's side can't pass its own repairs.
+  claim if succeeds { who == @deal.buyer_agent_id }
+
+  if @deal.side_of(who) != :buyer { fail Refusal.only(:buyer_agent) }
+  check_quota(:walkthroughs, @walkthroughs.size + 1)
+  @check_are_repairs(new.done + new.not_done)
+
+  number = @walkthroughs.size + 1
+  @walkthroughs.push(Walkthrough {
+    number,
+    done: new.done,
+    not_done: new.not_done,
+    note: new.note,
+    recorded_by: who,
+    recorded_at: now,
+  })
+
+  number
+}
+
+// Whether the receipts and walkthroughs show that this defect has been put right.
+pub fn File.is_finished(self, repair: Defect) -> Bool {
+  evidence.is_finished(repair, @receipts, @walkthroughs)
 }
 
 fn File.check_keeps_receipts(self, who: Int) {

@@ -10,6 +10,7 @@ pub type Refusal =
   | must_counter(Int)
   | not_open
   | left_behind(Int)
+  | already_repaired(Int)
   | not_a_repair(Int)
   | work_in_future
   | already_void
@@ -22,6 +23,7 @@ pub table Quota | most: Int {
   defects       | defect.max_lines
   amendments    | 200
   receipts      | 1000
+  walkthroughs  | 200
 }
 
 pub fn Refusal.to_error(self) -> error.Error {
@@ -44,6 +46,8 @@ pub fn Refusal.to_error(self) -> error.Error {
       "line {line} shares a sum with a line that's being amended, so it needs a term too",
       code: "line_left_behind",
     )
+    :already_repaired(line) =>
+      error.conflict("line {line} has been repaired", code: "already_repaired")
     :not_a_repair(line) =>
       error.conflict("line {line} isn't an agreed repair", code: "not_a_repair")
     :work_in_future => error.with_field(error.bad_request("can't be in the future"), "completed_on")
