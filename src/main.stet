@@ -10,6 +10,7 @@ import server/db { Db }
 import server/http
 import ./access
 import ./accounts
+import ./closing
 import ./database
 import ./deals
 import ./negotiation
@@ -22,6 +23,7 @@ fn add_routes(edit router: http.Router<Text>) {
   requests.add_routes(edit router)
   negotiation.add_routes(edit router)
   work.add_routes(edit router)
+  closing.add_routes(edit router)
   router.health("/healthz", () => true)
 }
 

@@ -15,6 +15,8 @@ pub type File {
   pub readonly receipts: List<Receipt>,
   pub readonly walkthroughs: List<Walkthrough>,
 }
+  claim every at, each in @defects { each.line == at + 1 }
+
   // A defect is never removed or reworded, and keeps the trade that it was requested with.
   claim every method {
     @defects.size >= old @defects.size and @defects[..old @defects.size] == old @defects
@@ -38,6 +40,8 @@ pub fn File.restore(
   take receipts: List<Receipt>,
   take walkthroughs: List<Walkthrough>,
 ) -> File {
+  require every at, each in defects { each.line == at + 1 }
+
   File { deal, defects, amendments, receipts, walkthroughs }
 }
 
@@ -259,9 +263,7 @@ fn File.check_are_repairs(self, lines: [Line]) {
   agreed = obligations.agreed(@amendments)
   for line in lines {
     _ = @defect_at(line)
-    if obligations.for_line(agreed, line)?.term.remedy != :repair {
-      fail Refusal.not_a_repair(line)
-    }
+    if obligations.remedy(agreed, line) != :repair { fail Refusal.not_a_repair(line) }
   }
 }
 
@@ -270,7 +272,7 @@ fn File.check_are_repairs(self, lines: [Line]) {
 fn File.agent_side(self, who: Int) -> Side { @deal.side_of(who) else fail Refusal.only(:agents) }
 
 fn File.defect_at(self, line: Line) -> read Defect {
-  @defects.first_where(each => each.line == line) else fail Refusal.no_such_line(line)
+  @defects.get(line - 1) else fail Refusal.no_such_line(line)
 }
 
 fn check_quota(quota: Quota, count: Int) {

@@ -1,7 +1,7 @@
 // What the two sides have agreed. It's worked out from the amendments each time, and never stored,
 // so there's nothing else that could change it.
 import json { Json }
-import ./amendment { Amendment, Term, touches }
+import ./amendment { Amendment, Remedy, Term, touches }
 import ./defect { Line }
 
 // A term that's in force, and the number of the amendment that it's from.
@@ -75,9 +75,9 @@ pub fn agreed(amendments: [Amendment]) -> List<Obligation> {
   obligations
 }
 
-// Returns the obligation that a line is under, or none if it's undecided.
-pub fn for_line(obligations: [Obligation], line: Line) -> Obligation? {
-  obligations.first_where(each => each.covers(line))
+// Returns what's been agreed for a line, or none if it's undecided.
+pub fn remedy(obligations: [Obligation], line: Line) -> Remedy? {
+  obligations.first_where(each => each.covers(line))?.term.remedy
 }
 
 // Returns a line that `terms` would leave with nothing, by replacing just part of a credit or a

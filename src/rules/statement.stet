@@ -1,0 +1,205 @@
+// What the closing coordinator is given: where each defect stands, and the money.
+import json { Json }
+import ./amendment { Amount, Remedy, Usd }
+import ./defect { Defect, Description, Line, Lines, Trade }
+import ./evidence { Finding }
+import ./file { File }
+import ./obligations { Obligation, in_force }
+
+// An agreed repair that isn't finished, and what it still lacks.
+pub data OpenRepair {
+  line: Line,
+  description: Description,
+  trade: Trade?,
+  needs_receipt: Bool,
+  walkthrough: Finding,
+}
+
+pub OpenRepair is Json { writes_null = true }
+
+// A credit or a holdback. `amount` is for all of its lines together.
+pub data Sum is Json { amendment: Int, lines: Lines, amount: Amount }
+
+pub data Statement {
+  undecided: List<Defect>,
+  open_repairs: List<OpenRepair>,
+  repaired: List<Line>,
+  waived: List<Line>,
+  credits: List<Sum>,
+  holdbacks: List<Sum>,
+  credit_total: Usd,
+  holdback_total: Usd,
+  open_amendment: Int?,
+}
+
+pub Statement is Json { writes_null = true }
+
+pub fn of(from: File) -> Statement {
+  // Each defect is in exactly one place.
+  claim every each in from.defects { places(result, each.line) == 1 }
+
+  // A repair that needs a licensed trade is open unless a receipt of that trade's stands for it.
+  claim every each in from.defects {
+    if is_agreed(from, :repair, each.line) and each.trade is some(trade) {
+      result.open_repairs.any(open => open.line == each.line) or any receipt in from.receipts {
+        receipt.lines.has(each.line)
+          and receipt.trade == trade
+          and receipt.license is not none
+          and receipt.voided_at is none
+      }
+    }
+  }
+
+  // A defect is repaired or waived just when the agreed terms and the evidence say so.
+  claim every each in from.defects {
+    result.repaired.has(each.line)
+      == (is_agreed(from, :repair, each.line) and from.is_finished(each))
+  }
+
+  claim every each in from.defects {
+    result.waived.has(each.line) == is_agreed(from, :waive, each.line)
+  }
+
+  // The totals count each credit and holdback that's in force, once.
+  claim result.credit_total.units == cents(in_force(from.amendments), :credit)
+  claim result.holdback_total.units == cents(in_force(from.amendments), :holdback)
+
+  agreed = obligations.agreed(from.amendments)
+  undecided = defects_in(from, agreed, :undecided)
+  open_repairs = defects_in(from, agreed, :open).map(each => open_repair(from, each))
+  repaired = defects_in(from, agreed, :repaired).map(each => each.line)
+  waived = defects_in(from, agreed, :waived).map(each => each.line)
+  credits = sums(agreed, :credit)
+  holdbacks = sums(agreed, :holdback)
+
+  prove every each in from.defects {
+    open_repairs.any(open => open.line == each.line) == (state_of(from, agreed, each) is :open)
+  }
+
+  prove every each in from.defects {
+    repaired.has(each.line) == (state_of(from, agreed, each) is :repaired)
+  }
+
+  prove every each in from.defects {
+    waived.has(each.line) == (state_of(from, agreed, each) is :waived)
+  }
+
+  prove every each in from.defects {
+    credits.count(sum => sum.lines.has(each.line))
+      == (if state_of(from, agreed, each) is :credited { 1 } else { 0 })
+  } by {
+    count_of_line(agreed, :credit, each.line)
+  }
+
+  prove every each in from.defects {
+    holdbacks.count(sum => sum.lines.has(each.line))
+      == (if state_of(from, agreed, each) is :held { 1 } else { 0 })
+  } by {
+    count_of_line(agreed, :holdback, each.line)
+  }
+
+  prove every each in from.defects {
+    is_agreed(from, :repair, each.line) == (obligations.remedy(agreed, each.line) == :repair)
+  } by {
+    count_of_line(agreed, :repair, each.line)
+  }
+
+  prove every each in from.defects {
+    is_agreed(from, :waive, each.line) == (obligations.remedy(agreed, each.line) == :waive)
+  } by {
+    count_of_line(agreed, :waive, each.line)
+  }
+
+  Statement {
+    undecided,
+    open_repairs,
+    repaired,
+    waived,
+    credit_total: credits.sum(each => each.amount),
+    holdback_total: holdbacks.sum(each => each.amount),
+    credits,
+    holdbacks,
+    open_amendment: from.open_amendment()?.number,
+  }
+}
+
+type State = undecided | open | repaired | credited | held | waived
+
+fn state_of(from: File, agreed: [Obligation], requested: Defect) -> State {
+  remedy = obligations.remedy(agreed, requested.line) else return :undecided
+  match remedy {
+    :repair => if from.is_finished(requested) { :repaired } else { :open }
+    :credit => :credited
+    :holdback => :held
+    :waive => :waived
+  }
+}
+
+fn defects_in(from: File, agreed: [Obligation], state: State) -> List<Defect> {
+  claim every each in from.defects {
+    result.any(found => found.line == each.line) == (state_of(from, agreed, each) == state)
+  }
+
+  from.defects.filter(each => state_of(from, agreed, each) == state)
+}
+
+fn open_repair(from: File, repair: Defect) -> OpenRepair {
+  claim result.line == repair.line
+
+  OpenRepair {
+    line: repair.line,
+    description: repair.description,
+    trade: repair.trade,
+    needs_receipt: evidence.lacks_trade_receipt(from.receipts, repair),
+    walkthrough: evidence.latest_finding(from.walkthroughs, repair.line),
+  }
+}
+
+fn sums(agreed: [Obligation], remedy: Remedy) -> List<Sum> {
+  require remedy.is_money
+  claim every line: Line {
+    result.count(each => each.lines.has(line))
+      == agreed.count(each => each.term.remedy == remedy and each.covers(line))
+  }
+
+  claim result.sum(each => each.amount.units) == cents(agreed, remedy)
+
+  agreed.filter(each => each.term.remedy == remedy).map(each => Sum {
+    amendment: each.amendment,
+    lines: each.term.lines,
+    amount: each.term.amount else panic("a term for money has an amount"),
+  })
+}
+
+// ## Terms for the claims
+
+// How many of the statement's lists of defects have this line, plus how many of its sums do.
+spec fn places(statement: Statement, line: Line) -> Int {
+  [
+    statement.undecided.any(each => each.line == line),
+    statement.open_repairs.any(each => each.line == line),
+    statement.repaired.has(line),
+    statement.waived.has(line),
+  ].count(is_there => is_there)
+    + statement.credits.count(each => each.lines.has(line))
+    + statement.holdbacks.count(each => each.lines.has(line))
+}
+
+pub spec fn is_agreed(from: File, remedy: Remedy, line: Line) -> Bool {
+  any each in in_force(from.amendments) { each.term.remedy == remedy and each.term.lines.has(line) }
+}
+
+pub spec fn cents(agreed: [Obligation], remedy: Remedy) -> Int {
+  agreed.sum(each => {
+    if each.term.remedy == remedy and each.term.amount is some(amount) { amount.units } else { 0 }
+  })
+}
+
+// A line has at most one obligation, so the first that's found is the only one.
+proof fn count_of_line(agreed: [Obligation], remedy: Remedy, line: Line) {
+  require agreed.count(each => each.covers(line)) <= 1
+  claim agreed.count(each => each.term.remedy == remedy and each.covers(line))
+    == if obligations.remedy(agreed, line) == remedy { 1 } else { 0 }
+  claim (obligations.remedy(agreed, line) == remedy)
+    == any each in agreed { each.term.remedy == remedy and each.covers(line) }
+}
