@@ -1,6 +1,7 @@
 import keys
+import tasks
 import server/scenarios
-import ./helpers { credit, holdback, receipt, repair, waive, with_request }
+import ./helpers { credit, holdback, outcome, receipt, repair, waive, with_request }
 
 with scenarios
 with Keys, keys.KeyChecks = helpers.test_keys()
@@ -67,5 +68,66 @@ test "a repair needs the buyer's latest walkthrough to find it done" {
     shown = sale.get("statement")
     expect shown.json_at("repaired") == "[3]"
     expect shown.text_at("open_repairs.0.walkthrough") == "not_done"
+  })
+}
+
+test "unfinished work keeps a deal from closing until it's turned into agreed money" {
+  with_request(sale => {
+    sale.agree([repair(1), repair(2), repair(3)])
+    expect outcome(sale.close()) == "undecided"
+
+    sale.agree([waive(4)])
+    _ = sale.post(sale.seller, "receipts", receipt([1], :electrical))
+    _ = sale.walk(done: [1, 2], not_done: [3])
+    expect outcome(sale.close()) == "repair_open"
+
+    _ = sale.offer(sale.buyer, [holdback([2], 1500), credit([3], 80)])
+    expect outcome(sale.close(credits: 80, held: 1500)) == "amendment_open"
+
+    _ = sale.sign(sale.seller, 3)
+    expect outcome(sale.close(credits: 80, held: 1500, by: sale.seller)) == "403"
+    expect outcome(sale.close(credits: 80)) == "wrong_totals"
+    expect outcome(sale.close(held: 1500)) == "wrong_totals"
+    expect sale.buyer.client.get("/deals?closed=true").int_at("items.size") == 0
+    expect outcome(sale.close(credits: 80, held: 1500)) == "204"
+
+    expect sale.get("statement").is_time_near("closed_at", 0s)
+    expect sale.buyer.client.get("/deals?closed=true").int_at("items.size") == 1
+    expect sale.buyer.client.get("/deals?closed=false").int_at("items.size") == 0
+  })
+}
+
+test "nothing changes once a deal has closed" {
+  with_request(sale => {
+    sale.agree([repair(1), credit([2, 3, 4], 500)])
+    _ = sale.post(sale.seller, "receipts", receipt([1], :electrical))
+    _ = sale.walk(done: [1])
+    expect outcome(sale.close(credits: 500)) == "204"
+
+    final = sale.get("statement").body
+    for reply in [
+      sale.request_four(),
+      sale.offer(sale.buyer, [credit([2, 3, 4], 900)]),
+      sale.post(sale.seller, "receipts", receipt([1])),
+      sale.post(sale.seller, "receipts/1/void"),
+      sale.walk(not_done: [1]),
+      sale.close(credits: 500),
+    ] {
+      expect outcome(reply) == "closed"
+    }
+
+    expect sale.get("statement").body == final
+  })
+}
+
+test "when a deal is closed as a repair is found undone, just one of them happens" {
+  with_request(sale => {
+    sale.agree([credit([1, 2, 4], 500), repair(3)])
+    _ = sale.walk(done: [3])
+    outcomes = tasks.map_index(2, i => {
+      outcome(if i == 0 { sale.close(credits: 500) } else { sale.walk(not_done: [3]) })
+    })
+
+    expect outcomes == ["204", "closed"] or outcomes == ["repair_open", "201"]
   })
 }

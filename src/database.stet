@@ -3,6 +3,9 @@ import server/db
 import server/db_rules
 import server/idempotency_sql
 
+const deal_is_open: Literal =
+  "exists (select 1 from deal where deal.id = new.deal_id and deal.closed_at is null)"
+
 pub type Migrations {}
 
 // At startup the server runs any of these that it hasn't run before. To change a table, add a step
@@ -110,5 +113,12 @@ pub Migrations is db.Schema {
           primary key (deal_id, number))
         """,
     ),
+    db.step("add_closed_at", "alter table deal add column closed_at timestamptz"),
+    db_rules.on_update("closed_deal_is_final", "deal", "old.closed_at is null"),
+    db_rules.on_insert("no_defect_after_closing", "defect", deal_is_open),
+    db_rules.on_insert("no_amendment_after_closing", "amendment", deal_is_open),
+    db_rules.on_insert("no_receipt_after_closing", "receipt", deal_is_open),
+    db_rules.on_update("no_voiding_after_closing", "receipt", deal_is_open),
+    db_rules.on_insert("no_walkthrough_after_closing", "walkthrough", deal_is_open),
   ]
 }

@@ -44,10 +44,15 @@ fn check_people(edit tx: Tx, new: Deal) {
   }
 }
 
-data Listed is Json, Row { id: Int, deal: format.Flat<Deal> }
+data Listed is Row { id: Int, deal: format.Flat<Deal>, closed_at: Moment? }
+Listed is Json { writes_null = true }
 
-fn list_deals(caller: SignedIn<Text>, paging: owned.Wanted<100>) -> Page<Listed> {
-  db.page<Listed>(access.deals_of(caller), "id", paging.page())
+data Filter is http.Query { closed: Bool? = none }
+
+fn list_deals(caller: SignedIn<Text>, filter: Filter, paging: owned.Wanted<100>) -> Page<Listed> {
+  var rows = access.deals_of(caller)
+  if filter.closed is some(closed) { rows = rows.where("(closed_at is not null) = {closed}") }
+  db.page<Listed>(rows, "id", paging.page())
 }
 
 fn show_deal(party: Party, edit tx: Tx) -> Listed {

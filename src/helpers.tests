@@ -6,7 +6,7 @@ import server/scenarios { Reply, TestClient, as_user }
 import server/test_db
 import ./database
 import ./main
-import ./rules/amendment { Amount, Term }
+import ./rules/amendment { Amount, Term, Usd }
 import ./rules/defect { Line, Lines, Trade }
 
 const admin_token: Str = "the admin's token for tests"
@@ -124,4 +124,11 @@ pub fn receipt(lines: [Int], trade: Trade? = none) -> Text {
 
 pub fn Sale.walk(self, done: [Int] = [], not_done: [Int] = []) -> Reply {
   @post(@buyer, "walkthroughs", json.object().put("done", done).put("not_done", not_done).finish())
+}
+
+// ## Closing
+
+pub fn Sale.close(self, credits: Usd = 0, held: Usd = 0, by: Person? = none) -> Reply {
+  totals = json.object().put("credit_total", credits).put("holdback_total", held)
+  @post(by else @coordinator, "close", totals.finish())
 }

@@ -12,8 +12,10 @@ import ./rules/file { File }
 import ./rules/refusal { Refusal }
 
 pub fn load(edit tx: Tx, party: Party) -> File {
+  row = error.found(tx.find<DealRow>(party.deal(), party.deal_id))
   File.restore(
-    error.found(tx.one<Deal>("select * from {party.deal()}")),
+    row.deal,
+    row.closed_at,
     tx.all<Defect>("select * from {party.defects()} order by line"),
     tx.all<AmendmentRow>("select * from {party.amendments()} order by number").map(from_row),
     tx.all<Receipt>("select * from {party.receipts()} order by number"),
@@ -31,6 +33,7 @@ pub fn change<T: Owned>(edit tx: Tx, party: Party, action: fn(edit File) -> T fa
 }
 
 fn save(edit tx: Tx, party: Party, before: File, after: File) {
+  tx.save(party.deal(), deal_row(party, before), deal_row(party, after))
   _ = tx.insert_all(party.defects(), after.defects[before.defects.size..])
 
   // An amendment that was countered has to end before the next is added, as only one may be open.
@@ -49,6 +52,12 @@ fn save(edit tx: Tx, party: Party, before: File, after: File) {
 }
 
 // ## Rows
+
+data DealRow is Row { id: Int, deal: Deal, closed_at: Moment? }
+
+fn deal_row(party: Party, from: File) -> DealRow {
+  DealRow { id: party.deal_id, deal: from.deal, closed_at: from.closed_at }
+}
 
 data AmendmentRow {
   number: Int,

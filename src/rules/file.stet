@@ -1,15 +1,17 @@
 // A deal's file, and every action that can change it. An action takes the account that's acting as
 // `who`, and fails with a Refusal if the rules don't allow it.
 import time
-import ./amendment { Amendment, Signature, Terms }
+import ./amendment { Amendment, Signature, Terms, Usd }
 import ./deal { Deal, Side }
 import ./defect { Defect, Line, NewDefect }
 import ./evidence { NewReceipt, NewWalkthrough, Receipt, Walkthrough }
 import ./obligations { in_force }
 import ./refusal { Quota, Refusal }
+import ./statement
 
 pub type File {
   pub readonly deal: Deal,
+  pub readonly closed_at: Moment?,
   pub readonly defects: List<Defect>,
   pub readonly amendments: List<Amendment>,
   pub readonly receipts: List<Receipt>,
@@ -32,9 +34,18 @@ pub type File {
   // Nothing but the second signature changes an obligation.
   claim every method except [sign] { in_force(@amendments) == in_force(old @amendments) }
 
+  // Once the deal has closed, nothing changes.
+  claim every method {
+    if old @closed_at is not none { identical(self, old self) }
+  }
+
+  // And only `close` closes it.
+  claim every method except [close] { @closed_at == old @closed_at }
+
 // Returns a file as it was stored. Each list is in the order of its numbers, which count from 1.
 pub fn File.restore(
   take deal: Deal,
+  closed_at: Moment?,
   take defects: List<Defect>,
   take amendments: List<Amendment>,
   take receipts: List<Receipt>,
@@ -42,13 +53,14 @@ pub fn File.restore(
 ) -> File {
   require every at, each in defects { each.line == at + 1 }
 
-  File { deal, defects, amendments, receipts, walkthroughs }
+  File { deal, closed_at, defects, amendments, receipts, walkthroughs }
 }
 
 // ## The request
 
 // Adds defects to the buyer's list, and returns their line numbers.
 pub fn File.request(edit self, who: Int, new: [NewDefect], now: Moment) -> List<Int> {
+  @check_not_closed()
   if @deal.side_of(who) != :buyer { fail Refusal.only(:buyer_agent) }
   check_quota(:defects, @defects.size + new.size)
 
@@ -85,6 +97,7 @@ pub fn File.offer(edit self, who: Int, terms: Terms, counters: Int?, now: Moment
       and (made.seller_signature is none or who == @deal.seller_agent_id)
   }
 
+  @check_not_closed()
   side = @agent_side(who)
   open = @open_amendment()?.number
   if counters is not none and counters != open { fail Refusal.not_open }
@@ -124,6 +137,7 @@ pub fn File.sign(edit self, who: Int, number: Int, now: Moment) {
     }
   }
 
+  @check_not_closed()
   side = @agent_side(who)
   open = @find_open(number)
   if side == open.offered_by { fail Refusal.only(:other_side) }
@@ -141,6 +155,7 @@ pub fn File.sign(edit self, who: Int, number: Int, now: Moment) {
 
 // Turns down the other side's open amendment, without a counteroffer.
 pub fn File.decline(edit self, who: Int, number: Int) {
+  @check_not_closed()
   side = @agent_side(who)
   if side == @find_open(number).offered_by { fail Refusal.only(:other_side) }
   @end_open_amendment(:declined)
@@ -148,6 +163,7 @@ pub fn File.decline(edit self, who: Int, number: Int) {
 
 // Takes back one's own open amendment.
 pub fn File.withdraw(edit self, who: Int, number: Int) {
+  @check_not_closed()
   side = @agent_side(who)
   if side != @find_open(number).offered_by { fail Refusal.only(:offering_side) }
   @end_open_amendment(:withdrawn)
@@ -160,7 +176,7 @@ fn File.find_open(self, number: Int) -> Amendment {
 }
 
 fn File.end_open_amendment(edit self, status: amendment.Status) {
-  require status is not :agreed
+  require status is not :agreed and @closed_at is none
 
   open = @open_amendment() else return
   @amendments[@amendments.size - 1] = Amendment { ..open, status }
@@ -194,6 +210,7 @@ const furthest_ahead_of_utc = 14h
 
 // Returns the receipt's number.
 pub fn File.add_receipt(edit self, who: Int, new: NewReceipt, now: Moment) -> Int {
+  @check_not_closed()
   @check_keeps_receipts(who)
   if new.completed_on > time.date(now + furthest_ahead_of_utc) { fail Refusal.work_in_future }
   check_quota(:receipts, @receipts.size + 1)
@@ -218,6 +235,7 @@ pub fn File.add_receipt(edit self, who: Int, new: NewReceipt, now: Moment) -> In
 
 // For a receipt that was mistaken or false. It stays on file, and no longer counts.
 pub fn File.void_receipt(edit self, who: Int, number: Int, now: Moment) {
+  @check_not_closed()
   @check_keeps_receipts(who)
   edit receipt =
     @receipts.first_where(each => each.number == number) else fail Refusal.no_such_number
@@ -231,6 +249,7 @@ pub fn File.add_walkthrough(edit self, who: Int, new: NewWalkthrough, now: Momen
   // The seller's side can't pass its own repairs.
   claim if succeeds { who == @deal.buyer_agent_id }
 
+  @check_not_closed()
   if @deal.side_of(who) != :buyer { fail Refusal.only(:buyer_agent) }
   check_quota(:walkthroughs, @walkthroughs.size + 1)
   @check_are_repairs(new.done + new.not_done)
@@ -267,7 +286,47 @@ fn File.check_are_repairs(self, lines: [Line]) {
   }
 }
 
+// ## Closing
+
+// Closes the deal on the totals that the coordinator is settling with. They're refused if they
+// aren't the agreed ones, as when an amendment was signed after the statement was read.
+pub fn File.close(edit self, who: Int, credit_total: Usd, holdback_total: Usd, now: Moment) {
+  claim if fails { identical(self, old self) }
+  claim if succeeds { who == @deal.coordinator_id and @closed_at == now }
+
+  // No defect is left hanging.
+  claim every each in @defects {
+    if succeeds {
+      any agreed in in_force(@amendments) {
+        agreed.covers(each.line) and (agreed.term.remedy is not :repair or @is_finished(each))
+      }
+    }
+  }
+
+  claim if succeeds {
+    credit_total.units == statement.cents(in_force(@amendments), :credit)
+      and holdback_total.units == statement.cents(in_force(@amendments), :holdback)
+  }
+
+  @check_not_closed()
+  if who != @deal.coordinator_id { fail Refusal.only(:coordinator) }
+
+  final = statement.of(self)
+  if final.open_amendment is some(number) { fail Refusal.amendment_open(number) }
+  if final.undecided.first() is some(each) { fail Refusal.undecided(each.line) }
+  if final.open_repairs.first() is some(each) { fail Refusal.repair_open(each.line) }
+  if credit_total != final.credit_total or holdback_total != final.holdback_total {
+    fail Refusal.wrong_totals
+  }
+
+  @closed_at = now
+}
+
 // ## Checks that several actions make
+
+fn File.check_not_closed(self) {
+  if @closed_at is not none { fail Refusal.closed }
+}
 
 fn File.agent_side(self, who: Int) -> Side { @deal.side_of(who) else fail Refusal.only(:agents) }
 

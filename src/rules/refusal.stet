@@ -14,9 +14,20 @@ pub type Refusal =
   | not_a_repair(Int)
   | work_in_future
   | already_void
+  | amendment_open(Int)
+  | undecided(Int)
+  | repair_open(Int)
+  | wrong_totals
+  | closed
 
 // Who may take the action.
-pub type Allowed = agents | buyer_agent | other_side | offering_side | seller_agent_or_coordinator
+pub type Allowed =
+  | agents
+  | buyer_agent
+  | other_side
+  | offering_side
+  | seller_agent_or_coordinator
+  | coordinator
 
 // These bound the size of a file, which is read whole for each request.
 pub table Quota | most: Int {
@@ -34,6 +45,7 @@ pub fn Refusal.to_error(self) -> error.Error {
     :only(:offering_side) => error.forbidden("only the side that made the offer may do that")
     :only(:seller_agent_or_coordinator) =>
       error.forbidden("only the seller's agent or the coordinator may do that")
+    :only(:coordinator) => error.forbidden("only the coordinator may do that")
     :over_quota(quota) => error.conflict("a deal can have {quota.most} {quota}", code: "over_quota")
     :no_such_number => error.not_found()
     :no_such_line(line) => error.conflict("line {line} wasn't requested", code: "no_such_line")
@@ -52,5 +64,11 @@ pub fn Refusal.to_error(self) -> error.Error {
       error.conflict("line {line} isn't an agreed repair", code: "not_a_repair")
     :work_in_future => error.with_field(error.bad_request("can't be in the future"), "completed_on")
     :already_void => error.conflict("that receipt is already void", code: "already_void")
+    :amendment_open(number) =>
+      error.conflict("amendment {number} hasn't been answered", code: "amendment_open")
+    :undecided(line) => error.conflict("nothing is agreed for line {line}", code: "undecided")
+    :repair_open(line) => error.conflict("the repair of line {line} is open", code: "repair_open")
+    :wrong_totals => error.conflict("those aren't the statement's totals", code: "wrong_totals")
+    :closed => error.conflict("the deal has closed", code: "closed")
   }
 }

@@ -30,6 +30,7 @@ pub data Statement {
   credit_total: Usd,
   holdback_total: Usd,
   open_amendment: Int?,
+  closed_at: Moment?,
 }
 
 pub Statement is Json { writes_null = true }
@@ -48,6 +49,18 @@ pub fn of(from: File) -> Statement {
           and receipt.voided_at is none
       }
     }
+  }
+
+  // A defect is undecided just when no signed term covers it, and open just when its agreed repair
+  // isn't finished.
+  claim every each in from.defects {
+    result.undecided.any(found => found.line == each.line)
+      == not in_force(from.amendments).any(term => term.covers(each.line))
+  }
+
+  claim every each in from.defects {
+    result.open_repairs.any(open => open.line == each.line)
+      == (is_agreed(from, :repair, each.line) and not from.is_finished(each))
   }
 
   // A defect is repaired or waived just when the agreed terms and the evidence say so.
@@ -120,6 +133,7 @@ pub fn of(from: File) -> Statement {
     credits,
     holdbacks,
     open_amendment: from.open_amendment()?.number,
+    closed_at: from.closed_at,
   }
 }
 
