@@ -106,6 +106,7 @@ test "nothing changes once a deal has closed" {
 
     final = sale.get("statement").body
     for reply in [
+      sale.coordinator.client.patch(sale.path, `{"closing_on":"2027-04-15"}`),
       sale.request_four(),
       sale.offer(sale.buyer, [credit([2, 3, 4], 900)]),
       sale.post(sale.seller, "receipts", receipt([1])),

@@ -1,4 +1,4 @@
-// Opening a deal, and finding the deals that one is on.
+// Opening and revising a deal, and finding the deals that one is on.
 import error
 import format
 import json { Json }
@@ -10,11 +10,13 @@ import server/row
 import server/verbs { Verbs }
 import ./access { Office, Party }
 import ./rules/deal { Deal }
+import ./storage
 
 pub fn add_routes(edit router: http.Router<Text>) {
   router.change("POST /deals", open_deal)
   router.read("GET /deals", list_deals)
   router.query("GET /deals/:deal_id", show_deal)
+  router.change("PATCH /deals/:deal_id", revise_deal)
 }
 
 data Opened is Json, Row { id: Int }
@@ -28,6 +30,15 @@ fn open_deal(office: Office, edit tx: Tx, new: Deal) -> Created<Opened> {
       {new.coordinator_id})
     returning id
     """)))
+}
+
+fn revise_deal(party: Party, edit tx: Tx, patch: http.Patch<Deal>) {
+  current = storage.load(edit tx, party).deal
+  revised = patch.applied_to(current)
+
+  // An agent is refused below, without learning which accounts exist.
+  if party.account_id == current.coordinator_id { check_people(edit tx, revised) }
+  storage.change(edit tx, party, file => file.revise(party.account_id, revised))
 }
 
 fn check_people(edit tx: Tx, new: Deal) {

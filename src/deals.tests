@@ -1,6 +1,6 @@
 import keys
 import server/scenarios
-import ./helpers { Sale, add_person, admin, deal_body, with_server }
+import ./helpers { Sale, add_person, admin, deal_body, outcome, repair, with_request, with_server }
 
 with scenarios
 with Keys, keys.KeyChecks = helpers.test_keys()
@@ -35,5 +35,40 @@ test "the office opens a deal, with two different agents and a coordinator" {
       reply = cy.client.post("/deals", body)
       expect reply.status() == 400 and reply.text_at("field") == field
     }
+  })
+}
+
+test "the coordinator moves the closing day, which leaves an offer open" {
+  with_request(sale => {
+    _ = sale.offer(sale.seller, [repair(1)])
+    later = `{"closing_on":"2027-04-15"}`
+    expect outcome(sale.buyer.client.patch(sale.path, later)) == "403"
+    expect outcome(sale.coordinator.client.patch(sale.path, later)) == "204"
+    expect sale.buyer.client.get(sale.path).text_at("closing_on") == "2027-04-15"
+    expect outcome(sale.sign(sale.buyer, 1)) == "204"
+  })
+}
+
+test "a deal can't be given one agent for both sides, or someone who isn't an agent" {
+  with_request(sale => {
+    for id in [sale.seller.id, sale.coordinator.id, 99] {
+      expect outcome(sale.coordinator.client.patch(sale.path, "\{\"buyer_agent_id\":{id}}"))
+        == "400"
+    }
+
+    expect sale.buyer.client.get(sale.path).int_at("buyer_agent_id") == sale.buyer.id
+  })
+}
+
+test "an agent who is replaced loses the deal, and can't sign their own offer from the other side" {
+  with_request(sale => {
+    _ = sale.offer(sale.seller, [repair(1)])
+    new_agent = add_person("di", "agent")
+    moved = deal_body("1 elm Street", sale.seller.id, new_agent.id, sale.coordinator.id)
+    expect outcome(sale.coordinator.client.patch(sale.path, moved)) == "204"
+
+    expect outcome(sale.buyer.client.get(sale.path)) == "404"
+    expect outcome(sale.sign(sale.seller, 1)) == "not_open"
+    expect sale.get("amendments/1").text_at("status") == "withdrawn"
   })
 }

@@ -27,3 +27,10 @@ pub fn Deal.side_of(self, account_id: Int) -> Side? {
   if account_id == @seller_agent_id { return :seller }
   none
 }
+
+pub fn Deal.agent_for(self, side: Side) -> Int {
+  match side {
+    :buyer => @buyer_agent_id
+    :seller => @seller_agent_id
+  }
+}

@@ -56,6 +56,27 @@ pub fn File.restore(
   File { deal, closed_at, defects, amendments, receipts, walkthroughs }
 }
 
+// ## The deal
+
+// Changes the address, the closing day or the people. An agent's open offer ends with their place
+// on the deal, so nobody can be moved to the other side and sign their own offer there.
+pub fn File.revise(edit self, who: Int, revised: Deal) {
+  claim if succeeds { who == old @deal.coordinator_id and @deal == revised }
+  claim if @open_amendment() is some(open) {
+    @deal.agent_for(open.offered_by) == (old @deal).agent_for(open.offered_by)
+  }
+
+  @check_not_closed()
+  if who != @deal.coordinator_id { fail Refusal.only(:coordinator) }
+
+  if @open_amendment()?.offered_by is some(side)
+      and revised.agent_for(side) != @deal.agent_for(side) {
+    @end_open_amendment(:withdrawn)
+  }
+
+  @deal = revised
+}
+
 // ## The request
 
 // Adds defects to the buyer's list, and returns their line numbers.
