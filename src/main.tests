@@ -1,0 +1,73 @@
+// Tests of every route at once, including any that are added later.
+import keys
+import server/access_test { Customer }
+import server/request_search
+import server/scenarios
+import server/test_db
+import ./helpers { Sale, credit, holdback, receipt, repair, waive, with_server }
+
+with scenarios
+with Keys, keys.KeyChecks = helpers.test_keys()
+
+// A customer is one deal's three people. The deal has been through each kind of step.
+fn set_up_deal(name: Str) -> Customer {
+  sale = Sale(name)
+  _ = sale.request_four()
+  _ = sale.offer(sale.seller, [waive(1)])
+  _ = sale.post(sale.buyer, "amendments/1/decline")
+  _ = sale.offer(sale.buyer, [repair(4)])
+  _ = sale.post(sale.buyer, "amendments/2/withdraw")
+  sale.agree([repair(1), repair(2), credit([3, 4], 100)])
+  _ = sale.post(sale.seller, "receipts", receipt([1, 2], :plumbing))
+  _ = sale.post(sale.seller, "receipts/1/void")
+  _ = sale.post(sale.seller, "receipts", receipt([1], :electrical))
+  _ = sale.walk(not_done: [1, 2])
+  _ = sale.walk(done: [1, 2])
+  _ = sale.offer(sale.buyer, [holdback([2], 500)])
+
+  // A second deal, which has closed.
+  body = helpers.deal_body("2 {name} Street", sale.buyer.id, sale.seller.id, sale.coordinator.id)
+  id = sale.coordinator.client.post("/deals", body).int_at("id")
+  _ = Sale { ..copy sale, path: "/deals/{id}" }.close()
+
+  (buyer, seller, coordinator) = (sale.buyer.client, sale.seller.client, sale.coordinator.client)
+  Customer {
+    people: [coordinator, buyer, seller],
+    never_changes: [
+      ([buyer, seller], "select * from deal"),
+      ([seller, coordinator], "select * from defect"),
+      ([seller, coordinator], "select * from walkthrough"),
+      ([buyer], "select * from receipt"),
+      ([coordinator], "select * from amendment where status = 'agreed'"),
+    ],
+  }
+}
+
+test "each route keeps deals apart, and each person to their part" {
+  set_time_limit(5m)
+  access_test.run(with_server, set_up_deal, read_rows: test_db.rows, except: [
+    :untested("/accounts/*"),  // These are the whole brokerage's. accounts.tests has them.
+
+    // Any of the brokerage's people may be put on a deal.
+    :shared_input("POST /deals", "buyer_agent_id"),
+    :shared_input("POST /deals", "seller_agent_id"),
+    :shared_input("POST /deals", "coordinator_id"),
+    :shared_input("PATCH /deals/:deal_id", "buyer_agent_id"),
+    :shared_input("PATCH /deals/:deal_id", "seller_agent_id"),
+    :shared_input("PATCH /deals/:deal_id", "coordinator_id"),
+  ])
+}
+
+// A run takes up to a minute, so trying all 128 of the search's seeds would take too long.
+type Seed = request_search.Seed where it < 2
+
+test "no sequence of requests breaks a rule or gets a 500" (seed: Seed) {
+  set_time_limit(5m)
+  request_search.run(
+    with_server,
+    seed,
+    set_up_deal,
+    except: ["POST /accounts", "POST /accounts/:id/token"],
+    requests: 100,
+  )
+}
