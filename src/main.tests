@@ -12,6 +12,7 @@ with Keys, keys.KeyChecks = helpers.test_keys()
 // A customer is one deal's three people. The deal has been through each kind of step.
 fn set_up_deal(name: Str) -> Customer {
   sale = Sale(name)
+  _ = sale.coordinator.client.patch(sale.path, `{"closing_on":"2027-04-15"}`)
   _ = sale.request_four()
   _ = sale.offer(sale.seller, [waive(1)])
   _ = sale.post(sale.buyer, "amendments/1/decline")

@@ -33,7 +33,7 @@ pub type Allowed =
 pub table Quota | most: Int {
   defects       | defect.max_lines
   amendments    | 200
-  receipts      | 1000
+  receipts      | 500
   walkthroughs  | 200
 }
 

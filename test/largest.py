@@ -1,0 +1,57 @@
+#!/usr/bin/env python3
+"""Fills one deal to every quota with the longest texts, and then reads and closes it."""
+from service import call, ok, open_deal, server
+
+LINES = list(range(1, 201))
+WIDE = "\N{HOUSE BUILDING}"  # It's 12 bytes once it's escaped.
+MOST_MONEY = 100_000_000
+
+
+def fill(token, path, body, quota):
+    for _ in range(quota):
+        ok(token, "POST", path, body)
+    status, reply = call(token, "POST", path, body)
+    assert (status, reply["code"]) == (409, "over_quota"), reply
+
+
+def agree(terms):
+    number = ok(seller, "POST", f"{deal}/amendments", {"terms": terms})["number"]
+    ok(buyer, "POST", f"{deal}/amendments/{number}/sign")
+
+
+with server():
+    deal, buyer, seller, coordinator = open_deal()
+    defects = [{"description": WIDE * 500, "trade": "general_contracting"} for _ in LINES]
+    fill(buyer, f"{deal}/defects", {"defects": defects}, 1)
+
+    repairs = [{"remedy": "repair", "lines": [line]} for line in LINES]
+    agree(repairs)
+
+    fill(buyer, f"{deal}/walkthroughs", {"done": LINES, "note": WIDE * 2000}, 200)
+    receipt = {
+        "contractor": WIDE * 100,
+        "trade": "plumbing",
+        "license": WIDE * 100,
+        "invoice": WIDE * 100,
+        "completed_on": "2020-01-01",
+        "lines": LINES,
+    }
+    fill(seller, f"{deal}/receipts", receipt, 500)
+
+    # These cost the most to read, so they're added last.
+    for _ in range(198):
+        agree(repairs)
+
+    ok(coordinator, "POST", f"{deal}/receipts/500/void")
+
+    # Every receipt is from the wrong trade.
+    assert len(ok(coordinator, "GET", f"{deal}/statement")["open_repairs"]) == 200
+
+    credits = [{"remedy": "credit", "lines": [line], "amount": MOST_MONEY} for line in LINES]
+    agree(credits)
+    fill(buyer, f"{deal}/amendments", {"terms": credits}, 0)
+
+    for part, size in [("defects", 200), ("amendments", 200), ("walkthroughs", 200), ("receipts", 500)]:
+        assert len(ok(coordinator, "GET", f"{deal}/{part}")["items"]) == size
+
+    ok(coordinator, "POST", f"{deal}/close", {"credit_total": 200 * MOST_MONEY, "holdback_total": 0})

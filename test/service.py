@@ -1,0 +1,68 @@
+"""Starts the built program and calls it, for the scripts beside this file."""
+import contextlib
+import json
+import os
+import subprocess
+import time
+import urllib.error
+import urllib.request
+
+ADMIN = "the-admin-token-for-scripts"
+PORT = int(os.environ["PORT"])
+
+
+def call(token, method, path, body=None, port=PORT):
+    """Returns the reply's status and its JSON."""
+    request = urllib.request.Request(
+        f"http://127.0.0.1:{port}{path}",
+        method=method,
+        data=None if body is None else json.dumps(body).encode(),
+        headers={"authorization": f"Bearer {token}", "content-type": "application/json"},
+    )
+    try:
+        reply = urllib.request.urlopen(request, timeout=60)
+    except urllib.error.HTTPError as refusal:
+        reply = refusal
+    return reply.status, json.loads(reply.read() or "null")
+
+
+def ok(token, method, path, body=None, port=PORT):
+    status, reply = call(token, method, path, body, port)
+    assert status < 300, (method, path, status, reply)
+    return reply
+
+
+@contextlib.contextmanager
+def server(port=PORT):
+    settings = dict(os.environ, PORT=str(port), ADMIN_TOKEN=ADMIN)
+    with open(f"server-{port}.log", "w") as log:
+        process = subprocess.Popen([os.environ["PROGRAM"]], env=settings, stdout=log, stderr=log)
+    try:
+        deadline = time.monotonic() + 60
+        while True:
+            try:
+                urllib.request.urlopen(f"http://127.0.0.1:{port}/healthz", timeout=5)
+                break
+            except OSError:
+                assert process.poll() is None and time.monotonic() < deadline, "it didn't start"
+                time.sleep(0.1)
+        yield
+    finally:
+        process.terminate()
+        process.wait()
+
+
+def open_deal():
+    """Returns a new deal's path, and the tokens of its buyer's agent, seller's agent and coordinator."""
+    buyer, seller, coordinator = (
+        ok(ADMIN, "POST", "/accounts", {"name": role, "role": role})
+        for role in ("agent", "agent", "coordinator")
+    )
+    deal = ok(coordinator["token"], "POST", "/deals", {
+        "address": "1 Elm Street",
+        "closing_on": "2027-03-31",
+        "buyer_agent_id": buyer["id"],
+        "seller_agent_id": seller["id"],
+        "coordinator_id": coordinator["id"],
+    })
+    return f"/deals/{deal['id']}", buyer["token"], seller["token"], coordinator["token"]

@@ -1,0 +1,61 @@
+#!/usr/bin/env python3
+"""Races two copies of the server on one database, and then reads the results from a third."""
+from concurrent.futures import ThreadPoolExecutor
+
+from service import PORT, call, ok, open_deal, server
+
+RECEIPT = {
+    "contractor": "Bright Electric",
+    "trade": "electrical",
+    "license": "E-1",
+    "invoice": "1",
+    "completed_on": "2020-01-01",
+    "lines": [1],
+}
+
+
+def at_once(requests):
+    """Sends each (token, path, body) to the copies in turn, and returns their replies."""
+    with ThreadPoolExecutor(len(requests)) as pool:
+        sent = [
+            pool.submit(call, token, "POST", path, body, PORT + at % 2)
+            for at, (token, path, body) in enumerate(requests)
+        ]
+        return [each.result() for each in sent]
+
+
+def agree_on_repair():
+    deal, buyer, seller, coordinator = open_deal()
+    ok(buyer, "POST", f"{deal}/defects", {"defects": [{"description": "Panel", "trade": "electrical"}]})
+    ok(seller, "POST", f"{deal}/amendments", {"terms": [{"remedy": "repair", "lines": [1]}]})
+    ok(buyer, "POST", f"{deal}/amendments/1/sign")
+    return deal, buyer, seller, coordinator
+
+
+def race_repair_and_credit(_):
+    deal, buyer, seller, coordinator = agree_on_repair()
+    ok(buyer, "POST", f"{deal}/walkthroughs", {"done": [1]})
+    ok(seller, "POST", f"{deal}/amendments", {"terms": [{"remedy": "credit", "lines": [1], "amount": 250}]})
+    (signed, _), (filed, _) = at_once([
+        (buyer, f"{deal}/amendments/2/sign", None),
+        (seller, f"{deal}/receipts", RECEIPT),
+    ])
+    assert (signed, filed) in [(204, 409), (409, 201)], (signed, filed)
+    return deal, coordinator, signed == 204
+
+
+with server(PORT), server(PORT + 1):
+    with ThreadPoolExecutor(8) as deals:
+        results = list(deals.map(race_repair_and_credit, range(40)))
+
+    # Receipts that arrive together are all kept, each under a number of its own.
+    deal, _, seller, _ = agree_on_repair()
+    replies = at_once([(seller, f"{deal}/receipts", RECEIPT)] * 16)
+    assert [status for status, _ in replies] == [201] * 16, replies
+    assert sorted(reply["number"] for _, reply in replies) == list(range(1, 17))
+
+with server():
+    for deal, coordinator, is_credited in results:
+        statement = ok(coordinator, "GET", f"{deal}/statement")
+        found = (statement["credit_total"], statement["repaired"])
+        assert found == ((250, []) if is_credited else (0, [1])), statement
