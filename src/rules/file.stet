@@ -290,6 +290,14 @@ pub fn File.add_walkthrough(edit self, who: Int, new: NewWalkthrough, now: Momen
 
 // Whether the receipts and walkthroughs show that this defect has been put right.
 pub fn File.is_finished(self, repair: Defect) -> Bool {
+  claim result
+    == (evidence.latest_finding(@walkthroughs, repair.line) is :done
+      and (repair.trade is none or any receipt in @receipts {
+        receipt.trade == repair.trade
+          and receipt.lines.has(repair.line)
+          and receipt.voided_at is none
+      }))
+
   evidence.is_finished(repair, @receipts, @walkthroughs)
 }
 

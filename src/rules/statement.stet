@@ -73,9 +73,18 @@ pub fn of(from: File) -> Statement {
     result.waived.has(each.line) == is_agreed(from, :waive, each.line)
   }
 
+  // And so is one that's credited or held for.
+  claim every each in from.defects {
+    result.credits.any(sum => sum.lines.has(each.line)) == is_agreed(from, :credit, each.line)
+      and result.holdbacks.any(sum => sum.lines.has(each.line))
+        == is_agreed(from, :holdback, each.line)
+  }
+
   // The totals count each credit and holdback that's in force, once.
   claim result.credit_total.units == cents(in_force(from.amendments), :credit)
   claim result.holdback_total.units == cents(in_force(from.amendments), :holdback)
+  claim result.credit_total == result.credits.sum(each => each.amount)
+  claim result.holdback_total == result.holdbacks.sum(each => each.amount)
 
   agreed = obligations.agreed(from.amendments)
   undecided = defects_in(from, agreed, :undecided)
@@ -121,6 +130,18 @@ pub fn of(from: File) -> Statement {
     is_agreed(from, :waive, each.line) == (obligations.remedy(agreed, each.line) == :waive)
   } by {
     count_of_line(agreed, :waive, each.line)
+  }
+
+  prove every each in from.defects {
+    is_agreed(from, :credit, each.line) == (obligations.remedy(agreed, each.line) == :credit)
+  } by {
+    count_of_line(agreed, :credit, each.line)
+  }
+
+  prove every each in from.defects {
+    is_agreed(from, :holdback, each.line) == (obligations.remedy(agreed, each.line) == :holdback)
+  } by {
+    count_of_line(agreed, :holdback, each.line)
   }
 
   Statement {
