@@ -167,8 +167,6 @@ pub fn File.sign(edit self, who: Int, number: Int, now: Moment) {
   @check_terms(open.terms)
 
   @amendments[@amendments.size - 1] = open.countersigned(Signature { account_id: who, at: now })
-  prove @amendments[..@amendments.size - 1] == (old @amendments)[..@amendments.size - 1]
-  prove in_force(old @amendments) == in_force(@amendments[..@amendments.size - 1])
   prove every was in in_force(old @amendments) {
     in_force(@amendments).has(was) or amendment.touches(open.terms, was.term)
   }

@@ -64,9 +64,7 @@ pub fn agreed(amendments: [Amendment]) -> List<Obligation> {
   claim result == in_force(amendments)
 
   var obligations = List<Obligation>()
-  for at, next in amendments {
-    invariant obligations == in_force(amendments[..at])
-
+  for next in amendments {
     if not next.is_signed_by_both() { continue }
     obligations.retain(each => not touches(next.terms, each.term))
     obligations.append(next.terms.map(term => Obligation { amendment: next.number, term }))

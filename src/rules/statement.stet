@@ -94,6 +94,7 @@ pub fn of(from: File) -> Statement {
   credits = sums(agreed, :credit)
   holdbacks = sums(agreed, :holdback)
 
+  // Each list has just the defects that are in one state.
   prove every each in from.defects {
     open_repairs.any(open => open.line == each.line) == (state_of(from, agreed, each) is :open)
   }
@@ -120,28 +121,11 @@ pub fn of(from: File) -> Statement {
     count_of_line(agreed, :holdback, each.line)
   }
 
-  prove every each in from.defects {
-    is_agreed(from, :repair, each.line) == (obligations.remedy(agreed, each.line) == :repair)
+  // And the remedy that a state goes by is the only one agreed for that line.
+  prove every line: Line, remedy: Remedy {
+    is_agreed(from, remedy, line) == (obligations.remedy(agreed, line) == remedy)
   } by {
-    count_of_line(agreed, :repair, each.line)
-  }
-
-  prove every each in from.defects {
-    is_agreed(from, :waive, each.line) == (obligations.remedy(agreed, each.line) == :waive)
-  } by {
-    count_of_line(agreed, :waive, each.line)
-  }
-
-  prove every each in from.defects {
-    is_agreed(from, :credit, each.line) == (obligations.remedy(agreed, each.line) == :credit)
-  } by {
-    count_of_line(agreed, :credit, each.line)
-  }
-
-  prove every each in from.defects {
-    is_agreed(from, :holdback, each.line) == (obligations.remedy(agreed, each.line) == :holdback)
-  } by {
-    count_of_line(agreed, :holdback, each.line)
+    count_of_line(agreed, remedy, line)
   }
 
   Statement {
