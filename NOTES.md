@@ -22,3 +22,25 @@ SPEC.md leaves these open. Each has the answer that the service gives today.
    credit that was replaced doesn't count.
 5. A deal doesn't close with a defect left hanging, and nothing in it changes once it has closed.
 6. Only a deal's two agents and its coordinator can see it or act on it.
+
+## Other rules
+- One agent can't act for both sides of a deal.
+- One amendment is open at a time. A new one, from either side, has to name it, and ends it.
+- An amendment changes only the lines that it names. If one of them shares a credit or a holdback
+  with others, it has to name those too, and the old sum is dropped whole.
+- A repair or a waiver is for one line. A credit or a holdback may be for several, and is from $0.01
+  to $100,000,000.
+- An amendment can't be offered or signed while one of its lines counts as repaired.
+- A repair that needs no licensed trade needs no receipt. Every repair needs the buyer's walkthrough.
+- A receipt or a walkthrough can name only lines whose agreed term is a repair. It goes on counting
+  if the line is amended and later becomes a repair again.
+- Until closing, a later walkthrough or a voided receipt can reopen a repair. A walkthrough doesn't
+  void a receipt, so a contractor who comes back to finish needs no new one.
+- A receipt can't be dated after today's date in the furthest-ahead time zone.
+- The buyer's agent may add defects until closing. None is edited or removed, so a mistaken one is
+  waived by amendment, and requested again.
+- The closing day is only for information. Nothing expires, and a deal may close before or after it.
+- A deal can't close while an amendment is open.
+- Replacing an agent withdraws their open offer. What they've already agreed or recorded stands.
+- The admin can't read a deal with the admin's token, but can issue anyone's token.
+- A deal can have 200 defects, 200 amendments, 200 walkthroughs and 500 receipts.

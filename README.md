@@ -1,3 +1,118 @@
 # Repairs Before Closing Day
 
-An HTTP service on Postgres that follows a home inspection's repair requests to closing day.
+A brokerage's HTTP service, on Postgres, that follows a home inspection's repair requests to closing
+day. The buyer's agent lists the defects, and the two agents exchange numbered amendments until both
+sign one. Receipts and the buyer's walkthrough then show what was done, and a further amendment
+turns unfinished work into a credit or held money. The closing coordinator gets the open repairs,
+the credits and the money to hold back. NOTES.md has the finer rules, and the open questions.
+
+## Running it
+`stet build` writes the program to tmp/main. It needs Postgres 14 or later, and creates its tables.
+
+    export ADMIN_TOKEN=$(openssl rand -hex 16)
+    DATABASE_URL=postgres://user:password@localhost/repairs tmp/main
+
+It listens on 127.0.0.1:8080, unless you set `HOST` and `PORT`. To try it on a development database
+that needs no setting up, run `kit/bin/with-database tmp/main`.
+
+## An example
+With the server running on an empty database, and the same `ADMIN_TOKEN` set:
+
+```sh
+get() { curl -s "127.0.0.1:8080$2" -H "Authorization: Bearer $1"; }
+post() { curl -s "127.0.0.1:8080$2" -H "Authorization: Bearer $1" --json "${3:-}"; }
+token() { sed 's/.*"token":"\([^"]*\)".*/\1/'; }
+
+buyer=$(post $ADMIN_TOKEN /accounts '{"name": "Ann", "role": "agent"}' | token)
+seller=$(post $ADMIN_TOKEN /accounts '{"name": "Bo", "role": "agent"}' | token)
+closer=$(post $ADMIN_TOKEN /accounts '{"name": "Cy", "role": "coordinator"}' | token)
+post $closer /deals '{"address": "12 Elm Street", "closing_on": "2027-03-31",
+  "buyer_agent_id": 1, "seller_agent_id": 2, "coordinator_id": 3}'
+
+post $buyer /deals/1/defects '{"defects": [
+  {"description": "Double-tapped breaker", "trade": "electrical"},
+  {"description": "Water heater leaks", "trade": "plumbing"},
+  {"description": "Torn screen"}, {"description": "Gate sags"}, {"description": "Worn carpet"}]}'
+
+# The seller will make two repairs, offers one credit for two more lines, and refuses the last.
+post $seller /deals/1/amendments '{"terms": [
+  {"remedy": "repair", "lines": [1]}, {"remedy": "repair", "lines": [2]},
+  {"remedy": "credit", "lines": [3, 4], "amount": 250}, {"remedy": "waive", "lines": [5]}]}'
+post $buyer /deals/1/amendments/1/sign
+
+# The breaker is fixed, but the water heater isn't, so they agree to hold money back for it.
+post $seller /deals/1/receipts '{"contractor": "Bright Electric", "trade": "electrical",
+  "license": "E-40117", "invoice": "2291", "completed_on": "2027-01-05", "lines": [1]}'
+post $buyer /deals/1/walkthroughs '{"done": [1], "not_done": [2], "note": "The pan is still wet."}'
+post $buyer /deals/1/amendments '{"terms": [{"remedy": "holdback", "lines": [2], "amount": 1800}]}'
+post $seller /deals/1/amendments/2/sign
+
+get $closer /deals/1/statement
+post $closer /deals/1/close '{"credit_total": 250, "holdback_total": 1800}'
+```
+
+The statement is:
+
+```json
+{"undecided": [], "open_repairs": [], "repaired": [1], "waived": [5],
+ "credits": [{"amendment": 1, "lines": [3, 4], "amount": 250.00}],
+ "holdbacks": [{"amendment": 2, "lines": [2], "amount": 1800.00}],
+ "credit_total": 250.00, "holdback_total": 1800.00, "open_amendment": null, "closed_at": null}
+```
+
+While a repair is open, its entry says whether it `needs_receipt`, and whether the `walkthrough`
+found it `done` or `not_done`, or it's `not_seen`.
+
+## Routes
+| Route | Who | What it does |
+|-|-|-|
+| `POST /accounts` | Admin | Adds an `agent` or a `coordinator`, and shows their token once |
+| `POST /accounts/:id/token` | Admin | Replaces a token, which also shuts out someone who has left |
+| `GET /accounts` | Admin, coordinators | Lists the accounts |
+| `POST /deals` | Admin, coordinators | Opens a deal |
+| `GET /deals` | Agents, coordinators | Lists the caller's deals. `?closed=false` leaves out closed ones |
+| `GET /healthz` | Anyone | Says whether it's up |
+
+Those two lists come 100 at a time, so pass a reply's `next` as `?after=`. The other routes are under
+`/deals/:id`, and are a 404 to all but that deal's three people.
+
+| Route | Who | What it does |
+|-|-|-|
+| `GET` the deal, `/defects`, `/amendments`, `/amendments/:n`, `/receipts`, `/walkthroughs`, `/statement` | All three | Shows it |
+| `PATCH` the deal | Coordinator | Changes the address, the closing day or the people |
+| `POST /defects` | Buyer's agent | Adds lines to the request |
+| `POST /amendments` | Either agent | Offers and signs terms. A counteroffer has `"counters": n` |
+| `POST /amendments/:n/sign`, `/decline` | The other agent | Answers the open amendment |
+| `POST /amendments/:n/withdraw` | The agent who offered it | Takes it back |
+| `POST /receipts`, `/receipts/:n/void` | Seller's agent, coordinator | Files a receipt, or voids it |
+| `POST /walkthroughs` | Buyer's agent | Records which repairs are done |
+| `POST /close` | Coordinator | Closes the deal, on the statement's two totals |
+
+A `trade` is one of asbestos, chimney, electrical, gas, general_contracting, hvac, lead, mold,
+pest_control, plumbing, pool, radon, roofing, septic, structural and well. Amounts are in dollars,
+exact to the cent. A refusal has an `error` sentence, and one by a deal's rules is a 409 with a
+`code`. To retry a write safely, send it with an `Idempotency-Key` header.
+
+## What's proved, and what's tested
+These are proved of the code in src/rules/, for every deal:
+- The obligations are exactly the terms that both sides signed and haven't since replaced. Only
+  signing changes them, and that takes the agent of the side that didn't make the offer. An agent's
+  offer can carry only their own side's signature.
+- An amendment's terms never change, and no obligation ends unless each of its lines gets a new one.
+- On the statement, each defect is in exactly one place: undecided, an open repair, repaired, waived,
+  one credit or one holdback. That's the place that its signed term calls for.
+- An agreed repair counts as repaired just when the latest walkthrough to name it found it done and,
+  if it needs a trade, there's a receipt of that trade's for it that isn't void. Only the buyer's
+  agent records a walkthrough.
+- Signing adds no obligation for a defect that counts as repaired.
+- The two totals count each credit and holdback that's in force once.
+- A deal closes only when every defect has ended, and only on those totals. Then no action changes it.
+
+These are only tested: that fair actions are accepted, the other checks of who may do what, keeping
+deals apart, the details of an open repair, and all of the HTTP, JSON and SQL. The tests compare
+generated histories with a plain model, race requests within one server and across two, retry an
+offer after crashes, and fill a deal to every quota.
+
+These are checked at run time: the form of each request, and of each row as it's read. The database
+also refuses an agreed amendment that lacks two different signers, a change to an amendment that's no
+longer open, and additions to a closed deal.
