@@ -114,6 +114,8 @@ pub fn File.offer(edit self, who: Int, terms: Terms, counters: Int?, now: Moment
     @amendments.last() is some(made)
       and made.number == result
       and made.terms == terms
+      and who
+        == (if made.offered_by is :buyer { @deal.buyer_agent_id } else { @deal.seller_agent_id })
       and (made.buyer_signature is none or who == @deal.buyer_agent_id)
       and (made.seller_signature is none or who == @deal.seller_agent_id)
   }
@@ -142,6 +144,13 @@ pub fn File.sign(edit self, who: Int, number: Int, now: Moment) {
       and open.number == number
       and who
         == (if open.offered_by is :buyer { @deal.seller_agent_id } else { @deal.buyer_agent_id })
+  }
+
+  // That amendment is then signed by both, and no other is added or changed.
+  claim if succeeds {
+    @amendments.last() is some(signed)
+      and signed.is_signed_by_both()
+      and @amendments == (old @amendments)[..old @amendments.size - 1] + [signed]
   }
 
   // Nobody loses an obligation unless the amendment says what becomes of each of its lines.
