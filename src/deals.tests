@@ -72,3 +72,13 @@ test "an agent who is replaced loses the deal, and can't sign their own offer fr
     expect sale.get("amendments/1").text_at("status") == "withdrawn"
   })
 }
+
+// The access test can't tell a deal's id from an account's on this route, so it leaves it out.
+test "a coordinator can't revise another's deal" {
+  with_server(() => {
+    (sale, other) = (Sale("elm"), Sale("oak"))
+    takeover = deal_body("1 elm Street", sale.buyer.id, sale.seller.id, other.coordinator.id)
+    expect outcome(other.coordinator.client.patch(sale.path, takeover)) == "404"
+    expect sale.buyer.client.get(sale.path).int_at("coordinator_id") == sale.coordinator.id
+  })
+}
