@@ -1,21 +1,10 @@
 // The database's own rules, which also hold against other programs.
 import keys
-import sql
-import server/db { Db }
 import server/scenarios
-import server/test_db
-import ./helpers { repair, waive, with_request }
+import ./helpers { is_refused, repair, waive, with_request }
 
 with scenarios
 with Keys, keys.KeyChecks = helpers.test_keys()
-
-fn is_refused(write: sql.Statement) -> Bool {
-  with db.Pool = db.new_pool(), Db = test_db.of_scene() {
-    db.transaction(tx => tx.execute(write)) catch _ { return true }
-  }
-
-  false
-}
 
 test "an amendment needs two signers to be agreed, and is then final" {
   with_request(sale => {

@@ -1,7 +1,8 @@
 // What the scenes share. Each runs main beside a new database, on a simulated network and clock.
 import json { Json }
 import keys { FakeKeys }
-import server/db { Schema }
+import sql
+import server/db { Db, Schema }
 import server/scenarios { Reply, TestClient, as_user }
 import server/test_db
 import ./database
@@ -85,6 +86,15 @@ pub fn with_request(scene: fn(Sale)) {
 // A conflict's code, or else the status.
 pub fn outcome(reply: Reply) -> Text {
   if reply.status() == 409 { reply.text_at("code") } else { "{reply.status()}" }
+}
+
+// Writes straight to the database, as another program might.
+pub fn is_refused(write: sql.Statement) -> Bool {
+  with db.Pool = db.new_pool(), Db = test_db.of_scene() {
+    db.transaction(tx => tx.execute(write)) catch _ { return true }
+  }
+
+  false
 }
 
 // ## Amendments

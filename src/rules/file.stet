@@ -17,7 +17,14 @@ pub type File {
   pub readonly receipts: List<Receipt>,
   pub readonly walkthroughs: List<Walkthrough>,
 }
+  // Each list is in the order of its numbers, so the last in a list is the latest.
   claim every at, each in @defects { each.line == at + 1 }
+  claim every at, each in @amendments { each.number == at + 1 }
+  claim every at, each in @receipts { each.number == at + 1 }
+  claim every at, each in @walkthroughs { each.number == at + 1 }
+
+  // Only the latest amendment can be open.
+  claim every at, each in @amendments { each.status is not :offered or at == @amendments.size - 1 }
 
   // A defect is never removed or reworded, and keeps the trade that it was requested with.
   claim every method {
@@ -52,6 +59,10 @@ pub fn File.restore(
   take walkthroughs: List<Walkthrough>,
 ) -> File {
   require every at, each in defects { each.line == at + 1 }
+  require every at, each in amendments { each.number == at + 1 }
+  require every at, each in receipts { each.number == at + 1 }
+  require every at, each in walkthroughs { each.number == at + 1 }
+  require every at, each in amendments { each.status is not :offered or at == amendments.size - 1 }
 
   File { deal, closed_at, defects, amendments, receipts, walkthroughs }
 }
@@ -100,8 +111,9 @@ pub fn File.request(edit self, who: Int, new: [NewDefect], now: Moment) -> List<
 
 // ## Amendments
 
-// Only the latest amendment can be open, since a new one has to counter it.
 pub fn File.open_amendment(self) -> Amendment? {
+  claim (result is none) == @amendments.all(each => each.status is not :offered)
+
   last = try @amendments.last()
   if last.status is :offered { last } else { none }
 }
