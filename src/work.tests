@@ -50,6 +50,37 @@ test "a receipt is voided once, and stays on file" {
   })
 }
 
+test "voiding a false receipt reopens its repair, and leaves later receipts standing" {
+  with_request(sale => {
+    sale.agree([repair(1), repair(2)])
+    _ = sale.post(sale.seller, "receipts", receipt([1], :electrical))
+    _ = sale.post(sale.seller, "receipts", receipt([2], :plumbing))
+    _ = sale.walk(done: [1, 2])
+
+    expect outcome(sale.post(sale.coordinator, "receipts/1/void")) == "204"
+    expect sale.get("statement").json_at("repaired") == "[2]"
+    expect sale.get("receipts").json_at("items.1.voided_at") == "null"
+  })
+}
+
+test "a receipt and a walkthrough are read back as they were sent, in their sender's name" {
+  with_request(sale => {
+    sale.agree([repair(1), repair(3), repair(4)])
+    paper = `"contractor":"Bright Electric","trade":"electrical","license":"E-40117",`
+      + `"invoice":"2291","completed_on":"2027-02-26","lines":[4,1]`
+
+    _ = sale.post(sale.seller, "receipts", "\{{paper}}")
+    expect sale.get("receipts").contains("\"number\":1,{paper},\"filed_by\":{sale.seller.id},")
+    expect sale.get("receipts").is_time_near("items.0.filed_at", 0s)
+
+    visit = `"done":[4,1],"not_done":[3],"note":"Still torn."`
+    _ = sale.post(sale.buyer, "walkthroughs", "\{{visit}}")
+    listed = sale.get("walkthroughs")
+    expect listed.contains("\"number\":1,{visit},\"recorded_by\":{sale.buyer.id},")
+    expect listed.is_time_near("items.0.recorded_at", 0s)
+  })
+}
+
 test "the buyer's agent records a walkthrough of the agreed repairs" {
   with_request(sale => {
     sale.agree([repair(1), credit([2], 300), repair(3)])

@@ -40,6 +40,15 @@ pub data Receipt {
 pub Receipt is Json { writes_null = true }
 pub Receipt is Row { keyed_by = ["number"] }
 
+pub spec fn Receipt.is_copy_of(self, sent: NewReceipt) -> Bool {
+  @contractor == sent.contractor
+    and @trade == sent.trade
+    and @license == sent.license
+    and @invoice == sent.invoice
+    and @completed_on == sent.completed_on
+    and @lines == sent.lines
+}
+
 // Whether the defect needs a licensed trade, and no receipt of that trade's stands for it.
 pub fn lacks_trade_receipt(receipts: [Receipt], repair: Defect) -> Bool {
   trade = repair.trade else return false

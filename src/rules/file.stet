@@ -41,6 +41,11 @@ pub type File {
   // Nothing but the second signature changes an obligation.
   claim every method except [sign] { in_force(@amendments) == in_force(old @amendments) }
 
+  // What decides whether a repair is finished changes only by the action that's meant for it.
+  claim every method except [request] { @defects == old @defects }
+  claim every method except [add_receipt, void_receipt] { @receipts == old @receipts }
+  claim every method except [add_walkthrough] { @walkthroughs == old @walkthroughs }
+
   // Once the deal has closed, nothing changes.
   claim every method {
     if old @closed_at is not none { identical(self, old self) }
@@ -92,6 +97,20 @@ pub fn File.revise(edit self, who: Int, revised: Deal) {
 
 // Adds defects to the buyer's list, and returns their line numbers.
 pub fn File.request(edit self, who: Int, new: [NewDefect], now: Moment) -> List<Int> {
+  claim if fails { identical(self, old self) }
+
+  // Each defect that was sent is filed as it was sent, on the line that the caller is told.
+  claim if succeeds {
+    @defects.size == old @defects.size + new.size
+      and result.size == new.size
+      and every at, sent in new {
+        result[at] == old @defects.size + at + 1
+          and @defects[result[at] - 1].description == sent.description
+          and @defects[result[at] - 1].trade == sent.trade
+          and @defects[result[at] - 1].requested_at == now
+      }
+  }
+
   @check_not_closed()
   if @deal.side_of(who) != :buyer { fail Refusal.only(:buyer_agent) }
   check_quota(:defects, @defects.size + new.size)
@@ -250,6 +269,19 @@ const furthest_ahead_of_utc = 14h
 
 // Returns the receipt's number.
 pub fn File.add_receipt(edit self, who: Int, new: NewReceipt, now: Moment) -> Int {
+  claim if fails { identical(self, old self) }
+
+  // One receipt is added, as it was sent, in the name of the account that sent it.
+  claim if succeeds {
+    @receipts.last() is some(filed)
+      and @receipts == old @receipts + [filed]
+      and filed.number == result
+      and filed.is_copy_of(new)
+      and filed.filed_by == who
+      and filed.filed_at == now
+      and filed.voided_at is none
+  }
+
   @check_not_closed()
   @check_keeps_receipts(who)
   if new.completed_on > time.date(now + furthest_ahead_of_utc) { fail Refusal.work_in_future }
@@ -275,6 +307,15 @@ pub fn File.add_receipt(edit self, who: Int, new: NewReceipt, now: Moment) -> In
 
 // For a receipt that was mistaken or false. It stays on file, and no longer counts.
 pub fn File.void_receipt(edit self, who: Int, number: Int, now: Moment) {
+  claim if fails { identical(self, old self) }
+
+  // The receipt with that number becomes void, and nothing else about any receipt changes.
+  claim if succeeds {
+    @receipts.size == old @receipts.size and every at, was in old @receipts {
+      @receipts[at] == if was.number == number { Receipt { ..was, voided_at: now } } else { was }
+    }
+  }
+
   @check_not_closed()
   @check_keeps_receipts(who)
   edit receipt =
@@ -286,8 +327,22 @@ pub fn File.void_receipt(edit self, who: Int, number: Int, now: Moment) {
 
 // Returns the walkthrough's number.
 pub fn File.add_walkthrough(edit self, who: Int, new: NewWalkthrough, now: Moment) -> Int {
+  claim if fails { identical(self, old self) }
+
   // The seller's side can't pass its own repairs.
   claim if succeeds { who == @deal.buyer_agent_id }
+
+  // One walkthrough is added, as it was sent, in the name of the account that sent it.
+  claim if succeeds {
+    @walkthroughs.last() is some(visit)
+      and @walkthroughs == old @walkthroughs + [visit]
+      and visit.number == result
+      and visit.done == new.done
+      and visit.not_done == new.not_done
+      and visit.note == new.note
+      and visit.recorded_by == who
+      and visit.recorded_at == now
+  }
 
   @check_not_closed()
   if @deal.side_of(who) != :buyer { fail Refusal.only(:buyer_agent) }
