@@ -1,6 +1,6 @@
 import keys
 import tasks
-import server/scenarios
+import server/scenarios { move_clock }
 import ./helpers { credit, outcome, repair, waive, with_request }
 
 with scenarios
@@ -26,6 +26,20 @@ test "an offer has one side's signature, and only the other side can add the sec
     expect agreed.text_at("status") == "agreed"
     expect agreed.int_at("buyer_signature.account_id") == sale.buyer.id
     expect agreed.json_at("seller_signature") == offered.json_at("seller_signature")
+  })
+}
+
+test "each signature names the agent who gave it, and when" {
+  with_request(sale => {
+    _ = sale.offer(sale.buyer, [repair(1)])
+    move_clock(3h)
+    expect outcome(sale.sign(sale.seller, 1)) == "204"
+
+    agreed = sale.get("amendments/1")
+    expect agreed.int_at("buyer_signature.account_id") == sale.buyer.id
+    expect agreed.int_at("seller_signature.account_id") == sale.seller.id
+    expect agreed.is_time_near("buyer_signature.at", -3h)
+    expect agreed.is_time_near("seller_signature.at", 0s)
   })
 }
 

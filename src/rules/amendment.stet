@@ -55,6 +55,12 @@ pub fn Amendment.is_signed_by_both(self) -> Bool {
   @buyer_signature is not none and @seller_signature is not none
 }
 
+// Whether this account signed for the side that made the offer.
+pub fn Amendment.is_offer_of(self, account_id: Int) -> Bool {
+  signature = if @offered_by is :buyer { @buyer_signature } else { @seller_signature }
+  signature?.account_id == account_id
+}
+
 // An offer is signed by the side that makes it.
 pub fn offer(number: Int, side: Side, take terms: Terms, signature: Signature) -> Amendment {
   Amendment {

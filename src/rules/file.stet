@@ -26,20 +26,34 @@ pub type File {
   // Only the latest amendment can be open.
   claim every at, each in @amendments { each.status is not :offered or at == @amendments.size - 1 }
 
+  // An open amendment is signed by whoever is now its side's agent, so they can't also answer it.
+  claim every each in @amendments {
+    each.status is not :offered or each.is_offer_of(@deal.agent_for(each.offered_by))
+  }
+
   // A defect is never removed or reworded, and keeps the trade that it was requested with.
   claim every method {
     @defects.size >= old @defects.size and @defects[..old @defects.size] == old @defects
   }
 
-  // An amendment keeps its terms, and once it's no longer open it doesn't change at all.
+  // An amendment keeps its terms and its signatures, and once it's no longer open it doesn't
+  // change at all.
   claim every method {
     @amendments.size >= old @amendments.size and every at, was in old @amendments {
-      @amendments[at].terms == was.terms and (was.status is :offered or @amendments[at] == was)
+      @amendments[at].terms == was.terms
+        and @amendments[at].offered_by == was.offered_by
+        and (was.buyer_signature is none or @amendments[at].buyer_signature == was.buyer_signature)
+        and (was.seller_signature is none
+          or @amendments[at].seller_signature == was.seller_signature)
+        and (was.status is :offered or @amendments[at] == was)
     }
   }
 
   // Nothing but the second signature changes an obligation.
   claim every method except [sign] { in_force(@amendments) == in_force(old @amendments) }
+
+  // Only `revise` changes who is on the deal.
+  claim every method except [revise] { @deal == old @deal }
 
   // What decides whether a repair is finished changes only by the action that's meant for it.
   claim every method except [request] { @defects == old @defects }
@@ -68,6 +82,9 @@ pub fn File.restore(
   require every at, each in receipts { each.number == at + 1 }
   require every at, each in walkthroughs { each.number == at + 1 }
   require every at, each in amendments { each.status is not :offered or at == amendments.size - 1 }
+  require every each in amendments {
+    each.status is not :offered or each.is_offer_of(deal.agent_for(each.offered_by))
+  }
 
   File { deal, closed_at, defects, amendments, receipts, walkthroughs }
 }
@@ -77,6 +94,7 @@ pub fn File.restore(
 // Changes the address, the closing day or the people. An agent's open offer ends with their place
 // on the deal, so nobody can be moved to the other side and sign their own offer there.
 pub fn File.revise(edit self, who: Int, revised: Deal) {
+  claim if fails { identical(self, old self) }
   claim if succeeds { who == old @deal.coordinator_id and @deal == revised }
   claim if @open_amendment() is some(open) {
     @deal.agent_for(open.offered_by) == (old @deal).agent_for(open.offered_by)
@@ -140,6 +158,8 @@ pub fn File.open_amendment(self) -> Amendment? {
 // Adds an amendment that `who` has signed for their side, and returns its number. If one is open,
 // `counters` has to name it, so that two offers which cross can't end one that nobody has read.
 pub fn File.offer(edit self, who: Int, terms: Terms, counters: Int?, now: Moment) -> Int {
+  claim if fails { identical(self, old self) }
+
   // An agent signs only for their own side.
   claim if succeeds {
     @amendments.last() is some(made)
@@ -149,6 +169,19 @@ pub fn File.offer(edit self, who: Int, terms: Terms, counters: Int?, now: Moment
         == (if made.offered_by is :buyer { @deal.buyer_agent_id } else { @deal.seller_agent_id })
       and (made.buyer_signature is none or who == @deal.buyer_agent_id)
       and (made.seller_signature is none or who == @deal.seller_agent_id)
+  }
+
+  // The offer is added, open, and signed in the name of the account that made it.
+  claim if succeeds {
+    @amendments.size == old @amendments.size + 1
+      and @open_amendment() is some(made)
+      and (made.buyer_signature else made.seller_signature)
+        == Signature { account_id: who, at: now }
+  }
+
+  // It ends the amendment that was open, which it had to name.
+  claim if succeeds and (old self).open_amendment() is some(earlier) {
+    counters == earlier.number and @amendments[earlier.number - 1].status is :countered
   }
 
   @check_not_closed()
@@ -184,6 +217,24 @@ pub fn File.sign(edit self, who: Int, number: Int, now: Moment) {
       and @amendments == (old @amendments)[..old @amendments.size - 1] + [signed]
   }
 
+  // The new signature names the account that signed.
+  claim if succeeds {
+    @amendments.last() is some(signed)
+      and (if signed.offered_by is :buyer {
+        signed.seller_signature
+      } else {
+        signed.buyer_signature
+      }) == Signature { account_id: who, at: now }
+  }
+
+  // Nobody is bound without their own agent's signature, and no one account gives both.
+  claim if succeeds {
+    @amendments.last() is some(signed)
+      and signed.buyer_signature?.account_id == @deal.buyer_agent_id
+      and signed.seller_signature?.account_id == @deal.seller_agent_id
+      and @deal.buyer_agent_id != @deal.seller_agent_id
+  }
+
   // Nobody loses an obligation unless the amendment says what becomes of each of its lines.
   claim every was in in_force(old @amendments) {
     in_force(@amendments).has(was)
@@ -214,6 +265,12 @@ pub fn File.sign(edit self, who: Int, number: Int, now: Moment) {
 
 // Turns down the other side's open amendment, without a counteroffer.
 pub fn File.decline(edit self, who: Int, number: Int) {
+  claim if fails { identical(self, old self) }
+  claim if succeeds {
+    @amendments.size == number == old @amendments.size
+      and @amendments[number - 1].status is :declined
+  }
+
   @check_not_closed()
   side = @agent_side(who)
   if side == @find_open(number).offered_by { fail Refusal.only(:other_side) }
@@ -222,6 +279,12 @@ pub fn File.decline(edit self, who: Int, number: Int) {
 
 // Takes back one's own open amendment.
 pub fn File.withdraw(edit self, who: Int, number: Int) {
+  claim if fails { identical(self, old self) }
+  claim if succeeds {
+    @amendments.size == number == old @amendments.size
+      and @amendments[number - 1].status is :withdrawn
+  }
+
   @check_not_closed()
   side = @agent_side(who)
   if side != @find_open(number).offered_by { fail Refusal.only(:offering_side) }
