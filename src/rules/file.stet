@@ -1,7 +1,8 @@
 // A deal's file, and every action that can change it. An action takes the account that's acting as
-// `who`, and fails with a Refusal if the rules don't allow it.
+// `who`, and fails with a Refusal if the rules don't allow it. Its first claim says just when that
+// is, with its own copy of each limit, so that a slip in either is noticed.
 import time
-import ./amendment { Amendment, Signature, Terms, Usd }
+import ./amendment { Amendment, Signature, Term, Terms, Usd }
 import ./deal { Deal, Side }
 import ./defect { Defect, Line, NewDefect }
 import ./evidence { NewReceipt, NewWalkthrough, Receipt, Walkthrough }
@@ -94,8 +95,9 @@ pub fn File.restore(
 // Changes the address, the closing day or the people. An agent's open offer ends with their place
 // on the deal, so nobody can be moved to the other side and sign their own offer there.
 pub fn File.revise(edit self, who: Int, revised: Deal) {
+  claim succeeds == old (@closed_at is none and who == @deal.coordinator_id)
   claim if fails { identical(self, old self) }
-  claim if succeeds { who == old @deal.coordinator_id and @deal == revised }
+  claim if succeeds { @deal == revised }
   claim if @open_amendment() is some(open) {
     @deal.agent_for(open.offered_by) == (old @deal).agent_for(open.offered_by)
   }
@@ -115,6 +117,8 @@ pub fn File.revise(edit self, who: Int, revised: Deal) {
 
 // Adds defects to the buyer's list, and returns their line numbers.
 pub fn File.request(edit self, who: Int, new: [NewDefect], now: Moment) -> List<Int> {
+  claim succeeds
+    == old (@closed_at is none and who == @deal.buyer_agent_id and @defects.size + new.size <= 200)
   claim if fails { identical(self, old self) }
 
   // Each defect that was sent is filed as it was sent, on the line that the caller is told.
@@ -158,6 +162,12 @@ pub fn File.open_amendment(self) -> Amendment? {
 // Adds an amendment that `who` has signed for their side, and returns its number. If one is open,
 // `counters` has to name it, so that two offers which cross can't end one that nobody has read.
 pub fn File.offer(edit self, who: Int, terms: Terms, counters: Int?, now: Moment) -> Int {
+  claim succeeds
+    == old (@closed_at is none
+      and (who == @deal.buyer_agent_id or who == @deal.seller_agent_id)
+      and counters == @open_amendment()?.number
+      and @amendments.size < 200
+      and @can_amend(terms))
   claim if fails { identical(self, old self) }
 
   // An agent signs only for their own side.
@@ -200,6 +210,7 @@ pub fn File.offer(edit self, who: Int, terms: Terms, counters: Int?, now: Moment
 
 // Adds the second signature to the open amendment, which puts its terms in force.
 pub fn File.sign(edit self, who: Int, number: Int, now: Moment) {
+  claim succeeds == old (@awaits(who, number) and @can_amend(@amendments[number - 1].terms))
   claim if fails { identical(self, old self) }
 
   // It takes the agent of the side that didn't make the offer.
@@ -265,6 +276,7 @@ pub fn File.sign(edit self, who: Int, number: Int, now: Moment) {
 
 // Turns down the other side's open amendment, without a counteroffer.
 pub fn File.decline(edit self, who: Int, number: Int) {
+  claim succeeds == old @awaits(who, number)
   claim if fails { identical(self, old self) }
   claim if succeeds {
     @amendments.size == number == old @amendments.size
@@ -279,6 +291,11 @@ pub fn File.decline(edit self, who: Int, number: Int) {
 
 // Takes back one's own open amendment.
 pub fn File.withdraw(edit self, who: Int, number: Int) {
+  claim succeeds
+    == old (@closed_at is none
+      and @open_amendment() is some(open)
+      and open.number == number
+      and open.is_offer_of(who))
   claim if fails { identical(self, old self) }
   claim if succeeds {
     @amendments.size == number == old @amendments.size
@@ -305,12 +322,17 @@ fn File.end_open_amendment(edit self, status: amendment.Status) {
 }
 
 fn File.check_terms(self, terms: Terms) {
+  claim succeeds == @can_amend(terms)
   claim if succeeds { obligations.replaces_whole(in_force(@amendments), terms) }
   claim every each in @defects {
     if succeeds and @is_finished(each) { not amendment.names(terms, each.line) }
   }
 
-  for term in terms {
+  for at, term in terms {
+    invariant every earlier in terms[..at] {
+      every line in earlier.lines { line <= @defects.size }
+    }
+
     for line in term.lines { _ = @defect_at(line) }
   }
 
@@ -332,6 +354,12 @@ const furthest_ahead_of_utc = 14h
 
 // Returns the receipt's number.
 pub fn File.add_receipt(edit self, who: Int, new: NewReceipt, now: Moment) -> Int {
+  claim succeeds
+    == old (@closed_at is none
+      and (who == @deal.seller_agent_id or who == @deal.coordinator_id)
+      and new.completed_on <= time.date(now + 14h)
+      and @receipts.size < 500
+      and @are_repairs(new.lines))
   claim if fails { identical(self, old self) }
 
   // One receipt is added, as it was sent, in the name of the account that sent it.
@@ -370,6 +398,11 @@ pub fn File.add_receipt(edit self, who: Int, new: NewReceipt, now: Moment) -> In
 
 // For a receipt that was mistaken or false. It stays on file, and no longer counts.
 pub fn File.void_receipt(edit self, who: Int, number: Int, now: Moment) {
+  claim succeeds
+    == old (@closed_at is none
+      and (who == @deal.seller_agent_id or who == @deal.coordinator_id)
+      and 1 <= number <= @receipts.size
+      and @receipts[number - 1].voided_at is none)
   claim if fails { identical(self, old self) }
 
   // The receipt with that number becomes void, and nothing else about any receipt changes.
@@ -390,6 +423,12 @@ pub fn File.void_receipt(edit self, who: Int, number: Int, now: Moment) {
 
 // Returns the walkthrough's number.
 pub fn File.add_walkthrough(edit self, who: Int, new: NewWalkthrough, now: Moment) -> Int {
+  claim succeeds
+    == old (@closed_at is none
+      and who == @deal.buyer_agent_id
+      and @walkthroughs.size < 200
+      and @are_repairs(new.done)
+      and @are_repairs(new.not_done))
   claim if fails { identical(self, old self) }
 
   // The seller's side can't pass its own repairs.
@@ -445,6 +484,8 @@ fn File.check_keeps_receipts(self, who: Int) {
 }
 
 fn File.check_are_repairs(self, lines: [Line]) {
+  claim succeeds == @are_repairs(lines)
+
   agreed = obligations.agreed(@amendments)
   for line in lines {
     _ = @defect_at(line)
@@ -457,6 +498,13 @@ fn File.check_are_repairs(self, lines: [Line]) {
 // Closes the deal on the totals that the coordinator is settling with. They're refused if they
 // aren't the agreed ones, as when an amendment was signed after the statement was read.
 pub fn File.close(edit self, who: Int, credit_total: Usd, holdback_total: Usd, now: Moment) {
+  claim succeeds
+    == old (@closed_at is none
+      and who == @deal.coordinator_id
+      and @open_amendment() is none
+      and every each in @defects { @has_ended(each) }
+      and credit_total.units == statement.cents(in_force(@amendments), :credit)
+      and holdback_total.units == statement.cents(in_force(@amendments), :holdback))
   claim if fails { identical(self, old self) }
   claim if succeeds { who == @deal.coordinator_id and @closed_at == now }
 
@@ -502,4 +550,36 @@ fn File.defect_at(self, line: Line) -> read Defect {
 
 fn check_quota(quota: Quota, count: Int) {
   if count > quota.most { fail Refusal.over_quota(quota) }
+}
+
+// ## Terms for the claims
+
+// Whether the amendment with this number is open, and it's for `who` to answer.
+spec fn File.awaits(self, who: Int, number: Int) -> Bool {
+  @closed_at is none
+    and @open_amendment() is some(open)
+    and open.number == number
+    and who
+      == (if open.offered_by is :buyer { @deal.seller_agent_id } else { @deal.buyer_agent_id })
+}
+
+// Whether each line of the terms was requested and isn't repaired, and no sum would be split.
+spec fn File.can_amend(self, terms: [Term]) -> Bool {
+  obligations.replaces_whole(in_force(@amendments), terms) and every term in terms {
+    every line in term.lines {
+      line <= @defects.size and not @is_finished(@defects[line - 1])
+    }
+  }
+}
+
+spec fn File.are_repairs(self, lines: [Line]) -> Bool {
+  every line in lines {
+    line <= @defects.size and statement.is_agreed(self, :repair, line)
+  }
+}
+
+spec fn File.has_ended(self, requested: Defect) -> Bool {
+  any agreed in in_force(@amendments) {
+    agreed.covers(requested.line) and (agreed.term.remedy is not :repair or @is_finished(requested))
+  }
 }
