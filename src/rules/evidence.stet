@@ -92,6 +92,9 @@ pub fn latest_finding(walkthroughs: [Walkthrough], line: Line) -> Finding {
       and every later in at..walkthroughs.size { not walkthroughs[later].not_done.has(line) }
   }
 
+  claim (result is :not_seen)
+    == every visit in walkthroughs { not visit.done.has(line) and not visit.not_done.has(line) }
+
   for visit in reverse walkthroughs {
     if visit.not_done.has(line) { return :not_done }
     if visit.done.has(line) { return :done }

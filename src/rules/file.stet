@@ -8,7 +8,7 @@ import ./defect { Defect, Line, NewDefect }
 import ./evidence { NewReceipt, NewWalkthrough, Receipt, Walkthrough }
 import ./obligations { in_force }
 import ./refusal { Quota, Refusal }
-import ./statement
+import ./statement { is_agreed }
 
 pub type File {
   pub readonly deal: Deal,
@@ -60,6 +60,17 @@ pub type File {
   claim every method except [request] { @defects == old @defects }
   claim every method except [add_receipt, void_receipt] { @receipts == old @receipts }
   claim every method except [add_walkthrough] { @walkthroughs == old @walkthroughs }
+
+  // The seller never both repairs a defect and pays for it. One only comes to count as finished
+  // while it's an agreed repair, and it stays one for as long as it counts.
+  claim every method {
+    every each in old @defects {
+      if @is_finished(each)
+          and (not (old self).is_finished(each) or is_agreed(old self, :repair, each.line)) {
+        is_agreed(self, :repair, each.line)
+      }
+    }
+  }
 
   // Once the deal has closed, nothing changes.
   claim every method {
@@ -573,9 +584,7 @@ spec fn File.can_amend(self, terms: [Term]) -> Bool {
 }
 
 spec fn File.are_repairs(self, lines: [Line]) -> Bool {
-  every line in lines {
-    line <= @defects.size and statement.is_agreed(self, :repair, line)
-  }
+  every line in lines { line <= @defects.size and is_agreed(self, :repair, line) }
 }
 
 spec fn File.has_ended(self, requested: Defect) -> Bool {

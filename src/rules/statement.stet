@@ -80,6 +80,18 @@ pub fn of(from: File) -> Statement {
         == is_agreed(from, :holdback, each.line)
   }
 
+  // Each sum has the lines and the amount that were signed for, and its amendment's number.
+  claim every sum in result.credits { is_signed_for(sum, in_force(from.amendments), :credit) }
+  claim every sum in result.holdbacks { is_signed_for(sum, in_force(from.amendments), :holdback) }
+
+  // An open repair is a requested defect, and says what it still lacks.
+  claim every open in result.open_repairs {
+    any each in from.defects { describes(open, from, each) }
+  }
+
+  claim result.open_amendment == from.open_amendment()?.number
+    and result.closed_at == from.closed_at
+
   // The totals count each credit and holdback that's in force, once.
   claim result.credit_total.units == cents(in_force(from.amendments), :credit)
   claim result.holdback_total.units == cents(in_force(from.amendments), :holdback)
@@ -163,7 +175,7 @@ fn defects_in(from: File, agreed: [Obligation], state: State) -> List<Defect> {
 }
 
 fn open_repair(from: File, repair: Defect) -> OpenRepair {
-  claim result.line == repair.line
+  claim describes(result, from, repair)
 
   OpenRepair {
     line: repair.line,
@@ -181,6 +193,7 @@ fn sums(agreed: [Obligation], remedy: Remedy) -> List<Sum> {
       == agreed.count(each => each.term.remedy == remedy and each.covers(line))
   }
 
+  claim every sum in result { is_signed_for(sum, agreed, remedy) }
   claim result.sum(each => each.amount.units) == cents(agreed, remedy)
 
   agreed.filter(each => each.term.remedy == remedy).map(each => Sum {
@@ -202,6 +215,27 @@ spec fn places(statement: Statement, line: Line) -> Int {
   ].count(is_there => is_there)
     + statement.credits.count(each => each.lines.has(line))
     + statement.holdbacks.count(each => each.lines.has(line))
+}
+
+spec fn is_signed_for(sum: Sum, agreed: [Obligation], remedy: Remedy) -> Bool {
+  any each in agreed {
+    each.amendment == sum.amendment
+      and each.term.remedy == remedy
+      and each.term.lines == sum.lines
+      and each.term.amount == sum.amount
+  }
+}
+
+spec fn describes(open: OpenRepair, from: File, repair: Defect) -> Bool {
+  has_receipt = any receipt in from.receipts {
+    receipt.trade == repair.trade and receipt.lines.has(repair.line) and receipt.voided_at is none
+  }
+
+  open.line == repair.line
+    and open.description == repair.description
+    and open.trade == repair.trade
+    and open.needs_receipt == (repair.trade is not none and not has_receipt)
+    and open.walkthrough == evidence.latest_finding(from.walkthroughs, repair.line)
 }
 
 pub spec fn is_agreed(from: File, remedy: Remedy, line: Line) -> Bool {
