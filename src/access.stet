@@ -55,6 +55,8 @@ pub Party is verbs.Caller<Text> {
   checks = ["on the deal"]
 
   fn admit(take by: SignedIn<Text>, given: InDeal, edit tx: Tx) -> Party {
+    claim if succeeds { by.id.to_int() == result.account_id }
+
     account_id = error.found(by.id.to_int())
     deal_id = tx.one<Int>("select id from {deals_with(account_id)} where id = {given.deal_id}")
     Party { deal_id: error.found(deal_id), account_id }

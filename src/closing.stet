@@ -5,6 +5,7 @@ import server/http
 import server/verbs { Verbs }
 import ./access { Party }
 import ./rules/amendment { Usd }
+import ./rules/file { File }
 import ./rules/statement { Statement }
 import ./storage
 
@@ -14,12 +15,22 @@ pub fn add_routes(edit router: http.Router<Text>) {
 }
 
 fn show_statement(party: Party, edit tx: Tx) -> Statement {
+  claim if succeeds {
+    any storage.load returned stored { result == statement.of(stored) }
+  }
+
   statement.of(storage.load(edit tx, party))
 }
 
 data Totals is Json { credit_total: Usd, holdback_total: Usd }
 
 fn close(party: Party, edit tx: Tx, totals: Totals) {
+  claim before File.close(_, who, credits, held, _) {
+    who == party.account_id and credits == totals.credit_total and held == totals.holdback_total
+  }
+
+  claim if succeeds { File.close returned _ }
+
   now = Clock.now()
   storage.change(edit tx, party, file => {
     file.close(party.account_id, totals.credit_total, totals.holdback_total, now)

@@ -10,6 +10,7 @@ import server/row
 import server/verbs { Verbs }
 import ./access { Office, Party }
 import ./rules/deal { Deal }
+import ./rules/file { File }
 import ./storage
 
 pub fn add_routes(edit router: http.Router<Text>) {
@@ -33,6 +34,9 @@ fn open_deal(office: Office, edit tx: Tx, new: Deal) -> Created<Opened> {
 }
 
 fn revise_deal(party: Party, edit tx: Tx, patch: http.Patch<Deal>) {
+  claim before File.revise(_, who, _) { who == party.account_id }
+  claim if succeeds { File.revise returned _ }
+
   current = storage.load(edit tx, party).deal
   revised = patch.applied_to(current)
 

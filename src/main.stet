@@ -15,7 +15,16 @@ import ./database
 import ./deals
 import ./negotiation
 import ./requests
+import ./storage
 import ./work
+
+// No route writes to a deal's file but by the actions in src/rules/file.stet.
+claim never uses Db.write except [
+  storage.change,
+  deals.open_deal,
+  accounts.add_account,
+  accounts.replace_token,
+]
 
 fn add_routes(edit router: http.Router<Text>) {
   accounts.add_routes(edit router)

@@ -6,6 +6,7 @@ import server/http { Created }
 import server/verbs { Verbs }
 import ./access { Party }
 import ./rules/amendment { Amendment, Terms }
+import ./rules/file { File }
 import ./storage
 
 pub fn add_routes(edit router: http.Router<Text>) {
@@ -21,6 +22,12 @@ data Offer is Json { terms: Terms, counters: Int? = none }
 data Offered is Json { number: Int }
 
 fn offer(party: Party, edit tx: Tx, new: Offer) -> Created<Offered> {
+  claim before File.offer(_, who, terms, counters, _) {
+    who == party.account_id and terms == new.terms and counters == new.counters
+  }
+
+  claim if succeeds { File.offer returned _ }
+
   now = Clock.now()
   number = storage.change(edit tx, party, file => {
     file.offer(party.account_id, new.terms, new.counters, now)
@@ -41,14 +48,23 @@ fn show_amendment(party: Party, edit tx: Tx, number: Int) -> Amendment {
 }
 
 fn sign(party: Party, edit tx: Tx, number: Int) {
+  claim before File.sign(_, who, named, _) { who == party.account_id and named == number }
+  claim if succeeds { File.sign returned _ }
+
   now = Clock.now()
   storage.change(edit tx, party, file => file.sign(party.account_id, number, now))
 }
 
 fn decline(party: Party, edit tx: Tx, number: Int) {
+  claim before File.decline(_, who, named) { who == party.account_id and named == number }
+  claim if succeeds { File.decline returned _ }
+
   storage.change(edit tx, party, file => file.decline(party.account_id, number))
 }
 
 fn withdraw(party: Party, edit tx: Tx, number: Int) {
+  claim before File.withdraw(_, who, named) { who == party.account_id and named == number }
+  claim if succeeds { File.withdraw returned _ }
+
   storage.change(edit tx, party, file => file.withdraw(party.account_id, number))
 }

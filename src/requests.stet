@@ -5,6 +5,7 @@ import server/http { Created }
 import server/verbs { Verbs }
 import ./access { Party }
 import ./rules/defect { Defect, NewDefect }
+import ./rules/file { File }
 import ./storage
 
 pub fn add_routes(edit router: http.Router<Text>) {
@@ -21,6 +22,9 @@ data Request is Json { defects: NewDefects }
 data Requested is Json { lines: List<Int> }
 
 fn request_repairs(party: Party, edit tx: Tx, request: Request) -> Created<Requested> {
+  claim before File.request(_, who, sent, _) { who == party.account_id and sent == request.defects }
+  claim if succeeds { File.request returned _ }
+
   now = Clock.now()
   lines =
     storage.change(edit tx, party, file => { file.request(party.account_id, request.defects, now) })

@@ -25,6 +25,8 @@ pub fn load(edit tx: Tx, party: Party) -> File {
 
 // Every change to a deal's file goes through here. Returns what `action` returns.
 pub fn change<T: Owned>(edit tx: Tx, party: Party, action: fn(edit File) -> T fails Refusal) -> T {
+  claim if succeeds { save returned _ }
+
   before = load(edit tx, party)
   var after = copy before
   outcome = action(edit after) catch refusal { fail refusal.to_error() }
@@ -84,6 +86,9 @@ fn to_row(from: Amendment) -> AmendmentRow {
     seller_signed_at: from.seller_signature?.at,
   }
 }
+
+// An amendment's row holds all of it.
+pub proof fn reads_back(saved: Amendment) { claim from_row(to_row(saved)) == saved }
 
 fn from_row(row: AmendmentRow) -> Amendment {
   Amendment {

@@ -5,6 +5,7 @@ import server/http { Created }
 import server/verbs { Verbs }
 import ./access { Party }
 import ./rules/evidence { NewReceipt, NewWalkthrough, Receipt, Walkthrough }
+import ./rules/file { File }
 import ./storage
 
 pub fn add_routes(edit router: http.Router<Text>) {
@@ -18,6 +19,9 @@ pub fn add_routes(edit router: http.Router<Text>) {
 data Added is Json { number: Int }
 
 fn add_receipt(party: Party, edit tx: Tx, new: NewReceipt) -> Created<Added> {
+  claim before File.add_receipt(_, who, sent, _) { who == party.account_id and sent == new }
+  claim if succeeds { File.add_receipt returned _ }
+
   now = Clock.now()
   number = storage.change(edit tx, party, file => file.add_receipt(party.account_id, new, now))
   Created(Added { number })
@@ -30,11 +34,17 @@ fn list_receipts(party: Party, edit tx: Tx) -> Receipts {
 }
 
 fn void_receipt(party: Party, edit tx: Tx, number: Int) {
+  claim before File.void_receipt(_, who, named, _) { who == party.account_id and named == number }
+  claim if succeeds { File.void_receipt returned _ }
+
   now = Clock.now()
   storage.change(edit tx, party, file => file.void_receipt(party.account_id, number, now))
 }
 
 fn add_walkthrough(party: Party, edit tx: Tx, new: NewWalkthrough) -> Created<Added> {
+  claim before File.add_walkthrough(_, who, sent, _) { who == party.account_id and sent == new }
+  claim if succeeds { File.add_walkthrough returned _ }
+
   now = Clock.now()
   number = storage.change(edit tx, party, file => file.add_walkthrough(party.account_id, new, now))
   Created(Added { number })
