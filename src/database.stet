@@ -120,5 +120,22 @@ pub Migrations is db.Schema {
     db_rules.on_insert("no_receipt_after_closing", "receipt", deal_is_open),
     db_rules.on_update("no_voiding_after_closing", "receipt", deal_is_open),
     db_rules.on_insert("no_walkthrough_after_closing", "walkthrough", deal_is_open),
+    db_rules.on_delete("closed_deal_is_kept", "deal", "old.closed_at is null").ignorable(),
+    db_rules.on_update("defect_is_final", "defect", "false").ignorable(),
+    db_rules.on_delete("defect_is_kept", "defect", "false").ignorable(),
+    db_rules.on_update(
+      "receipt_is_only_voided",
+      "receipt",
+      """
+        old.voided_at is null
+          and (new.deal_id, new.number, new.contractor, new.trade, new.license, new.invoice,
+            new.completed_on, new.lines, new.filed_by, new.filed_at)
+          is not distinct from (old.deal_id, old.number, old.contractor, old.trade, old.license,
+            old.invoice, old.completed_on, old.lines, old.filed_by, old.filed_at)
+        """,
+    ).ignorable(),
+    db_rules.on_delete("receipt_is_kept", "receipt", "false").ignorable(),
+    db_rules.on_update("walkthrough_is_final", "walkthrough", "false").ignorable(),
+    db_rules.on_delete("walkthrough_is_kept", "walkthrough", "false").ignorable(),
   ]
 }

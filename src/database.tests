@@ -1,7 +1,8 @@
 // The database's own rules, which also hold against other programs.
 import keys
+import sql
 import server/scenarios
-import ./helpers { is_refused, repair, waive, with_request }
+import ./helpers { Sale, receipt, refused_by, repair, waive, with_request, with_server }
 
 with scenarios
 with Keys, keys.KeyChecks = helpers.test_keys()
@@ -11,27 +12,107 @@ test "an amendment needs two signers to be agreed, and is then final" {
     sale.agree([repair(1)])
     _ = sale.offer(sale.seller, [waive(2)])
 
-    expect is_refused("update amendment set status = 'agreed' where number = 2")
-    expect is_refused("""
+    expect refused_by("update amendment set status = 'agreed' where number = 2") == "agreed_by_both"
+    expect refused_by("""
       update amendment
       set status = 'agreed', buyer_signed_by = seller_signed_by, buyer_signed_at = now()
       where number = 2
       """)
-    expect is_refused("update amendment set terms = '[]' where number = 2")
-    expect is_refused("update amendment set offered_by = 'buyer' where number = 1")
-    expect is_refused("delete from amendment where number = 1")
-    expect not is_refused("update amendment set status = 'declined' where number = 2")
+      == "two_signers"
+    expect refused_by("update amendment set terms = '[]' where number = 2") == "amendment_is_final"
+    expect refused_by("update amendment set offered_by = 'buyer' where number = 1")
+      == "amendment_is_final"
+    expect refused_by("delete from amendment where number = 1") == "amendment_is_kept"
+    expect refused_by("update amendment set status = 'declined' where number = 2") is none
+  })
+}
+
+// Runs `scene` on a deal whose first line has been repaired, both before and after it closes.
+fn with_repair(scene: fn()) {
+  is_closed = each(false, true)
+  with_request(sale => {
+    sale.agree([repair(1), waive(2), waive(3), waive(4)])
+    _ = sale.post(sale.seller, "receipts", receipt([1], :electrical))
+    _ = sale.walk(done: [1])
+    if is_closed { expect sale.close().status() == 204 }
+    scene()
+  })
+}
+
+test "a defect or a walkthrough can't be changed or deleted" {
+  with_repair(() => {
+    expect refused_by("update defect set trade = null") == "defect_is_final"
+    expect refused_by("delete from defect where line = 4") == "defect_is_kept"
+    expect refused_by("update walkthrough set done = array[1, 2]") == "walkthrough_is_final"
+    expect refused_by("delete from walkthrough") == "walkthrough_is_kept"
+  })
+}
+
+test "a receipt can't be deleted" {
+  with_repair(() => {
+    expect refused_by("delete from receipt") == "receipt_is_kept"
+  })
+}
+
+type ReceiptChange {}
+
+test "a receipt can be voided once, and can't change in any other way" {
+  with_request(sale => {
+    sale.agree([repair(1)])
+    _ = sale.post(sale.seller, "receipts", receipt([1], :plumbing))
+    _ = Sale("oak")
+
+    changes: List<sql.Fragment<ReceiptChange>> = [
+      "deal_id = 2",
+      "number = 2",
+      "contractor = 'Other'",
+      "trade = 'electrical'",
+      "trade = null, license = null",
+      "license = 'L-2'",
+      "invoice = 'A-101'",
+      "completed_on = completed_on - 1",
+      "lines = array[1, 2]",
+      "filed_by = 3",
+      "filed_at = filed_at - interval '1 day'",
+    ]
+
+    for change in changes {
+      expect refused_by("update receipt set {change}") == "receipt_is_only_voided"
+      expect refused_by("update receipt set {change}, voided_at = now()")
+        == "receipt_is_only_voided"
+    }
+
+    expect refused_by("update receipt set voided_at = now()") is none
+    expect refused_by("update receipt set voided_at = null") == "receipt_is_only_voided"
   })
 }
 
 test "a closed deal can't be reopened or added to" {
   with_request(sale => {
-    sale.agree([waive(1), waive(2), waive(3), waive(4)])
-    expect not is_refused("insert into defect values (1, 5, 'Crack', null, now())")
+    sale.agree([repair(1), waive(2), waive(3), waive(4)])
+    expect refused_by("insert into defect values (1, 5, 'Crack', null, now())") is none
     sale.agree([waive(5)])
+    _ = sale.post(sale.seller, "receipts", receipt([1], :electrical))
+    _ = sale.walk(done: [1])
     expect sale.close().status() == 204
 
-    expect is_refused("update deal set closed_at = null")
-    expect is_refused("insert into defect values (1, 6, 'Crack', null, now())")
+    expect refused_by("update deal set closed_at = null") == "closed_deal_is_final"
+    expect refused_by("insert into defect values (1, 6, 'Crack', null, now())")
+      == "no_defect_after_closing"
+    expect refused_by("insert into amendment values (1, 3, 'buyer', '[]', 'offered', 1, now())")
+      == "no_amendment_after_closing"
+    expect refused_by(
+      "insert into receipt values (1, 2, 'Ace', null, null, 'A', now(), array[1], 2, now())"
+    ) == "no_receipt_after_closing"
+    expect refused_by("update receipt set voided_at = now()") == "no_voiding_after_closing"
+    expect refused_by("insert into walkthrough values (1, 2, array[1], array[2], '', 1, now())")
+      == "no_walkthrough_after_closing"
+  })
+}
+
+test "a closed deal can't be deleted, even if nothing was requested" {
+  with_server(() => {
+    expect Sale().close().status() == 204
+    expect refused_by("delete from deal") == "closed_deal_is_kept"
   })
 }

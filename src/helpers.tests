@@ -88,13 +88,17 @@ pub fn outcome(reply: Reply) -> Text {
   if reply.status() == 409 { reply.text_at("code") } else { "{reply.status()}" }
 }
 
-// Writes straight to the database, as another program might.
-pub fn is_refused(write: sql.Statement) -> Bool {
+// Writes straight to the database, as another program might. Returns the name of the rule or the
+// constraint that refused it, or none if it was saved.
+pub fn refused_by(write: sql.Statement) -> Text? {
   with db.Pool = db.new_pool(), Db = test_db.of_scene() {
-    db.transaction(tx => tx.execute(write)) catch _ { return true }
+    db.transaction(tx => tx.must_change(write)) catch e {
+      if e.cause is :constraint(name) { return name }
+      return "{e}".trim_prefix("it broke the rule ")
+    }
   }
 
-  false
+  none
 }
 
 // ## Amendments

@@ -2,7 +2,7 @@
 import keys
 import sim
 import server/scenarios { move_clock }
-import ./helpers { credit, is_refused, outcome, receipt, repair, waive, with_request }
+import ./helpers { credit, outcome, receipt, refused_by, repair, waive, with_request }
 
 with scenarios
 with Keys, keys.KeyChecks = helpers.test_keys()
@@ -36,7 +36,7 @@ test "a file with a gap in its numbers isn't used" {
   stray = each(0..4)
   with_request(sale => {
     sale.agree([waive(1), waive(2), waive(3), waive(4)])
-    expect not is_refused(match stray {
+    expect refused_by(match stray {
       0 => "insert into defect values (1, 6, 'Crack', null, now())"
       1 => """
         insert into amendment
@@ -44,7 +44,7 @@ test "a file with a gap in its numbers isn't used" {
         """
       2 => "insert into receipt values (1, 2, 'Ace', null, null, 'A', now(), array[1], 2, now())"
       else => "insert into walkthrough values (1, 2, array[1], array[2], '', 1, now())"
-    })
+    }) is none
 
     expect outcome(sale.get("statement")) == "500"
     expect outcome(sale.close()) == "500"
