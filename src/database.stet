@@ -137,5 +137,44 @@ pub Migrations is db.Schema {
     db_rules.on_delete("receipt_is_kept", "receipt", "false").ignorable(),
     db_rules.on_update("walkthrough_is_final", "walkthrough", "false").ignorable(),
     db_rules.on_delete("walkthrough_is_kept", "walkthrough", "false").ignorable(),
+    db_rules.on_insert("amendment_starts_open", "amendment", "new.status = 'offered'").ignorable(),
+    db_rules.on_update(
+      "offer_is_only_answered",
+      "amendment",
+      """
+        (new.deal_id, new.number, new.offered_by) = (old.deal_id, old.number, old.offered_by)
+          and case old.offered_by
+            when 'buyer' then
+              (new.buyer_signed_by, new.buyer_signed_at) = (old.buyer_signed_by, old.buyer_signed_at)
+            else
+              (new.seller_signed_by, new.seller_signed_at) = (old.seller_signed_by, old.seller_signed_at)
+          end
+        """,
+    ).ignorable(),
+    db_rules.on_update(
+      "agreed_by_the_agents",
+      "amendment",
+      """
+        new.status <> 'agreed' or exists (
+          select 1 from deal
+          where deal.id = new.deal_id
+            and deal.buyer_agent_id = new.buyer_signed_by
+            and deal.seller_agent_id = new.seller_signed_by)
+        """,
+    ).ignorable(),
+    db_rules.always(
+      "open_offer_is_the_agents",
+      "deal",
+      """
+        not exists (
+          select 1 from amendment
+          where amendment.deal_id = deal.id and amendment.status = 'offered'
+            and case amendment.offered_by
+              when 'buyer' then amendment.buyer_signed_by is distinct from deal.buyer_agent_id
+              else amendment.seller_signed_by is distinct from deal.seller_agent_id
+            end)
+        """,
+    ).ignorable(),
+    db_rules.on_update("no_answer_after_closing", "amendment", deal_is_open).ignorable(),
   ]
 }

@@ -2,7 +2,7 @@
 import keys
 import sql
 import server/scenarios
-import ./helpers { Sale, receipt, refused_by, repair, waive, with_request, with_server }
+import ./helpers { Sale, add_person, receipt, refused_by, repair, waive, with_request, with_server }
 
 with scenarios
 with Keys, keys.KeyChecks = helpers.test_keys()
@@ -24,6 +24,39 @@ test "an amendment needs two signers to be agreed, and is then final" {
       == "amendment_is_final"
     expect refused_by("delete from amendment where number = 1") == "amendment_is_kept"
     expect refused_by("update amendment set status = 'declined' where number = 2") is none
+  })
+}
+
+test "only the deal's own two agents can be the signers" {
+  is_by_buyer = each(false, true)
+  with_request(sale => {
+    _ = sale.offer(if is_by_buyer { sale.buyer } else { sale.seller }, [waive(1)])
+    stranger = add_person("di", "agent").id
+
+    expect refused_by("""
+      update amendment set status = 'agreed',
+        buyer_signed_by = coalesce(buyer_signed_by, {stranger}),
+        buyer_signed_at = coalesce(buyer_signed_at, now()),
+        seller_signed_by = coalesce(seller_signed_by, {stranger}),
+        seller_signed_at = coalesce(seller_signed_at, now())
+      """)
+      == "agreed_by_the_agents"
+    expect refused_by(
+      if is_by_buyer {
+        "update deal set buyer_agent_id = {stranger}"
+      } else {
+        "update deal set seller_agent_id = {stranger}"
+      }
+    ) == "open_offer_is_the_agents"
+    expect refused_by("""
+      update amendment set buyer_signed_at = buyer_signed_at - interval '1 day',
+        seller_signed_at = seller_signed_at - interval '1 day'
+      """)
+      == "offer_is_only_answered"
+    expect refused_by("update amendment set number = 2") == "offer_is_only_answered"
+    expect refused_by(
+      "insert into amendment values (1, 2, 'buyer', '[]', 'agreed', 1, now(), 2, now())"
+    ) == "amendment_starts_open"
   })
 }
 
@@ -107,6 +140,14 @@ test "a closed deal can't be reopened or added to" {
     expect refused_by("update receipt set voided_at = now()") == "no_voiding_after_closing"
     expect refused_by("insert into walkthrough values (1, 2, array[1], array[2], '', 1, now())")
       == "no_walkthrough_after_closing"
+  })
+}
+
+test "an offer can't be answered once another program has closed its deal" {
+  with_request(sale => {
+    _ = sale.offer(sale.seller, [waive(1)])
+    expect refused_by("update deal set closed_at = now()") is none
+    expect refused_by("update amendment set status = 'declined'") == "no_answer_after_closing"
   })
 }
 

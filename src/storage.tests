@@ -40,7 +40,7 @@ test "a file with a gap in its numbers isn't used" {
       0 => "insert into defect values (1, 6, 'Crack', null, now())"
       1 => """
         insert into amendment
-        select 1, 3, 'buyer', terms, 'withdrawn', buyer_signed_by, now(), null, null from amendment
+        select 1, 3, 'buyer', terms, 'offered', buyer_signed_by, now(), null, null from amendment
         """
       2 => "insert into receipt values (1, 2, 'Ace', null, null, 'A', now(), array[1], 2, now())"
       else => "insert into walkthrough values (1, 2, array[1], array[2], '', 1, now())"
