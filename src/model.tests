@@ -3,34 +3,49 @@
 import json { Json }
 import keys
 import server/scenarios { Reply, kill, start }
-import ./helpers { Person, Sale, with_request }
+import ./helpers { Person, Sale, with_server }
 import ./rules/amendment { Term, Usd }
-import ./rules/defect { Line, Trade }
+import ./rules/defect { Line, NewDefect, Trade }
 
 with scenarios
 with Keys, keys.KeyChecks = helpers.test_keys()
 
 // ## Steps
 
-// The lines are those of `request_four`.
-type Number = Int where 1 <= it <= 4
+// A history has few lines and trades, so that its steps often meet.
+const most_lines = 6
+
 type Agent = buyer | seller
 type Contractor = electrician | plumber | handyman
 
+// Who has to repair each of some new defects. Anyone may make a handyman's repair.
+type Needs = List<Contractor> where 1 <= it.size <= 4
+
 // What an offer says about one line. Lines with the same kind of money share one sum.
 type Choice = repair | unnamed | waive | credit | other_credit | holdback
-type Choices = [Choice; 4]
+type Choices = [Choice; most_lines]
+
+type Finding = done | not_done | not_seen
+type Findings = [Finding; most_lines]
+
+// It counts round the lines or the receipts that there are.
+type Pick = Int where 0 <= it < most_lines
+
+// Most lists of lines would be refused, so a step usually keeps just the agreed repairs.
+type Scope = repairs | any_lines
 
 type Step =
+  | request(Needs)
   | agree(Choices)
   | offer(Agent, Choices)
   | sign(Agent)
   | decline(Agent)
   | withdraw(Agent)
-  | receipt(Number, Contractor)
-  | void_last_receipt
-  | found(Number, Bool)
-  | finish(Number)
+  | receipt([Bool; most_lines], Scope, Contractor)
+  | void(Pick)
+  | walk(Findings, Scope)
+  | finish(Pick)
+  | settle(Choice)
   | close
   | crash
 
@@ -39,12 +54,18 @@ type Steps = List<Step> where it.size <= 30
 // ## The model
 
 // `amendment` and `choice` together say which sum a line is part of.
-data ModelLine { choice: Choice = :unnamed, amendment: Int = 0, is_seen_done: Bool = false }
-data ModelOffer { by: Agent, choices: Choices }
-data ModelReceipt { line: Number, contractor: Contractor, is_void: Bool = false }
+data ModelLine {
+  needs: Contractor,
+  choice: Choice = :unnamed,
+  amendment: Int = 0,
+  finding: Finding = :not_seen,
+}
+
+data ModelOffer { by: Agent, choices: List<Choice> }
+data ModelReceipt { lines: List<Int>, contractor: Contractor, is_void: Bool = false }
 
 data Model {
-  lines: List<ModelLine> = List.filled(4, ModelLine {}),
+  lines: List<ModelLine> = [],
   amendments: Int = 0,
   open: ModelOffer? = none,
   receipts: List<ModelReceipt> = [],
@@ -56,18 +77,20 @@ fn is_money(choice: Choice) -> Bool { choice is :credit | :other_credit | :holdb
 // Each sum is different, so that a total shows which were counted.
 fn cents_for(amendment: Int, choice: Choice) -> Int { amendment * 1001 + Int(choice) * 7 }
 
-fn needed_for(line: Number) -> Contractor? {
-  match line {
-    1 => :electrician
-    2 => :plumber
-    else => none
-  }
+fn Model.numbers(self) -> List<Int> { List.filled_by(@lines.size, at => at + 1) }
+
+fn Model.is_repair(self, line: Int) -> Bool { @lines.get(line - 1)?.choice == :repair }
+
+fn Model.lacks_receipt(self, line: Int) -> Bool {
+  needs = @lines[line - 1].needs
+  needs is not :handyman
+    and not @receipts.any(
+      each => each.contractor == needs and each.lines.has(line) and not each.is_void
+    )
 }
 
-fn Model.is_repaired(self, line: Number) -> Bool {
-  if @lines[line - 1].choice is not :repair or not @lines[line - 1].is_seen_done { return false }
-  needed = needed_for(line) else return true
-  @receipts.has(ModelReceipt { line, contractor: needed })
+fn Model.is_repaired(self, line: Int) -> Bool {
+  @is_repair(line) and @lines[line - 1].finding is :done and not @lacks_receipt(line)
 }
 
 fn Model.share_a_sum(self, a: Int, b: Int) -> Bool {
@@ -76,11 +99,12 @@ fn Model.share_a_sum(self, a: Int, b: Int) -> Bool {
     and @lines[a].amendment == @lines[b].amendment
 }
 
-fn Model.allows(self, choices: Choices) -> Bool {
+// An offer has no choices for the lines that were requested after it.
+fn Model.allows(self, choices: [Choice]) -> Bool {
   for at, choice in choices {
     if choice is :unnamed { continue }
     if @is_repaired(at + 1) { return false }
-    for other in 0..4 {
+    for other in 0..choices.size {
       if @share_a_sum(at, other) and choices[other] is :unnamed { return false }
     }
   }
@@ -99,7 +123,7 @@ fn Model.total(self, kinds: [Choice]) -> Usd {
 fn Model.credits(self) -> Usd { @total([:credit, :other_credit]) }
 fn Model.held(self) -> Usd { @total([:holdback]) }
 
-fn Model.state(self, line: Number) -> Str {
+fn Model.state(self, line: Int) -> Str {
   match @lines[line - 1].choice {
     :unnamed => "undecided"
     :repair => if @is_repaired(line) { "repaired" } else { "open_repairs" }
@@ -109,9 +133,11 @@ fn Model.state(self, line: Number) -> Str {
   }
 }
 
+fn Model.has_ended(self, line: Int) -> Bool { @state(line) is not "undecided" | "open_repairs" }
+
 // ## Taking a step on both
 
-fn terms_of(number: Int, choices: Choices) -> List<Term> {
+fn terms_of(number: Int, choices: [Choice]) -> List<Term> {
   var terms = List<Term>()
   for at, choice in choices {
     if choice is :repair { terms.push(helpers.repair(at + 1)) }
@@ -150,13 +176,32 @@ fn accepted(reply: Reply, is_allowed: Bool) -> Bool {
   is_allowed
 }
 
+fn Model.lines_where(self, scope: Scope, is_named: fn(Int) -> Bool) -> List<Int> {
+  List
+    .filled_by(most_lines, at => at + 1)
+    .filter(line => is_named(line - 1) and (scope is :any_lines or @is_repair(line)))
+}
+
+fn Model.takes_evidence(self, lines: [Int]) -> Bool {
+  not @is_closed and not lines.is_empty() and lines.all(line => @is_repair(line))
+}
+
 fn Model.take_step(edit self, sale: Sale, step: Step) {
   match step {
+    :request(needs) => {
+      fitting = needs.first_items(most_lines - @lines.size)
+      defects = fitting.map(each => NewDefect { description: "Crack", trade: trade_of(each) })
+      reply = sale.post(sale.buyer, "defects", json.object().put("defects", defects).finish())
+      if accepted(reply, not @is_closed and not fitting.is_empty()) {
+        for each in fitting { @lines.push(ModelLine { needs: each }) }
+      }
+    }
     :agree(choices) => {
       @take_step(sale, :offer(:seller, choices))
       @take_step(sale, :sign(:buyer))
     }
-    :offer(by, choices) => {
+    :offer(by, for_any_line) => {
+      choices = copy for_any_line[..@lines.size]
       counters = @open.map(_ => @amendments)
       reply = sale.offer(person(sale, by), terms_of(@amendments + 1, choices), counters)
       if accepted(reply, @allows(choices)) {
@@ -183,30 +228,45 @@ fn Model.take_step(edit self, sale: Sale, step: Step) {
       reply = sale.post(person(sale, by), "amendments/{@amendments}/withdraw")
       if accepted(reply, @open is some(open) and open.by == by) { @open = none }
     }
-    :receipt(line, contractor) => {
-      reply = sale.post(sale.seller, "receipts", helpers.receipt([line], trade_of(contractor)))
-      if accepted(reply, not @is_closed and @lines[line - 1].choice is :repair) {
-        @receipts.push(ModelReceipt { line, contractor })
+    :receipt(named, scope, contractor) => {
+      lines = @lines_where(scope, at => named[at])
+      reply = sale.post(sale.seller, "receipts", helpers.receipt(lines, trade_of(contractor)))
+      if accepted(reply, @takes_evidence(lines)) {
+        @receipts.push(ModelReceipt { lines, contractor })
       }
     }
-    :void_last_receipt => {
-      reply = sale.post(sale.coordinator, "receipts/{@receipts.size}/void")
-      if accepted(reply, not @is_closed and @receipts.last() is some(last) and not last.is_void) {
-        @receipts[@receipts.size - 1].is_void = true
+    :void(pick) => {
+      at = pick % (@receipts.size + 1)  // It may be one past the last.
+      reply = sale.post(sale.coordinator, "receipts/{at + 1}/void")
+      if accepted(reply, not @is_closed and @receipts.get(at)?.is_void == false) {
+        @receipts[at].is_void = true
       }
     }
-    :found(line, is_done) => {
-      reply = if is_done { sale.walk(done: [line]) } else { sale.walk(not_done: [line]) }
-      if accepted(reply, not @is_closed and @lines[line - 1].choice is :repair) {
-        @lines[line - 1].is_seen_done = is_done
+    :walk(findings, scope) => {
+      done = @lines_where(scope, at => findings[at] is :done)
+      not_done = @lines_where(scope, at => findings[at] is :not_done)
+      if accepted(sale.walk(done, not_done), @takes_evidence(done + not_done)) {
+        for line in done + not_done { @lines[line - 1].finding = findings[line - 1] }
       }
     }
-    :finish(line) => {
-      @take_step(sale, :receipt(line, needed_for(line) else :handyman))
-      @take_step(sale, :found(line, true))
+    :finish(pick) => {
+      at = pick % @lines.size
+      var named = [false; most_lines], findings: Findings = [:not_seen; most_lines]
+      named[at] = true
+      findings[at] = :done
+      @take_step(sale, :receipt(named, :any_lines, @lines[at].needs))
+      @take_step(sale, :walk(findings, :any_lines))
+    }
+    :settle(choice) => {
+      var choices: Choices = [:unnamed; most_lines]
+      for line in @numbers() {
+        if not @has_ended(line) { choices[line - 1] = choice }
+      }
+
+      @take_step(sale, :agree(choices))
     }
     :close => {
-      have_ended = [1, 2, 3, 4].all(line => @state(line) is not "undecided" | "open_repairs")
+      have_ended = @numbers().all(line => @has_ended(line))
       if accepted(
         sale.close(@credits(), @held()),
         not @is_closed and @open is none and have_ended,
@@ -224,11 +284,12 @@ fn Model.take_step(edit self, sale: Sale, step: Step) {
 // ## Comparing them
 
 data ShownLine { line: Int }
-data ShownSum { lines: List<Int>, amount: Usd }
+data ShownRepair { line: Int, trade: Trade?, needs_receipt: Bool, walkthrough: Finding }
+data ShownSum { amendment: Int, lines: List<Int>, amount: Usd }
 
 data Shown {
   undecided: List<ShownLine>,
-  open_repairs: List<ShownLine>,
+  open_repairs: List<ShownRepair>,
   repaired: List<Int>,
   waived: List<Int>,
   credits: List<ShownSum>,
@@ -250,7 +311,20 @@ fn Model.compare(self, sale: Sale) {
     ("credits", shown.credits.flat_map(each => each.lines)),
     ("holdbacks", shown.holdbacks.flat_map(each => each.lines)),
   ] {
-    expect lines.sorted() == [1, 2, 3, 4].filter(line => @state(line) == state)
+    expect lines.sorted() == @numbers().filter(line => @state(line) == state)
+  }
+
+  for open in shown.open_repairs {
+    expect open.trade == trade_of(@lines[open.line - 1].needs)
+    expect open.needs_receipt == @lacks_receipt(open.line)
+    expect open.walkthrough == @lines[open.line - 1].finding
+  }
+
+  for sum in shown.credits + shown.holdbacks {
+    for line in sum.lines {
+      expect sum.amendment == @lines[line - 1].amendment
+      expect sum.amount.units == cents_for(sum.amendment, @lines[line - 1].choice)
+    }
   }
 
   expect shown.credit_total == @credits() and shown.holdback_total == @held()
@@ -259,13 +333,19 @@ fn Model.compare(self, sale: Sale) {
   expect shown.open_amendment == @open.map(_ => @amendments)
 }
 
-test "the server agrees with a plain model" (first: Choices, steps: Steps) {
+test "the server agrees with a plain model" (needs: Needs, first: Choices, steps: Steps) {
   set_time_limit(120s)
-  with_request(sale => {
+  with_server(() => {
+    sale = Sale()
     var model = Model {}
-    for step in [Step.agree(first)] + steps + [:close] {
+    opening: List<Step> = [:request(needs), :agree(first)]
+    ending: List<Step> = [:close, :withdraw(:buyer), :withdraw(:seller), :settle(:holdback), :close]
+    for step in opening + steps + ending {
       model.take_step(sale, step)
       model.compare(sale)
     }
+
+    // No history here uses up a quota, so the two sides can always get to closing.
+    expect model.is_closed
   })
 }
