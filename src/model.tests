@@ -2,9 +2,9 @@
 // NOTES.md. The model keeps each line's current terms, where the server works them out afresh.
 import json { Json }
 import keys
-import server/scenarios { Reply, kill, start }
-import ./helpers { Person, Sale, with_server }
-import ./rules/amendment { Term, Usd }
+import server/scenarios { Reply, kill, move_clock, start }
+import ./helpers { Person, Sale, add_person, with_server }
+import ./rules/amendment { Status, Term, Usd }
 import ./rules/defect { Line, NewDefect, Trade }
 
 with scenarios
@@ -16,6 +16,8 @@ with Keys, keys.KeyChecks = helpers.test_keys()
 const most_lines = 6
 
 type Agent = buyer | seller
+type Keeper = seller | coordinator
+type Seat = buyer | seller | coordinator
 type Contractor = electrician | plumber | handyman
 
 // Who has to repair each of some new defects. Anyone may make a handyman's repair.
@@ -41,12 +43,15 @@ type Step =
   | sign(Agent)
   | decline(Agent)
   | withdraw(Agent)
-  | receipt([Bool; most_lines], Scope, Contractor)
-  | void(Pick)
+  | receipt(Keeper, [Bool; most_lines], Scope, Contractor)
+  | void(Keeper, Pick)
   | walk(Findings, Scope)
   | finish(Pick)
   | settle(Choice)
+  | replace(Seat)
+  | swap_agents
   | close
+  | set_clock_back
   | crash
 
 type Steps = List<Step> where it.size <= 30
@@ -62,13 +67,16 @@ data ModelLine {
 }
 
 data ModelOffer { by: Agent, choices: List<Choice> }
-data ModelReceipt { lines: List<Int>, contractor: Contractor, is_void: Bool = false }
+data ModelAmendment { status: Status, buyer_id: Int?, seller_id: Int? }
+data ModelReceipt { lines: List<Int>, contractor: Contractor, by: Int, is_void: Bool = false }
+data ModelWalkthrough { done: List<Int>, not_done: List<Int>, recorded_by: Int }
 
 data Model {
   lines: List<ModelLine> = [],
-  amendments: Int = 0,
+  amendments: List<ModelAmendment> = [],
   open: ModelOffer? = none,
   receipts: List<ModelReceipt> = [],
+  walkthroughs: List<ModelWalkthrough> = [],
   is_closed: Bool = false,
 }
 
@@ -135,6 +143,15 @@ fn Model.state(self, line: Int) -> Str {
 
 fn Model.has_ended(self, line: Int) -> Bool { @state(line) is not "undecided" | "open_repairs" }
 
+fn Model.add_signature(edit self, by: Agent, id: Int) {
+  edit latest = @amendments[@amendments.size - 1]
+  if by is :buyer { latest.buyer_id = id } else { latest.seller_id = id }
+}
+
+fn Model.end_offer(edit self, status: Status) {
+  if @open.take() is not none { @amendments[@amendments.size - 1].status = status }
+}
+
 // ## Taking a step on both
 
 fn terms_of(number: Int, choices: [Choice]) -> List<Term> {
@@ -162,6 +179,10 @@ fn person(sale: Sale, agent: Agent) -> Person {
   if agent is :buyer { sale.buyer } else { sale.seller }
 }
 
+fn keeper(sale: Sale, by: Keeper) -> Person {
+  if by is :seller { sale.seller } else { sale.coordinator }
+}
+
 fn trade_of(contractor: Contractor) -> Trade? {
   match contractor {
     :electrician => :electrical
@@ -186,7 +207,24 @@ fn Model.takes_evidence(self, lines: [Int]) -> Bool {
   not @is_closed and not lines.is_empty() and lines.all(line => @is_repair(line))
 }
 
-fn Model.take_step(edit self, sale: Sale, step: Step) {
+// Has the coordinator put the people of `next` on the deal.
+fn Model.hand_over(edit self, edit sale: Sale, next: Sale) {
+  body = helpers.deal_body("1 elm Street", next.buyer.id, next.seller.id, next.coordinator.id)
+  if not accepted(sale.coordinator.client.patch(sale.path, body), not @is_closed) { return }
+
+  if @open is some(open) and person(next, open.by).id != person(sale, open.by).id {
+    @end_offer(:withdrawn)
+  }
+
+  for was in [sale.buyer, sale.seller, sale.coordinator] {
+    stays = [next.buyer.id, next.seller.id, next.coordinator.id].has(was.id)
+    expect was.client.get("{sale.path}/statement").status() == if stays { 200 } else { 404 }
+  }
+
+  sale = next
+}
+
+fn Model.take_step(edit self, edit sale: Sale, step: Step) {
   match step {
     :request(needs) => {
       fitting = needs.first_items(most_lines - @lines.size)
@@ -197,47 +235,52 @@ fn Model.take_step(edit self, sale: Sale, step: Step) {
       }
     }
     :agree(choices) => {
-      @take_step(sale, :offer(:seller, choices))
-      @take_step(sale, :sign(:buyer))
+      @take_step(edit sale, :offer(:seller, choices))
+      @take_step(edit sale, :sign(:buyer))
     }
     :offer(by, for_any_line) => {
       choices = copy for_any_line[..@lines.size]
-      counters = @open.map(_ => @amendments)
-      reply = sale.offer(person(sale, by), terms_of(@amendments + 1, choices), counters)
+      counters = @open.map(_ => @amendments.size)
+      reply = sale.offer(person(sale, by), terms_of(@amendments.size + 1, choices), counters)
       if accepted(reply, @allows(choices)) {
-        @amendments += 1
+        @end_offer(:countered)
+        @amendments.push(ModelAmendment { status: :offered, buyer_id: none, seller_id: none })
+        @add_signature(by, person(sale, by).id)
         @open = ModelOffer { by, choices }
       }
     }
     :sign(by) => {
       is_allowed = @open is some(open) and open.by != by and @allows(open.choices)
-      if accepted(sale.sign(person(sale, by), @amendments), is_allowed)
-          and @open.take() is some(open) {
+      if accepted(sale.sign(person(sale, by), @amendments.size), is_allowed)
+          and @open is some(open) {
         for at, choice in open.choices {
           if choice is :unnamed { continue }
           @lines[at].choice = choice
-          @lines[at].amendment = @amendments
+          @lines[at].amendment = @amendments.size
         }
+
+        @add_signature(by, person(sale, by).id)
+        @end_offer(:agreed)
       }
     }
     :decline(by) => {
-      reply = sale.post(person(sale, by), "amendments/{@amendments}/decline")
-      if accepted(reply, @open is some(open) and open.by != by) { @open = none }
+      reply = sale.post(person(sale, by), "amendments/{@amendments.size}/decline")
+      if accepted(reply, @open is some(open) and open.by != by) { @end_offer(:declined) }
     }
     :withdraw(by) => {
-      reply = sale.post(person(sale, by), "amendments/{@amendments}/withdraw")
-      if accepted(reply, @open is some(open) and open.by == by) { @open = none }
+      reply = sale.post(person(sale, by), "amendments/{@amendments.size}/withdraw")
+      if accepted(reply, @open is some(open) and open.by == by) { @end_offer(:withdrawn) }
     }
-    :receipt(named, scope, contractor) => {
+    :receipt(by, named, scope, contractor) => {
       lines = @lines_where(scope, at => named[at])
-      reply = sale.post(sale.seller, "receipts", helpers.receipt(lines, trade_of(contractor)))
+      reply = sale.post(keeper(sale, by), "receipts", helpers.receipt(lines, trade_of(contractor)))
       if accepted(reply, @takes_evidence(lines)) {
-        @receipts.push(ModelReceipt { lines, contractor })
+        @receipts.push(ModelReceipt { lines, contractor, by: keeper(sale, by).id })
       }
     }
-    :void(pick) => {
+    :void(by, pick) => {
       at = pick % (@receipts.size + 1)  // It may be one past the last.
-      reply = sale.post(sale.coordinator, "receipts/{at + 1}/void")
+      reply = sale.post(keeper(sale, by), "receipts/{at + 1}/void")
       if accepted(reply, not @is_closed and @receipts.get(at)?.is_void == false) {
         @receipts[at].is_void = true
       }
@@ -247,6 +290,7 @@ fn Model.take_step(edit self, sale: Sale, step: Step) {
       not_done = @lines_where(scope, at => findings[at] is :not_done)
       if accepted(sale.walk(done, not_done), @takes_evidence(done + not_done)) {
         for line in done + not_done { @lines[line - 1].finding = findings[line - 1] }
+        @walkthroughs.push(ModelWalkthrough { done, not_done, recorded_by: sale.buyer.id })
       }
     }
     :finish(pick) => {
@@ -254,8 +298,8 @@ fn Model.take_step(edit self, sale: Sale, step: Step) {
       var named = [false; most_lines], findings: Findings = [:not_seen; most_lines]
       named[at] = true
       findings[at] = :done
-      @take_step(sale, :receipt(named, :any_lines, @lines[at].needs))
-      @take_step(sale, :walk(findings, :any_lines))
+      @take_step(edit sale, :receipt(:seller, named, :any_lines, @lines[at].needs))
+      @take_step(edit sale, :walk(findings, :any_lines))
     }
     :settle(choice) => {
       var choices: Choices = [:unnamed; most_lines]
@@ -263,8 +307,18 @@ fn Model.take_step(edit self, sale: Sale, step: Step) {
         if not @has_ended(line) { choices[line - 1] = choice }
       }
 
-      @take_step(sale, :agree(choices))
+      @take_step(edit sale, :agree(choices))
     }
+    :replace(seat) => {
+      new = add_person("newcomer", if seat is :coordinator { "coordinator" } else { "agent" })
+      @hand_over(edit sale, match seat {
+        :buyer => Sale { ..copy sale, buyer: new }
+        :seller => Sale { ..copy sale, seller: new }
+        :coordinator => Sale { ..copy sale, coordinator: new }
+      })
+    }
+    :swap_agents =>
+      @hand_over(edit sale, Sale { ..copy sale, buyer: sale.seller, seller: sale.buyer })
     :close => {
       have_ended = @numbers().all(line => @has_ended(line))
       if accepted(
@@ -274,6 +328,7 @@ fn Model.take_step(edit self, sale: Sale, step: Step) {
         @is_closed = true
       }
     }
+    :set_clock_back => move_clock(-10m)
     :crash => {
       kill()
       start([])
@@ -330,20 +385,53 @@ fn Model.compare(self, sale: Sale) {
   expect shown.credit_total == @credits() and shown.holdback_total == @held()
   expect shown.credits.sum(each => each.amount) == @credits()
   expect shown.holdbacks.sum(each => each.amount) == @held()
-  expect shown.open_amendment == @open.map(_ => @amendments)
+  expect shown.open_amendment == @open.map(_ => @amendments.size)
+}
+
+data ShownSigner is Json { account_id: Int }
+
+data ShownAmendment is Json {
+  status: Status,
+  buyer_signature: ShownSigner?,
+  seller_signature: ShownSigner?,
+}
+
+data ShownDefect is Json { trade: Trade? }
+data ShownReceipt is Json { trade: Trade?, lines: List<Int>, filed_by: Int, voided_at: Moment? }
+ModelWalkthrough is Json
+
+fn listed<T: Json + Owned>(sale: Sale, part: Str) -> List<T> {
+  json.decode<List<T>>(sale.get(part).json_at("items"))
+}
+
+// The statement doesn't show all that's on file.
+fn Model.compare_records(self, sale: Sale) {
+  expect listed<ShownDefect>(sale, "defects").map(each => each.trade)
+    == @lines.map(each => trade_of(each.needs))
+  expect @amendments == listed<ShownAmendment>(sale, "amendments").map(each => ModelAmendment {
+    status: each.status,
+    buyer_id: each.buyer_signature?.account_id,
+    seller_id: each.seller_signature?.account_id,
+  })
+
+  expect listed<ShownReceipt>(sale, "receipts")
+      .map(each => (each.trade, each.lines, each.filed_by, each.voided_at is not none))
+    == @receipts.map(each => (trade_of(each.contractor), each.lines, each.by, each.is_void))
+  expect listed<ModelWalkthrough>(sale, "walkthroughs") == @walkthroughs
 }
 
 test "the server agrees with a plain model" (needs: Needs, first: Choices, steps: Steps) {
   set_time_limit(120s)
   with_server(() => {
-    sale = Sale()
-    var model = Model {}
+    var sale = Sale(), model = Model {}
     opening: List<Step> = [:request(needs), :agree(first)]
     ending: List<Step> = [:close, :withdraw(:buyer), :withdraw(:seller), :settle(:holdback), :close]
     for step in opening + steps + ending {
-      model.take_step(sale, step)
+      model.take_step(edit sale, step)
       model.compare(sale)
     }
+
+    model.compare_records(sale)
 
     // No history here uses up a quota, so the two sides can always get to closing.
     expect model.is_closed
