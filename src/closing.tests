@@ -1,7 +1,6 @@
 import keys
-import tasks
 import server/scenarios
-import ./helpers { credit, holdback, outcome, receipt, repair, waive, with_request }
+import ./helpers { credit, holdback, outcome, race, receipt, repair, waive, with_request }
 
 with scenarios
 with Keys, keys.KeyChecks = helpers.test_keys()
@@ -125,10 +124,18 @@ test "when a deal is closed as a repair is found undone, just one of them happen
   with_request(sale => {
     sale.agree([credit([1, 2, 4], 500), repair(3)])
     _ = sale.walk(done: [3])
-    outcomes = tasks.map_index(2, i => {
-      outcome(if i == 0 { sale.close(credits: 500) } else { sale.walk(not_done: [3]) })
-    })
+    outcomes = race(() => sale.close(credits: 500), () => sale.walk(not_done: [3]))
 
     expect outcomes == ["204", "closed"] or outcomes == ["repair_open", "201"]
+  })
+}
+
+test "when a deal is closed as a licensed repair's receipt is voided, just one of them happens" {
+  with_request(sale => {
+    sale.agree([repair(1), credit([2, 3, 4], 500)])
+    _ = sale.post(sale.seller, "receipts", receipt([1], :electrical))
+    _ = sale.walk(done: [1])
+    outcomes = race(() => sale.close(credits: 500), () => sale.post(sale.seller, "receipts/1/void"))
+    expect outcomes == ["204", "closed"] or outcomes == ["repair_open", "204"]
   })
 }

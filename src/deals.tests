@@ -1,6 +1,8 @@
 import keys
 import server/scenarios
-import ./helpers { Sale, add_person, admin, deal_body, outcome, repair, with_request, with_server }
+import ./helpers {
+  Sale, add_person, admin, credit, deal_body, outcome, race, repair, with_request, with_server,
+}
 
 with scenarios
 with Keys, keys.KeyChecks = helpers.test_keys()
@@ -80,5 +82,18 @@ test "a coordinator can't revise another's deal" {
     takeover = deal_body("1 elm Street", sale.buyer.id, sale.seller.id, other.coordinator.id)
     expect outcome(other.coordinator.client.patch(sale.path, takeover)) == "404"
     expect sale.buyer.client.get(sale.path).int_at("coordinator_id") == sale.coordinator.id
+  })
+}
+
+test "when an offer is signed as its agent is replaced, just one of them decides it" {
+  with_request(sale => {
+    _ = sale.offer(sale.seller, [credit([1], 100)])
+    replaced = json.object().put("seller_agent_id", add_person("di", "agent").id).finish()
+    outcomes =
+      race(() => sale.sign(sale.buyer, 1), () => sale.coordinator.client.patch(sale.path, replaced))
+
+    status = sale.get("amendments/1").text_at("status")
+    expect outcomes == ["204", "204"] or outcomes == ["not_open", "204"]
+    expect status == if outcomes[0] == "204" { "agreed" } else { "withdrawn" }
   })
 }

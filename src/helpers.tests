@@ -2,6 +2,7 @@
 import json { Json }
 import keys { FakeKeys }
 import sql
+import tasks
 import server/db { Db, Schema }
 import server/scenarios { Reply, TestClient, as_user }
 import server/test_db
@@ -86,6 +87,15 @@ pub fn with_request(scene: fn(Sale)) {
 // A conflict's code, or else the status.
 pub fn outcome(reply: Reply) -> Text {
   if reply.status() == 409 { reply.text_at("code") } else { "{reply.status()}" }
+}
+
+// Sends two requests at once, and returns their outcomes. The test is run again for other orders
+// of the server's steps.
+pub fn race(first: concurrent fn() -> Reply, second: concurrent fn() -> Reply) -> List<Text> {
+  simulate(
+    only: [],
+    () => tasks.map_index(2, i => outcome(if i == 0 { first() } else { second() })),
+  )
 }
 
 // Writes straight to the database, as another program might. Returns the name of the rule or the

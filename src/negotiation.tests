@@ -1,7 +1,6 @@
 import keys
-import tasks
 import server/scenarios { move_clock }
-import ./helpers { credit, outcome, repair, waive, with_request }
+import ./helpers { credit, outcome, race, repair, waive, with_request }
 
 with scenarios
 with Keys, keys.KeyChecks = helpers.test_keys()
@@ -89,16 +88,8 @@ test "an offer is withdrawn by its own side, and declined by the other" {
 test "when an offer is signed and withdrawn at once, just one of them happens" {
   with_request(sale => {
     _ = sale.offer(sale.seller, [credit([1], 100)])
-    outcomes = tasks.map_index(
-      2,
-      i => outcome(
-        if i == 0 {
-          sale.sign(sale.buyer, 1)
-        } else {
-          sale.post(sale.seller, "amendments/1/withdraw")
-        }
-      ),
-    )
+    outcomes =
+      race(() => sale.sign(sale.buyer, 1), () => sale.post(sale.seller, "amendments/1/withdraw"))
 
     expect outcomes.sorted() == ["204", "not_open"]
     status = sale.get("amendments/1").text_at("status")
@@ -108,8 +99,8 @@ test "when an offer is signed and withdrawn at once, just one of them happens" {
 
 test "when two offers cross, the later one has to counter the earlier" {
   with_request(sale => {
-    agents = [sale.buyer, sale.seller]
-    outcomes = tasks.map_index(2, i => outcome(sale.offer(agents[i], [repair(1)])))
+    outcomes =
+      race(() => sale.offer(sale.buyer, [repair(1)]), () => sale.offer(sale.seller, [repair(1)]))
     expect outcomes.sorted() == ["201", "must_counter"]
     expect sale.get("amendments").int_at("items.size") == 1
   })

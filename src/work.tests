@@ -1,7 +1,6 @@
 import keys
-import tasks
 import server/scenarios
-import ./helpers { credit, outcome, receipt, repair, with_request }
+import ./helpers { credit, outcome, race, receipt, repair, with_request }
 
 with scenarios
 with Keys, keys.KeyChecks = helpers.test_keys()
@@ -114,10 +113,10 @@ test "when a last receipt and a credit for the same repair arrive at once, only 
     _ = sale.walk(done: [1])
     _ = sale.offer(sale.seller, [credit([1], 200)])
 
-    outcomes = tasks.map_index(2, i => {
-      if i == 0 { return outcome(sale.sign(sale.buyer, 2)) }
-      outcome(sale.post(sale.coordinator, "receipts", receipt([1], :electrical)))
-    })
+    outcomes = race(
+      () => sale.sign(sale.buyer, 2),
+      () => sale.post(sale.coordinator, "receipts", receipt([1], :electrical)),
+    )
 
     expect outcomes == ["204", "not_a_repair"] or outcomes == ["already_repaired", "201"]
   })
