@@ -12,6 +12,10 @@ SPEC.md leaves these open. Each has the answer that the service gives today.
 - **Who says that a repair needs a licensed trade?** The buyer's side, in the request. The service
   records a contractor's license number, but doesn't look it up.
 - **What becomes of held money after closing?** That's left to the escrow holder.
+- **What if a deal uses up its 200 amendments with a line still hanging?** It can't close, unless the
+  line is a repair that gets finished. Withdrawn offers count, so one agent could bring that about.
+- **May the office know how many deals there are?** Yes. Deals are numbered in order, so a new one's
+  id tells that.
 
 ## Rules that must always hold
 1. Nothing that I owe or am owed changes unless both sides have signed the same amendment.
@@ -22,6 +26,7 @@ SPEC.md leaves these open. Each has the answer that the service gives today.
    credit that was replaced doesn't count.
 5. A deal doesn't close with a defect left hanging, and nothing in it changes once it has closed.
 6. Only a deal's two agents and its coordinator can see it or act on it.
+7. What's on file is what was sent, in the name of whoever sent it, and is never rewritten or removed.
 
 ## Other rules
 - One agent can't act for both sides of a deal.
@@ -36,11 +41,13 @@ SPEC.md leaves these open. Each has the answer that the service gives today.
   if the line is amended and later becomes a repair again.
 - Until closing, a later walkthrough or a voided receipt can reopen a repair. A walkthrough doesn't
   void a receipt, so a contractor who comes back to finish needs no new one.
+- The latest amendment or walkthrough is the one with the highest number, whatever its time says.
 - A receipt can't be dated after today's date in the furthest-ahead time zone.
 - The buyer's agent may add defects until closing. None is edited or removed, so a mistaken one is
   waived by amendment, and requested again.
 - The closing day is only for information. Nothing expires, and a deal may close before or after it.
 - A deal can't close while an amendment is open.
 - Replacing an agent withdraws their open offer. What they've already agreed or recorded stands.
+  If they retry a saved write with its `Idempotency-Key`, they get `already_done`, and not its reply.
 - The admin can't read a deal with the admin's token, but can issue anyone's token.
 - A deal can have 200 defects, 200 amendments, 200 walkthroughs and 500 receipts.

@@ -96,23 +96,53 @@ exact to the cent. A refusal has an `error` sentence, and one by a deal's rules 
 ## What's proved, and what's tested
 These are proved of the code in src/rules/, for every deal:
 - The obligations are exactly the terms that both sides signed and haven't since replaced. Only
-  signing changes them, and that takes the agent of the side that didn't make the offer. An agent's
-  offer can carry only their own side's signature.
-- An amendment's terms never change, and no obligation ends unless each of its lines gets a new one.
+  signing changes them, and that takes the agent of the side that didn't make the offer.
+- Each signature names the account that gave it. When an amendment is agreed, its two signers are
+  the deal's two agents, who are different accounts.
+- An amendment's terms and signatures never change, and no obligation ends unless each of its lines
+  gets a new one.
+- A defect, a receipt or a walkthrough is filed as it was sent, and the last two in their sender's
+  name. Voiding marks just the receipt that was named. Nothing else changes or removes any of them.
 - On the statement, each defect is in exactly one place: undecided, an open repair, repaired, waived,
   one credit or one holdback. That's the place that its signed term calls for.
-- An agreed repair counts as repaired just when the latest walkthrough to name it found it done and,
-  if it needs a trade, there's a receipt of that trade's for it that isn't void. Only the buyer's
-  agent records a walkthrough.
-- Signing adds no obligation for a defect that counts as repaired.
-- The two totals count each credit and holdback that's in force once.
-- A deal closes only when every defect has ended, and only on those totals. Then no action changes it.
+- An agreed repair counts as repaired just when the highest-numbered walkthrough to name it found it
+  done and, if it needs a trade, there's a receipt of that trade's for it that isn't void. An open
+  repair says which of those it lacks.
+- While a defect counts as repaired, no action gets it credited, held for or waived. And one that's
+  credited, held for or waived can't come to count as repaired.
+- Each sum on the statement has the lines and the amount that were signed for, and the two totals
+  count each one that's in force once.
+- A deal closes only when every defect has ended and no amendment is open, and only on those totals.
+  Then no action changes it.
+- Each action is accepted just when its caller's part in the deal, the quotas and the deal's state
+  allow it, so a fair one isn't refused. One that's refused changes nothing.
 
-These are only tested: that fair actions are accepted, the other checks of who may do what, keeping
-deals apart, the details of an open repair, and all of the HTTP, JSON and SQL. The tests compare
-generated histories with a plain model, race requests within one server and across two, retry an
-offer after crashes, and fill a deal to every quota.
+These are proved of the routes:
+- Each route that changes a deal's file takes its action for the signed-in account, with the number
+  and the body that its handler was given, and doesn't succeed unless that action did. For `PATCH`,
+  applying the body is only tested.
+- Apart from opening a deal and the admin's two account routes, nothing writes to the database but
+  through `storage.change`, or the library's own record of idempotency keys.
 
-These are checked at run time: the form of each request, and of each row as it's read. The database
-also refuses an agreed amendment that lacks two different signers, a change to an amendment that's no
-longer open, and additions to a closed deal.
+The proofs stop at a file in memory, and at a request that has been read. These are only tested:
+signing in, keeping deals apart, who may use the routes that aren't under a deal, that the people
+put on a deal have the right roles, which refusal is sent, and all of the HTTP, JSON and SQL, which
+includes loading and saving a file. The tests:
+- compare generated histories with a plain model. They have up to six defects, and also replace
+  people, set the clock back and crash the server.
+- play a scene with and without a deal, and compare all that an outside agent and coordinator are
+  sent. That leaves out timing, and a new deal's id, which tells how many deals there are.
+- race requests within one server and across two, retry an offer after crashes, and fill a deal to
+  every quota.
+
+These are checked at run time:
+- The form of each request, and of each row as it's read.
+- What the proofs take for granted of a file, each time that it's loaded: its lists are numbered in
+  order with no gap, only the last amendment is open, and that one is signed by its side's present
+  agent. A file that fails gets a 500.
+- The database's own rules, which also hold against other programs' inserts, updates and deletes.
+  An amendment starts open, keeps its terms and its first signature, is agreed only in the names of
+  the deal's two agents, and is then final. No defect, amendment, receipt or walkthrough is deleted.
+  A defect or a walkthrough never changes, and a receipt only by being voided once. Nothing in a
+  closed deal is added, changed or deleted. The database doesn't check that a deal was ready to
+  close, or that a new row is true.
