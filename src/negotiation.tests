@@ -118,3 +118,21 @@ test "a retry doesn't make a second offer, whatever failed" {
     expect sale.get("amendments").int_at("items.size") == 1
   })
 }
+
+test "a side that has used up its offers can still sign the other's, so the deal can close" {
+  set_time_limit(120s)
+  is_buyer_spent = each(false, true)
+  with_request(sale => {
+    spent = if is_buyer_spent { sale.buyer } else { sale.seller }
+    other = if is_buyer_spent { sale.seller } else { sale.buyer }
+
+    var made = sale.offer(spent, [waive(1)]).int_at("number")
+    while sale.offer(spent, [waive(1)], counters: made).status() == 201 { made += 1 }
+    expect outcome(sale.post(spent, "amendments/{made}/withdraw")) == "204"
+    expect outcome(sale.offer(spent, [waive(1)])) == "over_quota"
+
+    expect outcome(sale.offer(other, [credit([1, 2, 3, 4], 500)])) == "201"
+    expect outcome(sale.sign(spent, made + 1)) == "204"
+    expect outcome(sale.close(credits: 500)) == "204"
+  })
+}
