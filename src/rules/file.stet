@@ -50,6 +50,11 @@ pub type File {
     }
   }
 
+  // Only making an offer counts against a side's offers.
+  claim every method except [offer] {
+    every side: Side { @offers_left(side) == old @offers_left(side) }
+  }
+
   // Nothing but the second signature changes an obligation.
   claim every method except [sign] { in_force(@amendments) == in_force(old @amendments) }
 
@@ -177,9 +182,14 @@ pub fn File.offer(edit self, who: Int, terms: Terms, counters: Int?, now: Moment
     == old (@closed_at is none
       and (who == @deal.buyer_agent_id or who == @deal.seller_agent_id)
       and counters == @open_amendment()?.number
-      and @amendments.size < 200
+      and @offers_left(if who == @deal.buyer_agent_id { :buyer } else { :seller }) > 0
       and @can_amend(terms))
   claim if fails { identical(self, old self) }
+
+  // Nobody can use up another side's offers, and so leave a defect with no way to end.
+  claim every party: Side {
+    who == @deal.agent_for(party) or @offers_left(party) == old @offers_left(party)
+  }
 
   // An agent signs only for their own side.
   claim if succeeds {
@@ -573,6 +583,8 @@ spec fn File.awaits(self, who: Int, number: Int) -> Bool {
     and who
       == (if open.offered_by is :buyer { @deal.seller_agent_id } else { @deal.buyer_agent_id })
 }
+
+spec fn File.offers_left(self, _side: Side) -> Int { 200 - @amendments.size }
 
 // Whether each line of the terms was requested and isn't repaired, and no sum would be split.
 spec fn File.can_amend(self, terms: [Term]) -> Bool {
