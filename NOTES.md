@@ -12,8 +12,8 @@ SPEC.md leaves these open. Each has the answer that the service gives today.
 - **Who says that a repair needs a licensed trade?** The buyer's side, in the request. The service
   records a contractor's license number, but doesn't look it up.
 - **What becomes of held money after closing?** That's left to the escrow holder.
-- **What if a deal uses up its 200 amendments with a line still hanging?** It can't close, unless the
-  line is a repair that gets finished. Withdrawn offers count, so one agent could bring that about.
+- **What if both sides use up their 100 offers with a line still hanging?** The deal can't close,
+  unless the line is a repair that gets finished. Neither side can bring that about alone.
 - **May the office know how many deals there are?** Yes. Deals are numbered in order, so a new one's
   id tells that.
 
@@ -27,6 +27,7 @@ SPEC.md leaves these open. Each has the answer that the service gives today.
 5. A deal doesn't close with a defect left hanging, and nothing in it changes once it has closed.
 6. Only a deal's two agents and its coordinator can see it or act on it.
 7. What's on file is what was sent, in the name of whoever sent it, and is never rewritten or removed.
+8. Neither side can take away the other's chance to make an offer.
 
 ## Other rules
 - One agent can't act for both sides of a deal.
@@ -50,4 +51,5 @@ SPEC.md leaves these open. Each has the answer that the service gives today.
 - Replacing an agent withdraws their open offer. What they've already agreed or recorded stands.
   If they retry a saved write with its `Idempotency-Key`, they get `already_done`, and not its reply.
 - The admin can't read a deal with the admin's token, but can issue anyone's token.
-- A deal can have 200 defects, 200 amendments, 200 walkthroughs and 500 receipts.
+- A deal can have 200 defects, 200 walkthroughs and 500 receipts. Each side can make 100 offers,
+  whatever becomes of them, and can still sign or decline the other's after that.

@@ -116,6 +116,7 @@ These are proved of the code in src/rules/, for every deal:
   Then no action changes it.
 - Each action is accepted just when its caller's part in the deal, the quotas and the deal's state
   allow it, so a fair one isn't refused. One that's refused changes nothing.
+- Nobody but a side's own agent can use up that side's offers.
 
 These are proved of the routes:
 - Each route that changes a deal's file takes its action for the signed-in account, with the number

@@ -128,6 +128,7 @@ test "a side that has used up its offers can still sign the other's, so the deal
 
     var made = sale.offer(spent, [waive(1)]).int_at("number")
     while sale.offer(spent, [waive(1)], counters: made).status() == 201 { made += 1 }
+    expect made == 100
     expect outcome(sale.post(spent, "amendments/{made}/withdraw")) == "204"
     expect outcome(sale.offer(spent, [waive(1)])) == "over_quota"
 

@@ -14,9 +14,9 @@ def fill(token, path, body, quota):
     assert (status, reply["code"]) == (409, "over_quota"), reply
 
 
-def agree(terms):
-    number = ok(seller, "POST", f"{deal}/amendments", {"terms": terms})["number"]
-    ok(buyer, "POST", f"{deal}/amendments/{number}/sign")
+def agree(terms, offered_by, signed_by):
+    number = ok(offered_by, "POST", f"{deal}/amendments", {"terms": terms})["number"]
+    ok(signed_by, "POST", f"{deal}/amendments/{number}/sign")
 
 
 with server():
@@ -25,7 +25,7 @@ with server():
     fill(buyer, f"{deal}/defects", {"defects": defects}, 1)
 
     repairs = [{"remedy": "repair", "lines": [line]} for line in LINES]
-    agree(repairs)
+    agree(repairs, seller, buyer)
 
     fill(buyer, f"{deal}/walkthroughs", {"done": LINES, "note": WIDE * 2000}, 200)
     receipt = {
@@ -39,8 +39,9 @@ with server():
     fill(seller, f"{deal}/receipts", receipt, 500)
 
     # These cost the most to read, so they're added last.
-    for _ in range(198):
-        agree(repairs)
+    for _ in range(99):
+        agree(repairs, buyer, seller)
+        agree(repairs, seller, buyer)
 
     ok(coordinator, "POST", f"{deal}/receipts/500/void")
 
@@ -48,8 +49,9 @@ with server():
     assert len(ok(coordinator, "GET", f"{deal}/statement")["open_repairs"]) == 200
 
     credits = [{"remedy": "credit", "lines": [line], "amount": MOST_MONEY} for line in LINES]
-    agree(credits)
-    fill(buyer, f"{deal}/amendments", {"terms": credits}, 0)
+    agree(credits, buyer, seller)
+    for agent in buyer, seller:
+        fill(agent, f"{deal}/amendments", {"terms": credits}, 0)
 
     for part, size in [("defects", 200), ("amendments", 200), ("walkthroughs", 200), ("receipts", 500)]:
         assert len(ok(coordinator, "GET", f"{deal}/{part}")["items"]) == size

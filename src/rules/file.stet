@@ -220,7 +220,7 @@ pub fn File.offer(edit self, who: Int, terms: Terms, counters: Int?, now: Moment
   open = @open_amendment()?.number
   if counters is not none and counters != open { fail Refusal.not_open }
   if open is some(number) and counters is none { fail Refusal.must_counter(number) }
-  check_quota(:amendments, @amendments.size + 1)
+  check_quota(:offers, @amendments.count(each => each.offered_by == side) + 1)
   @check_terms(terms)
 
   @end_open_amendment(:countered)
@@ -584,7 +584,9 @@ spec fn File.awaits(self, who: Int, number: Int) -> Bool {
       == (if open.offered_by is :buyer { @deal.seller_agent_id } else { @deal.buyer_agent_id })
 }
 
-spec fn File.offers_left(self, _side: Side) -> Int { 200 - @amendments.size }
+spec fn File.offers_left(self, side: Side) -> Int {
+  100 - @amendments.count(each => each.offered_by == side)
+}
 
 // Whether each line of the terms was requested and isn't repaired, and no sum would be split.
 spec fn File.can_amend(self, terms: [Term]) -> Bool {

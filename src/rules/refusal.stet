@@ -29,10 +29,11 @@ pub type Allowed =
   | seller_agent_or_coordinator
   | coordinator
 
-// These bound the size of a file, which is read whole for each request.
+// These bound the size of a file, which is read whole for each request. Each side has its own
+// offers, so that neither can use up the other's.
 pub table Quota | most: Int {
   defects       | defect.max_lines
-  amendments    | 200
+  offers        | 100
   receipts      | 500
   walkthroughs  | 200
 }
@@ -46,6 +47,8 @@ pub fn Refusal.to_error(self) -> error.Error {
     :only(:seller_agent_or_coordinator) =>
       error.forbidden("only the seller's agent or the coordinator may do that")
     :only(:coordinator) => error.forbidden("only the coordinator may do that")
+    :over_quota(:offers) =>
+      error.conflict("a side can make {Quota.offers.most} offers", code: "over_quota")
     :over_quota(quota) => error.conflict("a deal can have {quota.most} {quota}", code: "over_quota")
     :no_such_number => error.not_found()
     :no_such_line(line) => error.conflict("line {line} wasn't requested", code: "no_such_line")
