@@ -1,6 +1,7 @@
 import keys
-import server/scenarios { anonymous }
-import ./helpers { add_person, admin, with_server }
+import tasks
+import server/scenarios { Reply, TestClient, anonymous, wait }
+import ./helpers { Person, add_person, admin, waive, with_request, with_server }
 
 with scenarios
 with Keys, keys.KeyChecks = helpers.test_keys()
@@ -39,5 +40,28 @@ test "a new token ends the last one" {
     expect cy.client.get("/accounts").status() == 401
     expect helpers.with_token("cy", token).get("/accounts").status() == 200
     expect admin().post("/accounts/99/token", "").status() == 404
+  })
+}
+
+// Has `person` begin a request, and finish it just after the admin has replaced their token.
+fn outlast_token(person: Person, send: concurrent fn(TestClient) -> Reply) -> Reply {
+  (reply, replaced) = tasks.all(
+    () => send(person.client.with_slow_body(2s)),
+    () => {
+      wait(1s)
+      admin().post("/accounts/{person.id}/token", "")
+    },
+  )
+
+  expect replaced.status() == 201
+  reply
+}
+
+test "an agent who is shut out can't sign by a request that they'd already begun" {
+  with_request(sale => {
+    _ = sale.offer(sale.seller, [waive(1)])
+    reply = outlast_token(sale.buyer, client => client.post("{sale.path}/amendments/1/sign", "\{}"))
+    expect reply.status() == 401
+    expect sale.get("amendments/1").text_at("status") == "offered"
   })
 }
