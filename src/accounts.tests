@@ -1,6 +1,6 @@
 import keys
 import tasks
-import server/scenarios { Reply, TestClient, anonymous, wait }
+import server/scenarios { Reply, TestClient, anonymous, fill_in_path, served_routes, wait }
 import ./helpers { Person, add_person, admin, waive, with_request, with_server }
 
 with scenarios
@@ -63,5 +63,24 @@ test "an agent who is shut out can't sign by a request that they'd already begun
     reply = outlast_token(sale.buyer, client => client.post("{sale.path}/amendments/1/sign", "\{}"))
     expect reply.status() == 401
     expect sale.get("amendments/1").text_at("status") == "offered"
+  })
+}
+
+test "no route serves a token that was replaced while its request was arriving" {
+  with_request(sale => {
+    for (method, pattern) in served_routes() {
+      if pattern == "/healthz" { continue }
+
+      id = sale.coordinator.id
+      token = admin().post("/accounts/{id}/token", "").text_at("token")
+      coordinator = Person { id, client: helpers.with_token("cy", token) }
+      path = fill_in_path(pattern, ["1"])[0]
+      reply = outlast_token(coordinator, client => client.call(method, path, "\{}"))
+
+      // The admin's routes refuse a coordinator as soon as they see the token.
+      is_admins = method == "POST" and pattern.starts_with("/accounts")
+      expect (method, pattern, reply.status())
+        == (method, pattern, if is_admins { 403 } else { 401 })
+    }
   })
 }
