@@ -50,6 +50,8 @@ SPEC.md leaves these open. Each has the answer that the service gives today.
 - A deal can't close while an amendment is open.
 - Replacing an agent withdraws their open offer. What they've already agreed or recorded stands.
   If they retry a saved write with its `Idempotency-Key`, they get `already_done`, and not its reply.
+- A token that's replaced stops working at once, even for a request that's still arriving. Only one
+  whose transaction had already begun can still finish.
 - The admin can't read a deal with the admin's token, but can issue anyone's token.
 - A deal can have 200 defects, 200 walkthroughs and 500 receipts. Each side can make 100 offers,
   whatever becomes of them, and can still sign or decline the other's after that.

@@ -133,6 +133,7 @@ includes loading and saving a file. The tests:
   people, set the clock back and crash the server.
 - play a scene with and without a deal, and compare all that an outside agent and coordinator are
   sent. That leaves out timing, and a new deal's id, which tells how many deals there are.
+- replace a token while a request is arriving, on every route.
 - race requests within one server and across two, retry an offer after crashes, and fill a deal to
   every quota.
 

@@ -9,5 +9,8 @@ limits src/main.stet
   only src/access may use server/tables
   nobody may use db.unchecked
 
+  // A route takes one of that file's callers, which check that the token is still the account's.
+  only src/access may use http.SignedIn.admit, http.IfSignedIn.admit, http.MaybeStaff.admit, verbs.HasRole.admit
+
   // A file only comes from its tables, so an action can't swap it for one that breaks the rules.
   only src/storage may use src/rules/file.File.restore

@@ -25,25 +25,72 @@ pub Role is Row
 // The admin has no account, and so can't be on a deal.
 pub const admin_rank = 2
 
-// A coordinator or the admin.
-pub type Office = verbs.HasRole<Text, 1>
+// Whom a request's token belonged to when its headers arrived.
+pub type Login = admin | account(id: Int, token_hash: [u8; 32])
+
+// The library keeps each caller's idempotency keys under this name.
+fn Login.name(self) -> Text {
+  match self {
+    :admin => "admin"
+    :account(id, _) => "{id}"
+  }
+}
 
 data TokenOwner is Row { id: Int, role: Role }
 
 // The admin's token is a setting. Every other is stored, as its hash.
-pub fn sign_in(request: http.SignInRequest, admin_token: keys.Key) -> auth.SignIn<Text> {
+pub fn sign_in(request: http.SignInRequest, admin_token: keys.Key) -> auth.SignIn<Login> {
   proof = auth.verify_key("ADMIN_TOKEN", request.bearer(), admin_token) catch e {
     return auth.key_unavailable(e)
   }
 
   if proof is not none {
-    return auth.by_proof_lookup(proof, _ => :found("admin", admin_rank))
+    return auth.by_proof_lookup_with_id(proof, _ => :found(Login.admin, admin_rank), Login.name)
   }
 
-  auth.by_hash(request.bearer(), hash => {
-    owner = Accounts.whole().find_by_token<TokenOwner>("token_hash", hash) else return :unknown
-    :found("{owner.id}", owner.role.rank)
-  })
+  auth.by_hash_with_id(request.bearer(), find_login, Login.name)
+}
+
+fn find_login(take hash: [u8; 32]) -> auth.LookupResult<Login> {
+  owner = Accounts.whole().find_by_token<TokenOwner>("token_hash", hash) else return :unknown
+  :found(:account(owner.id, hash), owner.role.rank)
+}
+
+// Returns the caller's account, or none for the admin. A client can hold back the rest of a request
+// until its token has been replaced, so each `admit` below checks that again, in the transaction.
+fn current_account(edit tx: Tx, login: Login) -> Int? {
+  claim if succeeds and result is some(found) { login is :account(id, _) and id == found }
+
+  :account(id, hash) = login else return none
+  owner = tx.one<Int>("select id from {Accounts.rows()} where token_hash = {hash}")
+  if owner != id { fail error.new(401, "sign in to do this") }
+  id
+}
+
+// An agent or a coordinator.
+pub check Member { account_id: Int }
+
+pub Member is verbs.Caller<Login> {
+  checks = ["has an account"]
+
+  fn admit(take by: SignedIn<Login>, _given: (), edit tx: Tx) -> Member {
+    account_id =
+      current_account(edit tx, by.id) else fail error.forbidden("the admin isn't on any deal")
+    Member { account_id }
+  }
+}
+
+// A coordinator or the admin.
+pub check Office {}
+
+pub Office is verbs.Caller<Login> {
+  checks = ["in the office"]
+  role = Role.coordinator.rank
+
+  fn admit(take by: SignedIn<Login>, _given: (), edit tx: Tx) -> Office {
+    _ = current_account(edit tx, by.id)
+    Office {}
+  }
 }
 
 // Someone who is on the deal in the path. To anyone else, that deal doesn't exist.
@@ -51,13 +98,13 @@ pub check Party { pub readonly deal_id: Int, pub readonly account_id: Int }
 
 data InDeal { deal_id: Int }
 
-pub Party is verbs.Caller<Text> {
+pub Party is verbs.Caller<Login> {
   checks = ["on the deal"]
 
-  fn admit(take by: SignedIn<Text>, given: InDeal, edit tx: Tx) -> Party {
-    claim if succeeds { by.id.to_int() == result.account_id }
+  fn admit(take by: SignedIn<Login>, given: InDeal, edit tx: Tx) -> Party {
+    claim if succeeds { by.id is :account(id, _) and id == result.account_id }
 
-    account_id = error.found(by.id.to_int())
+    account_id = error.found(current_account(edit tx, by.id))
     deal_id = tx.one<Int>("select id from {deals_with(account_id)} where id = {given.deal_id}")
     Party { deal_id: error.found(deal_id), account_id }
   }
@@ -72,7 +119,7 @@ Accounts is tables.Shared {
   fixed = ["role"]
 }
 
-pub fn accounts_for_admin(_admin: Staff<Text>) -> sql.Writable<Accounts, sql.Everyone> {
+pub fn accounts_for_admin(_admin: Staff<Login>) -> sql.Writable<Accounts, sql.Everyone> {
   Accounts.rows()
 }
 
@@ -93,10 +140,7 @@ fn deals_with(account_id: Int) -> sql.Writable<Deals, sql.Everyone> {
   ])
 }
 
-pub fn deals_of(caller: SignedIn<Text>) -> sql.Rows<Deals> {
-  account_id = caller.id.to_int() else fail error.forbidden("the admin isn't on any deal")
-  deals_with(account_id).read_only()
-}
+pub fn Member.deals(self) -> sql.Rows<Deals> { deals_with(@account_id).read_only() }
 
 // These can be added to, and have no rows to read or change.
 pub fn deals_to_open(_office: Office) -> sql.Writable<Deals, sql.Everyone> {

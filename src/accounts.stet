@@ -7,11 +7,11 @@ import server/http { Staff }
 import server/owned
 import server/row
 import server/verbs { Verbs }
-import ./access { Office, Role }
+import ./access { Login, Office, Role }
 
-pub fn add_routes(edit router: http.Router<Text>) {
+pub fn add_routes(edit router: http.Router<Login>) {
   router.change("POST /accounts", add_account)
-  router.read("GET /accounts", list_accounts)
+  router.query("GET /accounts", list_accounts)
 
   // A token is never stored, so a retry can't be sent the same one. It gets a new one.
   router.change("POST /accounts/:id/token", replace_token, key: :ignored)
@@ -20,7 +20,7 @@ pub fn add_routes(edit router: http.Router<Text>) {
 type Name = Text where not it.is_blank() and it.char_count() <= 100, "must have 1 to 100 characters"
 data NewAccount is Json { name: Name, role: Role }
 
-fn add_account(admin: Staff<Text>, edit tx: Tx, new: NewAccount) -> http.Response {
+fn add_account(admin: Staff<Login>, edit tx: Tx, new: NewAccount) -> http.Response {
   token = auth.new_token()
   id = row.required(tx.execute_one<Int>("""
     insert into {access.accounts_for_admin(admin)} (name, role, token_hash)
@@ -32,12 +32,12 @@ fn add_account(admin: Staff<Text>, edit tx: Tx, new: NewAccount) -> http.Respons
 
 data Account is Json, Row { id: Int, name: Text, role: Role }
 
-fn list_accounts(office: Office, paging: owned.Wanted<100>) -> Page<Account> {
-  db.page<Account>(access.directory(office), "id", paging.page())
+fn list_accounts(office: Office, edit tx: Tx, paging: owned.Wanted<100>) -> Page<Account> {
+  tx.page<Account>(access.directory(office), "id", paging.page())
 }
 
 // The account's last token stops working.
-fn replace_token(admin: Staff<Text>, edit tx: Tx, id: Int) -> http.Response {
+fn replace_token(admin: Staff<Login>, edit tx: Tx, id: Int) -> http.Response {
   token = auth.new_token()
   tx.must_change(
     "update {access.accounts_for_admin(admin)} set token_hash = {token.hash} where id = {id}"

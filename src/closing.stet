@@ -3,13 +3,13 @@ import json { Json }
 import server/db { Tx }
 import server/http
 import server/verbs { Verbs }
-import ./access { Party }
+import ./access { Login, Party }
 import ./rules/amendment { Usd }
 import ./rules/file { File }
 import ./rules/statement { Statement }
 import ./storage
 
-pub fn add_routes(edit router: http.Router<Text>) {
+pub fn add_routes(edit router: http.Router<Login>) {
   router.query("GET /deals/:deal_id/statement", show_statement)
   router.change("POST /deals/:deal_id/close", close)
 }

@@ -4,18 +4,18 @@ import format
 import json { Json }
 import sql { Row }
 import server/db { Page, Tx }
-import server/http { Created, SignedIn }
+import server/http { Created }
 import server/owned
 import server/row
 import server/verbs { Verbs }
-import ./access { Office, Party }
+import ./access { Login, Member, Office, Party }
 import ./rules/deal { Deal }
 import ./rules/file { File }
 import ./storage
 
-pub fn add_routes(edit router: http.Router<Text>) {
+pub fn add_routes(edit router: http.Router<Login>) {
   router.change("POST /deals", open_deal)
-  router.read("GET /deals", list_deals)
+  router.query("GET /deals", list_deals)
   router.query("GET /deals/:deal_id", show_deal)
   router.change("PATCH /deals/:deal_id", revise_deal)
 }
@@ -64,10 +64,15 @@ Listed is Json { writes_null = true }
 
 data Filter is http.Query { closed: Bool? = none }
 
-fn list_deals(caller: SignedIn<Text>, filter: Filter, paging: owned.Wanted<100>) -> Page<Listed> {
-  var rows = access.deals_of(caller)
+fn list_deals(
+  member: Member,
+  edit tx: Tx,
+  filter: Filter,
+  paging: owned.Wanted<100>,
+) -> Page<Listed> {
+  var rows = member.deals()
   if filter.closed is some(closed) { rows = rows.where("(closed_at is not null) = {closed}") }
-  db.page<Listed>(rows, "id", paging.page())
+  tx.page<Listed>(rows, "id", paging.page())
 }
 
 fn show_deal(party: Party, edit tx: Tx) -> Listed {

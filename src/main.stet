@@ -8,7 +8,7 @@ import system
 import server/config
 import server/db { Db }
 import server/http
-import ./access
+import ./access { Login }
 import ./accounts
 import ./closing
 import ./database
@@ -26,7 +26,7 @@ claim never uses Db.write except [
   accounts.replace_token,
 ]
 
-fn add_routes(edit router: http.Router<Text>) {
+fn add_routes(edit router: http.Router<Login>) {
   accounts.add_routes(edit router)
   deals.add_routes(edit router)
   requests.add_routes(edit router)

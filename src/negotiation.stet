@@ -4,12 +4,12 @@ import json { Json }
 import server/db { Tx }
 import server/http { Created }
 import server/verbs { Verbs }
-import ./access { Party }
+import ./access { Login, Party }
 import ./rules/amendment { Amendment, Terms }
 import ./rules/file { File }
 import ./storage
 
-pub fn add_routes(edit router: http.Router<Text>) {
+pub fn add_routes(edit router: http.Router<Login>) {
   router.change("POST /deals/:deal_id/amendments", offer)
   router.query("GET /deals/:deal_id/amendments", list_amendments)
   router.query("GET /deals/:deal_id/amendments/:number", show_amendment)

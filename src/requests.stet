@@ -3,12 +3,12 @@ import json { Json }
 import server/db { Tx }
 import server/http { Created }
 import server/verbs { Verbs }
-import ./access { Party }
+import ./access { Login, Party }
 import ./rules/defect { Defect, NewDefect }
 import ./rules/file { File }
 import ./storage
 
-pub fn add_routes(edit router: http.Router<Text>) {
+pub fn add_routes(edit router: http.Router<Login>) {
   // There's room for a full list of the longest descriptions, however they're escaped.
   router.with(http.Options { max_body: 2_000_000 }, group => {
     group.change("POST /deals/:deal_id/defects", request_repairs)

@@ -3,12 +3,12 @@ import json { Json }
 import server/db { Tx }
 import server/http { Created }
 import server/verbs { Verbs }
-import ./access { Party }
+import ./access { Login, Party }
 import ./rules/evidence { NewReceipt, NewWalkthrough, Receipt, Walkthrough }
 import ./rules/file { File }
 import ./storage
 
-pub fn add_routes(edit router: http.Router<Text>) {
+pub fn add_routes(edit router: http.Router<Login>) {
   router.change("POST /deals/:deal_id/receipts", add_receipt)
   router.query("GET /deals/:deal_id/receipts", list_receipts)
   router.change("POST /deals/:deal_id/receipts/:number/void", void_receipt)
