@@ -101,6 +101,7 @@ These are proved of the code in src/rules/, for every deal:
   the deal's two agents, who are different accounts.
 - An amendment's terms and signatures never change, and no obligation ends unless each of its lines
   gets a new one.
+- An offer ends only when it's signed, countered, declined or withdrawn, or its agent is replaced.
 - A defect, a receipt or a walkthrough is filed as it was sent, and the last two in their sender's
   name. Voiding marks just the receipt that was named. Nothing else changes or removes any of them.
 - On the statement, each defect is in exactly one place: undecided, an open repair, repaired, waived,

@@ -50,6 +50,11 @@ pub type File {
     }
   }
 
+  // No other action makes or ends an offer.
+  claim every method except [offer, sign, decline, withdraw, revise, end_open_amendment] {
+    @amendments == old @amendments
+  }
+
   // Only making an offer counts against a side's offers.
   claim every method except [offer] {
     every side: Side { @offers_left(side) == old @offers_left(side) }
@@ -116,6 +121,15 @@ pub fn File.revise(edit self, who: Int, revised: Deal) {
   claim if succeeds { @deal == revised }
   claim if @open_amendment() is some(open) {
     @deal.agent_for(open.offered_by) == (old @deal).agent_for(open.offered_by)
+  }
+
+  // It withdraws the offer of an agent who is replaced, and leaves any other alone.
+  claim if (old self).open_amendment() is some(open) and succeeds {
+    if open.is_offer_of(revised.agent_for(open.offered_by)) {
+      @amendments == old @amendments
+    } else {
+      @amendments[open.number - 1].status is :withdrawn
+    }
   }
 
   @check_not_closed()
