@@ -123,6 +123,7 @@ These are proved of the routes:
 - Each route that changes a deal's file takes its action for the signed-in account, with the number
   and the body that its handler was given, and doesn't succeed unless that action did. For `PATCH`,
   applying the body is only tested.
+- No route takes any action on a file in the name of anyone but the account that it let in.
 - Apart from opening a deal and the admin's two account routes, no route writes to the database but
   through `storage.change`, or the library's own record of idempotency keys.
 

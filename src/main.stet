@@ -15,6 +15,7 @@ import ./database
 import ./deals
 import ./negotiation
 import ./requests
+import ./rules/file { File }
 import ./storage
 import ./work
 
@@ -25,6 +26,22 @@ claim never uses Db.write except [
   accounts.add_account,
   accounts.replace_token,
 ]
+
+// No route acts in anyone's name but its caller's.
+claim before File.revise(_, who, _) inside db.change { is_caller(who) }
+claim before File.request(_, who, _, _) inside db.change { is_caller(who) }
+claim before File.offer(_, who, _, _, _) inside db.change { is_caller(who) }
+claim before File.sign(_, who, _, _) inside db.change { is_caller(who) }
+claim before File.decline(_, who, _) inside db.change { is_caller(who) }
+claim before File.withdraw(_, who, _) inside db.change { is_caller(who) }
+claim before File.add_receipt(_, who, _, _) inside db.change { is_caller(who) }
+claim before File.void_receipt(_, who, _, _) inside db.change { is_caller(who) }
+claim before File.add_walkthrough(_, who, _, _) inside db.change { is_caller(who) }
+claim before File.close(_, who, _, _, _) inside db.change { is_caller(who) }
+
+spec fn is_caller(who: Int) -> Bool {
+  any access.Party.admit returned party { party.account_id == who }
+}
 
 fn add_routes(edit router: http.Router<Login>) {
   accounts.add_routes(edit router)
