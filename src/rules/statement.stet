@@ -39,6 +39,12 @@ pub fn of(from: File) -> Statement {
   // Each defect is in exactly one place.
   claim every each in from.defects { places(result, each.line) == 1 }
 
+  // No list has a defect twice, or one that wasn't requested.
+  claim is_in_order(result.undecided.map(each => each.line), from)
+  claim is_in_order(result.open_repairs.map(each => each.line), from)
+  claim is_in_order(result.repaired, from)
+  claim is_in_order(result.waived, from)
+
   // A repair that needs a licensed trade is open unless a receipt of that trade's stands for it.
   claim every each in from.defects {
     if is_agreed(from, :repair, each.line) and each.trade is some(trade) {
@@ -171,6 +177,8 @@ fn defects_in(from: File, agreed: [Obligation], state: State) -> List<Defect> {
     result.any(found => found.line == each.line) == (state_of(from, agreed, each) == state)
   }
 
+  claim is_in_order(result.map(each => each.line), from)
+
   from.defects.filter(each => state_of(from, agreed, each) == state)
 }
 
@@ -215,6 +223,13 @@ spec fn places(statement: Statement, line: Line) -> Int {
   ].count(is_there => is_there)
     + statement.credits.count(each => each.lines.has(line))
     + statement.holdbacks.count(each => each.lines.has(line))
+}
+
+// Whether each line is one of the file's, and is higher than those before it.
+spec fn is_in_order(lines: [Line], from: File) -> Bool {
+  every at, line in lines {
+    line <= from.defects.size and every earlier in 0..at { lines[earlier] < line }
+  }
 }
 
 spec fn is_signed_for(sum: Sum, agreed: [Obligation], remedy: Remedy) -> Bool {
