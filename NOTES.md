@@ -10,17 +10,34 @@ SPEC.md leaves these open. Each has the answer that the service gives today.
 - **Is a refused line waived?** Only once the buyer's side signs. The seller refuses a line by
   offering to have it waived, and a line that no signed amendment names stays undecided.
 - **Who says that a repair needs a licensed trade?** The buyer's side, in the request. The service
-  records a contractor's license number, but doesn't look it up.
+  records a contractor's license number, but doesn't look it up, so any text that isn't blank will do.
+- **How old may a receipt be?** Any age, so one from years before the inspection counts. To refuse
+  those, a deal would need its inspection's date, since work may be done before it's requested.
+- **May a repair be credited once its receipt is in?** Yes, until the buyer's walkthrough finds it
+  done. So a seller who offers a credit and then has the work done has to withdraw that offer, or
+  the buyer can still sign it. The alternative is for a receipt to end such an offer.
+- **May an agent change sides?** Yes, if the coordinator moves them, which lets a mix-up be put
+  right. They can then pass a repair whose receipt they filed. The alternative is to refuse the move
+  once they've acted for a side.
+- **Should a change to the deal itself be kept on file?** It isn't. The coordinator can change the
+  address or the people after amendments are signed, and the old ones aren't kept. Nor is who voided
+  a receipt, or who declined an offer.
 - **What becomes of held money after closing?** That's left to the escrow holder.
 - **What if both sides use up their 100 offers with a line still hanging?** The deal can't close,
   unless the line is a repair that gets finished. Neither side can bring that about alone.
+- **What if someone fills a deal with receipts or walkthroughs?** No more can be added, even by an
+  agent who replaces them, and the seller's agent and the coordinator share the receipts. A repair
+  that's left open then has to be amended. The alternative is to let the admin raise a deal's quotas.
+- **Will other programs add rows to the database?** It's assumed that they won't. The database takes
+  a row that skips a number, and that deal's file then gets 500s until the gap is filled. It could
+  be made to refuse one.
 - **May the office know how many deals there are?** Yes. Deals are numbered in order, so a new one's
   id tells that.
 
 ## Rules that must always hold
 1. Nothing that I owe or am owed changes unless both sides have signed the same amendment.
 2. Each defect ends as repaired, credited, covered by held money or waived, and never as two of
-   these. The seller never pays twice for one defect.
+   these. The seller never pays for a defect that counts as repaired.
 3. A repair that needs a licensed trade stays open without that trade's receipt.
 4. The coordinator's figures are the agreed ones: one credit for several lines counts once, and a
    credit that was replaced doesn't count.
@@ -30,7 +47,7 @@ SPEC.md leaves these open. Each has the answer that the service gives today.
 8. Neither side can take away the other's chance to make an offer.
 
 ## Other rules
-- One agent can't act for both sides of a deal.
+- One agent can't act for both sides of a deal at the same time.
 - One amendment is open at a time. A new one, from either side, has to name it, and ends it.
 - An amendment changes only the lines that it names. If one of them shares a credit or a holdback
   with others, it has to name those too, and the old sum is dropped whole.

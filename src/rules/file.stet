@@ -466,7 +466,7 @@ pub fn File.add_walkthrough(edit self, who: Int, new: NewWalkthrough, now: Momen
       and @are_repairs(new.not_done))
   claim if fails { identical(self, old self) }
 
-  // The seller's side can't pass its own repairs.
+  // Whoever is now the seller's agent can't pass the seller's repairs.
   claim if succeeds { who == @deal.buyer_agent_id }
 
   // One walkthrough is added, as it was sent, in the name of the account that sent it.
