@@ -1,7 +1,8 @@
 import keys
 import server/scenarios
 import ./helpers {
-  Sale, add_person, admin, credit, deal_body, outcome, race, repair, with_request, with_server,
+  Sale, add_person, admin, credit, deal_body, outcome, race, receipt, repair, waive, with_request,
+  with_server, with_two_repairs,
 }
 
 with scenarios
@@ -95,5 +96,43 @@ test "when an offer is signed as its agent is replaced, just one of them decides
     status = sale.get("amendments/1").text_at("status")
     expect outcomes == ["204", "204"] or outcomes == ["not_open", "204"]
     expect status == if outcomes[0] == "204" { "agreed" } else { "withdrawn" }
+  })
+}
+
+// ## Changing sides
+
+test "the seller's agent can't be moved to the buyer's side to pass their own repairs" {
+  with_two_repairs(sale => {
+    (ann, bo) = (sale.buyer, sale.seller)
+    _ = sale.post(bo, "receipts", receipt([1], :electrical))
+    _ = sale.walk(not_done: [1, 2])
+    _ = sale.offer(bo, [credit([1], 400)])
+    before = ann.client.get(sale.path).body
+
+    expect outcome(sale.seat(buyer: bo, seller: ann)) == "changed_sides"
+    expect ann.client.get(sale.path).body == before
+    expect sale.get("amendments/2").text_at("status") == "offered"
+    expect outcome(sale.post(bo, "walkthroughs", `{"done":[1,2]}`)) == "403"
+  })
+}
+
+test "an agent who has left can return only to their own side, and one who did nothing can move" {
+  with_two_repairs(sale => {
+    (ann, bo, di) = (sale.buyer, sale.seller, add_person("di", "agent"))
+    expect outcome(sale.seat(buyer: ann, seller: di)) == "204"
+    expect outcome(sale.seat(buyer: bo, seller: di)) == "changed_sides"
+    expect outcome(sale.seat(buyer: ann, seller: bo)) == "204"
+    expect outcome(sale.seat(buyer: di, seller: bo)) == "204"
+  })
+}
+
+test "a mix-up can be put right until an agent signs, even if that offer is withdrawn" {
+  with_server(() => {
+    sale = Sale.with_two_lines()
+    (ann, bo) = (sale.buyer, sale.seller)
+    expect outcome(sale.seat(buyer: bo, seller: ann)) == "204"
+    expect outcome(sale.offer(bo, [waive(2)])) == "201"
+    expect outcome(sale.post(bo, "amendments/1/withdraw")) == "204"
+    expect outcome(sale.seat(buyer: ann, seller: bo)) == "changed_sides"
   })
 }

@@ -84,6 +84,33 @@ pub fn with_request(scene: fn(Sale)) {
   })
 }
 
+// A deal at 12 Elm Street, whose line 1 needs an electrician and whose line 2 needs no trade.
+pub fn Sale.with_two_lines() -> Sale {
+  (buyer, seller) = (add_person("ann", "agent"), add_person("bo", "agent"))
+  coordinator = add_person("cy", "coordinator")
+  body = deal_body("12 Elm Street", buyer.id, seller.id, coordinator.id)
+  id = coordinator.client.post("/deals", body).int_at("id")
+  sale = Sale { path: "/deals/{id}", buyer, seller, coordinator }
+  defects = `[{"description":"Bad breaker","trade":"electrical"},{"description":"Torn screen"}]`
+  expect sale.post(buyer, "defects", "\{\"defects\":{defects}}").status() == 201
+  sale
+}
+
+// Both of that deal's lines are agreed repairs.
+pub fn with_two_repairs(scene: fn(Sale)) {
+  with_server(() => {
+    sale = Sale.with_two_lines()
+    sale.agree([repair(1), repair(2)])
+    scene(sale)
+  })
+}
+
+// The coordinator makes these two the deal's agents.
+pub fn Sale.seat(self, buyer: Person, seller: Person) -> Reply {
+  agents = json.object().put("buyer_agent_id", buyer.id).put("seller_agent_id", seller.id)
+  @coordinator.client.patch(@path, agents.finish())
+}
+
 // A conflict's code, or else the status.
 pub fn outcome(reply: Reply) -> Text {
   if reply.status() == 409 { reply.text_at("code") } else { "{reply.status()}" }
