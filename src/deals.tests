@@ -136,3 +136,34 @@ test "a mix-up can be put right until an agent signs, even if that offer is with
     expect outcome(sale.seat(buyer: ann, seller: bo)) == "changed_sides"
   })
 }
+
+type Deed = offer | sign | receipt | voided_receipt | walkthrough | request | decline | void
+
+test "only a signature, a receipt or a walkthrough ties an agent to a side" {
+  deed = each(Deed.all)
+  with_two_repairs(sale => {
+    (ann, bo, di) = (sale.buyer, sale.seller, add_person("di", "agent"))
+    _ = sale.post(bo, "receipts", receipt([2]))
+    _ = sale.offer(bo, [waive(2)])
+
+    // Di stands in for one of them, and does just one thing.
+    is_for_buyer = deed is :sign | :walkthrough | :request | :decline
+    _ = if is_for_buyer { sale.seat(di, bo) } else { sale.seat(ann, di) }
+    done = match deed {
+      :offer => sale.offer(di, [waive(1)])
+      :sign => sale.sign(di, 2)
+      :receipt | :voided_receipt => sale.post(di, "receipts", receipt([2]))
+      :walkthrough => sale.post(di, "walkthroughs", `{"not_done":[1]}`)
+      :request => sale.post(di, "defects", `{"defects":[{"description":"Crack"}]}`)
+      :decline => sale.post(di, "amendments/2/decline")
+      :void => sale.post(di, "receipts/1/void")
+    }
+
+    expect done.status() < 300
+    if deed is :voided_receipt { expect outcome(sale.post(di, "receipts/2/void")) == "204" }
+
+    moved = if is_for_buyer { sale.seat(ann, di) } else { sale.seat(di, bo) }
+    expect outcome(moved)
+      == if deed is :request | :decline | :void { "204" } else { "changed_sides" }
+  })
+}

@@ -30,7 +30,7 @@ type Choices = [Choice; most_lines]
 type Finding = done | not_done | not_seen
 type Findings = [Finding; most_lines]
 
-// It counts round the lines or the receipts that there are.
+// It counts round the lines, the receipts or the agents that there are.
 type Pick = Int where 0 <= it < most_lines
 
 // Most lists of lines would be refused, so a step usually keeps just the agreed repairs.
@@ -50,6 +50,7 @@ type Step =
   | settle(Choice)
   | replace(Seat)
   | swap_agents
+  | bring_back(Agent, Pick)
   | close
   | set_clock_back
   | crash
@@ -77,6 +78,8 @@ data Model {
   open: ModelOffer? = none,
   receipts: List<ModelReceipt> = [],
   walkthroughs: List<ModelWalkthrough> = [],
+  agents: List<Person>,              // All who have been on the deal.
+  acted: Set<(Int, Agent)> = Set(),  // Each account that has acted, and for which side.
   is_closed: Bool = false,
 }
 
@@ -146,6 +149,7 @@ fn Model.has_ended(self, line: Int) -> Bool { @state(line) is not "undecided" | 
 fn Model.add_signature(edit self, by: Agent, id: Int) {
   edit latest = @amendments[@amendments.size - 1]
   if by is :buyer { latest.buyer_id = id } else { latest.seller_id = id }
+  @acted.add((id, by))
 }
 
 fn Model.end_offer(edit self, status: Status) {
@@ -210,7 +214,12 @@ fn Model.takes_evidence(self, lines: [Int]) -> Bool {
 // Has the coordinator put the people of `next` on the deal.
 fn Model.hand_over(edit self, edit sale: Sale, next: Sale) {
   body = helpers.deal_body("1 elm Street", next.buyer.id, next.seller.id, next.coordinator.id)
-  if not accepted(sale.coordinator.client.patch(sale.path, body), not @is_closed) { return }
+  is_allowed = not @is_closed
+    and next.buyer.id != next.seller.id
+    and not @acted.has((next.buyer.id, :seller))
+    and not @acted.has((next.seller.id, :buyer))
+
+  if not accepted(sale.coordinator.client.patch(sale.path, body), is_allowed) { return }
 
   if @open is some(open) and person(next, open.by).id != person(sale, open.by).id {
     @end_offer(:withdrawn)
@@ -276,6 +285,7 @@ fn Model.take_step(edit self, edit sale: Sale, step: Step) {
       reply = sale.post(keeper(sale, by), "receipts", helpers.receipt(lines, trade_of(contractor)))
       if accepted(reply, @takes_evidence(lines)) {
         @receipts.push(ModelReceipt { lines, contractor, by: keeper(sale, by).id })
+        if by is :seller { @acted.add((sale.seller.id, :seller)) }
       }
     }
     :void(by, pick) => {
@@ -291,6 +301,7 @@ fn Model.take_step(edit self, edit sale: Sale, step: Step) {
       if accepted(sale.walk(done, not_done), @takes_evidence(done + not_done)) {
         for line in done + not_done { @lines[line - 1].finding = findings[line - 1] }
         @walkthroughs.push(ModelWalkthrough { done, not_done, recorded_by: sale.buyer.id })
+        @acted.add((sale.buyer.id, :buyer))
       }
     }
     :finish(pick) => {
@@ -311,6 +322,7 @@ fn Model.take_step(edit self, edit sale: Sale, step: Step) {
     }
     :replace(seat) => {
       new = add_person("newcomer", if seat is :coordinator { "coordinator" } else { "agent" })
+      if seat is not :coordinator { @agents.push(new) }
       @hand_over(edit sale, match seat {
         :buyer => Sale { ..copy sale, buyer: new }
         :seller => Sale { ..copy sale, seller: new }
@@ -319,6 +331,13 @@ fn Model.take_step(edit self, edit sale: Sale, step: Step) {
     }
     :swap_agents =>
       @hand_over(edit sale, Sale { ..copy sale, buyer: sale.seller, seller: sale.buyer })
+    :bring_back(side, pick) => {
+      former = @agents[pick % @agents.size]
+      @hand_over(edit sale, match side {
+        :buyer => Sale { ..copy sale, buyer: former }
+        :seller => Sale { ..copy sale, seller: former }
+      })
+    }
     :close => {
       have_ended = @numbers().all(line => @has_ended(line))
       if accepted(
@@ -423,7 +442,7 @@ fn Model.compare_records(self, sale: Sale) {
 test "the server agrees with a plain model" (needs: Needs, first: Choices, steps: Steps) {
   set_time_limit(120s)
   with_server(() => {
-    var sale = Sale(), model = Model {}
+    var sale = Sale(), model = Model { agents: [sale.buyer, sale.seller] }
     opening: List<Step> = [:request(needs), :agree(first)]
     ending: List<Step> = [:close, :withdraw(:buyer), :withdraw(:seller), :settle(:holdback), :close]
     for step in opening + steps + ending {

@@ -66,6 +66,25 @@ pub type File {
   // Only `revise` changes who is on the deal.
   claim every method except [revise] { @deal == old @deal }
 
+  // Nobody who has acted for one side is moved to the other.
+  claim every method {
+    every side: Side {
+      @deal.agent_for(side) == (old @deal).agent_for(side)
+        or not @has_opposed(@deal.agent_for(side), side)
+    }
+  }
+
+  // No action leaves a side with an agent who has worked against it, unless it had one already. A
+  // file doesn't know that a coordinator, who may file receipts, is never an agent.
+  claim every method {
+    every side: Side {
+      if @has_opposed(@deal.agent_for(side), side) {
+        (old self).has_opposed((old @deal).agent_for(side), side)
+          or @deal.agent_for(side) == @deal.coordinator_id
+      }
+    }
+  }
+
   // What decides whether a repair is finished changes only by the action that's meant for it.
   claim every method except [request] { @defects == old @defects }
   claim every method except [add_receipt, void_receipt] { @receipts == old @receipts }
@@ -596,6 +615,17 @@ spec fn File.awaits(self, who: Int, number: Int) -> Bool {
     and open.number == number
     and who
       == (if open.offered_by is :buyer { @deal.seller_agent_id } else { @deal.buyer_agent_id })
+}
+
+// Whether anything on file shows this account acting for the side that's across from `side`.
+spec fn File.has_opposed(self, account_id: Int, side: Side) -> Bool {
+  if side is :buyer {
+    any each in @amendments { each.seller_signature?.account_id == account_id }
+      or any each in @receipts { each.filed_by == account_id }
+  } else {
+    any each in @amendments { each.buyer_signature?.account_id == account_id }
+      or any each in @walkthroughs { each.recorded_by == account_id }
+  }
 }
 
 spec fn File.offers_left(self, side: Side) -> Int {
