@@ -16,9 +16,6 @@ SPEC.md leaves these open. Each has the answer that the service gives today.
 - **May a repair be credited once its receipt is in?** Yes, until the buyer's walkthrough finds it
   done. So a seller who offers a credit and then has the work done has to withdraw that offer, or
   the buyer can still sign it. The alternative is for a receipt to end such an offer.
-- **May an agent change sides?** Yes, if the coordinator moves them, which lets a mix-up be put
-  right. They can then pass a repair whose receipt they filed. The alternative is to refuse the move
-  once they've acted for a side.
 - **Should a change to the deal itself be kept on file?** It isn't. The coordinator can change the
   address or the people after amendments are signed, and the old ones aren't kept. Nor is who voided
   a receipt, or who declined an offer.
@@ -45,9 +42,13 @@ SPEC.md leaves these open. Each has the answer that the service gives today.
 6. Only a deal's two agents and its coordinator can see it or act on it.
 7. What's on file is what was sent, in the name of whoever sent it, and is never rewritten or removed.
 8. Neither side can take away the other's chance to make an offer.
+9. Nobody who has acted for one side of my deal is ever moved to the other.
 
 ## Other rules
 - One agent can't act for both sides of a deal at the same time.
+- Requesting a defect, declining an offer and voiding a receipt don't count as acting for a side.
+- An agent who has acted for both sides of an old deal may stay where they are. Once they're taken
+  off it, they can't return to either side.
 - One amendment is open at a time. A new one, from either side, has to name it, and ends it.
 - An amendment changes only the lines that it names. If one of them shares a credit or a holdback
   with others, it has to name those too, and the old sum is dropped whole.

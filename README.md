@@ -93,6 +93,10 @@ pest_control, plumbing, pool, radon, roofing, septic, structural and well. Amoun
 exact to the cent. A refusal has an `error` sentence, and one by a deal's rules is a 409 with a
 `code`. To retry a write safely, send it with an `Idempotency-Key` header.
 
+A `PATCH` can't put an account on one side once it has acted for the other in that deal, and gets
+`changed_sides` if no other refusal applies. Acting is signing any amendment, whatever became of it,
+filing a receipt, void or not, or recording a walkthrough. Time off the deal doesn't clear it.
+
 ## What's proved, and what's tested
 These are proved of the code in src/rules/, for every deal:
 - The obligations are exactly the terms that both sides signed and haven't since replaced. Only
@@ -118,6 +122,7 @@ These are proved of the code in src/rules/, for every deal:
 - Each action is accepted just when its caller's part in the deal, the quotas and the deal's state
   allow it, so a fair one isn't refused. One that's refused changes nothing.
 - Nobody but a side's own agent can use up that side's offers.
+- No action puts an account on one side after it has acted for the other.
 
 These are proved of the routes:
 - Each route that changes a deal's file takes its action for the signed-in account, with the number

@@ -1,8 +1,8 @@
 import keys
 import server/scenarios
 import ./helpers {
-  Sale, add_person, admin, credit, deal_body, outcome, race, receipt, repair, waive, with_request,
-  with_server, with_two_repairs,
+  Sale, add_person, admin, credit, deal_body, outcome, race, receipt, refused_by, repair, waive,
+  with_request, with_server, with_two_repairs,
 }
 
 with scenarios
@@ -68,10 +68,12 @@ test "an agent who is replaced loses the deal, and can't sign their own offer fr
     _ = sale.offer(sale.seller, [repair(1)])
     new_agent = add_person("di", "agent")
     moved = deal_body("1 elm Street", sale.seller.id, new_agent.id, sale.coordinator.id)
-    expect outcome(sale.coordinator.client.patch(sale.path, moved)) == "204"
+    expect outcome(sale.coordinator.client.patch(sale.path, moved)) == "changed_sides"
+    expect outcome(sale.sign(sale.seller, 1)) == "403"
 
-    expect outcome(sale.buyer.client.get(sale.path)) == "404"
-    expect outcome(sale.sign(sale.seller, 1)) == "not_open"
+    expect outcome(sale.seat(sale.buyer, new_agent)) == "204"
+    expect outcome(sale.seller.client.get(sale.path)) == "404"
+    expect outcome(sale.sign(sale.buyer, 1)) == "not_open"
     expect sale.get("amendments/1").text_at("status") == "withdrawn"
   })
 }
@@ -165,5 +167,44 @@ test "only a signature, a receipt or a walkthrough ties an agent to a side" {
     moved = if is_for_buyer { sale.seat(ann, di) } else { sale.seat(di, bo) }
     expect outcome(moved)
       == if deed is :request | :decline | :void { "204" } else { "changed_sides" }
+  })
+}
+
+test "any other refusal of a swap comes first" {
+  with_two_repairs(sale => {
+    (ann, bo, cy) = (sale.buyer, sale.seller, sale.coordinator)
+    swapped = deal_body("12 Elm Street", bo.id, ann.id, cy.id)
+    expect outcome(bo.client.patch(sale.path, swapped)) == "403"
+    expect outcome(cy.client.patch(sale.path, deal_body("12 Elm", bo.id, ann.id, 99))) == "400"
+
+    sale.agree([waive(1), waive(2)])
+    _ = sale.close()
+    expect outcome(cy.client.patch(sale.path, swapped)) == "closed"
+  })
+}
+
+test "an agent who changed sides in an old deal may stay, but can't come back after leaving" {
+  with_two_repairs(sale => {
+    (ann, bo, di) = (sale.buyer, sale.seller, add_person("di", "agent"))
+    expect refused_by("update deal set buyer_agent_id = {bo.id}, seller_agent_id = {ann.id}")
+      is none
+    expect outcome(sale.post(bo, "walkthroughs", `{"done":[2]}`)) == "201"
+
+    expect outcome(sale.seat(buyer: bo, seller: di)) == "204"
+    expect outcome(sale.seat(buyer: ann, seller: di)) == "204"
+    expect outcome(sale.seat(buyer: bo, seller: di)) == "changed_sides"
+    expect outcome(sale.seat(buyer: ann, seller: bo)) == "changed_sides"
+  })
+}
+
+test "when the agents are swapped as one of them makes a first offer, it's for the side they end on" {
+  with_request(sale => {
+    (ann, bo) = (sale.buyer, sale.seller)
+    outcomes = race(() => sale.offer(bo, [waive(1)]), () => sale.seat(buyer: bo, seller: ann))
+
+    expect outcomes == ["201", "204"] or outcomes == ["201", "changed_sides"]
+    side = if outcomes[1] == "204" { "buyer" } else { "seller" }
+    expect sale.get("amendments/1").text_at("offered_by") == side
+    expect bo.client.get(sale.path).int_at("{side}_agent_id") == bo.id
   })
 }

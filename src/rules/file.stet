@@ -133,9 +133,14 @@ pub fn File.restore(
 // ## The deal
 
 // Changes the address, the closing day or the people. An agent's open offer ends with their place
-// on the deal, so nobody can be moved to the other side and sign their own offer there.
+// on the deal.
 pub fn File.revise(edit self, who: Int, revised: Deal) {
-  claim succeeds == old (@closed_at is none and who == @deal.coordinator_id)
+  claim succeeds
+    == old (@closed_at is none and who == @deal.coordinator_id and every side: Side {
+      revised.agent_for(side) == @deal.agent_for(side)
+        or not @has_opposed(revised.agent_for(side), side)
+    })
+
   claim if fails { identical(self, old self) }
   claim if succeeds { @deal == revised }
   claim if @open_amendment() is some(open) {
@@ -154,12 +159,29 @@ pub fn File.revise(edit self, who: Int, revised: Deal) {
   @check_not_closed()
   if who != @deal.coordinator_id { fail Refusal.only(:coordinator) }
 
+  // An agent who stays isn't checked, since one in an old deal may have acted for both sides.
+  (buyer, seller) = (revised.buyer_agent_id, revised.seller_agent_id)
+  if (buyer != @deal.buyer_agent_id and @has_acted_for_seller(buyer))
+      or (seller != @deal.seller_agent_id and @has_acted_for_buyer(seller)) {
+    fail Refusal.changed_sides
+  }
+
   if @open_amendment()?.offered_by is some(side)
       and revised.agent_for(side) != @deal.agent_for(side) {
     @end_open_amendment(:withdrawn)
   }
 
   @deal = revised
+}
+
+fn File.has_acted_for_seller(self, account_id: Int) -> Bool {
+  @amendments.any(each => each.seller_signature?.account_id == account_id)
+    or @receipts.any(each => each.filed_by == account_id)
+}
+
+fn File.has_acted_for_buyer(self, account_id: Int) -> Bool {
+  @amendments.any(each => each.buyer_signature?.account_id == account_id)
+    or @walkthroughs.any(each => each.recorded_by == account_id)
 }
 
 // ## The request

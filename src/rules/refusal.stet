@@ -5,6 +5,7 @@ import ./defect
 pub type Refusal =
   | only(Allowed)
   | over_quota(Quota)
+  | changed_sides
   | no_such_number
   | no_such_line(Int)
   | must_counter(Int)
@@ -50,6 +51,10 @@ pub fn Refusal.to_error(self) -> error.Error {
     :over_quota(:offers) =>
       error.conflict("a side can make {Quota.offers.most} offers", code: "over_quota")
     :over_quota(quota) => error.conflict("a deal can have {quota.most} {quota}", code: "over_quota")
+    :changed_sides => error.conflict(
+      "an agent who has acted for one side can't join the other",
+      code: "changed_sides",
+    )
     :no_such_number => error.not_found()
     :no_such_line(line) => error.conflict("line {line} wasn't requested", code: "no_such_line")
     :must_counter(number) => error.conflict(
