@@ -116,6 +116,12 @@ pub fn outcome(reply: Reply) -> Text {
   if reply.status() == 409 { reply.text_at("code") } else { "{reply.status()}" }
 }
 
+// The field that a 400 names.
+pub fn bad_field(reply: Reply) -> Text {
+  expect reply.status() == 400
+  reply.text_at("field")
+}
+
 // Sends two requests at once, and returns their outcomes. The test is run again for other orders
 // of the server's steps.
 pub fn race(first: concurrent fn() -> Reply, second: concurrent fn() -> Reply) -> List<Text> {

@@ -1,6 +1,8 @@
 import keys
 import server/scenarios
-import ./helpers { credit, outcome, race, receipt, repair, with_request }
+import ./helpers {
+  bad_field, credit, outcome, race, receipt, repair, with_request, with_two_repairs,
+}
 
 with scenarios
 with Keys, keys.KeyChecks = helpers.test_keys()
@@ -34,6 +36,23 @@ test "a trade needs a license, and an estimate for future work isn't a receipt" 
     expect outcome(sale.post(sale.seller, "receipts", body.replace(`"L-1"`, "null"))) == "400"
     expect outcome(sale.post(sale.seller, "receipts", body.replace("L-1", " "))) == "400"
     expect outcome(sale.post(sale.seller, "receipts", body.replace("03-01", "03-02"))) == "400"
+  })
+}
+
+test "a license needs a digit" {
+  with_two_repairs(sale => {
+    body = receipt([1], :electrical)
+
+    // The third is invisible, and the last is an Arabic digit.
+    for license in ["n/a", "-", `\u3164`, `\u0663`] {
+      expect bad_field(sale.post(sale.seller, "receipts", body.replace("L-1", license)))
+        == "license"
+      expect sale.get("statement").json_at("open_repairs.0.needs_receipt") == "true"
+    }
+
+    filed = sale.post(sale.seller, "receipts", body.replace("L-1", "E-40117"))
+    expect filed.status() == 201 and filed.int_at("number") == 1
+    expect outcome(sale.post(sale.seller, "receipts", receipt([2]))) == "201"
   })
 }
 
