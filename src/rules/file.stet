@@ -90,6 +90,15 @@ pub type File {
   claim every method except [add_receipt, void_receipt] { @receipts == old @receipts }
   claim every method except [add_walkthrough] { @walkthroughs == old @walkthroughs }
 
+  // A receipt that any action adds names a trade only with a license that has a digit.
+  claim every method {
+    every at, each in @receipts {
+      if at >= old @receipts.size and each.trade is not none {
+        each.license is some(license) and any byte in license.bytes { '0' <= byte <= '9' }
+      }
+    }
+  }
+
   // The seller never both repairs a defect and pays for it. One only comes to count as finished
   // while it's an agreed repair, and it stays one for as long as it counts.
   claim every method {
