@@ -97,6 +97,9 @@ A `PATCH` can't put an account on one side once it has acted for the other in th
 `changed_sides` if no other refusal applies. Acting is signing any amendment, whatever became of it,
 filing a receipt, void or not, or recording a walkthrough. Time off the deal doesn't clear it.
 
+A new receipt's `license` must have a digit from 0 to 9, or it gets a 400 that names that `field`.
+Licenses aren't looked up. A receipt that's already on file counts, whatever its license.
+
 ## What's proved, and what's tested
 These are proved of the code in src/rules/, for every deal:
 - The obligations are exactly the terms that both sides signed and haven't since replaced. Only
@@ -123,6 +126,7 @@ These are proved of the code in src/rules/, for every deal:
   allow it, so a fair one isn't refused. One that's refused changes nothing.
 - Nobody but a side's own agent can use up that side's offers.
 - No action puts an account on one side after it has acted for the other.
+- No action adds a receipt that names a trade, unless its license has a digit.
 
 These are proved of the routes:
 - Each route that changes a deal's file takes its action for the signed-in account, with the number

@@ -2,7 +2,12 @@
 import keys
 import sim
 import server/scenarios { move_clock }
-import ./helpers { credit, outcome, receipt, refused_by, repair, waive, with_request }
+import server/test_db
+import ./database
+import ./helpers {
+  Person, Sale, admin, credit, outcome, receipt, refused_by, repair, waive, with_request,
+}
+import ./main
 
 with scenarios
 with Keys, keys.KeyChecks = helpers.test_keys()
@@ -48,5 +53,49 @@ test "a file with a gap in its numbers isn't used" {
 
     expect outcome(sale.get("statement")) == "500"
     expect outcome(sale.close()) == "500"
+  })
+}
+
+// ## What an older build stored
+
+// That build had this many migrations. It took any license and any date, and let the agents swap.
+const older_steps = 29
+
+// Ann, who is 1, was for the buyer, and Bo, who is 2, was for the seller.
+const older_deal: Sql = """
+  insert into account (name, role, token_hash)
+  values ('Ann', 'agent', 'a'), ('Bo', 'agent', 'b'), ('Cy', 'coordinator', 'c');
+  insert into deal (address, closing_on, buyer_agent_id, seller_agent_id, coordinator_id)
+  values ('12 Elm Street', '2027-03-31', 1, 2, 3);
+  insert into defect values (1, 1, 'Bad breaker', 'electrical', now()), (1, 2, 'Torn screen', null, now());
+  insert into amendment values (1, 1, 'seller',
+    '[\{"remedy": "repair", "lines": [1]}, \{"remedy": "repair", "lines": [2]}]',
+    'offered', null, null, 2, now());
+  update amendment set status = 'agreed', buyer_signed_by = 1, buyer_signed_at = now();
+  insert into receipt values
+    (1, 1, 'Ace', 'electrical', 'n/a', 'A', '1999-01-01', array[1], 2, now(), null),
+    (1, 2, 'Ace', null, null, 'B', '1999-01-01', array[2], 2, now(), now())
+  """
+
+const older_swap: Sql = """
+  update deal set buyer_agent_id = 2, seller_agent_id = 1;
+  insert into walkthrough values (1, 1, array[1, 2], array[]::bigint[], '', 2, now())
+  """
+
+fn stored_person(name: Str, id: Int) -> Person {
+  token = admin().post("/accounts/{id}/token", "").text_at("token")
+  Person { id, client: helpers.with_token(name, token) }
+}
+
+test "a deal that an older build stored still counts its repairs, and can be revised and closed" {
+  steps = database.Migrations.steps[..older_steps]
+  test_db.run(main.main, steps, inserts: [older_deal, older_swap], () => {
+    (ann, bo, cy) = (stored_person("ann", 1), stored_person("bo", 2), stored_person("cy", 3))
+    sale = Sale { path: "/deals/1", buyer: bo, seller: ann, coordinator: cy }
+    expect sale.get("statement").json_at("repaired") == "[1,2]"
+    expect sale.get("receipts").text_at("items.0.license") == "n/a"
+
+    expect outcome(cy.client.patch(sale.path, `{"closing_on":"2027-04-15"}`)) == "204"
+    expect outcome(sale.close()) == "204"
   })
 }

@@ -31,7 +31,7 @@ with server():
     receipt = {
         "contractor": WIDE * 100,
         "trade": "plumbing",
-        "license": WIDE * 100,
+        "license": WIDE * 99 + "1",
         "invoice": WIDE * 100,
         "completed_on": "2020-01-01",
         "lines": LINES,

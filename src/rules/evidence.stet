@@ -9,12 +9,15 @@ import ./defect { Defect, Line, Lines, Trade }
 pub type Label = Text
   where not it.is_blank() and it.char_count() <= 100, "must have 1 to 100 characters"
 
+// A license isn't looked up, but this keeps out stand-ins such as "n/a".
+pub type License = Label where it.bytes.any(byte => byte.is_digit()), "must have a digit"
+
 // `trade` is the one that the contractor is licensed in, and `invoice` is their own number for the
 // receipt.
 pub data NewReceipt {
   contractor: Label,
   trade: Trade? = none,
-  license: Label? = none,
+  license: License? = none,
   invoice: Label,
   completed_on: Date,
   lines: Lines,
@@ -28,7 +31,7 @@ pub data Receipt {
   number: Int,
   contractor: Label,
   trade: Trade?,
-  license: Label?,
+  license: Label?,  // An old receipt's may have no digit.
   invoice: Label,
   completed_on: Date,
   lines: Lines,
