@@ -168,11 +168,11 @@ pub fn Sale.agree(self, terms: List<Term>) {
 
 // ## Evidence
 
-pub fn receipt(lines: [Int], trade: Trade? = none) -> Text {
+pub fn receipt(lines: [Int], trade: Trade? = none, completed_on: Str = "2027-03-01") -> Text {
   var body = json.object()
     .put("contractor", "Ace Home Services")
     .put("invoice", "A-100")
-    .put("completed_on", "2027-03-01")
+    .put("completed_on", completed_on)
     .put("lines", lines)
 
   if trade is some(licensed) { body = body.put("trade", licensed).put("license", "L-1") }

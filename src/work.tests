@@ -1,7 +1,8 @@
 import keys
-import server/scenarios
+import server/scenarios { move_clock }
 import ./helpers {
-  bad_field, credit, outcome, race, receipt, repair, with_request, with_two_repairs,
+  Sale, bad_field, credit, outcome, race, receipt, repair, with_request, with_server,
+  with_two_repairs,
 }
 
 with scenarios
@@ -53,6 +54,32 @@ test "a license needs a digit" {
     filed = sale.post(sale.seller, "receipts", body.replace("L-1", "E-40117"))
     expect filed.status() == 201 and filed.int_at("number") == 1
     expect outcome(sale.post(sale.seller, "receipts", receipt([2]))) == "201"
+  })
+}
+
+test "work may be up to 90 days older than the request of each of its lines" {
+  with_server(() => {
+    move_clock(-51 * 24h)
+    sale = Sale.with_two_lines()
+    sale.agree([repair(1), repair(2)])
+    expect sale.get("defects").text_at("items.0.requested_at").starts_with("2027-01-09")
+
+    in_time = receipt([1], :electrical, "2026-10-11")
+    expect outcome(sale.post(sale.seller, "receipts", in_time)) == "201"
+    for day in ["2026-10-10", "1999-01-01", "0027-01-01"] {
+      too_old = receipt([1], :electrical, day)
+      expect bad_field(sale.post(sale.seller, "receipts", too_old)) == "completed_on"
+    }
+
+    move_clock(3 * 24h)
+    _ = sale.post(sale.buyer, "defects", `{"defects":[{"description":"Gate sags"}]}`)
+    sale.agree([repair(3)])
+    for lines in [[2, 3], [3, 2]] {
+      too_old = receipt(lines, none, "2026-10-11")
+      expect bad_field(sale.post(sale.seller, "receipts", too_old)) == "completed_on"
+    }
+
+    expect outcome(sale.post(sale.seller, "receipts", receipt([2], none, "2026-10-11"))) == "201"
   })
 }
 
