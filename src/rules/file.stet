@@ -99,6 +99,13 @@ pub type File {
     }
   }
 
+  // And its work is recent enough for every line that it's to count for.
+  claim every method {
+    every at, each in @receipts {
+      if at >= old @receipts.size { @is_recent(each.completed_on, each.lines) }
+    }
+  }
+
   // The seller never both repairs a defect and pays for it. One only comes to count as finished
   // while it's an agreed repair, and it stays one for as long as it counts.
   claim every method {
@@ -674,6 +681,14 @@ spec fn File.can_amend(self, terms: [Term]) -> Bool {
 
 spec fn File.are_repairs(self, lines: [Line]) -> Bool {
   every line in lines { line <= @defects.size and is_agreed(self, :repair, line) }
+}
+
+// Whether the work was done no more than 90 days before each of these lines was requested.
+spec fn File.is_recent(self, completed_on: time.Date, lines: [Line]) -> Bool {
+  every line in lines {
+    line <= @defects.size
+      and completed_on.day_number() + 90 >= time.date(@defects[line - 1].requested_at).day_number()
+  }
 }
 
 spec fn File.has_ended(self, requested: Defect) -> Bool {
