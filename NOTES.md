@@ -11,8 +11,6 @@ SPEC.md leaves these open. Each has the answer that the service gives today.
   offering to have it waived, and a line that no signed amendment names stays undecided.
 - **Who says that a repair needs a licensed trade?** The buyer's side, in the request. The service
   records a contractor's license number, but doesn't look it up.
-- **How old may a receipt be?** Any age, so one from years before the inspection counts. To refuse
-  those, a deal would need its inspection's date, since work may be done before it's requested.
 - **May a repair be credited once its receipt is in?** Yes, until the buyer's walkthrough finds it
   done. So a seller who offers a credit and then has the work done has to withdraw that offer, or
   the buyer can still sign it. The alternative is for a receipt to end such an offer.
@@ -43,7 +41,8 @@ SPEC.md leaves these open. Each has the answer that the service gives today.
 7. What's on file is what was sent, in the name of whoever sent it, and is never rewritten or removed.
 8. Neither side can take away the other's chance to make an offer.
 9. Nobody who has acted for one side of my deal is ever moved to the other.
-10. No new receipt counts for a repair with a license that has no digit.
+10. No new receipt counts for a repair with a license that has no digit, or with work done over 90
+    days before the request.
 
 ## Other rules
 - One agent can't act for both sides of a deal at the same time.

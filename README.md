@@ -42,7 +42,7 @@ post $buyer /deals/1/amendments/1/sign
 
 # The breaker is fixed, but the water heater isn't, so they agree to hold money back for it.
 post $seller /deals/1/receipts '{"contractor": "Bright Electric", "trade": "electrical",
-  "license": "E-40117", "invoice": "2291", "completed_on": "2027-01-05", "lines": [1]}'
+  "license": "E-40117", "invoice": "2291", "completed_on": "'$(date -u +%F)'", "lines": [1]}'
 post $buyer /deals/1/walkthroughs '{"done": [1], "not_done": [2], "note": "The pan is still wet."}'
 post $buyer /deals/1/amendments '{"terms": [{"remedy": "holdback", "lines": [2], "amount": 1800}]}'
 post $seller /deals/1/amendments/2/sign
@@ -97,8 +97,10 @@ A `PATCH` can't put an account on one side once it has acted for the other in th
 `changed_sides` if no other refusal applies. Acting is signing any amendment, whatever became of it,
 filing a receipt, void or not, or recording a walkthrough. Time off the deal doesn't clear it.
 
-A new receipt's `license` must have a digit from 0 to 9, or it gets a 400 that names that `field`.
-Licenses aren't looked up. A receipt that's already on file counts, whatever its license.
+A new receipt's `license` must have a digit from 0 to 9, though licenses aren't looked up. Its
+`completed_on` can't be more than 90 days before the UTC date on which any of its lines was
+requested. Otherwise it gets a 400 that names that `field`. A receipt that's already on file counts,
+whatever its license or date.
 
 ## What's proved, and what's tested
 These are proved of the code in src/rules/, for every deal:
@@ -126,7 +128,8 @@ These are proved of the code in src/rules/, for every deal:
   allow it, so a fair one isn't refused. One that's refused changes nothing.
 - Nobody but a side's own agent can use up that side's offers.
 - No action puts an account on one side after it has acted for the other.
-- No action adds a receipt that names a trade, unless its license has a digit.
+- No action adds a receipt that names a trade without a digit in its license, or whose work is dated
+  over 90 days before one of its lines was requested.
 
 These are proved of the routes:
 - Each route that changes a deal's file takes its action for the signed-in account, with the number

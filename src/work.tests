@@ -83,6 +83,37 @@ test "work may be up to 90 days older than the request of each of its lines" {
   })
 }
 
+test "the 90 days count back from the request's date in UTC, whenever the receipt is filed" {
+  (after_nine, last_refused, first_accepted) =
+    each((14h + 50m, "2026-11-30", "2026-12-01"), (15h + 10m, "2026-12-01", "2026-12-02"))
+
+  with_server(() => {
+    move_clock(after_nine)  // That's just before or just after midnight.
+    sale = Sale.with_two_lines()
+    sale.agree([repair(2)])
+    move_clock(400 * 24h)
+    expect outcome(sale.post(sale.seller, "receipts", receipt([2], none, last_refused))) == "400"
+    expect outcome(sale.post(sale.seller, "receipts", receipt([2], none, first_accepted))) == "201"
+  })
+}
+
+test "any other refusal of a receipt for old work comes first" {
+  with_request(sale => {
+    sale.agree([repair(1), credit([2, 3, 4], 500)])
+    for (person, lines, expected) in [
+      (sale.buyer, [1, 2], "403"),
+      (sale.seller, [1, 2], "not_a_repair"),
+      (sale.seller, [1, 5], "no_such_line"),
+    ] {
+      expect outcome(sale.post(person, "receipts", receipt(lines, none, "1999-01-01"))) == expected
+    }
+
+    sale.agree([credit([1], 100)])
+    _ = sale.close(credits: 600)
+    expect outcome(sale.post(sale.seller, "receipts", receipt([1], none, "1999-01-01"))) == "closed"
+  })
+}
+
 test "a receipt is voided once, and stays on file" {
   with_request(sale => {
     sale.agree([repair(1)])

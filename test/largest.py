@@ -1,6 +1,6 @@
 #!/usr/bin/env python3
 """Fills one deal to every quota with the longest texts, and then reads and closes it."""
-from service import call, ok, open_deal, server
+from service import TODAY, call, ok, open_deal, server
 
 LINES = list(range(1, 201))
 WIDE = "\N{HOUSE BUILDING}"  # It's 12 bytes once it's escaped.
@@ -33,7 +33,7 @@ with server():
         "trade": "plumbing",
         "license": WIDE * 99 + "1",
         "invoice": WIDE * 100,
-        "completed_on": "2020-01-01",
+        "completed_on": TODAY,
         "lines": LINES,
     }
     fill(seller, f"{deal}/receipts", receipt, 500)

@@ -9,6 +9,7 @@ import urllib.request
 
 ADMIN = "the-admin-token-for-scripts"
 PORT = int(os.environ["PORT"])
+TODAY = time.strftime("%Y-%m-%d", time.gmtime())
 
 
 def call(token, method, path, body=None, port=PORT):

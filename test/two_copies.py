@@ -2,14 +2,14 @@
 """Races two copies of the server on one database, and then reads the results from a third."""
 from concurrent.futures import ThreadPoolExecutor
 
-from service import PORT, call, ok, open_deal, server
+from service import PORT, TODAY, call, ok, open_deal, server
 
 RECEIPT = {
     "contractor": "Bright Electric",
     "trade": "electrical",
     "license": "E-1",
     "invoice": "1",
-    "completed_on": "2020-01-01",
+    "completed_on": TODAY,
     "lines": [1],
 }
 

@@ -1,7 +1,7 @@
 // A deal's file, and every action that can change it. An action takes the account that's acting as
 // `who`, and fails with a Refusal if the rules don't allow it. Its first claim says just when that
 // is, with its own copy of each limit, so that a slip in either is noticed.
-import time
+import time { Date }
 import ./amendment { Amendment, Signature, Term, Terms, Usd }
 import ./deal { Deal, Side }
 import ./defect { Defect, Line, NewDefect }
@@ -444,6 +444,9 @@ fn File.check_terms(self, terms: Terms) {
 // The service doesn't know the home's time zone, so a date has come once it has come anywhere.
 const furthest_ahead_of_utc = 14h
 
+// Work may be done a little before it's requested.
+const most_days_before_request = 90
+
 // Returns the receipt's number.
 pub fn File.add_receipt(edit self, who: Int, new: NewReceipt, now: Moment) -> Int {
   claim succeeds
@@ -451,7 +454,8 @@ pub fn File.add_receipt(edit self, who: Int, new: NewReceipt, now: Moment) -> In
       and (who == @deal.seller_agent_id or who == @deal.coordinator_id)
       and new.completed_on <= time.date(now + 14h)
       and @receipts.size < 500
-      and @are_repairs(new.lines))
+      and @are_repairs(new.lines)
+      and @is_recent(new.completed_on, new.lines))
   claim if fails { identical(self, old self) }
 
   // One receipt is added, as it was sent, in the name of the account that sent it.
@@ -470,6 +474,7 @@ pub fn File.add_receipt(edit self, who: Int, new: NewReceipt, now: Moment) -> In
   if new.completed_on > time.date(now + furthest_ahead_of_utc) { fail Refusal.work_in_future }
   check_quota(:receipts, @receipts.size + 1)
   @check_are_repairs(new.lines)
+  @check_is_recent(new.completed_on, new.lines)
 
   number = @receipts.size + 1
   @receipts.push(Receipt {
@@ -585,6 +590,17 @@ fn File.check_are_repairs(self, lines: [Line]) {
   }
 }
 
+fn File.check_is_recent(self, completed_on: Date, lines: [Line]) {
+  claim succeeds == @is_recent(completed_on, lines)
+
+  for line in lines {
+    requested_on = time.date(@defect_at(line).requested_at)
+    if time.days_between(completed_on, requested_on) > most_days_before_request {
+      fail Refusal.work_too_old(line)
+    }
+  }
+}
+
 // ## Closing
 
 // Closes the deal on the totals that the coordinator is settling with. They're refused if they
@@ -684,7 +700,7 @@ spec fn File.are_repairs(self, lines: [Line]) -> Bool {
 }
 
 // Whether the work was done no more than 90 days before each of these lines was requested.
-spec fn File.is_recent(self, completed_on: time.Date, lines: [Line]) -> Bool {
+spec fn File.is_recent(self, completed_on: Date, lines: [Line]) -> Bool {
   every line in lines {
     line <= @defects.size
       and completed_on.day_number() + 90 >= time.date(@defects[line - 1].requested_at).day_number()

@@ -14,6 +14,7 @@ pub type Refusal =
   | already_repaired(Int)
   | not_a_repair(Int)
   | work_in_future
+  | work_too_old(Int)
   | already_void
   | amendment_open(Int)
   | undecided(Int)
@@ -71,6 +72,10 @@ pub fn Refusal.to_error(self) -> error.Error {
     :not_a_repair(line) =>
       error.conflict("line {line} isn't an agreed repair", code: "not_a_repair")
     :work_in_future => error.with_field(error.bad_request("can't be in the future"), "completed_on")
+    :work_too_old(line) => error.with_field(
+      error.bad_request("is more than 90 days before line {line} was requested"),
+      "completed_on",
+    )
     :already_void => error.conflict("that receipt is already void", code: "already_void")
     :amendment_open(number) =>
       error.conflict("amendment {number} hasn't been answered", code: "amendment_open")
