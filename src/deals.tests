@@ -101,6 +101,25 @@ test "when an offer is signed as its agent is replaced, just one of them decides
   })
 }
 
+// ## Revisions
+
+test "a change to the deal is kept once, with who made it and what it replaced" {
+  with_two_repairs(sale => {
+    (ann, bo, cy) = (sale.buyer, sale.seller, sale.coordinator)
+    for _ in 0..2 {
+      expect outcome(cy.client.patch(sale.path, `{"address":"99 Oak Avenue"}`)) == "204"
+    }
+
+    listed = ann.client.get("{sale.path}/revisions")
+    expect listed.status() == 200 and listed.int_at("items.size") == 1
+    expect listed.int_at("items.0.number") == 1 and listed.int_at("items.0.revised_by") == cy.id
+    expect listed.is_time_near("items.0.revised_at", 0s)
+    expect listed.json_at("items.0.before") == deal_body("12 Elm Street", ann.id, bo.id, cy.id)
+    expect listed.json_at("items.0.after") == deal_body("99 Oak Avenue", ann.id, bo.id, cy.id)
+    expect outcome(add_person("di", "agent").client.get("{sale.path}/revisions")) == "404"
+  })
+}
+
 // ## Changing sides
 
 test "the seller's agent can't be moved to the buyer's side to pass their own repairs" {

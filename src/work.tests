@@ -126,6 +126,19 @@ test "a receipt is voided once, and stays on file" {
   })
 }
 
+test "a void receipt says who voided it" {
+  with_two_repairs(sale => {
+    _ = sale.post(sale.seller, "receipts", receipt([1], :electrical))
+    expect sale.get("receipts").json_at("items.0.voided_by") == "null"
+
+    _ = sale.post(sale.coordinator, "receipts/1/void")
+    expect outcome(sale.post(sale.seller, "receipts/1/void")) == "already_void"
+    listed = sale.get("receipts")
+    expect listed.int_at("items.0.filed_by") == sale.seller.id
+    expect listed.int_at("items.0.voided_by") == sale.coordinator.id
+  })
+}
+
 test "voiding a false receipt reopens its repair, and leaves later receipts standing" {
   with_request(sale => {
     sale.agree([repair(1), repair(2)])
