@@ -5,6 +5,7 @@ import keys
 import server/scenarios { Reply, kill, move_clock, start }
 import ./helpers { Person, Sale, add_person, with_server }
 import ./rules/amendment { Status, Term, Usd }
+import ./rules/deal { Deal }
 import ./rules/defect { Line, NewDefect, Trade }
 
 with scenarios
@@ -36,6 +37,9 @@ type Pick = Int where 0 <= it < most_lines
 // Most lists of lines would be refused, so a step usually keeps just the agreed repairs.
 type Scope = repairs | any_lines
 
+// How a deal's address and closing day differ from the ones that it was opened with.
+data Details { is_moved: Bool = false, is_postponed: Bool = false }
+
 type Step =
   | request(Needs)
   | agree(Choices)
@@ -48,6 +52,7 @@ type Step =
   | walk(Findings, Scope)
   | finish(Pick)
   | settle(Choice)
+  | revise(Details)
   | replace(Seat)
   | swap_agents
   | bring_back(Agent, Pick)
@@ -69,15 +74,18 @@ data ModelLine {
 
 data ModelOffer { by: Agent, choices: List<Choice> }
 data ModelAmendment { status: Status, buyer_id: Int?, seller_id: Int? }
-data ModelReceipt { lines: List<Int>, contractor: Contractor, by: Int, is_void: Bool = false }
+data ModelReceipt { lines: List<Int>, contractor: Contractor, by: Int, voided_by: Int? = none }
 data ModelWalkthrough { done: List<Int>, not_done: List<Int>, recorded_by: Int }
+data ModelRevision { number: Int, revised_by: Int, before: Deal, after: Deal }
 
 data Model {
+  details: Details = Details {},
   lines: List<ModelLine> = [],
   amendments: List<ModelAmendment> = [],
   open: ModelOffer? = none,
   receipts: List<ModelReceipt> = [],
   walkthroughs: List<ModelWalkthrough> = [],
+  revisions: List<ModelRevision> = [],
   agents: List<Person>,              // All who have been on the deal.
   acted: Set<(Int, Agent)> = Set(),  // Each account that has acted, and for which side.
   is_closed: Bool = false,
@@ -96,7 +104,7 @@ fn Model.lacks_receipt(self, line: Int) -> Bool {
   needs = @lines[line - 1].needs
   needs is not :handyman
     and not @receipts.any(
-      each => each.contractor == needs and each.lines.has(line) and not each.is_void
+      each => each.contractor == needs and each.lines.has(line) and each.voided_by is none
     )
 }
 
@@ -211,15 +219,31 @@ fn Model.takes_evidence(self, lines: [Int]) -> Bool {
   not @is_closed and not lines.is_empty() and lines.all(line => @is_repair(line))
 }
 
-// Has the coordinator put the people of `next` on the deal.
-fn Model.hand_over(edit self, edit sale: Sale, next: Sale) {
-  body = helpers.deal_body("1 elm Street", next.buyer.id, next.seller.id, next.coordinator.id)
+fn deal_body(details: Details, people: Sale) -> Text {
+  address = if details.is_moved { "99 Oak Avenue" } else { "1 elm Street" }
+  body = helpers.deal_body(address, people.buyer.id, people.seller.id, people.coordinator.id)
+  if details.is_postponed { body.replace("2027-03-31", "2027-04-15") } else { body }
+}
+
+// Has the coordinator give the deal these details, and the people of `next`.
+fn Model.revise(edit self, edit sale: Sale, details: Details, next: Sale) {
+  (before, after) = (deal_body(@details, sale), deal_body(details, next))
   is_allowed = not @is_closed
     and next.buyer.id != next.seller.id
     and not @acted.has((next.buyer.id, :seller))
     and not @acted.has((next.seller.id, :buyer))
 
-  if not accepted(sale.coordinator.client.patch(sale.path, body), is_allowed) { return }
+  if not accepted(sale.coordinator.client.patch(sale.path, after), is_allowed) { return }
+
+  @details = details
+  if after != before {
+    @revisions.push(ModelRevision {
+      number: @revisions.size + 1,
+      revised_by: sale.coordinator.id,
+      before: json.decode<Deal>(before),
+      after: json.decode<Deal>(after),
+    })
+  }
 
   if @open is some(open) and person(next, open.by).id != person(sale, open.by).id {
     @end_offer(:withdrawn)
@@ -291,8 +315,11 @@ fn Model.take_step(edit self, edit sale: Sale, step: Step) {
     :void(by, pick) => {
       at = pick % (@receipts.size + 1)  // It may be one past the last.
       reply = sale.post(keeper(sale, by), "receipts/{at + 1}/void")
-      if accepted(reply, not @is_closed and @receipts.get(at)?.is_void == false) {
-        @receipts[at].is_void = true
+      if accepted(
+        reply,
+        not @is_closed and at < @receipts.size and @receipts[at].voided_by is none,
+      ) {
+        @receipts[at].voided_by = keeper(sale, by).id
       }
     }
     :walk(findings, scope) => {
@@ -320,20 +347,21 @@ fn Model.take_step(edit self, edit sale: Sale, step: Step) {
 
       @take_step(edit sale, :agree(choices))
     }
+    :revise(details) => @revise(edit sale, details, copy sale)
     :replace(seat) => {
       new = add_person("newcomer", if seat is :coordinator { "coordinator" } else { "agent" })
       if seat is not :coordinator { @agents.push(new) }
-      @hand_over(edit sale, match seat {
+      @revise(edit sale, @details, match seat {
         :buyer => Sale { ..copy sale, buyer: new }
         :seller => Sale { ..copy sale, seller: new }
         :coordinator => Sale { ..copy sale, coordinator: new }
       })
     }
     :swap_agents =>
-      @hand_over(edit sale, Sale { ..copy sale, buyer: sale.seller, seller: sale.buyer })
+      @revise(edit sale, @details, Sale { ..copy sale, buyer: sale.seller, seller: sale.buyer })
     :bring_back(side, pick) => {
       former = @agents[pick % @agents.size]
-      @hand_over(edit sale, match side {
+      @revise(edit sale, @details, match side {
         :buyer => Sale { ..copy sale, buyer: former }
         :seller => Sale { ..copy sale, seller: former }
       })
@@ -416,8 +444,17 @@ data ShownAmendment is Json {
 }
 
 data ShownDefect is Json { trade: Trade? }
-data ShownReceipt is Json { trade: Trade?, lines: List<Int>, filed_by: Int, voided_at: Moment? }
+
+data ShownReceipt is Json {
+  trade: Trade?,
+  lines: List<Int>,
+  filed_by: Int,
+  voided_by: Int?,
+  voided_at: Moment?,
+}
+
 ModelWalkthrough is Json
+ModelRevision is Json
 
 fn listed<T: Json + Owned>(sale: Sale, part: Str) -> List<T> {
   json.decode<List<T>>(sale.get(part).json_at("items"))
@@ -433,10 +470,12 @@ fn Model.compare_records(self, sale: Sale) {
     seller_id: each.seller_signature?.account_id,
   })
 
-  expect listed<ShownReceipt>(sale, "receipts")
-      .map(each => (each.trade, each.lines, each.filed_by, each.voided_at is not none))
-    == @receipts.map(each => (trade_of(each.contractor), each.lines, each.by, each.is_void))
+  receipts = listed<ShownReceipt>(sale, "receipts")
+  expect receipts.map(each => (each.trade, each.lines, each.filed_by, each.voided_by))
+    == @receipts.map(each => (trade_of(each.contractor), each.lines, each.by, each.voided_by))
+  expect receipts.all(each => (each.voided_at is none) == (each.voided_by is none))
   expect listed<ModelWalkthrough>(sale, "walkthroughs") == @walkthroughs
+  expect listed<ModelRevision>(sale, "revisions") == @revisions
 }
 
 test "the server agrees with a plain model" (needs: Needs, first: Choices, steps: Steps) {
