@@ -15,8 +15,8 @@ SPEC.md leaves these open. Each has the answer that the service gives today.
   done. So a seller who offers a credit and then has the work done has to withdraw that offer, or
   the buyer can still sign it. The alternative is for a receipt to end such an offer.
 - **Should a change to the deal itself be kept on file?** It isn't. The coordinator can change the
-  address or the people after amendments are signed, and the old ones aren't kept. Nor is who voided
-  a receipt, or who declined an offer.
+  address or the people after amendments are signed, and the old ones aren't kept. Nor is who declined
+  an offer.
 - **What becomes of held money after closing?** That's left to the escrow holder.
 - **What if both sides use up their 100 offers with a line still hanging?** The deal can't close,
   unless the line is a repair that gets finished. Neither side can bring that about alone.

@@ -100,7 +100,7 @@ filing a receipt, void or not, or recording a walkthrough. Time off the deal doe
 A new receipt's `license` must have a digit from 0 to 9, though licenses aren't looked up. Its
 `completed_on` can't be more than 90 days before the UTC date on which any of its lines was
 requested. Otherwise it gets a 400 that names that `field`. A receipt that's already on file counts,
-whatever its license or date.
+whatever its license or date. A void one shows `voided_by`, which is null if an older build voided it.
 
 ## What's proved, and what's tested
 These are proved of the code in src/rules/, for every deal:
@@ -112,7 +112,8 @@ These are proved of the code in src/rules/, for every deal:
   gets a new one.
 - An offer ends only when it's signed, countered, declined or withdrawn, or its agent is replaced.
 - A defect, a receipt or a walkthrough is filed as it was sent, and the last two in their sender's
-  name. Voiding marks just the receipt that was named. Nothing else changes or removes any of them.
+  name. Voiding marks just the receipt that was named, with who voided it. Nothing else changes or
+  removes any of them.
 - On the statement, each defect is in exactly one place: undecided, an open repair, repaired, waived,
   one credit or one holdback. That's the place that its signed term calls for.
 - An agreed repair counts as repaired just when the highest-numbered walkthrough to name it found it

@@ -176,5 +176,13 @@ pub Migrations is db.Schema {
         """,
     ).ignorable(),
     db_rules.on_update("no_answer_after_closing", "amendment", deal_is_open).ignorable(),
+    db.step(
+      "add_voided_by",
+      """
+        alter table receipt
+          add column voided_by bigint references account,
+          add constraint voided_by_is_of_a_voiding check (voided_by is null or voided_at is not null)
+        """,
+    ),
   ]
 }

@@ -115,7 +115,9 @@ test "a receipt can be voided once, and can't change in any other way" {
         == "receipt_is_only_voided"
     }
 
+    expect refused_by("update receipt set voided_by = 2") == "voided_by_is_of_a_voiding"
     expect refused_by("update receipt set voided_at = now()") is none
+    expect refused_by("update receipt set voided_by = 2") == "receipt_is_only_voided"
     expect refused_by("update receipt set voided_at = null") == "receipt_is_only_voided"
   })
 }

@@ -93,7 +93,10 @@ test "a deal that an older build stored still counts its repairs, and can be rev
     (ann, bo, cy) = (stored_person("ann", 1), stored_person("bo", 2), stored_person("cy", 3))
     sale = Sale { path: "/deals/1", buyer: bo, seller: ann, coordinator: cy }
     expect sale.get("statement").json_at("repaired") == "[1,2]"
-    expect sale.get("receipts").text_at("items.0.license") == "n/a"
+    receipts = sale.get("receipts")
+    expect receipts.text_at("items.0.license") == "n/a"
+    expect receipts.json_at("items.1.voided_at") != "null"
+    expect receipts.json_at("items.1.voided_by") == "null"
 
     expect outcome(cy.client.patch(sale.path, `{"closing_on":"2027-04-15"}`)) == "204"
     expect outcome(sale.close()) == "204"

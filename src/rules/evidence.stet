@@ -38,6 +38,7 @@ pub data Receipt {
   filed_by: Int,
   filed_at: Moment,
   voided_at: Moment?,
+  voided_by: Int?,  // It's none if the receipt was voided before this was kept.
 } where (trade is none) == (license is none)
 
 pub Receipt is Json { writes_null = true }

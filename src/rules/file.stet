@@ -467,6 +467,7 @@ pub fn File.add_receipt(edit self, who: Int, new: NewReceipt, now: Moment) -> In
       and filed.filed_by == who
       and filed.filed_at == now
       and filed.voided_at is none
+      and filed.voided_by is none
   }
 
   @check_not_closed()
@@ -488,6 +489,7 @@ pub fn File.add_receipt(edit self, who: Int, new: NewReceipt, now: Moment) -> In
     filed_by: who,
     filed_at: now,
     voided_at: none,
+    voided_by: none,
   })
 
   number
@@ -502,10 +504,16 @@ pub fn File.void_receipt(edit self, who: Int, number: Int, now: Moment) {
       and @receipts[number - 1].voided_at is none)
   claim if fails { identical(self, old self) }
 
-  // The receipt with that number becomes void, and nothing else about any receipt changes.
+  // The receipt with that number is voided in the caller's name, and nothing else about any receipt
+  // changes.
   claim if succeeds {
     @receipts.size == old @receipts.size and every at, was in old @receipts {
-      @receipts[at] == if was.number == number { Receipt { ..was, voided_at: now } } else { was }
+      @receipts[at]
+        == if was.number == number {
+          Receipt { ..was, voided_at: now, voided_by: who }
+        } else {
+          was
+        }
     }
   }
 
@@ -516,6 +524,7 @@ pub fn File.void_receipt(edit self, who: Int, number: Int, now: Moment) {
 
   if receipt.voided_at is not none { fail Refusal.already_void }
   receipt.voided_at = now
+  receipt.voided_by = who
 }
 
 // Returns the walkthrough's number.
