@@ -14,9 +14,6 @@ SPEC.md leaves these open. Each has the answer that the service gives today.
 - **May a repair be credited once its receipt is in?** Yes, until the buyer's walkthrough finds it
   done. So a seller who offers a credit and then has the work done has to withdraw that offer, or
   the buyer can still sign it. The alternative is for a receipt to end such an offer.
-- **Should a change to the deal itself be kept on file?** It isn't. The coordinator can change the
-  address or the people after amendments are signed, and the old ones aren't kept. Nor is who declined
-  an offer.
 - **What becomes of held money after closing?** That's left to the escrow holder.
 - **What if both sides use up their 100 offers with a line still hanging?** The deal can't close,
   unless the line is a repair that gets finished. Neither side can bring that about alone.
@@ -43,6 +40,8 @@ SPEC.md leaves these open. Each has the answer that the service gives today.
 9. Nobody who has acted for one side of my deal is ever moved to the other.
 10. No new receipt counts for a repair with a license that has no digit, or with work done over 90
     days before the request.
+11. Every change to a deal's details, and every voiding, stays on file in the name of whoever made
+    it. Builds from before revisions kept neither.
 
 ## Other rules
 - One agent can't act for both sides of a deal at the same time.
@@ -50,6 +49,7 @@ SPEC.md leaves these open. Each has the answer that the service gives today.
 - An agent who has acted for both sides of an old deal may stay where they are. Once they're taken
   off it, they can't return to either side.
 - One amendment is open at a time. A new one, from either side, has to name it, and ends it.
+- Who declined an offer isn't kept.
 - An amendment changes only the lines that it names. If one of them shares a credit or a holdback
   with others, it has to name those too, and the old sum is dropped whole.
 - A repair or a waiver is for one line. A credit or a holdback may be for several, and is from $0.01

@@ -15,6 +15,9 @@ the credits and the money to hold back. NOTES.md has the finer rules, and the op
 It listens on 127.0.0.1:8080, unless you set `HOST` and `PORT`. To try it on a development database
 that needs no setting up, run `kit/bin/with-database tmp/main`.
 
+When you upgrade from a build that has no revisions, stop its copies first. They'd go on changing
+deals and voiding receipts with no record of who did it.
+
 ## An example
 With the server running on an empty database, and the same `ADMIN_TOKEN` set:
 
@@ -80,6 +83,7 @@ Those two lists come 100 at a time, so pass a reply's `next` as `?after=`. The o
 |-|-|-|
 | `GET` the deal, `/defects`, `/amendments`, `/amendments/:n`, `/receipts`, `/walkthroughs`, `/statement` | All three | Shows it |
 | `PATCH` the deal | Coordinator | Changes the address, the closing day or the people |
+| `GET /revisions` | All three | Lists those changes, oldest first, and is paged in the same way |
 | `POST /defects` | Buyer's agent | Adds lines to the request |
 | `POST /amendments` | Either agent | Offers and signs terms. A counteroffer has `"counters": n` |
 | `POST /amendments/:n/sign`, `/decline` | The other agent | Answers the open amendment |
@@ -92,6 +96,9 @@ A `trade` is one of asbestos, chimney, electrical, gas, general_contracting, hva
 pest_control, plumbing, pool, radon, roofing, septic, structural and well. Amounts are in dollars,
 exact to the cent. A refusal has an `error` sentence, and one by a deal's rules is a 409 with a
 `code`. To retry a write safely, send it with an `Idempotency-Key` header.
+
+A `PATCH` that changes something adds a revision, with its `number`, `revised_by`, `revised_at`, and
+the deal's details `before` and `after`. They have no quota.
 
 A `PATCH` can't put an account on one side once it has acted for the other in that deal, and gets
 `changed_sides` if no other refusal applies. Acting is signing any amendment, whatever became of it,
@@ -129,6 +136,8 @@ These are proved of the code in src/rules/, for every deal:
   allow it, so a fair one isn't refused. One that's refused changes nothing.
 - Nobody but a side's own agent can use up that side's offers.
 - No action puts an account on one side after it has acted for the other.
+- Each change to a deal's details makes one revision, which has both versions and names who made it,
+  and nothing else makes one. Numbering, storing and listing them is only tested.
 - No action adds a receipt that names a trade without a digit in its license, or whose work is dated
   over 90 days before one of its lines was requested.
 
@@ -159,7 +168,8 @@ These are checked at run time:
   agent. A file that fails gets a 500.
 - The database's own rules, which also hold against other programs' inserts, updates and deletes.
   An amendment starts open, keeps its terms and its first signature, is agreed only in the names of
-  the deal's two agents, and is then final. No defect, amendment, receipt or walkthrough is deleted.
-  A defect or a walkthrough never changes, and a receipt only by being voided once. Nothing in a
-  closed deal is added, changed or deleted. The database doesn't check that a deal was ready to
-  close, or that a new row is true.
+  the deal's two agents, and is then final. No defect, amendment, receipt, walkthrough or revision
+  is deleted. A defect, a walkthrough or a revision never changes, and a receipt only by being voided
+  once. Nothing in a closed deal is added, changed or deleted. The database doesn't check that a deal
+  was ready to close, that a new row is true, or that another program's change to a deal or voiding
+  says who made it.

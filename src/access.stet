@@ -200,3 +200,15 @@ Walkthroughs is tables.OfParent {
 pub fn Party.walkthroughs(self) -> sql.Writable<Walkthroughs> {
   Walkthroughs.under(@deal().as_parents()).writable().under_parent(@deal_id)
 }
+
+pub type Revisions {}
+
+Revisions is tables.OfParent {
+  Parent = Deals
+  name = "revision"
+  parent_column = "deal_id"
+}
+
+pub fn Party.revisions(self) -> sql.Writable<Revisions> {
+  Revisions.under(@deal().as_parents()).writable().under_parent(@deal_id)
+}

@@ -184,5 +184,21 @@ pub Migrations is db.Schema {
           add constraint voided_by_is_of_a_voiding check (voided_by is null or voided_at is not null)
         """,
     ),
+    db.step(
+      "create_revision",
+      """
+        create table revision (
+          deal_id bigint not null references deal,
+          number bigint not null,
+          revised_by bigint not null references account,
+          revised_at timestamptz not null,
+          before jsonb not null,
+          after jsonb not null,
+          primary key (deal_id, number))
+        """,
+    ),
+    db_rules.on_update("revision_is_final", "revision", "false").ignorable(),
+    db_rules.on_delete("revision_is_kept", "revision", "false").ignorable(),
+    db_rules.on_insert("no_revision_after_closing", "revision", deal_is_open).ignorable(),
   ]
 }

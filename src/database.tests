@@ -60,13 +60,14 @@ test "only the deal's own two agents can be the signers" {
   })
 }
 
-// Runs `scene` on a deal whose first line has been repaired, both before and after it closes.
+// Runs `scene` on a revised deal whose first line has been repaired, before and after it closes.
 fn with_repair(scene: fn()) {
   is_closed = each(false, true)
   with_request(sale => {
     sale.agree([repair(1), waive(2), waive(3), waive(4)])
     _ = sale.post(sale.seller, "receipts", receipt([1], :electrical))
     _ = sale.walk(done: [1])
+    _ = sale.coordinator.client.patch(sale.path, `{"closing_on":"2027-04-15"}`)
     if is_closed { expect sale.close().status() == 204 }
     scene()
   })
@@ -84,6 +85,13 @@ test "a defect or a walkthrough can't be changed or deleted" {
 test "a receipt can't be deleted" {
   with_repair(() => {
     expect refused_by("delete from receipt") == "receipt_is_kept"
+  })
+}
+
+test "a revision can't be changed or deleted" {
+  with_repair(() => {
+    expect refused_by("update revision set before = after") == "revision_is_final"
+    expect refused_by("delete from revision") == "revision_is_kept"
   })
 }
 
@@ -142,6 +150,8 @@ test "a closed deal can't be reopened or added to" {
     expect refused_by("update receipt set voided_at = now()") == "no_voiding_after_closing"
     expect refused_by("insert into walkthrough values (1, 2, array[1], array[2], '', 1, now())")
       == "no_walkthrough_after_closing"
+    expect refused_by("insert into revision values (1, 1, 3, now(), '[]', '[]')")
+      == "no_revision_after_closing"
   })
 }
 

@@ -11,13 +11,14 @@ import server/verbs { Verbs }
 import ./access { Login, Member, Office, Party }
 import ./rules/deal { Deal }
 import ./rules/file { File }
-import ./storage
+import ./storage { RevisionRow }
 
 pub fn add_routes(edit router: http.Router<Login>) {
   router.change("POST /deals", open_deal)
   router.query("GET /deals", list_deals)
   router.query("GET /deals/:deal_id", show_deal)
   router.change("PATCH /deals/:deal_id", revise_deal)
+  router.query("GET /deals/:deal_id/revisions", list_revisions)
 }
 
 data Opened is Json, Row { id: Int }
@@ -34,7 +35,7 @@ fn open_deal(office: Office, edit tx: Tx, new: Deal) -> Created<Opened> {
 }
 
 fn revise_deal(party: Party, edit tx: Tx, patch: http.Patch<Deal>) {
-  claim before File.revise(_, who, _) { who == party.account_id }
+  claim before File.revise(_, who, _, _) { who == party.account_id }
   claim if succeeds { File.revise returned _ }
 
   current = storage.load(edit tx, party).deal
@@ -42,7 +43,13 @@ fn revise_deal(party: Party, edit tx: Tx, patch: http.Patch<Deal>) {
 
   // An agent is refused below, without learning which accounts exist.
   if party.account_id == current.coordinator_id { check_people(edit tx, revised) }
-  storage.change(edit tx, party, file => file.revise(party.account_id, revised))
+
+  now = Clock.now()
+  storage.change(edit tx, party, file => file.revise(party.account_id, revised, now))
+}
+
+fn list_revisions(party: Party, edit tx: Tx, paging: owned.Wanted<100>) -> Page<RevisionRow> {
+  tx.page<RevisionRow>(party.revisions(), "number", paging.page())
 }
 
 fn check_people(edit tx: Tx, new: Deal) {

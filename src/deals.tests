@@ -120,6 +120,65 @@ test "a change to the deal is kept once, with who made it and what it replaced" 
   })
 }
 
+test "revisions are for the deal's present people, even after closing" {
+  with_server(() => {
+    sale = Sale()
+    (di, ed) = (add_person("di", "agent"), add_person("ed", "coordinator"))
+    body = deal_body("1 elm Street", sale.buyer.id, di.id, ed.id)
+    expect outcome(sale.coordinator.client.patch(sale.path, body)) == "204"
+    expect outcome(sale.close(by: ed)) == "204"
+
+    path = "{sale.path}/revisions"
+    for person in [sale.buyer, di, ed] {
+      expect person.client.get(path).int_at("items.0.revised_by") == sale.coordinator.id
+    }
+
+    for client in [sale.seller.client, sale.coordinator.client, admin()] {
+      expect outcome(client.get(path)) == "404"
+    }
+  })
+}
+
+test "revisions come 100 at a time, oldest first" {
+  with_server(() => {
+    sale = Sale()
+    for number in 1..=101 {
+      _ = sale.coordinator.client.patch(sale.path, "\{\"address\":\"{number} Oak Avenue\"}")
+    }
+
+    first = sale.get("revisions")
+    expect first.int_at("items.size") == 100
+    for at in 0..100 { expect first.int_at("items.{at}.number") == at + 1 }
+
+    last = sale.get("revisions?after={first.text_at("next")}")
+    expect last.int_at("items.size") == 1 and not last.contains(`"next"`)
+    expect last.text_at("items.0.before.address") == "100 Oak Avenue"
+  })
+}
+
+test "when two changes arrive at once, the second revision starts from the first" {
+  with_request(sale => {
+    outcomes = race(
+      () => sale.coordinator.client.patch(sale.path, `{"address":"99 Oak Avenue"}`),
+      () => sale.coordinator.client.patch(sale.path, `{"closing_on":"2027-04-15"}`),
+    )
+
+    listed = sale.get("revisions")
+    expect outcomes == ["204", "204"] and listed.int_at("items.size") == 2
+    expect listed.json_at("items.1.before") == listed.json_at("items.0.after")
+    expect listed.text_at("items.1.after.address") == "99 Oak Avenue"
+    expect listed.text_at("items.1.after.closing_on") == "2027-04-15"
+  })
+}
+
+test "a change is never saved without its revision, whatever failed" {
+  with_request(sale => {
+    _ = simulate(() => sale.coordinator.client.patch(sale.path, `{"address":"99 Oak Avenue"}`))
+    is_saved = sale.buyer.client.get(sale.path).text_at("address") == "99 Oak Avenue"
+    expect sale.get("revisions").int_at("items.size") == if is_saved { 1 } else { 0 }
+  })
+}
+
 // ## Changing sides
 
 test "the seller's agent can't be moved to the buyer's side to pass their own repairs" {
@@ -133,6 +192,7 @@ test "the seller's agent can't be moved to the buyer's side to pass their own re
     expect outcome(sale.seat(buyer: bo, seller: ann)) == "changed_sides"
     expect ann.client.get(sale.path).body == before
     expect sale.get("amendments/2").text_at("status") == "offered"
+    expect sale.get("revisions").json_at("items") == "[]"
     expect outcome(sale.post(bo, "walkthroughs", `{"done":[1,2]}`)) == "403"
   })
 }
@@ -144,6 +204,7 @@ test "an agent who has left can return only to their own side, and one who did n
     expect outcome(sale.seat(buyer: bo, seller: di)) == "changed_sides"
     expect outcome(sale.seat(buyer: ann, seller: bo)) == "204"
     expect outcome(sale.seat(buyer: di, seller: bo)) == "204"
+    expect sale.get("revisions").int_at("items.size") == 3
   })
 }
 

@@ -36,6 +36,7 @@ fn set_up_deal(name: Str) -> Customer {
     people: [coordinator, buyer, seller],
     never_changes: [
       ([buyer, seller], "select * from deal"),
+      ([buyer, seller], "select * from revision"),
       ([seller, coordinator], "select * from defect"),
       ([seller, coordinator], "select * from walkthrough"),
       ([buyer], "select * from receipt"),

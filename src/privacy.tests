@@ -13,6 +13,7 @@ with Keys, keys.KeyChecks = helpers.test_keys()
 
 // Adds a row to each of the file's tables, and closes the deal.
 fn go_to_closing(sale: Sale) -> Reply {
+  _ = sale.coordinator.client.patch(sale.path, `{"closing_on":"2027-04-01"}`)
   _ = sale.request_four()
   sale.agree([repair(1), credit([2, 3, 4], 500)])
   _ = sale.post(sale.seller, "receipts", receipt([1], :plumbing))
@@ -72,7 +73,7 @@ test "an agent who was replaced can't get a reply by repeating a request" {
 }
 
 fn whole_file(sale: Sale) -> List<Text> {
-  ["defects", "amendments", "receipts", "walkthroughs", "statement"].map(
+  ["defects", "amendments", "receipts", "walkthroughs", "revisions", "statement"].map(
     part => sale.get(part).body
   )
 }
@@ -84,12 +85,14 @@ test "work on one deal leaves alone another of the same three people" {
     _ = first.post(first.seller, "receipts", receipt([1], :plumbing))
     _ = first.walk(not_done: [1])
     _ = first.offer(first.seller, [waive(2)])
+    _ = first.coordinator.client.patch(first.path, `{"closing_on":"2027-04-15"}`)
     before = whole_file(first)
 
     body = deal_body("2 Elm", first.buyer.id, first.seller.id, first.coordinator.id)
     id = first.coordinator.client.post("/deals", body).int_at("id")
     second = Sale { ..copy first, path: "/deals/{id}" }
     expect go_to_closing(second).status() == 204
+    expect second.get("revisions").int_at("items.0.number") == 1
     expect whole_file(first) == before
   })
 }

@@ -1,11 +1,11 @@
 // Reads a deal's file from its tables, and saves what an action changed.
 import error
-import json
+import json { Json }
 import sql { Row }
 import server/db { Tx }
 import ./access { Party }
 import ./rules/amendment { Amendment, Signature, Status, Terms }
-import ./rules/deal { Deal, Side }
+import ./rules/deal { Deal, Revision, Side }
 import ./rules/defect { Defect }
 import ./rules/evidence { Receipt, Walkthrough }
 import ./rules/file { File }
@@ -36,6 +36,11 @@ pub fn change<T: Owned>(edit tx: Tx, party: Party, action: fn(edit File) -> T fa
 
 fn save(edit tx: Tx, party: Party, before: File, after: File) {
   tx.save(party.deal(), deal_row(party, before), deal_row(party, after))
+  for added in after.new_revisions {
+    latest = tx.one<Int>("select number from {party.revisions()} order by number desc limit 1")
+    tx.insert(party.revisions(), revision_row((latest else 0) + 1, added))
+  }
+
   _ = tx.insert_all(party.defects(), after.defects[before.defects.size..])
 
   // An amendment that was countered has to end before the next is added, as only one may be open.
@@ -59,6 +64,24 @@ data DealRow is Row { id: Int, deal: Deal, closed_at: Moment? }
 
 fn deal_row(party: Party, from: File) -> DealRow {
   DealRow { id: party.deal_id, deal: from.deal, closed_at: from.closed_at }
+}
+
+pub data RevisionRow is Json, Row {
+  number: Int,
+  revised_by: Int,
+  revised_at: Moment,
+  before: json.AsText<Deal>,
+  after: json.AsText<Deal>,
+}
+
+fn revision_row(number: Int, from: Revision) -> RevisionRow {
+  RevisionRow {
+    number,
+    revised_by: from.revised_by,
+    revised_at: from.revised_at,
+    before: json.AsText(from.before),
+    after: json.AsText(from.after),
+  }
 }
 
 data AmendmentRow {

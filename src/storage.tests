@@ -97,8 +97,10 @@ test "a deal that an older build stored still counts its repairs, and can be rev
     expect receipts.text_at("items.0.license") == "n/a"
     expect receipts.json_at("items.1.voided_at") != "null"
     expect receipts.json_at("items.1.voided_by") == "null"
+    expect sale.get("revisions").json_at("items") == "[]"
 
     expect outcome(cy.client.patch(sale.path, `{"closing_on":"2027-04-15"}`)) == "204"
     expect outcome(sale.close()) == "204"
+    expect sale.get("revisions").int_at("items.0.number") == 1
   })
 }

@@ -14,8 +14,11 @@ pub data Deal {
   coordinator_id: Int,
 } where buyer_agent_id != seller_agent_id, "one agent can't act for both sides"
 
-pub Deal is Json
+pub Deal is Json { is_saved = true }
 pub Deal is Row
+
+// One change to a deal's details.
+pub data Revision { revised_by: Int, revised_at: Moment, before: Deal, after: Deal }
 
 pub type Side = buyer | seller
 pub Side is Json

@@ -3,7 +3,7 @@
 // is, with its own copy of each limit, so that a slip in either is noticed.
 import time { Date }
 import ./amendment { Amendment, Signature, Term, Terms, Usd }
-import ./deal { Deal, Side }
+import ./deal { Deal, Revision, Side }
 import ./defect { Defect, Line, NewDefect }
 import ./evidence { NewReceipt, NewWalkthrough, Receipt, Walkthrough }
 import ./obligations { in_force }
@@ -17,6 +17,9 @@ pub type File {
   pub readonly amendments: List<Amendment>,
   pub readonly receipts: List<Receipt>,
   pub readonly walkthroughs: List<Walkthrough>,
+
+  // Those made since the file was loaded. Revisions have no quota, so the stored ones aren't read.
+  pub readonly new_revisions: List<Revision> = [],
 }
   // Each list is in the order of its numbers, so the last in a list is the latest.
   claim every at, each in @defects { each.line == at + 1 }
@@ -65,6 +68,20 @@ pub type File {
 
   // Only `revise` changes who is on the deal.
   claim every method except [revise] { @deal == old @deal }
+
+  // Each change to the deal adds one revision, which has both versions and names the coordinator
+  // who made it. Nothing else adds, changes or removes one.
+  claim every method {
+    if @deal == old @deal {
+      @new_revisions == old @new_revisions
+    } else {
+      @new_revisions.last() is some(added)
+        and @new_revisions == old @new_revisions + [added]
+        and added.before == old @deal
+        and added.after == @deal
+        and added.revised_by == (old @deal).coordinator_id
+    }
+  }
 
   // Nobody who has acted for one side is moved to the other.
   claim every method {
@@ -150,7 +167,7 @@ pub fn File.restore(
 
 // Changes the address, the closing day or the people. An agent's open offer ends with their place
 // on the deal.
-pub fn File.revise(edit self, who: Int, revised: Deal) {
+pub fn File.revise(edit self, who: Int, revised: Deal, now: Moment) {
   claim succeeds
     == old (@closed_at is none and who == @deal.coordinator_id and every side: Side {
       revised.agent_for(side) == @deal.agent_for(side)
@@ -159,6 +176,10 @@ pub fn File.revise(edit self, who: Int, revised: Deal) {
 
   claim if fails { identical(self, old self) }
   claim if succeeds { @deal == revised }
+  claim if @deal != old @deal {
+    @new_revisions.last() is some(added) and added.revised_by == who and added.revised_at == now
+  }
+
   claim if @open_amendment() is some(open) {
     @deal.agent_for(open.offered_by) == (old @deal).agent_for(open.offered_by)
   }
@@ -185,6 +206,15 @@ pub fn File.revise(edit self, who: Int, revised: Deal) {
   if @open_amendment()?.offered_by is some(side)
       and revised.agent_for(side) != @deal.agent_for(side) {
     @end_open_amendment(:withdrawn)
+  }
+
+  if revised != @deal {
+    @new_revisions.push(Revision {
+      revised_by: who,
+      revised_at: now,
+      before: @deal,
+      after: revised,
+    })
   }
 
   @deal = revised
