@@ -1,7 +1,8 @@
 // What the database can't store is refused as the body is read, and the refusal names its field.
 import keys
-import server/scenarios { checkpoint }
-import ./helpers { bad_field, receipt, with_two_repairs }
+import time { Date }
+import server/scenarios { TestClient, checkpoint, fill_in_path, served_routes }
+import ./helpers { Sale, admin, bad_field, deal_body, receipt, with_two_repairs }
 
 with scenarios
 with Keys, keys.KeyChecks = helpers.test_keys()
@@ -17,6 +18,63 @@ test "a NUL or the year 0000 is pointed out, and never gets to the database" {
 
     dated = `{"closing_on":"0000-01-01"}`
     expect bad_field(sale.coordinator.client.patch(sale.path, dated)) == "closing_on"
+    expect not since.was_logged("postgres")
+  })
+}
+
+// Returns who may call a route that writes, and a body that it accepts, with every text filled in.
+// A route that's added later fails the test below until it's listed here.
+fn good_request(sale: Sale, route: Str) -> (TestClient, Text)? {
+  (buyer, seller, coordinator) = (sale.buyer.client, sale.seller.client, sale.coordinator.client)
+  match route.replace("/deals/:deal_id", "")[..] {
+    "POST /accounts" => (admin(), `{"name":"Di","role":"agent"}`)
+    "POST /deals" | "PATCH " =>
+      (coordinator, deal_body("9 Oak", sale.buyer.id, sale.seller.id, sale.coordinator.id))
+    "POST /defects" => (buyer, `{"defects":[{"description":"Leak","trade":"plumbing"}]}`)
+    "POST /amendments" => (seller, `{"terms":[{"remedy":"waive","lines":[2]}]}`)
+    "POST /receipts" => (seller, receipt([1], :electrical))
+    "POST /walkthroughs" => (buyer, `{"not_done":[1],"note":"Still loose."}`)
+
+    // These take no text.
+    "POST /accounts/:id/token" | "POST /close" | "POST /receipts/:number/void" => none
+    "POST /amendments/:number/sign" | "POST /amendments/:number/decline" => none
+    "POST /amendments/:number/withdraw" => none
+    else => panic("{route} isn't listed")
+  }
+}
+
+// Returns each text member of a body that has no escapes, as its name and its value.
+fn texts_in(body: Str) -> List<(Text, Text)> {
+  pieces = body.split('"').list()
+  var found = List<(Text, Text)>()
+  for at, piece in pieces {
+    if piece == ":" { found.push((pieces[at - 1], pieces[at + 1])) }
+  }
+
+  found
+}
+
+test "every text and date in every route's body is named if it can't be stored" {
+  with_two_repairs(sale => {
+    since = checkpoint()
+    for (method, pattern) in served_routes() {
+      if method == "GET" { continue }
+      (client, body) = good_request(sale, "{method} {pattern}") else continue
+      path = fill_in_path(pattern, ["1"])[0]
+
+      expect not texts_in(body).is_empty()
+      for (name, value) in texts_in(body) {
+        var spoiled: List<Text> = [`\u0000` + value, value + `\u0000`]
+        if Date.parse(value) is not none { spoiled.append(["0000-01-01", "0000-12-31"]) }
+        for bad in spoiled {
+          sent = body.replace("\"{name}\":\"{value}\"", "\"{name}\":\"{bad}\"")
+          expect bad_field(client.call(method, path, sent)).split('.').last() == name
+        }
+      }
+
+      expect client.call(method, path, body).status() < 300
+    }
+
     expect not since.was_logged("postgres")
   })
 }
