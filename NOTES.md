@@ -61,6 +61,8 @@ SPEC.md leaves these open. Each has the answer that the service gives today.
 - Until closing, a later walkthrough or a voided receipt can reopen a repair. A walkthrough doesn't
   void a receipt, so a contractor who comes back to finish needs no new one.
 - The latest amendment or walkthrough is the one with the highest number, whatever its time says.
+- A license with no digit, a NUL and the year 0000 are refused as the body is read, as a blank text
+  is. So that 400 comes before any 403 or 409 by the deal's rules.
 - A receipt can't be dated after today's date in the furthest-ahead time zone.
 - The buyer's agent may add defects until closing. None is edited or removed, so a mistaken one is
   waived by amendment, and requested again.

@@ -95,7 +95,8 @@ Those two lists come 100 at a time, so pass a reply's `next` as `?after=`. The o
 A `trade` is one of asbestos, chimney, electrical, gas, general_contracting, hvac, lead, mold,
 pest_control, plumbing, pool, radon, roofing, septic, structural and well. Amounts are in dollars,
 exact to the cent. A refusal has an `error` sentence, and one by a deal's rules is a 409 with a
-`code`. To retry a write safely, send it with an `Idempotency-Key` header.
+`code`. To retry a write safely, send it with an `Idempotency-Key` header. No text can have a NUL,
+and no date the year 0000. Either gets a 400 that names its `field`.
 
 A `PATCH` that changes something adds a revision, with its `number`, `revised_by`, `revised_at`, and
 the deal's details `before` and `after`. They have no quota.

@@ -8,6 +8,7 @@ import server/owned
 import server/row
 import server/verbs { Verbs }
 import ./access { Login, Office, Role }
+import ./rules/storable { StorableText }
 
 pub fn add_routes(edit router: http.Router<Login>) {
   router.change("POST /accounts", add_account)
@@ -17,7 +18,9 @@ pub fn add_routes(edit router: http.Router<Login>) {
   router.change("POST /accounts/:id/token", replace_token, key: :ignored)
 }
 
-type Name = Text where not it.is_blank() and it.char_count() <= 100, "must have 1 to 100 characters"
+type Name = StorableText
+  where not it.is_blank() and it.char_count() <= 100, "must have 1 to 100 characters"
+
 data NewAccount is Json { name: Name, role: Role }
 
 fn add_account(admin: Staff<Login>, edit tx: Tx, new: NewAccount) -> http.Response {

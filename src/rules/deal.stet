@@ -1,14 +1,14 @@
 // One sale of one home, and the three people who work on it.
 import json { Json }
 import sql { Row }
-import time { Date }
+import ./storable { StorableDate, StorableText }
 
-pub type Address = Text
+pub type Address = StorableText
   where not it.is_blank() and it.char_count() <= 300, "must have 1 to 300 characters"
 
 pub data Deal {
   address: Address,
-  closing_on: Date,
+  closing_on: StorableDate,
   buyer_agent_id: Int,
   seller_agent_id: Int,
   coordinator_id: Int,

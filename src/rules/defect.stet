@@ -1,6 +1,7 @@
 // The buyer's list of defects. Each has a line number, by which everything else names it.
 import json { Json }
 import sql { Row }
+import ./storable { StorableText }
 
 pub const max_lines = 200
 
@@ -10,7 +11,7 @@ pub type Lines = List<Line>
   where it.size <= max_lines and every line in it { it.count(each => each == line) == 1 },
     "can't name a line twice"
 
-pub type Description = Text
+pub type Description = StorableText
   where not it.is_blank() and it.char_count() <= 500, "must have 1 to 500 characters"
 
 // The trades that take a license. They're a closed list, so that a receipt can't miss its repair

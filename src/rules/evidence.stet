@@ -1,12 +1,12 @@
 // What shows that a repair was made.
 import json { Json }
 import sql { Row }
-import time { Date }
 import ./defect { Defect, Line, Lines, Trade }
+import ./storable { StorableDate, StorableText }
 
 // ## Receipts
 
-pub type Label = Text
+pub type Label = StorableText
   where not it.is_blank() and it.char_count() <= 100, "must have 1 to 100 characters"
 
 // A license isn't looked up, but this keeps out stand-ins such as "n/a".
@@ -19,7 +19,7 @@ pub data NewReceipt {
   trade: Trade? = none,
   license: License? = none,
   invoice: Label,
-  completed_on: Date,
+  completed_on: StorableDate,
   lines: Lines,
 }
   where not lines.is_empty(), "needs a line",
@@ -33,7 +33,7 @@ pub data Receipt {
   trade: Trade?,
   license: Label?,  // An old receipt's may have no digit.
   invoice: Label,
-  completed_on: Date,
+  completed_on: StorableDate,
   lines: Lines,
   filed_by: Int,
   filed_at: Moment,
@@ -63,7 +63,7 @@ pub fn lacks_trade_receipt(receipts: [Receipt], repair: Defect) -> Bool {
 
 // ## Walkthroughs
 
-pub type Note = Text where it.char_count() <= 2000, "can have up to 2000 characters"
+pub type Note = StorableText where it.char_count() <= 2000, "can have up to 2000 characters"
 
 // The repairs that the buyer found done and not done. Others weren't looked at.
 pub data NewWalkthrough { done: Lines = [], not_done: Lines = [], note: Note = "" }
