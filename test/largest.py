@@ -1,6 +1,6 @@
 #!/usr/bin/env python3
 """Fills one deal to every quota with the longest texts, and then reads and closes it."""
-from service import TODAY, call, ok, open_deal, server
+from service import ADMIN, TODAY, call, ok, open_deal, server
 
 LINES = list(range(1, 201))
 WIDE = "\N{HOUSE BUILDING}"  # It's 12 bytes once it's escaped.
@@ -21,6 +21,11 @@ def agree(terms, offered_by, signed_by):
 
 with server():
     deal, buyer, seller, coordinator = open_deal()
+
+    # Revisions have no quota. These fill several pages.
+    for number in range(1, 301):
+        ok(coordinator, "PATCH", deal, {"address": f"{number:03}" + WIDE * 297})
+
     defects = [{"description": WIDE * 500, "trade": "general_contracting"} for _ in LINES]
     fill(buyer, f"{deal}/defects", {"defects": defects}, 1)
 
@@ -55,5 +60,13 @@ with server():
 
     for part, size in [("defects", 200), ("amendments", 200), ("walkthroughs", 200), ("receipts", 500)]:
         assert len(ok(coordinator, "GET", f"{deal}/{part}")["items"]) == size
+
+    newcomer = ok(ADMIN, "POST", "/accounts", {"name": "Di", "role": "agent"})
+    ok(coordinator, "PATCH", deal, {"buyer_agent_id": newcomer["id"]})
+
+    pages = [ok(coordinator, "GET", f"{deal}/revisions")]
+    while "next" in pages[-1]:
+        pages.append(ok(coordinator, "GET", f"{deal}/revisions?after={pages[-1]['next']}"))
+    assert [each["number"] for page in pages for each in page["items"]] == list(range(1, 302))
 
     ok(coordinator, "POST", f"{deal}/close", {"credit_total": 200 * MOST_MONEY, "holdback_total": 0})

@@ -14,11 +14,11 @@ RECEIPT = {
 }
 
 
-def at_once(requests):
+def at_once(requests, method="POST"):
     """Sends each (token, path, body) to the copies in turn, and returns their replies."""
     with ThreadPoolExecutor(len(requests)) as pool:
         sent = [
-            pool.submit(call, token, "POST", path, body, PORT + at % 2)
+            pool.submit(call, token, method, path, body, PORT + at % 2)
             for at, (token, path, body) in enumerate(requests)
         ]
         return [each.result() for each in sent]
@@ -49,10 +49,18 @@ with server(PORT), server(PORT + 1):
         results = list(deals.map(race_repair_and_credit, range(40)))
 
     # Receipts that arrive together are all kept, each under a number of its own.
-    deal, _, seller, _ = agree_on_repair()
+    deal, _, seller, coordinator = agree_on_repair()
     replies = at_once([(seller, f"{deal}/receipts", RECEIPT)] * 16)
     assert [status for status, _ in replies] == [201] * 16, replies
     assert sorted(reply["number"] for _, reply in replies) == list(range(1, 17))
+
+    # So are changes to the deal, and each starts from the one before it.
+    addresses = [f"{number} Oak Avenue" for number in range(16)]
+    replies = at_once([(coordinator, deal, {"address": each}) for each in addresses], "PATCH")
+    assert [status for status, _ in replies] == [204] * 16, replies
+    revisions = ok(seller, "GET", f"{deal}/revisions")["items"]
+    assert sorted(each["after"]["address"] for each in revisions) == sorted(addresses)
+    assert all(a["after"] == b["before"] for a, b in zip(revisions, revisions[1:])), revisions
 
 with server():
     for deal, coordinator, is_credited in results:
