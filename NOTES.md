@@ -1,30 +1,7 @@
 # Notes
 
 ## Open questions
-SPEC.md leaves these open. Each has the answer that the service gives today.
-
-- **Who signs for a side?** Its agent does. Buyers, sellers and contractors have no accounts.
-- **How much is held back for an unfinished repair?** Only what both sides have signed for. The
-  service doesn't turn an open repair into money by itself, since that would change an obligation
-  without an amendment. The deal can't close until the repair is finished or amended.
-- **Is a refused line waived?** Only once the buyer's side signs. The seller refuses a line by
-  offering to have it waived, and a line that no signed amendment names stays undecided.
-- **Who says that a repair needs a licensed trade?** The buyer's side, in the request. The service
-  records a contractor's license number, but doesn't look it up.
-- **May a repair be credited once its receipt is in?** Yes, until the buyer's walkthrough finds it
-  done. So a seller who offers a credit and then has the work done has to withdraw that offer, or
-  the buyer can still sign it. The alternative is for a receipt to end such an offer.
-- **What becomes of held money after closing?** That's left to the escrow holder.
-- **What if both sides use up their 100 offers with a line still hanging?** The deal can't close,
-  unless the line is a repair that gets finished. Neither side can bring that about alone.
-- **What if someone fills a deal with receipts or walkthroughs?** No more can be added, even by an
-  agent who replaces them, and the seller's agent and the coordinator share the receipts. A repair
-  that's left open then has to be amended. The alternative is to let the admin raise a deal's quotas.
-- **Will other programs add rows to the database?** It's assumed that they won't. The database takes
-  a row that skips a number, and that deal's file then gets 500s until the gap is filled. It could
-  be made to refuse one.
-- **May the office know how many deals there are?** Yes. Deals are numbered in order, so a new one's
-  id tells that.
+None.
 
 ## Rules that must always hold
 1. Nothing that I owe or am owed changes unless both sides have signed the same amendment.
@@ -41,20 +18,30 @@ SPEC.md leaves these open. Each has the answer that the service gives today.
 10. No new receipt counts for a repair with a license that has no digit, or with work done over 90
     days before the request.
 11. Every change to a deal's details, and every voiding, stays on file in the name of whoever made
-    it. Builds from before revisions kept neither.
+    it. That leaves out what a build with no revisions did.
 
 ## Other rules
+- A side's agent signs for it. Buyers, sellers and contractors have no accounts.
 - One agent can't act for both sides of a deal at the same time.
 - Requesting a defect, declining an offer and voiding a receipt don't count as acting for a side.
 - An agent who has acted for both sides of an old deal may stay where they are. Once they're taken
   off it, they can't return to either side.
 - One amendment is open at a time. A new one, from either side, has to name it, and ends it.
 - Who declined an offer isn't kept.
+- The seller refuses a line by offering to have it waived, and it's waived only once the buyer's side
+  signs. A line that no signed amendment names stays undecided.
 - An amendment changes only the lines that it names. If one of them shares a credit or a holdback
   with others, it has to name those too, and the old sum is dropped whole.
 - A repair or a waiver is for one line. A credit or a holdback may be for several, and is from $0.01
   to $100,000,000.
 - An amendment can't be offered or signed while one of its lines counts as repaired.
+- A repair may be credited after its receipt is in, until the buyer's walkthrough finds it done. So a
+  seller who offers a credit and then has the work done has to withdraw that offer, or the buyer can
+  still sign it.
+- Only what both sides have signed for is held back. An open repair never turns into money by itself,
+  and the deal can't close until it's finished or amended.
+- What becomes of held money after closing is left to the escrow holder.
+- The buyer's side says, in the request, which repairs need a licensed trade.
 - A repair that needs no licensed trade needs no receipt. Every repair needs the buyer's walkthrough.
 - A receipt or a walkthrough can name only lines whose agreed term is a repair. It goes on counting
   if the line is amended and later becomes a repair again.
@@ -75,3 +62,10 @@ SPEC.md leaves these open. Each has the answer that the service gives today.
 - The admin can't read a deal with the admin's token, but can issue anyone's token.
 - A deal can have 200 defects, 200 walkthroughs and 500 receipts. Each side can make 100 offers,
   whatever becomes of them, and can still sign or decline the other's after that.
+- If both sides use up their offers with a line still hanging, the deal can't close, unless that line
+  is a repair that gets finished.
+- A full quota of receipts or walkthroughs stays full, even for an agent who replaces another, and the
+  seller's agent and the coordinator share the receipts. A repair that's left open has to be amended.
+- Deals are numbered in order, so the office can tell from a new one's id how many there are.
+- Other programs aren't to add rows to the database. It takes a row that skips a number, and that
+  deal's file then gets 500s until the gap is filled.

@@ -4,7 +4,7 @@ A brokerage's HTTP service, on Postgres, that follows a home inspection's repair
 day. The buyer's agent lists the defects, and the two agents exchange numbered amendments until both
 sign one. Receipts and the buyer's walkthrough then show what was done, and a further amendment
 turns unfinished work into a credit or held money. The closing coordinator gets the open repairs,
-the credits and the money to hold back. NOTES.md has the finer rules, and the open questions.
+the credits and the money to hold back. NOTES.md has the finer rules.
 
 ## Running it
 `stet build` writes the program to tmp/main. It needs Postgres 14 or later, and creates its tables.
@@ -154,11 +154,13 @@ The proofs stop at a file in memory, and at a request that has been read. These 
 signing in, keeping deals apart, who may use the routes that aren't under a deal, that the people
 put on a deal have the right roles, which refusal is sent, and all of the HTTP, JSON and SQL, which
 includes loading and saving a file. The tests:
-- compare generated histories with a plain model. They have up to six defects, and also replace
-  people, set the clock back and crash the server.
+- compare generated histories with a plain model. They have up to six defects, and also revise the
+  deal, replace and bring back people, set the clock back and crash the server.
 - play a scene with and without a deal, and compare all that an outside agent and coordinator are
   sent. That leaves out timing, and a new deal's id, which tells how many deals there are.
 - replace a token while a request is arriving, on every route.
+- put a NUL in every text of every route's body, and the year 0000 in every date.
+- open a deal as an older build stored it.
 - race requests within one server and across two, retry an offer after crashes, and fill a deal to
   every quota.
 
