@@ -1,13 +1,17 @@
 # Notes
 
 ## Open questions
-None.
+- Should a concession lapse once its repair has been finished? The ticket says that it can't be taken
+  back, so today it doesn't: if a later walkthrough reopens that repair, its fallback is due, even
+  while a receipt stands for it.
 
 ## Rules that must always hold
-1. Nothing that I owe or am owed changes unless both sides have signed the same amendment.
+1. Nothing that I owe or am owed changes unless both sides have signed the same amendment. A fallback
+   is signed for with its repair.
 2. Each defect ends as repaired, credited, covered by held money or waived, and never as two of
    these. The seller never pays for a defect that counts as repaired.
-3. A repair that needs a licensed trade stays open without that trade's receipt.
+3. A repair that needs a licensed trade stays open without that trade's receipt, unless an amendment
+   replaces it or closing applies its fallback.
 4. The coordinator's figures are the agreed ones: one credit for several lines counts once, and a
    credit that was replaced doesn't count.
 5. A deal doesn't close with a defect left hanging, and nothing in it changes once it has closed.
@@ -19,6 +23,11 @@ None.
     days before the request.
 11. Every change to a deal's details, and every voiding, stays on file in the name of whoever made
     it. That leaves out what a build with no revisions did.
+12. A fallback costs the seller exactly what both sides signed for, once, and only if it's due when
+    the deal closes. A repair that counts as repaired costs nothing.
+13. While a receipt stands for my repair, the buyer's word alone never turns it into money.
+14. After closing, the statement's totals are the ones that the coordinator closed on, and each defect
+    is in exactly one place.
 
 ## Other rules
 - A side's agent signs for it. Buyers, sellers and contractors have no accounts.
@@ -38,8 +47,12 @@ None.
 - A repair may be credited after its receipt is in, until the buyer's walkthrough finds it done. So a
   seller who offers a credit and then has the work done has to withdraw that offer, or the buyer can
   still sign it.
-- Only what both sides have signed for is held back. An open repair never turns into money by itself,
-  and the deal can't close until it's finished or amended.
+- Only what both sides have signed for is held back. An open repair turns into money only by an
+  amendment, or at closing by a fallback that's due. Any other open repair keeps the deal from closing.
+- A concession is for the terms that are in force when it's filed. An offer that's open then and is
+  signed later starts unconceded, even if it repeats a term word for word.
+- A concession is refused for its body (400), then as `closed`, then for who sent it (403), then as
+  `over_quota`, and only then for its lines.
 - What becomes of held money after closing is left to the escrow holder.
 - The buyer's side says, in the request, which repairs need a licensed trade.
 - A repair that needs no licensed trade needs no receipt. Every repair needs the buyer's walkthrough.
@@ -63,9 +76,10 @@ None.
 - A deal can have 200 defects, 200 walkthroughs and 500 receipts. Each side can make 100 offers,
   whatever becomes of them, and can still sign or decline the other's after that.
 - If both sides use up their offers with a line still hanging, the deal can't close, unless that line
-  is a repair that gets finished.
-- A full quota of receipts or walkthroughs stays full, even for an agent who replaces another, and the
-  seller's agent and the coordinator share the receipts. A repair that's left open has to be amended.
+  is a repair that gets finished, or whose fallback comes due.
+- A full quota of receipts, walkthroughs or concessions stays full, even for an agent who replaces
+  another, and the seller's agent and the coordinator share the receipts. A repair that's left open has
+  to be amended, unless its fallback is due.
 - Deals are numbered in order, so the office can tell from a new one's id how many there are.
 - Other programs aren't to add rows to the database. It takes a row that skips a number, and that
   deal's file then gets 500s until the gap is filled.
