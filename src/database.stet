@@ -200,5 +200,8 @@ pub Migrations is db.Schema {
     db_rules.on_update("revision_is_final", "revision", "false").ignorable(),
     db_rules.on_delete("revision_is_kept", "revision", "false").ignorable(),
     db_rules.on_insert("no_revision_after_closing", "revision", deal_is_open).ignorable(),
+
+    // An older build would show an offer without its fallbacks, and let an agent sign it.
+    db.step("terms_have_fallbacks", "select 1 as terms_have_fallbacks").block_rollback(),
   ]
 }

@@ -8,7 +8,7 @@ import server/scenarios { Reply, TestClient, as_user }
 import server/test_db
 import ./database
 import ./main
-import ./rules/amendment { Amount, Term, Usd }
+import ./rules/amendment { Amount, Fallback, Remedy, Term, Usd }
 import ./rules/defect { Line, Lines, Trade }
 
 const admin_token: Str = "the admin's token for tests"
@@ -150,6 +150,10 @@ pub fn repair(line: Line) -> Term { Term { remedy: :repair, lines: [line] } }
 pub fn waive(line: Line) -> Term { Term { remedy: :waive, lines: [line] } }
 pub fn credit(lines: Lines, amount: Amount) -> Term { Term { remedy: :credit, lines, amount } }
 pub fn holdback(lines: Lines, amount: Amount) -> Term { Term { remedy: :holdback, lines, amount } }
+
+pub fn repair_or(line: Line, remedy: Remedy, amount: Amount) -> Term {
+  Term { remedy: :repair, lines: [line], fallback: Fallback { remedy, amount } }
+}
 
 data Offer is Json { terms: List<Term>, counters: Int? }
 

@@ -1,6 +1,6 @@
 import keys
 import server/scenarios { move_clock }
-import ./helpers { credit, outcome, race, repair, waive, with_request }
+import ./helpers { credit, outcome, race, repair, repair_or, waive, with_request }
 
 with scenarios
 with Keys, keys.KeyChecks = helpers.test_keys()
@@ -64,6 +64,42 @@ test "an amendment names requested lines, each once, and all of a shared credit'
     sale.agree([credit([1, 2], 900)])
     expect outcome(sale.offer(sale.seller, [repair(1)])) == "line_left_behind"
     sale.agree([repair(1), credit([2], 500)])
+  })
+}
+
+test "an amendment shows a repair's fallback as it was sent" {
+  with_request(sale => {
+    sale.agree([repair_or(1, :credit, 0.01), repair(2), repair_or(3, :holdback, 100_000_000)])
+    expect sale.get("amendments/1").contains(
+      `"terms":[{"remedy":"repair","lines":[1],"fallback":{"remedy":"credit","amount":0.01}},`
+        + `{"remedy":"repair","lines":[2]},`
+        + `{"remedy":"repair","lines":[3],"fallback":{"remedy":"holdback","amount":100000000.00}}]`
+    )
+  })
+}
+
+test "only a repair has a fallback, which is a credit or a holdback within the usual limits" {
+  with_request(sale => {
+    (a_repair, fair) = (`"remedy":"repair"`, `{"remedy":"credit","amount":400}`)
+    for (term, fallback, expected) in [
+      (`"remedy":"credit","amount":250`, fair, "400"),
+      (`"remedy":"holdback","amount":250`, fair, "400"),
+      (`"remedy":"waive"`, fair, "400"),
+      (a_repair, `{"remedy":"waive","amount":400}`, "400"),
+      (a_repair, `{"remedy":"waive"}`, "400"),
+      (a_repair, `{"remedy":"repair","amount":400}`, "400"),
+      (a_repair, `{"remedy":"credit"}`, "400"),
+      (a_repair, `{"amount":400}`, "400"),
+      (a_repair, `{"remedy":"credit","amount":0}`, "400"),
+      (a_repair, `{"remedy":"credit","amount":-5}`, "400"),
+      (a_repair, `{"remedy":"credit","amount":5.005}`, "400"),
+      (a_repair, `{"remedy":"holdback","amount":100000000.01}`, "400"),
+      (a_repair, `{"remedy":"credit","amount":400,"lines":[2]}`, "400"),
+      (a_repair, fair, "201"),
+    ] {
+      body = "\{\"terms\":[\{{term},\"lines\":[1],\"fallback\":{fallback}}]}"
+      expect (body, outcome(sale.post(sale.seller, "amendments", body))) == (body, expected)
+    }
   })
 }
 

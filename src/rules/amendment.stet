@@ -16,12 +16,19 @@ pub table Remedy | is_money: Bool {
 
 pub Remedy is Json
 
+// What a repair is to cost the seller if it's left unfinished.
+pub data Fallback { remedy: Remedy, amount: Amount }
+  where remedy.is_money, "must be a credit or a holdback"
+
+pub Fallback is Json
+
 // What's to be done about some lines. `amount` is for all of them together.
-pub data Term { remedy: Remedy, lines: Lines, amount: Amount? = none }
+pub data Term { remedy: Remedy, lines: Lines, amount: Amount? = none, fallback: Fallback? = none }
   where not lines.is_empty(), "needs a line",
     remedy.is_money or lines.size == 1, "only a credit or a holdback can have several lines",
     remedy.is_money == (amount is not none),
-    "only a credit or a holdback has an amount, and needs one"
+    "only a credit or a holdback has an amount, and needs one",
+    fallback is none or remedy is :repair, "only a repair can have a fallback"
 
 pub Term is Json { is_saved = true }
 
