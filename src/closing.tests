@@ -43,7 +43,7 @@ test "a licensed repair stays open without that trade's receipt for that line" {
       expect sale.post(sale.seller, "receipts", other).status() == 201
       expect sale.get("statement").json_at("open_repairs.0")
         == `{"line":1,"description":"Double-tapped breaker","trade":"electrical",`
-          + `"needs_receipt":true,"walkthrough":"done"}`
+          + `"needs_receipt":true,"walkthrough":"done","fallback":null}`
     }
 
     _ = sale.post(sale.seller, "receipts", receipt([1], :electrical))

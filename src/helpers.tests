@@ -84,6 +84,20 @@ pub fn with_request(scene: fn(Sale)) {
   })
 }
 
+// Lines 1 to 3 are agreed repairs that have fallbacks, and line 4 is credited.
+pub fn with_fallbacks(scene: fn(Sale)) {
+  with_request(sale => {
+    sale.agree([
+      repair_or(1, :credit, 400),
+      repair_or(2, :holdback, 1800),
+      repair_or(3, :credit, 150.50),
+      credit([4], 250),
+    ])
+
+    scene(sale)
+  })
+}
+
 // A deal at 12 Elm Street, whose line 1 needs an electrician and whose line 2 needs no trade.
 pub fn Sale.with_two_lines() -> Sale {
   (buyer, seller) = (add_person("ann", "agent"), add_person("bo", "agent"))
@@ -188,6 +202,15 @@ pub fn Sale.walk(self, done: [Int] = [], not_done: [Int] = []) -> Reply {
 }
 
 // ## Closing
+
+data ShownFallback { status: Text }
+data ShownRepair is Json { line: Int, fallback: ShownFallback? }
+
+// Each open repair's line, and the status of its fallback.
+pub fn Sale.open_repairs(self) -> Text {
+  open = json.decode<List<ShownRepair>>(@get("statement").json_at("open_repairs"))
+  open.map(each => "{each.line} {each.fallback?.status else "null"}").join(", ")
+}
 
 pub fn Sale.close(self, credits: Usd = 0, held: Usd = 0, by: Person? = none) -> Reply {
   totals = json.object().put("credit_total", credits).put("holdback_total", held)

@@ -53,12 +53,18 @@ pub spec fn Receipt.is_copy_of(self, sent: NewReceipt) -> Bool {
     and @lines == sent.lines
 }
 
+// Whether a receipt stands for the repair. Anyone's will do, unless it needs a licensed trade.
+pub fn has_receipt(receipts: [Receipt], repair: Defect) -> Bool {
+  receipts.any(receipt => {
+    (repair.trade is none or receipt.trade == repair.trade)
+      and receipt.voided_at is none
+      and receipt.lines.has(repair.line)
+  })
+}
+
 // Whether the defect needs a licensed trade, and no receipt of that trade's stands for it.
 pub fn lacks_trade_receipt(receipts: [Receipt], repair: Defect) -> Bool {
-  trade = repair.trade else return false
-  not receipts.any(receipt => {
-    receipt.trade == trade and receipt.voided_at is none and receipt.lines.has(repair.line)
-  })
+  repair.trade is not none and not has_receipt(receipts, repair)
 }
 
 // ## Walkthroughs

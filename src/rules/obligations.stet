@@ -74,8 +74,12 @@ pub fn agreed(amendments: [Amendment]) -> List<Obligation> {
 }
 
 // Returns what's been agreed for a line, or none if it's undecided.
+pub fn of_line(obligations: [Obligation], line: Line) -> read Obligation? {
+  obligations.first_where(each => each.covers(line))
+}
+
 pub fn remedy(obligations: [Obligation], line: Line) -> Remedy? {
-  obligations.first_where(each => each.covers(line))?.term.remedy
+  of_line(obligations, line)?.term.remedy
 }
 
 // Returns a line that `terms` would leave with nothing, by replacing just part of a credit or a

@@ -3,6 +3,7 @@ import json { Json }
 import ./amendment { Amount, Remedy, Usd }
 import ./defect { Defect, Description, Line, Lines, Trade }
 import ./evidence { Finding }
+import ./fallbacks
 import ./file { File }
 import ./obligations { Obligation, in_force }
 
@@ -13,9 +14,12 @@ pub data OpenRepair {
   trade: Trade?,
   needs_receipt: Bool,
   walkthrough: Finding,
+  fallback: OpenFallback?,
 }
 
 pub OpenRepair is Json { writes_null = true }
+
+pub data OpenFallback is Json { remedy: Remedy, amount: Amount, status: fallbacks.Status }
 
 // A credit or a holdback. `amount` is for all of its lines together.
 pub data Sum is Json { amendment: Int, lines: Lines, amount: Amount }
@@ -106,7 +110,7 @@ pub fn of(from: File) -> Statement {
 
   agreed = obligations.agreed(from.amendments)
   undecided = defects_in(from, agreed, :undecided)
-  open_repairs = defects_in(from, agreed, :open).map(each => open_repair(from, each))
+  open_repairs = defects_in(from, agreed, :open).map(each => open_repair(from, agreed, each))
   repaired = defects_in(from, agreed, :repaired).map(each => each.line)
   waived = defects_in(from, agreed, :waived).map(each => each.line)
   credits = sums(agreed, :credit)
@@ -182,7 +186,7 @@ fn defects_in(from: File, agreed: [Obligation], state: State) -> List<Defect> {
   from.defects.filter(each => state_of(from, agreed, each) == state)
 }
 
-fn open_repair(from: File, repair: Defect) -> OpenRepair {
+fn open_repair(from: File, agreed: [Obligation], repair: Defect) -> OpenRepair {
   claim describes(result, from, repair)
 
   OpenRepair {
@@ -191,7 +195,15 @@ fn open_repair(from: File, repair: Defect) -> OpenRepair {
     trade: repair.trade,
     needs_receipt: evidence.lacks_trade_receipt(from.receipts, repair),
     walkthrough: evidence.latest_finding(from.walkthroughs, repair.line),
+    fallback: open_fallback(from, agreed, repair),
   }
+}
+
+fn open_fallback(from: File, agreed: [Obligation], repair: Defect) -> OpenFallback? {
+  owed = try obligations.of_line(agreed, repair.line)
+  fallback = try owed.term.fallback
+  status = fallbacks.status(from, repair)
+  OpenFallback { remedy: fallback.remedy, amount: fallback.amount, status }
 }
 
 fn sums(agreed: [Obligation], remedy: Remedy) -> List<Sum> {
