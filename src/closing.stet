@@ -1,12 +1,10 @@
 // The coordinator's statement, and the closing.
-import json { Json }
 import server/db { Tx }
 import server/http
 import server/verbs { Verbs }
 import ./access { Login, Party }
-import ./rules/amendment { Usd }
 import ./rules/file { File }
-import ./rules/statement { Statement }
+import ./rules/statement { Statement, Totals }
 import ./storage
 
 pub fn add_routes(edit router: http.Router<Login>) {
@@ -21,8 +19,6 @@ fn show_statement(party: Party, edit tx: Tx) -> Statement {
 
   statement.of(storage.load(edit tx, party))
 }
-
-data Totals is Json { credit_total: Usd, holdback_total: Usd }
 
 fn close(party: Party, edit tx: Tx, totals: Totals) {
   claim before File.close(_, who, credits, held, _) {

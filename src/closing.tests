@@ -27,8 +27,8 @@ test "one credit for several lines counts once, and what it replaced doesn't cou
 
     shown = sale.get("statement")
     expect shown.contains(
-      `"credits":[{"amendment":1,"lines":[4],"amount":0.10},`
-        + `{"amendment":2,"lines":[1,2,3],"amount":1200.20}]`
+      `"credits":[{"amendment":1,"lines":[4],"amount":0.10,"fallback":false},`
+        + `{"amendment":2,"lines":[1,2,3],"amount":1200.20,"fallback":false}]`
     )
     expect shown.contains(`"holdbacks":[],"credit_total":1200.30,"holdback_total":0.00`)
     expect shown.json_at("open_repairs") == "[]"

@@ -1,7 +1,7 @@
 // What an unfinished repair costs, from the statement to the closing.
 import keys
-import server/scenarios
-import ./helpers { receipt, repair, repair_or, with_fallbacks }
+import server/scenarios { kill, start }
+import ./helpers { credit, holdback, outcome, race, receipt, repair, repair_or, with_fallbacks }
 
 with scenarios
 with Keys, keys.KeyChecks = helpers.test_keys()
@@ -38,5 +38,115 @@ test "a fallback counts once both sides sign, and goes with its term" {
     _ = sale.sign(sale.seller, 2)
     expect sale.open_repairs() == "1 due, 2 null, 3 due"
     expect sale.get("statement").contains(`{"remedy":"holdback","amount":900.00,"status":"due"}`)
+  })
+}
+
+// ## Closing
+
+test "closing turns each due fallback into its own credit or holdback" {
+  with_fallbacks(sale => {
+    expect sale.open_repairs()
+      == "1 awaiting_walkthrough, 2 awaiting_walkthrough, 3 awaiting_walkthrough"
+    expect sale.at_closing() == (250, 0) and outcome(sale.close(250, 0)) == "repair_open"
+
+    _ = sale.post(sale.seller, "receipts", receipt([1], :electrical))
+    _ = sale.walk(done: [1], not_done: [2, 3])
+    expect sale.open_repairs() == "2 due, 3 due"
+    expect sale.totals() == (250, 0) and sale.at_closing() == (400.50, 1800)
+    expect outcome(sale.close(250, 0)) == "wrong_totals"
+    expect outcome(sale.close(400.50, 1800)) == "204"
+
+    closed = sale.get("statement")
+    expect closed.json_at("open_repairs") == "[]" and closed.json_at("repaired") == "[1]"
+    expect closed.contains(
+      `"credits":[{"amendment":1,"lines":[3],"amount":150.50,"fallback":true},`
+        + `{"amendment":1,"lines":[4],"amount":250.00,"fallback":false}],`
+        + `"holdbacks":[{"amendment":1,"lines":[2],"amount":1800.00,"fallback":true}]`
+    )
+    expect sale.totals() == (400.50, 1800) and sale.at_closing() == (400.50, 1800)
+
+    kill()
+    start([])
+    expect sale.get("statement").body == closed.body
+  })
+}
+
+test "a due repair that's finished before closing costs nothing" {
+  with_fallbacks(sale => {
+    _ = sale.walk(done: [1, 2, 3])
+    _ = sale.post(sale.seller, "receipts", receipt([1, 2], :plumbing))
+    expect sale.get("statement").json_at("repaired") == "[2,3]"
+    expect sale.open_repairs() == "1 due" and sale.at_closing() == (650, 0)
+
+    _ = sale.post(sale.seller, "receipts", receipt([1], :electrical))
+    expect sale.get("statement").json_at("repaired") == "[1,2,3]"
+    expect outcome(sale.close(650, 0)) == "wrong_totals"
+    expect outcome(sale.close(250, 0)) == "204"
+    expect sale.totals() == (250, 0)
+  })
+}
+
+test "while a receipt stands, the buyer's word doesn't make a fallback due" {
+  with_fallbacks(sale => {
+    _ = sale.walk(not_done: [1, 2, 3])
+    expect sale.at_closing() == (800.50, 1800)
+
+    _ = sale.post(sale.seller, "receipts", receipt([2, 3]))
+    expect sale.open_repairs() == "1 due, 2 due, 3 disputed" and sale.at_closing() == (650, 1800)
+    refused = sale.close(650, 1800)
+    expect outcome(refused) == "repair_open" and refused.contains("line 3")
+
+    _ = sale.walk(not_done: [3])
+    expect sale.open_repairs() == "1 due, 2 due, 3 disputed"
+
+    _ = sale.post(sale.coordinator, "receipts/1/void")
+    expect sale.open_repairs() == "1 due, 2 due, 3 due"
+    expect outcome(sale.close(800.50, 1800)) == "204"
+  })
+}
+
+test "a closed deal's sums are in the order of their amendments, and then of their terms" {
+  with_fallbacks(sale => {
+    _ = sale.walk(not_done: [1, 2, 3])
+    sale.agree([credit([4], 40), repair_or(2, :credit, 20), credit([1], 10)])
+    expect outcome(sale.close(220.50, 0)) == "204"
+    expect sale.get("statement").contains(
+      `"credits":[{"amendment":1,"lines":[3],"amount":150.50,"fallback":true},`
+        + `{"amendment":2,"lines":[4],"amount":40.00,"fallback":false},`
+        + `{"amendment":2,"lines":[2],"amount":20.00,"fallback":true},`
+        + `{"amendment":2,"lines":[1],"amount":10.00,"fallback":false}],"holdbacks":[]`
+    )
+  })
+}
+
+test "due fallbacks don't get a deal past any other refusal" {
+  with_fallbacks(sale => {
+    _ = sale.walk(not_done: [1, 2, 3])
+    _ = sale.post(sale.buyer, "defects", `{"defects":[{"description":"Loose stair rail"}]}`)
+    expect outcome(sale.close(800.50, 1800)) == "undecided"
+
+    _ = sale.offer(sale.seller, [holdback([5], 200)])
+    expect outcome(sale.close(800.50, 1800)) == "amendment_open"
+
+    _ = sale.sign(sale.buyer, 2)
+    expect outcome(sale.close(800.50, 2000, by: sale.buyer)) == "403"
+    expect outcome(sale.close(800.50, 200)) == "wrong_totals"
+    expect outcome(sale.close(250, 2000)) == "wrong_totals"
+    expect outcome(sale.close(800.50, 2000)) == "204"
+  })
+}
+
+test "when a deal is closed as a due repair's receipt arrives, just one of them happens" {
+  is_found_done = each(false, true)
+  with_fallbacks(sale => {
+    _ = if is_found_done { sale.walk([1], [2, 3]) } else { sale.walk(not_done: [1, 2, 3]) }
+    outcomes = race(
+      () => sale.close(800.50, 1800),
+      () => sale.post(sale.seller, "receipts", receipt([1], :electrical)),
+    )
+
+    refusal = if is_found_done { "wrong_totals" } else { "repair_open" }
+    expect outcomes == ["204", "closed"] or outcomes == [refusal, "201"]
+    expect sale.totals() == if outcomes[0] == "204" { (800.50, 1800) } else { (250, 0) }
   })
 }

@@ -203,6 +203,17 @@ pub fn Sale.walk(self, done: [Int] = [], not_done: [Int] = []) -> Reply {
 
 // ## Closing
 
+data Totals is Json { credit_total: Usd, holdback_total: Usd }
+
+fn pair(totals: Str) -> (Usd, Usd) {
+  shown = json.decode<Totals>(totals)
+  (shown.credit_total, shown.holdback_total)
+}
+
+// The statement's credit total and holdback total.
+pub fn Sale.totals(self) -> (Usd, Usd) { pair(@get("statement").body) }
+pub fn Sale.at_closing(self) -> (Usd, Usd) { pair(@get("statement").json_at("at_closing")) }
+
 data ShownFallback { status: Text }
 data ShownRepair is Json { line: Int, fallback: ShownFallback? }
 

@@ -5,7 +5,7 @@ import server/scenarios { move_clock }
 import server/test_db
 import ./database
 import ./helpers {
-  Person, Sale, admin, credit, outcome, receipt, refused_by, repair, waive, with_request,
+  Person, Sale, admin, credit, outcome, receipt, refused_by, repair, repair_or, waive, with_request,
 }
 import ./main
 
@@ -102,5 +102,35 @@ test "a deal that an older build stored still counts its repairs, and can be rev
     expect outcome(cy.client.patch(sale.path, `{"closing_on":"2027-04-15"}`)) == "204"
     expect outcome(sale.close()) == "204"
     expect sale.get("revisions").int_at("items.0.number") == 1
+  })
+}
+
+// The build before fallbacks had this many migrations.
+const steps_before_fallbacks = 34
+
+// Ann found the repair of its one line not done.
+const unfinished_deal: Sql = """
+  insert into account (name, role, token_hash)
+  values ('Ann', 'agent', 'a'), ('Bo', 'agent', 'b'), ('Cy', 'coordinator', 'c');
+  insert into deal (address, closing_on, buyer_agent_id, seller_agent_id, coordinator_id)
+  values ('12 Elm Street', '2027-03-31', 1, 2, 3);
+  insert into defect values (1, 1, 'Torn screen', null, now());
+  insert into amendment values
+    (1, 1, 'seller', '[\{"remedy": "repair", "lines": [1]}]', 'offered', null, null, 2, now());
+  update amendment set status = 'agreed', buyer_signed_by = 1, buyer_signed_at = now();
+  insert into walkthrough values (1, 1, array[]::bigint[], array[1], '', 1, now())
+  """
+
+test "a repair that an older build stored has no fallback until both sides sign one" {
+  steps = database.Migrations.steps[..steps_before_fallbacks]
+  test_db.run(main.main, steps, inserts: [unfinished_deal], () => {
+    (ann, bo, cy) = (stored_person("ann", 1), stored_person("bo", 2), stored_person("cy", 3))
+    sale = Sale { path: "/deals/1", buyer: ann, seller: bo, coordinator: cy }
+    expect sale.get("statement").json_at("open_repairs.0.fallback") == "null"
+    expect sale.at_closing() == (0, 0) and outcome(sale.close()) == "repair_open"
+
+    sale.agree([repair_or(1, :holdback, 900)])
+    expect sale.open_repairs() == "1 due" and outcome(sale.close(held: 900)) == "204"
+    expect sale.get("statement").int_at("holdbacks.0.amendment") == 2
   })
 }

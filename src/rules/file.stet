@@ -8,7 +8,7 @@ import ./defect { Defect, Line, NewDefect }
 import ./evidence { NewReceipt, NewWalkthrough, Receipt, Walkthrough }
 import ./obligations { in_force }
 import ./refusal { Quota, Refusal }
-import ./statement { is_agreed }
+import ./statement { Totals, is_agreed }
 
 pub type File {
   pub readonly deal: Deal,
@@ -643,7 +643,7 @@ fn File.check_is_recent(self, completed_on: Date, lines: [Line]) {
 // ## Closing
 
 // Closes the deal on the totals that the coordinator is settling with. They're refused if they
-// aren't the agreed ones, as when an amendment was signed after the statement was read.
+// aren't the statement's `at_closing`, as when a repair was finished after that was read.
 pub fn File.close(edit self, who: Int, credit_total: Usd, holdback_total: Usd, now: Moment) {
   claim succeeds
     == old (@closed_at is none
@@ -675,10 +675,11 @@ pub fn File.close(edit self, who: Int, credit_total: Usd, holdback_total: Usd, n
   final = statement.of(self)
   if final.open_amendment is some(number) { fail Refusal.amendment_open(number) }
   if final.undecided.first() is some(each) { fail Refusal.undecided(each.line) }
-  if final.open_repairs.first() is some(each) { fail Refusal.repair_open(each.line) }
-  if credit_total != final.credit_total or holdback_total != final.holdback_total {
-    fail Refusal.wrong_totals
+  if final.open_repairs.first_where(each => each.fallback?.status != :due) is some(open) {
+    fail Refusal.repair_open(open.line)
   }
+
+  if final.at_closing != (Totals { credit_total, holdback_total }) { fail Refusal.wrong_totals }
 
   @closed_at = now
 }

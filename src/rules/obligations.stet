@@ -4,8 +4,9 @@ import json { Json }
 import ./amendment { Amendment, Remedy, Term, touches }
 import ./defect { Line }
 
-// A term that's in force, and the number of the amendment that it's from.
-pub data Obligation { amendment: Int, term: Term }
+// A term that's in force, and the number of the amendment that it's from. If `is_fallback`, it's
+// the money that takes the place of that amendment's repair at closing.
+pub data Obligation { amendment: Int, term: Term, is_fallback: Bool = false }
 
 pub fn Obligation.covers(self, line: Line) -> Bool { @term.lines.has(line) }
 

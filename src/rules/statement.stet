@@ -22,7 +22,9 @@ pub OpenRepair is Json { writes_null = true }
 pub data OpenFallback is Json { remedy: Remedy, amount: Amount, status: fallbacks.Status }
 
 // A credit or a holdback. `amount` is for all of its lines together.
-pub data Sum is Json { amendment: Int, lines: Lines, amount: Amount }
+pub data Sum is Json { amendment: Int, lines: Lines, amount: Amount, fallback: Bool }
+
+pub data Totals is Json { credit_total: Usd, holdback_total: Usd }
 
 pub data Statement {
   undecided: List<Defect>,
@@ -33,6 +35,7 @@ pub data Statement {
   holdbacks: List<Sum>,
   credit_total: Usd,
   holdback_total: Usd,
+  at_closing: Totals,  // Those two, plus the fallbacks that are due.
   open_amendment: Int?,
   closed_at: Moment?,
 }
@@ -108,7 +111,11 @@ pub fn of(from: File) -> Statement {
   claim result.credit_total == result.credits.sum(each => each.amount)
   claim result.holdback_total == result.holdbacks.sum(each => each.amount)
 
-  agreed = obligations.agreed(from.amendments)
+  // Nothing in a closed file changes, so what was due at closing can be worked out again.
+  signed = obligations.agreed(from.amendments)
+  final = fallbacks.applied(from, signed)
+  agreed = if from.closed_at is none { signed } else { final }
+
   undecided = defects_in(from, agreed, :undecided)
   open_repairs = defects_in(from, agreed, :open).map(each => open_repair(from, agreed, each))
   repaired = defects_in(from, agreed, :repaired).map(each => each.line)
@@ -159,6 +166,10 @@ pub fn of(from: File) -> Statement {
     holdback_total: holdbacks.sum(each => each.amount),
     credits,
     holdbacks,
+    at_closing: Totals {
+      credit_total: sums(final, :credit).sum(each => each.amount),
+      holdback_total: sums(final, :holdback).sum(each => each.amount),
+    },
     open_amendment: from.open_amendment()?.number,
     closed_at: from.closed_at,
   }
@@ -220,6 +231,7 @@ fn sums(agreed: [Obligation], remedy: Remedy) -> List<Sum> {
     amendment: each.amendment,
     lines: each.term.lines,
     amount: each.term.amount else panic("a term for money has an amount"),
+    fallback: each.is_fallback,
   })
 }
 
