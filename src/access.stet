@@ -201,6 +201,18 @@ pub fn Party.walkthroughs(self) -> sql.Writable<Walkthroughs> {
   Walkthroughs.under(@deal().as_parents()).writable().under_parent(@deal_id)
 }
 
+pub type Concessions {}
+
+Concessions is tables.OfParent {
+  Parent = Deals
+  name = "concession"
+  parent_column = "deal_id"
+}
+
+pub fn Party.concessions(self) -> sql.Writable<Concessions> {
+  Concessions.under(@deal().as_parents()).writable().under_parent(@deal_id)
+}
+
 pub type Revisions {}
 
 Revisions is tables.OfParent {

@@ -203,5 +203,21 @@ pub Migrations is db.Schema {
 
     // An older build would show an offer without its fallbacks, and let an agent sign it.
     db.step("terms_have_fallbacks", "select 1 as terms_have_fallbacks").block_rollback(),
+    db.step(
+      "create_concession",
+      """
+        create table concession (
+          deal_id bigint not null references deal,
+          number bigint not null,
+          lines bigint[] not null,
+          conceded_by bigint not null references account,
+          conceded_at timestamptz not null,
+          after_amendment bigint not null,
+          primary key (deal_id, number))
+        """,
+    ),
+    db_rules.on_update("concession_is_final", "concession", "false").ignorable(),
+    db_rules.on_delete("concession_is_kept", "concession", "false").ignorable(),
+    db_rules.on_insert("no_concession_after_closing", "concession", deal_is_open).ignorable(),
   ]
 }

@@ -1,7 +1,9 @@
 // What an unfinished repair costs, from the statement to the closing.
 import keys
-import server/scenarios { kill, start }
-import ./helpers { credit, holdback, outcome, race, receipt, repair, repair_or, with_fallbacks }
+import server/scenarios { kill, move_clock, start }
+import ./helpers {
+  add_person, credit, holdback, outcome, race, receipt, repair, repair_or, with_fallbacks,
+}
 
 with scenarios
 with Keys, keys.KeyChecks = helpers.test_keys()
@@ -148,5 +150,114 @@ test "when a deal is closed as a due repair's receipt arrives, just one of them 
     refusal = if is_found_done { "wrong_totals" } else { "repair_open" }
     expect outcomes == ["204", "closed"] or outcomes == [refusal, "201"]
     expect sale.totals() == if outcomes[0] == "204" { (800.50, 1800) } else { (250, 0) }
+  })
+}
+
+// ## Concessions
+
+test "a conceded repair is due whatever the evidence says, until it's finished" {
+  with_fallbacks(sale => {
+    _ = sale.post(sale.seller, "receipts", receipt([1], :electrical))
+    _ = sale.walk(not_done: [1])
+    expect sale.open_repairs() == "1 disputed, 2 awaiting_walkthrough, 3 awaiting_walkthrough"
+
+    conceded = sale.concede([1, 2])
+    expect conceded.status() == 201 and conceded.int_at("number") == 1
+    expect sale.open_repairs() == "1 due, 2 due, 3 awaiting_walkthrough"
+    expect sale.at_closing() == (650, 1800)
+    refused = sale.close(650, 1800)
+    expect outcome(refused) == "repair_open" and refused.contains("line 3")
+
+    _ = sale.walk(done: [1, 3])
+    expect sale.get("statement").json_at("repaired") == "[1,3]"
+    expect outcome(sale.close(250, 1800)) == "204"
+    expect outcome(sale.concede([2])) == "closed"
+  })
+}
+
+test "a line's new term starts unconceded" {
+  with_fallbacks(sale => {
+    _ = sale.concede([3])
+    expect sale.at_closing() == (400.50, 0)
+    _ = sale.offer(sale.buyer, [repair_or(3, :credit, 300)])
+    expect sale.at_closing() == (400.50, 0)
+
+    _ = sale.sign(sale.seller, 2)
+    expect sale.open_repairs().ends_with("3 awaiting_walkthrough") and sale.at_closing() == (250, 0)
+    _ = sale.walk(not_done: [3])
+    expect sale.at_closing() == (550, 0)
+
+    sale.agree([repair(3)])
+    expect sale.open_repairs().ends_with("3 null") and sale.at_closing() == (250, 0)
+    expect outcome(sale.concede([3])) == "no_fallback"
+  })
+}
+
+test "a concession isn't for an offer that's open, whatever the clock says" {
+  with_fallbacks(sale => {
+    _ = sale.offer(sale.seller, [repair_or(1, :credit, 400)])
+    expect outcome(sale.concede([1, 2])) == "201"
+
+    move_clock(-1h)
+    _ = sale.sign(sale.buyer, 2)
+    expect sale.open_repairs() == "1 awaiting_walkthrough, 2 due, 3 awaiting_walkthrough"
+    expect outcome(sale.concede([1, 2])) == "already_conceded"
+    expect sale.concede([1]).int_at("number") == 2
+    expect sale.open_repairs() == "1 due, 2 due, 3 awaiting_walkthrough"
+  })
+}
+
+test "only the seller's agent concedes, and the first line that can't be conceded stops them all" {
+  with_fallbacks(sale => {
+    expect outcome(sale.concede([1], by: sale.buyer)) == "403"
+    expect outcome(sale.concede([1], by: sale.coordinator)) == "403"
+    expect outcome(sale.concede([1], by: add_person("di", "agent"))) == "404"
+    expect outcome(sale.concede([4, 9])) == "not_a_repair"
+    expect outcome(sale.concede([9])) == "no_such_line"
+    expect outcome(sale.concede([9, 4])) == "no_such_line"
+    malformed: List<List<Int>> = [[], [1, 1], [0], [201]]
+    for lines in malformed { expect outcome(sale.concede(lines)) == "400" }
+
+    _ = sale.walk(done: [3])
+    expect outcome(sale.concede([2, 3])) == "already_repaired"
+    expect sale.get("concessions").json_at("items") == "[]"
+
+    conceded = sale.concede([2])
+    expect conceded.status() == 201 and conceded.int_at("number") == 1
+    expect outcome(sale.concede([2])) == "already_conceded"
+  })
+}
+
+test "a line that's repaired gets that refusal first, and an undecided one isn't a repair" {
+  with_fallbacks(sale => {
+    _ = sale.post(sale.buyer, "defects", `{"defects":[{"description":"Loose stair rail"}]}`)
+    expect outcome(sale.concede([5])) == "not_a_repair"
+
+    sale.agree([repair(5)])
+    _ = sale.concede([3])
+    _ = sale.walk(done: [3, 5])
+    for line in [3, 5] { expect outcome(sale.concede([line])) == "already_repaired" }
+  })
+}
+
+test "a concession outlasts its agent, and ties them to the seller's side" {
+  with_fallbacks(sale => {
+    (ann, bo, di) = (sale.buyer, sale.seller, add_person("di", "agent"))
+    _ = sale.seat(ann, di)
+    expect outcome(sale.concede([1], by: di)) == "201"
+    _ = sale.seat(ann, bo)
+    expect sale.open_repairs().starts_with("1 due")
+    expect outcome(sale.seat(di, bo)) == "changed_sides"
+
+    _ = sale.concede([3, 2])
+    for person in [ann, bo, sale.coordinator] {
+      listed = person.client.get("{sale.path}/concessions")
+      (first, second) =
+        (listed.text_at("items.0.conceded_at"), listed.text_at("items.1.conceded_at"))
+      expect listed.is_time_near("items.0.conceded_at", 0s)
+      expect listed.json_at("items")
+        == "[\{\"number\":1,\"lines\":[1],\"conceded_by\":{di.id},\"conceded_at\":\"{first}\"},"
+          + "\{\"number\":2,\"lines\":[3,2],\"conceded_by\":{bo.id},\"conceded_at\":\"{second}\"}]"
+    }
   })
 }

@@ -201,6 +201,10 @@ pub fn Sale.walk(self, done: [Int] = [], not_done: [Int] = []) -> Reply {
   @post(@buyer, "walkthroughs", json.object().put("done", done).put("not_done", not_done).finish())
 }
 
+pub fn Sale.concede(self, lines: [Int], by: Person? = none) -> Reply {
+  @post(by else @seller, "concessions", json.object().put("lines", lines).finish())
+}
+
 // ## Closing
 
 data Totals is Json { credit_total: Usd, holdback_total: Usd }

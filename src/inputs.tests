@@ -38,7 +38,7 @@ fn good_request(sale: Sale, route: Str) -> (TestClient, Text)? {
     // These take no text.
     "POST /accounts/:id/token" | "POST /close" | "POST /receipts/:number/void" => none
     "POST /amendments/:number/sign" | "POST /amendments/:number/decline" => none
-    "POST /amendments/:number/withdraw" => none
+    "POST /amendments/:number/withdraw" | "POST /concessions" => none
     else => panic("{route} isn't listed")
   }
 }

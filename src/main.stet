@@ -37,6 +37,7 @@ claim before File.withdraw(_, who, _) inside db.change { is_caller(who) }
 claim before File.add_receipt(_, who, _, _) inside db.change { is_caller(who) }
 claim before File.void_receipt(_, who, _, _) inside db.change { is_caller(who) }
 claim before File.add_walkthrough(_, who, _, _) inside db.change { is_caller(who) }
+claim before File.concede(_, who, _, _) inside db.change { is_caller(who) }
 claim before File.close(_, who, _, _, _) inside db.change { is_caller(who) }
 
 spec fn is_caller(who: Int) -> Bool {

@@ -8,6 +8,7 @@ import ./rules/amendment { Amendment, Signature, Status, Terms }
 import ./rules/deal { Deal, Revision, Side }
 import ./rules/defect { Defect }
 import ./rules/evidence { Receipt, Walkthrough }
+import ./rules/fallbacks { Concession }
 import ./rules/file { File }
 import ./rules/refusal { Refusal }
 
@@ -20,6 +21,7 @@ pub fn load(edit tx: Tx, party: Party) -> File {
     tx.all<AmendmentRow>("select * from {party.amendments()} order by number").map(from_row),
     tx.all<Receipt>("select * from {party.receipts()} order by number"),
     tx.all<Walkthrough>("select * from {party.walkthroughs()} order by number"),
+    tx.all<Concession>("select * from {party.concessions()} order by number"),
   )
 }
 
@@ -56,6 +58,7 @@ fn save(edit tx: Tx, party: Party, before: File, after: File) {
   for at, was in before.receipts { tx.save(party.receipts(), was, after.receipts[at]) }
   _ = tx.insert_all(party.receipts(), after.receipts[before.receipts.size..])
   _ = tx.insert_all(party.walkthroughs(), after.walkthroughs[before.walkthroughs.size..])
+  _ = tx.insert_all(party.concessions(), after.concessions[before.concessions.size..])
 }
 
 // ## Rows

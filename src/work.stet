@@ -1,10 +1,13 @@
-// The records of what was done: contractors' receipts and the buyer's walkthroughs.
+// The records of what was done: contractors' receipts, the buyer's walkthroughs and the seller's
+// concessions.
 import json { Json }
 import server/db { Tx }
 import server/http { Created }
 import server/verbs { Verbs }
 import ./access { Login, Party }
+import ./rules/defect { Lines }
 import ./rules/evidence { NewReceipt, NewWalkthrough, Receipt, Walkthrough }
+import ./rules/fallbacks { NewConcession }
 import ./rules/file { File }
 import ./storage
 
@@ -14,6 +17,8 @@ pub fn add_routes(edit router: http.Router<Login>) {
   router.change("POST /deals/:deal_id/receipts/:number/void", void_receipt)
   router.change("POST /deals/:deal_id/walkthroughs", add_walkthrough)
   router.query("GET /deals/:deal_id/walkthroughs", list_walkthroughs)
+  router.change("POST /deals/:deal_id/concessions", concede)
+  router.query("GET /deals/:deal_id/concessions", list_concessions)
 }
 
 data Added is Json { number: Int }
@@ -54,4 +59,27 @@ data Walkthroughs is Json { items: List<Walkthrough> }
 
 fn list_walkthroughs(party: Party, edit tx: Tx) -> Walkthroughs {
   Walkthroughs { items: storage.load(edit tx, party).walkthroughs }
+}
+
+fn concede(party: Party, edit tx: Tx, new: NewConcession) -> Created<Added> {
+  claim before File.concede(_, who, sent, _) { who == party.account_id and sent == new }
+  claim if succeeds { File.concede returned _ }
+
+  now = Clock.now()
+  number = storage.change(edit tx, party, file => file.concede(party.account_id, new, now))
+  Created(Added { number })
+}
+
+data ShownConcession { number: Int, lines: Lines, conceded_by: Int, conceded_at: Moment }
+data Concessions is Json { items: List<ShownConcession> }
+
+fn list_concessions(party: Party, edit tx: Tx) -> Concessions {
+  items = storage.load(edit tx, party).concessions.map(each => ShownConcession {
+    number: each.number,
+    lines: each.lines,
+    conceded_by: each.conceded_by,
+    conceded_at: each.conceded_at,
+  })
+
+  Concessions { items }
 }

@@ -6,6 +6,7 @@ import ./amendment { Amendment, Signature, Term, Terms, Usd }
 import ./deal { Deal, Revision, Side }
 import ./defect { Defect, Line, NewDefect }
 import ./evidence { NewReceipt, NewWalkthrough, Receipt, Walkthrough }
+import ./fallbacks { Concession, NewConcession }
 import ./obligations { in_force }
 import ./refusal { Quota, Refusal }
 import ./statement { Totals, is_agreed }
@@ -17,6 +18,7 @@ pub type File {
   pub readonly amendments: List<Amendment>,
   pub readonly receipts: List<Receipt>,
   pub readonly walkthroughs: List<Walkthrough>,
+  pub readonly concessions: List<Concession>,
 
   // Those made since the file was loaded. Revisions have no quota, so the stored ones aren't read.
   pub readonly new_revisions: List<Revision> = [],
@@ -26,6 +28,7 @@ pub type File {
   claim every at, each in @amendments { each.number == at + 1 }
   claim every at, each in @receipts { each.number == at + 1 }
   claim every at, each in @walkthroughs { each.number == at + 1 }
+  claim every at, each in @concessions { each.number == at + 1 }
 
   // Only the latest amendment can be open.
   claim every at, each in @amendments { each.status is not :offered or at == @amendments.size - 1 }
@@ -150,17 +153,19 @@ pub fn File.restore(
   take amendments: List<Amendment>,
   take receipts: List<Receipt>,
   take walkthroughs: List<Walkthrough>,
+  take concessions: List<Concession>,
 ) -> File {
   require every at, each in defects { each.line == at + 1 }
   require every at, each in amendments { each.number == at + 1 }
   require every at, each in receipts { each.number == at + 1 }
   require every at, each in walkthroughs { each.number == at + 1 }
+  require every at, each in concessions { each.number == at + 1 }
   require every at, each in amendments { each.status is not :offered or at == amendments.size - 1 }
   require every each in amendments {
     each.status is not :offered or each.is_offer_of(deal.agent_for(each.offered_by))
   }
 
-  File { deal, closed_at, defects, amendments, receipts, walkthroughs }
+  File { deal, closed_at, defects, amendments, receipts, walkthroughs, concessions }
 }
 
 // ## The deal
@@ -223,6 +228,7 @@ pub fn File.revise(edit self, who: Int, revised: Deal, now: Moment) {
 fn File.has_acted_for_seller(self, account_id: Int) -> Bool {
   @amendments.any(each => each.seller_signature?.account_id == account_id)
     or @receipts.any(each => each.filed_by == account_id)
+    or @concessions.any(each => each.conceded_by == account_id)
 }
 
 fn File.has_acted_for_buyer(self, account_id: Int) -> Bool {
@@ -640,6 +646,44 @@ fn File.check_is_recent(self, completed_on: Date, lines: [Line]) {
   }
 }
 
+// ## Concessions
+
+// Accepts that some repairs are unfinished, which makes their fallbacks due. Returns the
+// concession's number.
+pub fn File.concede(edit self, who: Int, new: NewConcession, now: Moment) -> Int {
+  @check_not_closed()
+  if @deal.side_of(who) != :seller { fail Refusal.only(:seller_agent) }
+  check_quota(:concessions, @concessions.size + 1)
+  @check_can_concede(new.lines)
+
+  number = @concessions.size + 1
+  @concessions.push(Concession {
+    number,
+    lines: new.lines,
+    conceded_by: who,
+    conceded_at: now,
+    after_amendment: if @open_amendment() is some(open) {
+      open.number - 1
+    } else {
+      @amendments.size
+    },
+  })
+
+  number
+}
+
+fn File.check_can_concede(self, lines: [Line]) {
+  agreed = obligations.agreed(@amendments)
+  for line in lines {
+    repair = @defect_at(line)
+    owed = obligations.of_line(agreed, line) else fail Refusal.not_a_repair(line)
+    if owed.term.remedy is not :repair { fail Refusal.not_a_repair(line) }
+    if @is_finished(repair) { fail Refusal.already_repaired(line) }
+    if owed.term.fallback is none { fail Refusal.no_fallback(line) }
+    if fallbacks.is_conceded(@concessions, owed, line) { fail Refusal.already_conceded(line) }
+  }
+}
+
 // ## Closing
 
 // Closes the deal on the totals that the coordinator is settling with. They're refused if they
@@ -716,6 +760,7 @@ spec fn File.has_opposed(self, account_id: Int, side: Side) -> Bool {
   if side is :buyer {
     any each in @amendments { each.seller_signature?.account_id == account_id }
       or any each in @receipts { each.filed_by == account_id }
+      or any each in @concessions { each.conceded_by == account_id }
   } else {
     any each in @amendments { each.buyer_signature?.account_id == account_id }
       or any each in @walkthroughs { each.recorded_by == account_id }

@@ -13,6 +13,8 @@ pub type Refusal =
   | left_behind(Int)
   | already_repaired(Int)
   | not_a_repair(Int)
+  | no_fallback(Int)
+  | already_conceded(Int)
   | work_in_future
   | work_too_old(Int)
   | already_void
@@ -26,6 +28,7 @@ pub type Refusal =
 pub type Allowed =
   | agents
   | buyer_agent
+  | seller_agent
   | other_side
   | offering_side
   | seller_agent_or_coordinator
@@ -38,12 +41,14 @@ pub table Quota | most: Int {
   offers        | 100
   receipts      | 500
   walkthroughs  | 200
+  concessions   | 200
 }
 
 pub fn Refusal.to_error(self) -> error.Error {
   match self {
     :only(:agents) => error.forbidden("only the deal's agents may do that")
     :only(:buyer_agent) => error.forbidden("only the buyer's agent may do that")
+    :only(:seller_agent) => error.forbidden("only the seller's agent may do that")
     :only(:other_side) => error.forbidden("only the side that received the offer may do that")
     :only(:offering_side) => error.forbidden("only the side that made the offer may do that")
     :only(:seller_agent_or_coordinator) =>
@@ -71,6 +76,9 @@ pub fn Refusal.to_error(self) -> error.Error {
       error.conflict("line {line} has been repaired", code: "already_repaired")
     :not_a_repair(line) =>
       error.conflict("line {line} isn't an agreed repair", code: "not_a_repair")
+    :no_fallback(line) => error.conflict("line {line} has no fallback", code: "no_fallback")
+    :already_conceded(line) =>
+      error.conflict("line {line} has been conceded", code: "already_conceded")
     :work_in_future => error.with_field(error.bad_request("can't be in the future"), "completed_on")
     :work_too_old(line) => error.with_field(
       error.bad_request("is more than 90 days before line {line} was requested"),

@@ -213,7 +213,7 @@ fn open_repair(from: File, agreed: [Obligation], repair: Defect) -> OpenRepair {
 fn open_fallback(from: File, agreed: [Obligation], repair: Defect) -> OpenFallback? {
   owed = try obligations.of_line(agreed, repair.line)
   fallback = try owed.term.fallback
-  status = fallbacks.status(from, repair)
+  status = fallbacks.status(from, owed, repair)
   OpenFallback { remedy: fallback.remedy, amount: fallback.amount, status }
 }
 
