@@ -2,7 +2,9 @@
 import keys
 import sql
 import server/scenarios
-import ./helpers { Sale, add_person, receipt, refused_by, repair, waive, with_request, with_server }
+import ./helpers {
+  Sale, add_person, receipt, refused_by, repair, repair_or, waive, with_request, with_server,
+}
 
 with scenarios
 with Keys, keys.KeyChecks = helpers.test_keys()
@@ -60,11 +62,13 @@ test "only the deal's own two agents can be the signers" {
   })
 }
 
-// Runs `scene` on a revised deal whose first line has been repaired, before and after it closes.
+// Runs `scene` on a revised deal whose first line was conceded and then repaired, before and after
+// it closes.
 fn with_repair(scene: fn()) {
   is_closed = each(false, true)
   with_request(sale => {
-    sale.agree([repair(1), waive(2), waive(3), waive(4)])
+    sale.agree([repair_or(1, :credit, 400), waive(2), waive(3), waive(4)])
+    _ = sale.concede([1])
     _ = sale.post(sale.seller, "receipts", receipt([1], :electrical))
     _ = sale.walk(done: [1])
     _ = sale.coordinator.client.patch(sale.path, `{"closing_on":"2027-04-15"}`)
@@ -92,6 +96,13 @@ test "a revision can't be changed or deleted" {
   with_repair(() => {
     expect refused_by("update revision set before = after") == "revision_is_final"
     expect refused_by("delete from revision") == "revision_is_kept"
+  })
+}
+
+test "a concession can't be changed or deleted" {
+  with_repair(() => {
+    expect refused_by("update concession set after_amendment = 0") == "concession_is_final"
+    expect refused_by("delete from concession") == "concession_is_kept"
   })
 }
 
@@ -152,6 +163,8 @@ test "a closed deal can't be reopened or added to" {
       == "no_walkthrough_after_closing"
     expect refused_by("insert into revision values (1, 1, 3, now(), '[]', '[]')")
       == "no_revision_after_closing"
+    expect refused_by("insert into concession values (1, 1, array[1], 2, now(), 1)")
+      == "no_concession_after_closing"
   })
 }
 

@@ -219,12 +219,22 @@ test "a mix-up can be put right until an agent signs, even if that offer is with
   })
 }
 
-type Deed = offer | sign | receipt | voided_receipt | walkthrough | request | decline | void
+type Deed =
+  | offer
+  | sign
+  | receipt
+  | voided_receipt
+  | walkthrough
+  | concession
+  | request
+  | decline
+  | void
 
-test "only a signature, a receipt or a walkthrough ties an agent to a side" {
+test "only a signature, a receipt, a walkthrough or a concession ties an agent to a side" {
   deed = each(Deed.all)
   with_two_repairs(sale => {
     (ann, bo, di) = (sale.buyer, sale.seller, add_person("di", "agent"))
+    sale.agree([helpers.repair_or(1, :credit, 400)])
     _ = sale.post(bo, "receipts", receipt([2]))
     _ = sale.offer(bo, [waive(2)])
 
@@ -233,11 +243,12 @@ test "only a signature, a receipt or a walkthrough ties an agent to a side" {
     _ = if is_for_buyer { sale.seat(di, bo) } else { sale.seat(ann, di) }
     done = match deed {
       :offer => sale.offer(di, [waive(1)])
-      :sign => sale.sign(di, 2)
+      :sign => sale.sign(di, 3)
       :receipt | :voided_receipt => sale.post(di, "receipts", receipt([2]))
       :walkthrough => sale.post(di, "walkthroughs", `{"not_done":[1]}`)
+      :concession => sale.concede([1], by: di)
       :request => sale.post(di, "defects", `{"defects":[{"description":"Crack"}]}`)
-      :decline => sale.post(di, "amendments/2/decline")
+      :decline => sale.post(di, "amendments/3/decline")
       :void => sale.post(di, "receipts/1/void")
     }
 

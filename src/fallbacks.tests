@@ -261,3 +261,45 @@ test "a concession outlasts its agent, and ties them to the seller's side" {
     }
   })
 }
+
+test "a concession is still good if its repair is finished and then reopened" {
+  with_fallbacks(sale => {
+    _ = sale.concede([1])
+    _ = sale.post(sale.seller, "receipts", receipt([1], :electrical))
+    _ = sale.walk(done: [1])
+    expect sale.at_closing() == (250, 0)
+
+    _ = sale.walk(not_done: [1])
+    expect sale.open_repairs().starts_with("1 due") and sale.at_closing() == (650, 0)
+  })
+}
+
+test "when a line is conceded as its new term is signed, the order decides which term it's for" {
+  with_fallbacks(sale => {
+    _ = sale.offer(sale.seller, [repair_or(3, :credit, 300)])
+    expect race(() => sale.concede([3]), () => sale.sign(sale.buyer, 2)) == ["201", "204"]
+
+    // Either way the statement and the next concession agree, and the old price is gone.
+    at_closing = sale.at_closing()
+    next = outcome(sale.concede([3]))
+    expect (at_closing, next) == ((250, 0), "201")
+      or (at_closing, next) == ((550, 0), "already_conceded")
+  })
+}
+
+test "when two concessions of a line arrive at once, just one is filed" {
+  with_fallbacks(sale => {
+    outcomes = race(() => sale.concede([1, 2]), () => sale.concede([2, 3]))
+    expect outcomes.sorted() == ["201", "already_conceded"]
+    expect sale.get("concessions").int_at("items.size") == 1
+  })
+}
+
+test "when an agent concedes as they're moved across, just one of them happens" {
+  with_fallbacks(sale => {
+    (ann, bo, di) = (sale.buyer, sale.seller, add_person("di", "agent"))
+    _ = sale.seat(ann, di)
+    outcomes = race(() => sale.concede([1], by: di), () => sale.seat(di, bo))
+    expect outcomes == ["201", "changed_sides"] or outcomes == ["403", "204"]
+  })
+}

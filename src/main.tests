@@ -4,7 +4,7 @@ import server/access_test { Customer }
 import server/request_search
 import server/scenarios
 import server/test_db
-import ./helpers { Sale, credit, holdback, receipt, repair, waive, with_server }
+import ./helpers { Sale, credit, holdback, receipt, repair, repair_or, waive, with_server }
 
 with scenarios
 with Keys, keys.KeyChecks = helpers.test_keys()
@@ -18,7 +18,8 @@ fn set_up_deal(name: Str) -> Customer {
   _ = sale.post(sale.buyer, "amendments/1/decline")
   _ = sale.offer(sale.buyer, [repair(4)])
   _ = sale.post(sale.buyer, "amendments/2/withdraw")
-  sale.agree([repair(1), repair(2), credit([3, 4], 100)])
+  sale.agree([repair_or(1, :credit, 400), repair_or(2, :holdback, 900), credit([3, 4], 100)])
+  _ = sale.concede([1, 2])
   _ = sale.post(sale.seller, "receipts", receipt([1, 2], :plumbing))
   _ = sale.post(sale.seller, "receipts/1/void")
   _ = sale.post(sale.seller, "receipts", receipt([1], :electrical))
@@ -40,6 +41,7 @@ fn set_up_deal(name: Str) -> Customer {
       ([seller, coordinator], "select * from defect"),
       ([seller, coordinator], "select * from walkthrough"),
       ([buyer], "select * from receipt"),
+      ([buyer, coordinator], "select * from concession"),
       ([coordinator], "select * from amendment where status = 'agreed'"),
     ],
   }
@@ -60,11 +62,11 @@ test "each route keeps deals apart, and each person to their part" {
   ])
 }
 
-// A run takes up to a minute, so trying all 128 of the search's seeds would take too long.
+// A run takes a minute or more, so trying all 128 of the search's seeds would take too long.
 type Seed = request_search.Seed where it < 2
 
 test "no sequence of requests breaks a rule or gets a 500" (seed: Seed) {
-  set_time_limit(5m)
+  set_time_limit(10m)
   request_search.run(
     with_server,
     seed,

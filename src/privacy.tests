@@ -4,8 +4,8 @@ import keys
 import server/scenarios { Reply }
 import server/two_worlds
 import ./helpers {
-  Person, Sale, add_person, credit, deal_body, outcome, receipt, repair, waive, with_request,
-  with_server,
+  Person, Sale, add_person, credit, deal_body, outcome, receipt, repair, repair_or, waive,
+  with_request, with_server,
 }
 
 with scenarios
@@ -15,7 +15,8 @@ with Keys, keys.KeyChecks = helpers.test_keys()
 fn go_to_closing(sale: Sale) -> Reply {
   _ = sale.coordinator.client.patch(sale.path, `{"closing_on":"2027-04-01"}`)
   _ = sale.request_four()
-  sale.agree([repair(1), credit([2, 3, 4], 500)])
+  sale.agree([repair_or(1, :credit, 400), credit([2, 3, 4], 500)])
+  _ = sale.concede([1])
   _ = sale.post(sale.seller, "receipts", receipt([1], :plumbing))
   _ = sale.post(sale.seller, "receipts/1/void")
   _ = sale.post(sale.seller, "receipts", receipt([1], :electrical))
@@ -73,15 +74,16 @@ test "an agent who was replaced can't get a reply by repeating a request" {
 }
 
 fn whole_file(sale: Sale) -> List<Text> {
-  ["defects", "amendments", "receipts", "walkthroughs", "revisions", "statement"].map(
-    part => sale.get(part).body
-  )
+  [
+    "defects", "amendments", "receipts", "walkthroughs", "concessions", "revisions", "statement",
+  ].map(part => sale.get(part).body)
 }
 
 // The same people may reach both deals, whose rows have the same numbers.
 test "work on one deal leaves alone another of the same three people" {
   with_request(first => {
-    first.agree([repair(1)])
+    first.agree([repair_or(1, :holdback, 900)])
+    _ = first.concede([1])
     _ = first.post(first.seller, "receipts", receipt([1], :plumbing))
     _ = first.walk(not_done: [1])
     _ = first.offer(first.seller, [waive(2)])
@@ -93,6 +95,7 @@ test "work on one deal leaves alone another of the same three people" {
     second = Sale { ..copy first, path: "/deals/{id}" }
     expect go_to_closing(second).status() == 204
     expect second.get("revisions").int_at("items.0.number") == 1
+    expect second.get("concessions").int_at("items.0.number") == 1
     expect whole_file(first) == before
   })
 }

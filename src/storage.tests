@@ -38,7 +38,7 @@ test "the latest record is the one with the highest number, whatever the clock s
 // The proofs take the numbering for granted, so such a file mustn't get as far as the rules.
 test "a file with a gap in its numbers isn't used" {
   sim.allow_panics(2)  // Each request is stopped by a `require` of `File.restore`.
-  stray = each(0..4)
+  stray = each(0..5)
   with_request(sale => {
     sale.agree([waive(1), waive(2), waive(3), waive(4)])
     expect refused_by(match stray {
@@ -48,7 +48,8 @@ test "a file with a gap in its numbers isn't used" {
         select 1, 3, 'buyer', terms, 'offered', buyer_signed_by, now(), null, null from amendment
         """
       2 => "insert into receipt values (1, 2, 'Ace', null, null, 'A', now(), array[1], 2, now())"
-      else => "insert into walkthrough values (1, 2, array[1], array[2], '', 1, now())"
+      3 => "insert into walkthrough values (1, 2, array[1], array[2], '', 1, now())"
+      else => "insert into concession values (1, 2, array[1], 2, now(), 1)"
     }) is none
 
     expect outcome(sale.get("statement")) == "500"
