@@ -4,7 +4,7 @@ import json { Json }
 import keys
 import server/scenarios { Reply, kill, move_clock, start }
 import ./helpers { Person, Sale, add_person, with_server }
-import ./rules/amendment { Status, Term, Usd }
+import ./rules/amendment { Remedy, Status, Term, Usd }
 import ./rules/deal { Deal }
 import ./rules/defect { Line, NewDefect, Trade }
 
@@ -25,7 +25,16 @@ type Contractor = electrician | plumber | handyman
 type Needs = List<Contractor> where 1 <= it.size <= 4
 
 // What an offer says about one line. Lines with the same kind of money share one sum.
-type Choice = repair | unnamed | waive | credit | other_credit | holdback
+type Choice =
+  | repair
+  | repair_or_credit
+  | repair_or_holdback
+  | unnamed
+  | waive
+  | credit
+  | other_credit
+  | holdback
+
 type Choices = [Choice; most_lines]
 
 type Finding = done | not_done | not_seen
@@ -50,6 +59,8 @@ type Step =
   | receipt(Keeper, [Bool; most_lines], Scope, Contractor)
   | void(Keeper, Pick)
   | walk(Findings, Scope)
+  | concede([Bool; most_lines], Scope)
+  | concede_one(Pick)
   | finish(Pick)
   | settle(Choice)
   | revise(Details)
@@ -70,13 +81,18 @@ data ModelLine {
   choice: Choice = :unnamed,
   amendment: Int = 0,
   finding: Finding = :not_seen,
+  is_conceded: Bool = false,
+  is_paid: Bool = false,  // Closing has applied its fallback.
 }
 
 data ModelOffer { by: Agent, choices: List<Choice> }
 data ModelAmendment { status: Status, buyer_id: Int?, seller_id: Int? }
 data ModelReceipt { lines: List<Int>, contractor: Contractor, by: Int, voided_by: Int? = none }
 data ModelWalkthrough { done: List<Int>, not_done: List<Int>, recorded_by: Int }
+data ModelConcession { number: Int, lines: List<Int>, conceded_by: Int }
 data ModelRevision { number: Int, revised_by: Int, before: Deal, after: Deal }
+
+data Totals { credit_total: Usd, holdback_total: Usd }
 
 data Model {
   details: Details = Details {},
@@ -85,6 +101,7 @@ data Model {
   open: ModelOffer? = none,
   receipts: List<ModelReceipt> = [],
   walkthroughs: List<ModelWalkthrough> = [],
+  concessions: List<ModelConcession> = [],
   revisions: List<ModelRevision> = [],
   agents: List<Person>,              // All who have been on the deal.
   acted: Set<(Int, Agent)> = Set(),  // Each account that has acted, and for which side.
@@ -92,13 +109,17 @@ data Model {
 }
 
 fn is_money(choice: Choice) -> Bool { choice is :credit | :other_credit | :holdback }
+fn has_fallback(choice: Choice) -> Bool { choice is :repair_or_credit | :repair_or_holdback }
 
 // Each sum is different, so that a total shows which were counted.
 fn cents_for(amendment: Int, choice: Choice) -> Int { amendment * 1001 + Int(choice) * 7 }
+fn fallback_cents(amendment: Int, line: Int) -> Int { amendment * 100_003 + line * 53 }
 
 fn Model.numbers(self) -> List<Int> { List.filled_by(@lines.size, at => at + 1) }
 
-fn Model.is_repair(self, line: Int) -> Bool { @lines.get(line - 1)?.choice == :repair }
+fn Model.is_repair(self, line: Int) -> Bool {
+  @lines.get(line - 1) is some(found) and (found.choice is :repair or has_fallback(found.choice))
+}
 
 fn Model.lacks_receipt(self, line: Int) -> Bool {
   needs = @lines[line - 1].needs
@@ -110,6 +131,33 @@ fn Model.lacks_receipt(self, line: Int) -> Bool {
 
 fn Model.is_repaired(self, line: Int) -> Bool {
   @is_repair(line) and @lines[line - 1].finding is :done and not @lacks_receipt(line)
+}
+
+// It's none unless the line is an unfinished repair that has a fallback.
+fn Model.fallback_status(self, line: Int) -> Text? {
+  found = try @lines.get(line - 1)
+  if not has_fallback(found.choice) or @is_repaired(line) { return none }
+  if found.is_conceded { return "due" }
+  if found.finding is :not_seen { return "awaiting_walkthrough" }
+
+  for each in @receipts {
+    is_of_its_trade = found.needs is :handyman or each.contractor == found.needs
+    if each.lines.has(line) and each.voided_by is none and is_of_its_trade { return "disputed" }
+  }
+
+  "due"
+}
+
+fn Model.is_due(self, line: Int) -> Bool { @fallback_status(line) == "due" }
+
+// Returns the code that a concession of this line is refused with.
+fn Model.cannot_concede(self, line: Int) -> Text? {
+  found = @lines.get(line - 1) else return "no_such_line"
+  if not @is_repair(line) { return "not_a_repair" }
+  if @is_repaired(line) { return "already_repaired" }
+  if not has_fallback(found.choice) { return "no_fallback" }
+  if found.is_conceded { return "already_conceded" }
+  none
 }
 
 fn Model.share_a_sum(self, a: Int, b: Int) -> Bool {
@@ -139,20 +187,41 @@ fn Model.total(self, kinds: [Choice]) -> Usd {
   Usd.units(Set.of(sums).keys().sum())
 }
 
-fn Model.credits(self) -> Usd { @total([:credit, :other_credit]) }
-fn Model.held(self) -> Usd { @total([:holdback]) }
+fn Model.fallbacks(self, kind: Choice, counts: fn(Int) -> Bool) -> Usd {
+  lines = @numbers().filter(line => @lines[line - 1].choice == kind and counts(line))
+  Usd.units(lines.sum(line => fallback_cents(@lines[line - 1].amendment, line)))
+}
+
+// The credits and the holdbacks, with the fallbacks of the lines that count.
+fn Model.totals_with(self, counts: fn(Int) -> Bool) -> Totals {
+  Totals {
+    credit_total: @total([:credit, :other_credit]) + @fallbacks(:repair_or_credit, counts),
+    holdback_total: @total([:holdback]) + @fallbacks(:repair_or_holdback, counts),
+  }
+}
+
+fn Model.totals(self) -> Totals { @totals_with(line => @lines[line - 1].is_paid) }
+fn Model.at_closing(self) -> Totals { @totals_with(line => @is_due(line)) }
 
 fn Model.state(self, line: Int) -> Str {
   match @lines[line - 1].choice {
     :unnamed => "undecided"
-    :repair => if @is_repaired(line) { "repaired" } else { "open_repairs" }
+    :repair_or_credit if @lines[line - 1].is_paid => "credits"
+    :repair_or_holdback if @lines[line - 1].is_paid => "holdbacks"
+    :repair | :repair_or_credit | :repair_or_holdback => if @is_repaired(line) {
+      "repaired"
+    } else {
+      "open_repairs"
+    }
     :waive => "waived"
     :credit | :other_credit => "credits"
     :holdback => "holdbacks"
   }
 }
 
-fn Model.has_ended(self, line: Int) -> Bool { @state(line) is not "undecided" | "open_repairs" }
+fn Model.blocks_closing(self, line: Int) -> Bool {
+  @state(line) is "undecided" | "open_repairs" and not @is_due(line)
+}
 
 fn Model.add_signature(edit self, by: Agent, id: Int) {
   edit latest = @amendments[@amendments.size - 1]
@@ -166,11 +235,19 @@ fn Model.end_offer(edit self, status: Status) {
 
 // ## Taking a step on both
 
+fn fallback_remedy(choice: Choice) -> Remedy {
+  if choice is :repair_or_credit { :credit } else { :holdback }
+}
+
 fn terms_of(number: Int, choices: [Choice]) -> List<Term> {
   var terms = List<Term>()
   for at, choice in choices {
     if choice is :repair { terms.push(helpers.repair(at + 1)) }
     if choice is :waive { terms.push(helpers.waive(at + 1)) }
+    if has_fallback(choice) {
+      amount = Usd.units(fallback_cents(number, at + 1))
+      terms.push(helpers.repair_or(at + 1, fallback_remedy(choice), amount))
+    }
   }
 
   for kind in Choice.all.filter(is_money) {
@@ -290,6 +367,7 @@ fn Model.take_step(edit self, edit sale: Sale, step: Step) {
           if choice is :unnamed { continue }
           @lines[at].choice = choice
           @lines[at].amendment = @amendments.size
+          @lines[at].is_conceded = false
         }
 
         @add_signature(by, person(sale, by).id)
@@ -331,6 +409,32 @@ fn Model.take_step(edit self, edit sale: Sale, step: Step) {
         @acted.add((sale.buyer.id, :buyer))
       }
     }
+    :concede(named, scope) => {
+      lines = @lines_where(scope, at => named[at]).reversed()
+      refusals = lines.filter_map(line => @cannot_concede(line))
+      expected: Text = if lines.is_empty() {
+        "400"
+      } else if @is_closed {
+        "closed"
+      } else {
+        refusals.first() else "201"
+      }
+
+      expect helpers.outcome(sale.concede(lines)) == expected
+      if expected == "201" {
+        for line in lines { @lines[line - 1].is_conceded = true }
+        number = @concessions.size + 1
+        @concessions.push(ModelConcession { number, lines, conceded_by: sale.seller.id })
+        @acted.add((sale.seller.id, :seller))
+      }
+    }
+    :concede_one(pick) => {
+      open = @numbers().filter(line => @fallback_status(line) is not none)
+      if open.is_empty() { return }
+      var named = [false; most_lines]
+      named[open[pick % open.size] - 1] = true
+      @take_step(edit sale, :concede(named, :any_lines))
+    }
     :finish(pick) => {
       at = pick % @lines.size
       var named = [false; most_lines], findings: Findings = [:not_seen; most_lines]
@@ -342,7 +446,7 @@ fn Model.take_step(edit self, edit sale: Sale, step: Step) {
     :settle(choice) => {
       var choices: Choices = [:unnamed; most_lines]
       for line in @numbers() {
-        if not @has_ended(line) { choices[line - 1] = choice }
+        if @blocks_closing(line) { choices[line - 1] = choice }
       }
 
       @take_step(edit sale, :agree(choices))
@@ -367,11 +471,13 @@ fn Model.take_step(edit self, edit sale: Sale, step: Step) {
       })
     }
     :close => {
-      have_ended = @numbers().all(line => @has_ended(line))
+      is_blocked = @numbers().any(line => @blocks_closing(line))
+      totals = @at_closing()
       if accepted(
-        sale.close(@credits(), @held()),
-        not @is_closed and @open is none and have_ended,
+        sale.close(totals.credit_total, totals.holdback_total),
+        not @is_closed and @open is none and not is_blocked,
       ) {
+        for line in @numbers() { @lines[line - 1].is_paid = @is_due(line) }
         @is_closed = true
       }
     }
@@ -386,8 +492,17 @@ fn Model.take_step(edit self, edit sale: Sale, step: Step) {
 // ## Comparing them
 
 data ShownLine { line: Int }
-data ShownRepair { line: Int, trade: Trade?, needs_receipt: Bool, walkthrough: Finding }
-data ShownSum { amendment: Int, lines: List<Int>, amount: Usd }
+data ShownFallback { remedy: Remedy, amount: Usd, status: Text }
+
+data ShownRepair {
+  line: Int,
+  trade: Trade?,
+  needs_receipt: Bool,
+  walkthrough: Finding,
+  fallback: ShownFallback?,
+}
+
+data ShownSum { amendment: Int, lines: List<Int>, amount: Usd, fallback: Bool }
 
 data Shown {
   undecided: List<ShownLine>,
@@ -398,6 +513,7 @@ data Shown {
   holdbacks: List<ShownSum>,
   credit_total: Usd,
   holdback_total: Usd,
+  at_closing: Totals,
   open_amendment: Int?,
 }
 
@@ -417,21 +533,50 @@ fn Model.compare(self, sale: Sale) {
   }
 
   for open in shown.open_repairs {
-    expect open.trade == trade_of(@lines[open.line - 1].needs)
+    modeled = @lines[open.line - 1]
+    expect open.trade == trade_of(modeled.needs)
     expect open.needs_receipt == @lacks_receipt(open.line)
-    expect open.walkthrough == @lines[open.line - 1].finding
+    expect open.walkthrough == modeled.finding
+    expect open.fallback == @fallback_status(open.line).map(status => ShownFallback {
+      remedy: fallback_remedy(modeled.choice),
+      amount: Usd.units(fallback_cents(modeled.amendment, open.line)),
+      status,
+    })
   }
 
   for sum in shown.credits + shown.holdbacks {
     for line in sum.lines {
-      expect sum.amendment == @lines[line - 1].amendment
-      expect sum.amount.units == cents_for(sum.amendment, @lines[line - 1].choice)
+      modeled = @lines[line - 1]
+      expect sum.amendment == modeled.amendment and sum.fallback == modeled.is_paid
+      expect sum.amount.units
+        == if modeled.is_paid {
+          fallback_cents(sum.amendment, line)
+        } else {
+          cents_for(sum.amendment, modeled.choice)
+        }
     }
   }
 
-  expect shown.credit_total == @credits() and shown.holdback_total == @held()
-  expect shown.credits.sum(each => each.amount) == @credits()
-  expect shown.holdbacks.sum(each => each.amount) == @held()
+  // An offer's terms are its repairs by line, and then its sums by kind.
+  for sums in [shown.credits, shown.holdbacks] {
+    expect sums
+      .map(each => {
+        place = if each.fallback {
+          each.lines[0]
+        } else {
+          most_lines + Int(@lines[each.lines[0] - 1].choice)
+        }
+
+        (each.amendment, place)
+      })
+      .is_sorted()
+  }
+
+  totals = @totals()
+  expect shown.credit_total == totals.credit_total and shown.holdback_total == totals.holdback_total
+  expect shown.credits.sum(each => each.amount) == totals.credit_total
+  expect shown.holdbacks.sum(each => each.amount) == totals.holdback_total
+  expect shown.at_closing == @at_closing()
   expect shown.open_amendment == @open.map(_ => @amendments.size)
 }
 
@@ -454,6 +599,7 @@ data ShownReceipt is Json {
 }
 
 ModelWalkthrough is Json
+ModelConcession is Json
 ModelRevision is Json
 
 fn listed<T: Json + Owned>(sale: Sale, part: Str) -> List<T> {
@@ -475,6 +621,7 @@ fn Model.compare_records(self, sale: Sale) {
     == @receipts.map(each => (trade_of(each.contractor), each.lines, each.by, each.voided_by))
   expect receipts.all(each => (each.voided_at is none) == (each.voided_by is none))
   expect listed<ModelWalkthrough>(sale, "walkthroughs") == @walkthroughs
+  expect listed<ModelConcession>(sale, "concessions") == @concessions
   expect listed<ModelRevision>(sale, "revisions") == @revisions
 }
 
