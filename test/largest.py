@@ -29,7 +29,8 @@ with server():
     defects = [{"description": WIDE * 500, "trade": "general_contracting"} for _ in LINES]
     fill(buyer, f"{deal}/defects", {"defects": defects}, 1)
 
-    repairs = [{"remedy": "repair", "lines": [line]} for line in LINES]
+    fallback = {"remedy": "holdback", "amount": MOST_MONEY}
+    repairs = [{"remedy": "repair", "lines": [line], "fallback": fallback} for line in LINES]
     agree(repairs, seller, buyer)
 
     fill(buyer, f"{deal}/walkthroughs", {"done": LINES, "note": WIDE * 2000}, 200)
@@ -43,22 +44,29 @@ with server():
     }
     fill(seller, f"{deal}/receipts", receipt, 500)
 
-    # These cost the most to read, so they're added last.
+    # These cost the most to read, so they're added last. Each new term can be conceded again.
     for _ in range(99):
-        agree(repairs, buyer, seller)
-        agree(repairs, seller, buyer)
+        for sides in (buyer, seller), (seller, buyer):
+            ok(seller, "POST", f"{deal}/concessions", {"lines": LINES})
+            agree(repairs, *sides)
+
+    ok(seller, "POST", f"{deal}/concessions", {"lines": LINES[1:]})
+    fill(seller, f"{deal}/concessions", {"lines": LINES[:1]}, 1)
 
     ok(coordinator, "POST", f"{deal}/receipts/500/void")
 
     # Every receipt is from the wrong trade.
-    assert len(ok(coordinator, "GET", f"{deal}/statement")["open_repairs"]) == 200
+    statement = ok(coordinator, "GET", f"{deal}/statement")
+    assert len(statement["open_repairs"]) == 200
+    assert statement["at_closing"] == {"credit_total": 0, "holdback_total": 200 * MOST_MONEY}
 
     credits = [{"remedy": "credit", "lines": [line], "amount": MOST_MONEY} for line in LINES]
-    agree(credits, buyer, seller)
+    agree(credits[:100], buyer, seller)
     for agent in buyer, seller:
         fill(agent, f"{deal}/amendments", {"terms": credits}, 0)
 
-    for part, size in [("defects", 200), ("amendments", 200), ("walkthroughs", 200), ("receipts", 500)]:
+    sizes = {"defects": 200, "amendments": 200, "walkthroughs": 200, "receipts": 500, "concessions": 200}
+    for part, size in sizes.items():
         assert len(ok(coordinator, "GET", f"{deal}/{part}")["items"]) == size
 
     newcomer = ok(ADMIN, "POST", "/accounts", {"name": "Di", "role": "agent"})
@@ -69,4 +77,8 @@ with server():
         pages.append(ok(coordinator, "GET", f"{deal}/revisions?after={pages[-1]['next']}"))
     assert [each["number"] for page in pages for each in page["items"]] == list(range(1, 302))
 
-    ok(coordinator, "POST", f"{deal}/close", {"credit_total": 200 * MOST_MONEY, "holdback_total": 0})
+    totals = {"credit_total": 100 * MOST_MONEY, "holdback_total": 100 * MOST_MONEY}
+    ok(coordinator, "POST", f"{deal}/close", totals)
+    closed = ok(coordinator, "GET", f"{deal}/statement")
+    assert closed["at_closing"] == totals == {name: closed[name] for name in totals}, closed
+    assert [each["lines"][0] for each in closed["credits"] + closed["holdbacks"]] == LINES

@@ -24,10 +24,10 @@ def at_once(requests, method="POST"):
         return [each.result() for each in sent]
 
 
-def agree_on_repair():
+def agree_on_repair(**more):
     deal, buyer, seller, coordinator = open_deal()
     ok(buyer, "POST", f"{deal}/defects", {"defects": [{"description": "Panel", "trade": "electrical"}]})
-    ok(seller, "POST", f"{deal}/amendments", {"terms": [{"remedy": "repair", "lines": [1]}]})
+    ok(seller, "POST", f"{deal}/amendments", {"terms": [{"remedy": "repair", "lines": [1], **more}]})
     ok(buyer, "POST", f"{deal}/amendments/1/sign")
     return deal, buyer, seller, coordinator
 
@@ -44,9 +44,21 @@ def race_repair_and_credit(_):
     return deal, coordinator, signed == 204
 
 
+def race_repair_and_closing(_):
+    deal, buyer, seller, coordinator = agree_on_repair(fallback={"remedy": "credit", "amount": 250})
+    ok(buyer, "POST", f"{deal}/walkthroughs", {"done": [1]})
+    (closed, _), (filed, _) = at_once([
+        (coordinator, f"{deal}/close", {"credit_total": 250, "holdback_total": 0}),
+        (seller, f"{deal}/receipts", RECEIPT),
+    ])
+    assert (closed, filed) in [(204, 409), (409, 201)], (closed, filed)
+    return deal, coordinator, closed == 204
+
+
 with server(PORT), server(PORT + 1):
     with ThreadPoolExecutor(8) as deals:
         results = list(deals.map(race_repair_and_credit, range(40)))
+        results += deals.map(race_repair_and_closing, range(40))
 
     # Receipts that arrive together are all kept, each under a number of its own.
     deal, _, seller, coordinator = agree_on_repair()
