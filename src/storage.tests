@@ -57,6 +57,18 @@ test "a file with a gap in its numbers isn't used" {
   })
 }
 
+test "a file isn't used if a concession is for an amendment that's open, or yet to be made" {
+  sim.allow_panics(1)
+  after_amendment = each(2, 3)
+  with_request(sale => {
+    sale.agree([repair_or(1, :credit, 400)])
+    _ = sale.offer(sale.buyer, [repair_or(1, :credit, 900)])
+    expect refused_by("insert into concession values (1, 1, array[1], 2, now(), {after_amendment})")
+      is none
+    expect outcome(sale.get("statement")) == "500"
+  })
+}
+
 // ## What an older build stored
 
 // That build had this many migrations. It took any license and any date, and let the agents swap.

@@ -1,11 +1,12 @@
 // When an unfinished repair costs the seller the fallback that was agreed with it.
 import json { Json }
 import sql { Row }
-import ./amendment { Term }
+import ./amendment { Remedy, Term }
 import ./defect { Defect, Line, Lines }
 import ./evidence
 import ./file { File }
 import ./obligations { Obligation }
+import ./statement
 
 // ## Concessions
 
@@ -38,6 +39,8 @@ pub Status is Json
 
 // Where the fallback stands for a repair that isn't finished.
 pub fn status(from: File, owed: Obligation, repair: Defect) -> Status {
+  claim result == status_for(from, owed, repair)
+
   if is_conceded(from.concessions, owed, repair.line) { return :due }
   if evidence.latest_finding(from.walkthroughs, repair.line) is :not_seen {
     return :awaiting_walkthrough
@@ -48,16 +51,97 @@ pub fn status(from: File, owed: Obligation, repair: Defect) -> Status {
 
 // Returns the obligations as closing leaves them, with each due fallback in its repair's place.
 pub fn applied(from: File, agreed: [Obligation]) -> List<Obligation> {
+  claim result.size == agreed.size and every at, owed in agreed { becomes(from, owed, result[at]) }
+  claim every line: Line {
+    result.count(each => each.covers(line)) == agreed.count(each => each.covers(line))
+  }
+
+  claim every remedy: Remedy {
+    statement.cents(result, remedy)
+      == statement.cents(agreed, remedy) + due_cents(from, agreed, remedy)
+  }
+
   agreed.map(each => apply(from, each))
 }
 
 fn apply(from: File, owed: Obligation) -> Obligation {
+  claim becomes(from, owed, result)
+
   fallback = owed.term.fallback else return owed
-  is_due = from.defects.any(repair => {
+  has_come_due = from.defects.any(repair => {
     owed.covers(repair.line) and not from.is_finished(repair) and status(from, owed, repair) is :due
   })
 
-  if not is_due { return owed }
+  if not has_come_due { return owed }
   term = Term { remedy: fallback.remedy, lines: owed.term.lines, amount: fallback.amount }
   Obligation { amendment: owed.amendment, term, is_fallback: true }
+}
+
+// ## Terms for the claims
+
+pub spec fn has_conceded(from: File, owed: Obligation, line: Line) -> Bool {
+  any each in from.concessions {
+    each.lines.has(line) and owed.amendment <= each.after_amendment
+  }
+}
+
+pub spec fn receipt_stands(from: File, repair: Defect) -> Bool {
+  any receipt in from.receipts {
+    receipt.lines.has(repair.line)
+      and receipt.voided_at is none
+      and (repair.trade is none or receipt.trade == repair.trade)
+  }
+}
+
+pub spec fn status_for(from: File, owed: Obligation, repair: Defect) -> Status {
+  is_seen = any visit in from.walkthroughs {
+    visit.done.has(repair.line) or visit.not_done.has(repair.line)
+  }
+
+  if has_conceded(from, owed, repair.line) {
+    :due
+  } else if not is_seen {
+    :awaiting_walkthrough
+  } else if receipt_stands(from, repair) {
+    :disputed
+  } else {
+    :due
+  }
+}
+
+// Whether `owed` is for this defect, which isn't repaired, and has a fallback that's due.
+pub spec fn is_due(from: File, owed: Obligation, repair: Defect) -> Bool {
+  owed.covers(repair.line)
+    and owed.term.fallback is not none
+    and not from.is_finished(repair)
+    and status_for(from, owed, repair) is :due
+}
+
+pub spec fn falls_due(from: File, owed: Obligation) -> Bool {
+  any repair in from.defects { is_due(from, owed, repair) }
+}
+
+pub spec fn due_cents(from: File, agreed: [Obligation], remedy: Remedy) -> Int {
+  agreed.sum(owed => {
+    if owed.term.fallback is some(fallback)
+        and fallback.remedy == remedy
+        and falls_due(from, owed) {
+      fallback.amount.units
+    } else {
+      0
+    }
+  })
+}
+
+// Whether closing leaves `owed` as `final`.
+pub spec fn becomes(from: File, owed: Obligation, final: Obligation) -> Bool {
+  if owed.term.fallback is some(fallback) and falls_due(from, owed) {
+    final.is_fallback
+      and final.amendment == owed.amendment
+      and final.term.lines == owed.term.lines
+      and final.term.remedy == fallback.remedy
+      and final.term.amount == fallback.amount
+  } else {
+    final == owed
+  }
 }

@@ -38,6 +38,9 @@ pub type File {
     each.status is not :offered or each.is_offer_of(@deal.agent_for(each.offered_by))
   }
 
+  // No concession is for an amendment that's still open, or yet to be made.
+  claim every each in @concessions { has_ended_up_to(@amendments, each.after_amendment) }
+
   // A defect is never removed or reworded, and keeps the trade that it was requested with.
   claim every method {
     @defects.size >= old @defects.size and @defects[..old @defects.size] == old @defects
@@ -110,6 +113,9 @@ pub type File {
   claim every method except [add_receipt, void_receipt] { @receipts == old @receipts }
   claim every method except [add_walkthrough] { @walkthroughs == old @walkthroughs }
 
+  // Only conceding adds a concession, and nothing takes one back.
+  claim every method except [concede] { @concessions == old @concessions }
+
   // A receipt that any action adds names a trade only with a license that has a digit.
   claim every method {
     every at, each in @receipts {
@@ -165,7 +171,14 @@ pub fn File.restore(
     each.status is not :offered or each.is_offer_of(deal.agent_for(each.offered_by))
   }
 
+  require every each in concessions { has_ended_up_to(amendments, each.after_amendment) }
+
   File { deal, closed_at, defects, amendments, receipts, walkthroughs, concessions }
+}
+
+// Whether there are this many amendments, and none of those is open.
+fn has_ended_up_to(amendments: [Amendment], number: Int) -> Bool {
+  amendments.get(number - 1) is some(last) and last.status is not :offered
 }
 
 // ## The deal
@@ -379,6 +392,12 @@ pub fn File.sign(edit self, who: Int, number: Int, now: Moment) {
     in_force(@amendments).has(was)
       or (@amendments.last() is some(signed)
         and every line in was.term.lines { signed.terms.any(term => term.lines.has(line)) })
+  }
+
+  // A new term starts unconceded.
+  claim every each in in_force(@amendments) {
+    in_force(old @amendments).has(each)
+      or every line in each.term.lines { not fallbacks.has_conceded(self, each, line) }
   }
 
   // The seller doesn't take on anything new for a defect that they've already repaired.
@@ -651,6 +670,30 @@ fn File.check_is_recent(self, completed_on: Date, lines: [Line]) {
 // Accepts that some repairs are unfinished, which makes their fallbacks due. Returns the
 // concession's number.
 pub fn File.concede(edit self, who: Int, new: NewConcession, now: Moment) -> Int {
+  claim succeeds
+    == old (@closed_at is none
+      and who == @deal.seller_agent_id
+      and @concessions.size < 200
+      and every line in new.lines { @can_concede(line) })
+  claim if fails { identical(self, old self) }
+
+  // One concession is added, as it was sent, in the name of the account that sent it.
+  claim if succeeds {
+    @concessions.last() is some(made)
+      and @concessions == old @concessions + [made]
+      and made.number == result
+      and made.lines == new.lines
+      and made.conceded_by == who
+      and made.conceded_at == now
+  }
+
+  // It's for the terms that are in force.
+  claim every owed in in_force(@amendments) {
+    every line in new.lines {
+      if succeeds { fallbacks.has_conceded(self, owed, line) }
+    }
+  }
+
   @check_not_closed()
   if @deal.side_of(who) != :seller { fail Refusal.only(:seller_agent) }
   check_quota(:concessions, @concessions.size + 1)
@@ -673,6 +716,8 @@ pub fn File.concede(edit self, who: Int, new: NewConcession, now: Moment) -> Int
 }
 
 fn File.check_can_concede(self, lines: [Line]) {
+  claim succeeds == every line in lines { @can_concede(line) }
+
   agreed = obligations.agreed(@amendments)
   for line in lines {
     repair = @defect_at(line)
@@ -693,9 +738,9 @@ pub fn File.close(edit self, who: Int, credit_total: Usd, holdback_total: Usd, n
     == old (@closed_at is none
       and who == @deal.coordinator_id
       and @open_amendment() is none
-      and every each in @defects { @has_ended(each) }
-      and credit_total.units == statement.cents(in_force(@amendments), :credit)
-      and holdback_total.units == statement.cents(in_force(@amendments), :holdback))
+      and every each in @defects { @ends_at_closing(each) }
+      and credit_total.units == statement.closing_cents(self, :credit)
+      and holdback_total.units == statement.closing_cents(self, :holdback))
   claim if fails { identical(self, old self) }
   claim if succeeds { who == @deal.coordinator_id and @closed_at == now }
 
@@ -703,14 +748,18 @@ pub fn File.close(edit self, who: Int, credit_total: Usd, holdback_total: Usd, n
   claim every each in @defects {
     if succeeds {
       any agreed in in_force(@amendments) {
-        agreed.covers(each.line) and (agreed.term.remedy is not :repair or @is_finished(each))
+        agreed.covers(each.line)
+          and (agreed.term.remedy is not :repair
+            or @is_finished(each)
+            or fallbacks.is_due(self, agreed, each))
       }
     }
   }
 
+  // The closed deal's statement has the totals that it was closed on.
   claim if succeeds {
-    credit_total.units == statement.cents(in_force(@amendments), :credit)
-      and holdback_total.units == statement.cents(in_force(@amendments), :holdback)
+    statement.of(self).credit_total == credit_total
+      and statement.of(self).holdback_total == holdback_total
   }
 
   @check_not_closed()
@@ -792,8 +841,23 @@ spec fn File.is_recent(self, completed_on: Date, lines: [Line]) -> Bool {
   }
 }
 
-spec fn File.has_ended(self, requested: Defect) -> Bool {
+// Whether the line is an unfinished repair whose present term has a fallback, and isn't conceded.
+spec fn File.can_concede(self, line: Line) -> Bool {
+  line <= @defects.size
+    and not @is_finished(@defects[line - 1])
+    and any owed in in_force(@amendments) {
+      owed.covers(line)
+        and owed.term.remedy is :repair
+        and owed.term.fallback is not none
+        and not fallbacks.has_conceded(self, owed, line)
+    }
+}
+
+spec fn File.ends_at_closing(self, requested: Defect) -> Bool {
   any agreed in in_force(@amendments) {
-    agreed.covers(requested.line) and (agreed.term.remedy is not :repair or @is_finished(requested))
+    agreed.covers(requested.line)
+      and (agreed.term.remedy is not :repair
+        or @is_finished(requested)
+        or fallbacks.is_due(self, agreed, requested))
   }
 }

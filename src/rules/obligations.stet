@@ -35,6 +35,8 @@ pub spec fn in_force(amendments: [Amendment]) -> [Obligation] {
     }
   }
 
+  claim every each in result { not each.is_fallback }
+
   last = amendments.last() else return []
   earlier = in_force(amendments[..amendments.size - 1])
   if not last.is_signed_by_both() { return earlier }

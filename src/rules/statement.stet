@@ -3,7 +3,7 @@ import json { Json }
 import ./amendment { Amount, Remedy, Usd }
 import ./defect { Defect, Description, Line, Lines, Trade }
 import ./evidence { Finding }
-import ./fallbacks
+import ./fallbacks { due_cents, falls_due, is_due }
 import ./file { File }
 import ./obligations { Obligation, in_force }
 
@@ -52,9 +52,12 @@ pub fn of(from: File) -> Statement {
   claim is_in_order(result.repaired, from)
   claim is_in_order(result.waived, from)
 
-  // A repair that needs a licensed trade is open unless a receipt of that trade's stands for it.
+  // A repair that needs a licensed trade is open unless a receipt of that trade's stands for it, or
+  // closing has turned it into money.
   claim every each in from.defects {
-    if is_agreed(from, :repair, each.line) and each.trade is some(trade) {
+    if is_agreed(from, :repair, each.line)
+        and each.trade is some(trade)
+        and not is_paid(from, each) {
       result.open_repairs.any(open => open.line == each.line) or any receipt in from.receipts {
         receipt.lines.has(each.line)
           and receipt.trade == trade
@@ -65,7 +68,7 @@ pub fn of(from: File) -> Statement {
   }
 
   // A defect is undecided just when no signed term covers it, and open just when its agreed repair
-  // isn't finished.
+  // isn't finished or paid for.
   claim every each in from.defects {
     result.undecided.any(found => found.line == each.line)
       == not in_force(from.amendments).any(term => term.covers(each.line))
@@ -73,7 +76,9 @@ pub fn of(from: File) -> Statement {
 
   claim every each in from.defects {
     result.open_repairs.any(open => open.line == each.line)
-      == (is_agreed(from, :repair, each.line) and not from.is_finished(each))
+      == (is_agreed(from, :repair, each.line)
+        and not from.is_finished(each)
+        and not is_paid(from, each))
   }
 
   // A defect is repaired or waived just when the agreed terms and the evidence say so.
@@ -88,26 +93,61 @@ pub fn of(from: File) -> Statement {
 
   // And so is one that's credited or held for.
   claim every each in from.defects {
-    result.credits.any(sum => sum.lines.has(each.line)) == is_agreed(from, :credit, each.line)
-      and result.holdbacks.any(sum => sum.lines.has(each.line))
-        == is_agreed(from, :holdback, each.line)
+    result.credits.any(sum => sum.lines.has(each.line))
+      == (is_agreed(from, :credit, each.line) or is_paid_by(from, :credit, each))
+  }
+
+  claim every each in from.defects {
+    result.holdbacks.any(sum => sum.lines.has(each.line))
+      == (is_agreed(from, :holdback, each.line) or is_paid_by(from, :holdback, each))
+  }
+
+  // The seller pays nothing for a repair that's finished, or before closing. Nor do they for one
+  // that has a receipt, whatever the buyer says, unless they've conceded it.
+  claim every each in from.defects {
+    if is_agreed(from, :repair, each.line)
+        and (from.is_finished(each)
+          or from.closed_at is none
+          or (fallbacks.receipt_stands(from, each)
+            and not from.concessions.any(made => made.lines.has(each.line)))) {
+      not result.credits.any(sum => sum.lines.has(each.line))
+        and not result.holdbacks.any(sum => sum.lines.has(each.line))
+    }
   }
 
   // Each sum has the lines and the amount that were signed for, and its amendment's number.
-  claim every sum in result.credits { is_signed_for(sum, in_force(from.amendments), :credit) }
-  claim every sum in result.holdbacks { is_signed_for(sum, in_force(from.amendments), :holdback) }
+  claim every sum in result.credits { is_owed(sum, from, :credit) }
+  claim every sum in result.holdbacks { is_owed(sum, from, :holdback) }
 
   // An open repair is a requested defect, and says what it still lacks.
   claim every open in result.open_repairs {
     any each in from.defects { describes(open, from, each) }
   }
 
+  // It shows its term's fallback, and where that stands.
+  claim every open in result.open_repairs {
+    every owed in in_force(from.amendments) {
+      if owed.covers(open.line) {
+        shows_fallback(open.fallback, from, owed, from.defects[open.line - 1])
+      }
+    }
+  }
+
   claim result.open_amendment == from.open_amendment()?.number
     and result.closed_at == from.closed_at
 
-  // The totals count each credit and holdback that's in force, once.
-  claim result.credit_total.units == cents(in_force(from.amendments), :credit)
-  claim result.holdback_total.units == cents(in_force(from.amendments), :holdback)
+  // The totals count each credit and holdback that's in force, once. `at_closing` adds each
+  // fallback that's due, once, and so do a closed deal's totals.
+  claim result.at_closing.credit_total.units == closing_cents(from, :credit)
+  claim result.at_closing.holdback_total.units == closing_cents(from, :holdback)
+  claim if from.closed_at is none {
+    result.credit_total.units == cents(in_force(from.amendments), :credit)
+      and result.holdback_total.units == cents(in_force(from.amendments), :holdback)
+  } else {
+    result.credit_total == result.at_closing.credit_total
+      and result.holdback_total == result.at_closing.holdback_total
+  }
+
   claim result.credit_total == result.credits.sum(each => each.amount)
   claim result.holdback_total == result.holdbacks.sum(each => each.amount)
 
@@ -122,6 +162,14 @@ pub fn of(from: File) -> Statement {
   waived = defects_in(from, agreed, :waived).map(each => each.line)
   credits = sums(agreed, :credit)
   holdbacks = sums(agreed, :holdback)
+
+  prove every open in open_repairs {
+    from.defects.get(open.line - 1) is some(repair)
+      and describes(open, from, repair)
+      and obligations.of_line(agreed, open.line) is some(owed)
+      and owed.term.remedy is :repair
+      and shows_fallback(open.fallback, from, owed, repair)
+  }
 
   // Each list has just the defects that are in one state.
   prove every each in from.defects {
@@ -152,9 +200,23 @@ pub fn of(from: File) -> Statement {
 
   // And the remedy that a state goes by is the only one agreed for that line.
   prove every line: Line, remedy: Remedy {
-    is_agreed(from, remedy, line) == (obligations.remedy(agreed, line) == remedy)
+    is_agreed(from, remedy, line) == (obligations.remedy(signed, line) == remedy)
   } by {
-    count_of_line(agreed, remedy, line)
+    count_of_line(signed, remedy, line)
+  }
+
+  // Closing changes that only where a fallback is due.
+  prove every each in from.defects { is_settled(from, agreed, each) } by {
+    settles(from, signed, final, each)
+  }
+
+  prove every open in open_repairs {
+    every owed in signed {
+      if owed.covers(open.line) { obligations.of_line(agreed, open.line) == owed }
+    }
+  } by {
+    only_one(signed, open.line)
+    prove is_settled(from, agreed, from.defects[open.line - 1])
   }
 
   Statement {
@@ -193,12 +255,16 @@ fn defects_in(from: File, agreed: [Obligation], state: State) -> List<Defect> {
   }
 
   claim is_in_order(result.map(each => each.line), from)
+  claim every found in result { from.defects.get(found.line - 1) == found }
 
   from.defects.filter(each => state_of(from, agreed, each) == state)
 }
 
 fn open_repair(from: File, agreed: [Obligation], repair: Defect) -> OpenRepair {
   claim describes(result, from, repair)
+  claim if obligations.of_line(agreed, repair.line) is some(owed) {
+    shows_fallback(result.fallback, from, owed, repair)
+  }
 
   OpenRepair {
     line: repair.line,
@@ -262,7 +328,41 @@ spec fn is_signed_for(sum: Sum, agreed: [Obligation], remedy: Remedy) -> Bool {
       and each.term.remedy == remedy
       and each.term.lines == sum.lines
       and each.term.amount == sum.amount
+      and each.is_fallback == sum.fallback
   }
+}
+
+// Whether the sum is a term that's in force, or else a fallback that was due when the deal closed.
+spec fn is_owed(sum: Sum, from: File, remedy: Remedy) -> Bool {
+  if not sum.fallback { return is_signed_for(sum, in_force(from.amendments), remedy) }
+
+  from.closed_at is not none and any owed in in_force(from.amendments) {
+    owed.amendment == sum.amendment
+      and owed.term.lines == sum.lines
+      and owed.term.fallback?.remedy == remedy
+      and owed.term.fallback?.amount == sum.amount
+      and falls_due(from, owed)
+  }
+}
+
+// Whether the deal has closed with this repair's fallback due.
+spec fn is_paid(from: File, repair: Defect) -> Bool {
+  from.closed_at is not none
+    and any owed in in_force(from.amendments) { is_due(from, owed, repair) }
+}
+
+spec fn is_paid_by(from: File, remedy: Remedy, repair: Defect) -> Bool {
+  from.closed_at is not none and any owed in in_force(from.amendments) {
+    is_due(from, owed, repair) and owed.term.fallback?.remedy == remedy
+  }
+}
+
+spec fn shows_fallback(shown: OpenFallback?, from: File, owed: Obligation, repair: Defect) -> Bool {
+  fallback = owed.term.fallback else return shown is none
+  shown is some(open)
+    and open.remedy == fallback.remedy
+    and open.amount == fallback.amount
+    and open.status == fallbacks.status_for(from, owed, repair)
 }
 
 spec fn describes(open: OpenRepair, from: File, repair: Defect) -> Bool {
@@ -287,6 +387,10 @@ pub spec fn cents(agreed: [Obligation], remedy: Remedy) -> Int {
   })
 }
 
+pub spec fn closing_cents(from: File, remedy: Remedy) -> Int {
+  cents(in_force(from.amendments), remedy) + due_cents(from, in_force(from.amendments), remedy)
+}
+
 // A line has at most one obligation, so the first that's found is the only one.
 proof fn count_of_line(agreed: [Obligation], remedy: Remedy, line: Line) {
   require agreed.count(each => each.covers(line)) <= 1
@@ -294,4 +398,43 @@ proof fn count_of_line(agreed: [Obligation], remedy: Remedy, line: Line) {
     == if obligations.remedy(agreed, line) == remedy { 1 } else { 0 }
   claim (obligations.remedy(agreed, line) == remedy)
     == any each in agreed { each.term.remedy == remedy and each.covers(line) }
+}
+
+// Whether `agreed` has for this defect the term that was signed, or else the fallback that was
+// paid.
+spec fn is_settled(from: File, agreed: [Obligation], requested: Defect) -> Bool {
+  signed = obligations.of_line(in_force(from.amendments), requested.line)
+  found = obligations.of_line(agreed, requested.line)
+  if is_paid(from, requested) {
+    signed?.term.remedy == :repair
+      and signed?.term.fallback is some(fallback)
+      and found?.term.remedy == fallback.remedy
+      and is_paid_by(from, :credit, requested) == (fallback.remedy is :credit)
+      and is_paid_by(from, :holdback, requested) == (fallback.remedy is :holdback)
+  } else {
+    found == signed
+  }
+}
+
+proof fn settles(from: File, signed: [Obligation], final: [Obligation], requested: Defect) {
+  require signed == in_force(from.amendments) and from.defects.has(requested)
+  require final.size == signed.size
+    and every at, owed in signed { fallbacks.becomes(from, owed, final[at]) }
+  claim is_settled(from, if from.closed_at is none { signed } else { final }, requested)
+
+  prove every at, owed in signed {
+    final[at].covers(requested.line) == owed.covers(requested.line)
+  }
+
+  only_one(signed, requested.line)
+  prove every owed in signed {
+    if owed.covers(requested.line) { falls_due(from, owed) == is_due(from, owed, requested) }
+  }
+}
+
+proof fn only_one(agreed: [Obligation], line: Line) {
+  require agreed.count(each => each.covers(line)) <= 1
+  claim every each in agreed {
+    if each.covers(line) { obligations.of_line(agreed, line) == each }
+  }
 }
