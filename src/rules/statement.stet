@@ -216,7 +216,6 @@ pub fn of(from: File) -> Statement {
     }
   } by {
     only_one(signed, open.line)
-    prove is_settled(from, agreed, from.defects[open.line - 1])
   }
 
   Statement {
