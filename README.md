@@ -2,9 +2,10 @@
 
 A brokerage's HTTP service, on Postgres, that follows a home inspection's repair requests to closing
 day. The buyer's agent lists the defects, and the two agents exchange numbered amendments until both
-sign one. Receipts and the buyer's walkthrough then show what was done, and a further amendment
-turns unfinished work into a credit or held money. The closing coordinator gets the open repairs,
-the credits and the money to hold back. NOTES.md has the finer rules.
+sign one. Receipts and the buyer's walkthrough then show what was done. Unfinished work becomes a
+credit or held money, by a fallback that was agreed with the repair or by a further amendment. The
+closing coordinator gets the open repairs, the credits and the money to hold back. NOTES.md has the
+finer rules.
 
 ## Running it
 `stet build` writes the program to tmp/main. It needs Postgres 14 or later, and creates its tables.
@@ -15,8 +16,9 @@ the credits and the money to hold back. NOTES.md has the finer rules.
 It listens on 127.0.0.1:8080, unless you set `HOST` and `PORT`. To try it on a development database
 that needs no setting up, run `kit/bin/with-database tmp/main`.
 
-When you upgrade from a build that has no revisions, stop its copies first. They'd go on changing
-deals and voiding receipts with no record of who did it.
+When you upgrade, stop the older build's copies first. One that has no fallbacks would let an agent
+sign an offer without seeing them, and one that has no revisions would go on changing deals and
+voiding receipts with no record of who did it. Neither will start on a database that this one has used.
 
 ## An example
 With the server running on an empty database, and the same `ADMIN_TOKEN` set:
@@ -37,18 +39,18 @@ post $buyer /deals/1/defects '{"defects": [
   {"description": "Water heater leaks", "trade": "plumbing"},
   {"description": "Torn screen"}, {"description": "Gate sags"}, {"description": "Worn carpet"}]}'
 
-# The seller will make two repairs, offers one credit for two more lines, and refuses the last.
+# The seller will make two repairs, or else have $1,800 held back for the second. They offer one
+# credit for two more lines, and refuse the last.
 post $seller /deals/1/amendments '{"terms": [
-  {"remedy": "repair", "lines": [1]}, {"remedy": "repair", "lines": [2]},
+  {"remedy": "repair", "lines": [1]},
+  {"remedy": "repair", "lines": [2], "fallback": {"remedy": "holdback", "amount": 1800}},
   {"remedy": "credit", "lines": [3, 4], "amount": 250}, {"remedy": "waive", "lines": [5]}]}'
 post $buyer /deals/1/amendments/1/sign
 
-# The breaker is fixed, but the water heater isn't, so they agree to hold money back for it.
+# The breaker is fixed, but the water heater isn't, so its fallback is due.
 post $seller /deals/1/receipts '{"contractor": "Bright Electric", "trade": "electrical",
   "license": "E-40117", "invoice": "2291", "completed_on": "'$(date -u +%F)'", "lines": [1]}'
 post $buyer /deals/1/walkthroughs '{"done": [1], "not_done": [2], "note": "The pan is still wet."}'
-post $buyer /deals/1/amendments '{"terms": [{"remedy": "holdback", "lines": [2], "amount": 1800}]}'
-post $seller /deals/1/amendments/2/sign
 
 get $closer /deals/1/statement
 post $closer /deals/1/close '{"credit_total": 250, "holdback_total": 1800}'
@@ -57,14 +59,43 @@ post $closer /deals/1/close '{"credit_total": 250, "holdback_total": 1800}'
 The statement is:
 
 ```json
-{"undecided": [], "open_repairs": [], "repaired": [1], "waived": [5],
- "credits": [{"amendment": 1, "lines": [3, 4], "amount": 250.00}],
- "holdbacks": [{"amendment": 2, "lines": [2], "amount": 1800.00}],
- "credit_total": 250.00, "holdback_total": 1800.00, "open_amendment": null, "closed_at": null}
+{"undecided": [],
+ "open_repairs": [{"line": 2, "description": "Water heater leaks", "trade": "plumbing",
+   "needs_receipt": true, "walkthrough": "not_done",
+   "fallback": {"remedy": "holdback", "amount": 1800.00, "status": "due"}}],
+ "repaired": [1], "waived": [5],
+ "credits": [{"amendment": 1, "lines": [3, 4], "amount": 250.00, "fallback": false}],
+ "holdbacks": [], "credit_total": 250.00, "holdback_total": 0.00,
+ "at_closing": {"credit_total": 250.00, "holdback_total": 1800.00},
+ "open_amendment": null, "closed_at": null}
 ```
 
 While a repair is open, its entry says whether it `needs_receipt`, and whether the `walkthrough`
-found it `done` or `not_done`, or it's `not_seen`.
+found it `done` or `not_done`, or it's `not_seen`. Once the deal has closed, line 2 is in
+`holdbacks` instead, with `"fallback": true`, and the two totals are those of `at_closing`.
+
+## Fallbacks
+A repair term may have a `fallback`, which is a `credit` or a `holdback`. It counts once both sides
+sign, and goes when a signed amendment replaces that term. An open repair's `fallback` is null if it
+has none. Otherwise its `status` is the first of these that applies:
+
+| Status | When |
+|-|-|
+| `due` | The seller has conceded it |
+| `awaiting_walkthrough` | No walkthrough has named the line |
+| `disputed` | A receipt names the line, isn't void, and is of its trade if it needs one |
+| `due` | Otherwise |
+
+A due repair stays open until closing, so the seller can still finish it and owe nothing.
+`at_closing` is the two totals plus the fallbacks that are due, and closing applies those with no
+further signature. Any other open repair gets `repair_open`. Credits and holdbacks are listed in the
+order of their amendments, and then of their terms.
+
+A concession, such as `{"lines": [1, 2]}`, can't be taken back, but is only for the terms then in
+force. If a line can't be conceded, nothing is filed, and the first such line gets the first of
+`no_such_line`, `not_a_repair`, `already_repaired`, `no_fallback` and `already_conceded` that applies.
+A deal can have 200 concessions. Each is listed with its `number`, `lines`, `conceded_by` and
+`conceded_at`.
 
 ## Routes
 | Route | Who | What it does |
@@ -81,7 +112,7 @@ Those two lists come 100 at a time, so pass a reply's `next` as `?after=`. The o
 
 | Route | Who | What it does |
 |-|-|-|
-| `GET` the deal, `/defects`, `/amendments`, `/amendments/:n`, `/receipts`, `/walkthroughs`, `/statement` | All three | Shows it |
+| `GET` the deal, `/defects`, `/amendments`, `/amendments/:n`, `/receipts`, `/walkthroughs`, `/concessions`, `/statement` | All three | Shows it |
 | `PATCH` the deal | Coordinator | Changes the address, the closing day or the people |
 | `GET /revisions` | All three | Lists those changes, oldest first, and is paged in the same way |
 | `POST /defects` | Buyer's agent | Adds lines to the request |
@@ -90,7 +121,8 @@ Those two lists come 100 at a time, so pass a reply's `next` as `?after=`. The o
 | `POST /amendments/:n/withdraw` | The agent who offered it | Takes it back |
 | `POST /receipts`, `/receipts/:n/void` | Seller's agent, coordinator | Files a receipt, or voids it |
 | `POST /walkthroughs` | Buyer's agent | Records which repairs are done |
-| `POST /close` | Coordinator | Closes the deal, on the statement's two totals |
+| `POST /concessions` | Seller's agent | Accepts that repairs are unfinished, so their fallbacks are due |
+| `POST /close` | Coordinator | Closes the deal, on the two totals of the statement's `at_closing` |
 
 A `trade` is one of asbestos, chimney, electrical, gas, general_contracting, hvac, lead, mold,
 pest_control, plumbing, pool, radon, roofing, septic, structural and well. Amounts are in dollars,
@@ -103,7 +135,8 @@ the deal's details `before` and `after`. They have no quota.
 
 A `PATCH` can't put an account on one side once it has acted for the other in that deal, and gets
 `changed_sides` if no other refusal applies. Acting is signing any amendment, whatever became of it,
-filing a receipt, void or not, or recording a walkthrough. Time off the deal doesn't clear it.
+filing a receipt, void or not, recording a walkthrough or conceding. Time off the deal doesn't clear
+it.
 
 A new receipt's `license` must have a digit from 0 to 9, though licenses aren't looked up. Its
 `completed_on` can't be more than 90 days before the UTC date on which any of its lines was
@@ -119,20 +152,27 @@ These are proved of the code in src/rules/, for every deal:
 - An amendment's terms and signatures never change, and no obligation ends unless each of its lines
   gets a new one.
 - An offer ends only when it's signed, countered, declined or withdrawn, or its agent is replaced.
-- A defect, a receipt or a walkthrough is filed as it was sent, and the last two in their sender's
-  name. Voiding marks just the receipt that was named, with who voided it. Nothing else changes or
-  removes any of them.
+- A defect, a receipt, a walkthrough or a concession is filed as it was sent, and the last three in
+  their sender's name. Voiding marks just the receipt that was named, with who voided it. Nothing else
+  changes or removes any of them.
 - On the statement, each defect is in exactly one place: undecided, an open repair, repaired, waived,
-  one credit or one holdback. That's the place that its signed term calls for.
+  one credit or one holdback. That's the place that its signed term calls for, or its fallback's if
+  the deal closed with that due.
 - An agreed repair counts as repaired just when the highest-numbered walkthrough to name it found it
   done and, if it needs a trade, there's a receipt of that trade's for it that isn't void. An open
   repair says which of those it lacks.
 - While a defect counts as repaired, no action gets it credited, held for or waived. And one that's
   credited, held for or waived can't come to count as repaired.
-- Each sum on the statement has the lines and the amount that were signed for, and the two totals
-  count each one that's in force once.
-- A deal closes only when every defect has ended and no amendment is open, and only on those totals.
-  Then no action changes it.
+- An open repair shows the fallback that was signed for, with the status in the table above. A
+  concession is for the terms in force when it's filed, and a term that's signed later starts
+  unconceded.
+- An agreed repair is in no credit or holdback before closing, or if it counts as repaired. Nor is it
+  while a receipt stands for it, unless the seller has conceded it.
+- Each sum on the statement has the lines and the amount that were signed for, and says whether it's
+  a fallback. The two totals count each credit and holdback that's in force once, and `at_closing`
+  adds each due fallback once. The order of the sums is only tested.
+- A deal closes only when no amendment is open and every defect has ended or has a due fallback, and
+  only on `at_closing`. Its statement then has those totals, and no action changes it.
 - Each action is accepted just when its caller's part in the deal, the quotas and the deal's state
   allow it, so a fair one isn't refused. One that's refused changes nothing.
 - Nobody but a side's own agent can use up that side's offers.
@@ -160,19 +200,19 @@ includes loading and saving a file. The tests:
   sent. That leaves out timing, and a new deal's id, which tells how many deals there are.
 - replace a token while a request is arriving, on every route.
 - put a NUL in every text of every route's body, and the year 0000 in every date.
-- open a deal as an older build stored it.
+- open deals as older builds stored them.
 - race requests within one server and across two, retry an offer after crashes, and fill a deal to
   every quota.
 
 These are checked at run time:
 - The form of each request, and of each row as it's read.
 - What the proofs take for granted of a file, each time that it's loaded: its lists are numbered in
-  order with no gap, only the last amendment is open, and that one is signed by its side's present
-  agent. A file that fails gets a 500.
+  order with no gap, only the last amendment is open, that one is signed by its side's present
+  agent, and no concession is for an open or a future amendment. A file that fails gets a 500.
 - The database's own rules, which also hold against other programs' inserts, updates and deletes.
   An amendment starts open, keeps its terms and its first signature, is agreed only in the names of
-  the deal's two agents, and is then final. No defect, amendment, receipt, walkthrough or revision
-  is deleted. A defect, a walkthrough or a revision never changes, and a receipt only by being voided
-  once. Nothing in a closed deal is added, changed or deleted. The database doesn't check that a deal
-  was ready to close, that a new row is true, or that another program's change to a deal or voiding
-  says who made it.
+  the deal's two agents, and is then final. No defect, amendment, receipt, walkthrough, concession
+  or revision is deleted. A defect, a walkthrough, a concession or a revision never changes, and a
+  receipt only by being voided once. Nothing in a closed deal is added, changed or deleted. The
+  database doesn't check that a deal was ready to close, that a new row is true, or that another
+  program's change to a deal or voiding says who made it.
