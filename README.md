@@ -92,7 +92,10 @@ further signature. Any other open repair gets `repair_open`. Credits and holdbac
 order of their amendments, and then of their terms.
 
 A concession, such as `{"lines": [1, 2]}`, can't be taken back, but is only for the terms then in
-force. If a line can't be conceded, nothing is filed, and the first such line gets the first of
+force. It doesn't lapse when the repair is finished. A finished repair costs nothing, but if a later
+walkthrough or a voided receipt reopens it, its fallback is due again, even while a receipt stands.
+
+If a line can't be conceded, nothing is filed, and the first such line gets the first of
 `no_such_line`, `not_a_repair`, `already_repaired`, `no_fallback` and `already_conceded` that applies.
 A deal can have 200 concessions. Each is listed with its `number`, `lines`, `conceded_by` and
 `conceded_at`.
