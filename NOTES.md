@@ -1,7 +1,9 @@
 # Notes
 
 ## Open questions
-None.
+- May the buyer drop a line for which both sides have signed a repair, a credit or a holdback? The
+  ticket makes no exception, but that would change an obligation on one side's word, against SPEC.md
+  and rule 1. So today it gets 409 `already_agreed`, and still takes an amendment that waives it.
 
 ## Rules that must always hold
 1. Nothing that I owe or am owed changes unless both sides have signed the same amendment. A fallback
@@ -26,6 +28,8 @@ None.
 13. While a receipt stands for my repair, the buyer's word alone never turns it into money.
 14. After closing, the statement's totals are the ones that the coordinator closed on, and each defect
     is in exactly one place.
+15. A line that I've dropped never keeps my deal from closing.
+16. Only the buyer's agent can drop a line, and the file always shows who did.
 
 ## Other rules
 - A side's agent signs for it. Buyers, sellers and contractors have no accounts.
@@ -36,7 +40,9 @@ None.
 - One amendment is open at a time. A new one, from either side, has to name it, and ends it.
 - Who declined an offer isn't kept.
 - The seller refuses a line by offering to have it waived, and it's waived only once the buyer's side
-  signs. A line that no signed amendment names stays undecided.
+  signs. A line that no signed amendment names stays undecided, unless the buyer's agent drops it.
+- A line that both sides have waived can be dropped too, since nothing is owed for it.
+- A receipt, a walkthrough or a concession that names a dropped line gets `not_a_repair`.
 - An amendment changes only the lines that it names. If one of them shares a credit or a holdback
   with others, it has to name those too, and the old sum is dropped whole.
 - A repair or a waiver is for one line. A credit or a holdback may be for several, and is from $0.01
@@ -64,9 +70,10 @@ None.
   is. So that 400 comes before any 403 or 409 by the deal's rules.
 - A receipt can't be dated after today's date in the furthest-ahead time zone.
 - The buyer's agent may add defects until closing. None is edited or removed, so a mistaken one is
-  waived by amendment, and requested again.
+  dropped or waived by amendment, and requested again.
 - The closing day is only for information. Nothing expires, and a deal may close before or after it.
-- A deal can't close while an amendment is open.
+- A deal can't close while an amendment is open. That includes one that names a dropped line and so
+  can't be signed, which the buyer's agent can always end alone, by declining or withdrawing it.
 - Replacing an agent withdraws their open offer. What they've already agreed or recorded stands.
   If they retry a saved write with its `Idempotency-Key`, they get `already_done`, and not its reply.
 - A token that's replaced stops working at once, even for a request that's still arriving. Only one
@@ -75,7 +82,7 @@ None.
 - A deal can have 200 defects, 200 walkthroughs and 500 receipts. Each side can make 100 offers,
   whatever becomes of them, and can still sign or decline the other's after that.
 - If both sides use up their offers with a line still hanging, the deal can't close, unless that line
-  is a repair that gets finished, or whose fallback comes due.
+  is undecided and gets dropped, or is a repair that gets finished or whose fallback comes due.
 - A full quota of receipts, walkthroughs or concessions stays full, even for an agent who replaces
   another, and the seller's agent and the coordinator share the receipts. A repair that's left open has
   to be amended, unless its fallback is due.
