@@ -165,6 +165,19 @@ pub fn Party.defects(self) -> sql.Writable<Defects> {
   Defects.under(@deal().as_parents()).writable().under_parent(@deal_id)
 }
 
+pub type Drops {}
+
+Drops is tables.OfParent {
+  Parent = Deals
+  name = "dropped_line"
+  parent_column = "deal_id"
+  mentions = ["line"]
+}
+
+pub fn Party.drops(self) -> sql.Writable<Drops> {
+  Drops.under(@deal().as_parents()).writable().under_parent(@deal_id)
+}
+
 pub type Amendments {}
 
 Amendments is tables.OfParent {

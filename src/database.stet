@@ -219,5 +219,19 @@ pub Migrations is db.Schema {
     db_rules.on_update("concession_is_final", "concession", "false").ignorable(),
     db_rules.on_delete("concession_is_kept", "concession", "false").ignorable(),
     db_rules.on_insert("no_concession_after_closing", "concession", deal_is_open).ignorable(),
+
+    // An older build would show a dropped line as undecided, and let the agents sign for it.
+    db.step(
+      "create_dropped_line",
+      """
+        create table dropped_line (
+          deal_id bigint not null references deal,
+          line bigint not null,
+          dropped_by bigint not null references account,
+          dropped_at timestamptz not null,
+          primary key (deal_id, line),
+          constraint drop_is_of_a_defect foreign key (deal_id, line) references defect)
+        """,
+    ).block_rollback(),
   ]
 }

@@ -76,6 +76,10 @@ pub fn Sale.request_four(self) -> Reply {
   )
 }
 
+pub fn Sale.drop_line(self, line: Int, by: Person? = none) -> Reply {
+  @post(by else @buyer, "defects/{line}/drop")
+}
+
 pub fn with_request(scene: fn(Sale)) {
   with_server(() => {
     sale = Sale()

@@ -39,6 +39,7 @@ fn good_request(sale: Sale, route: Str) -> (TestClient, Text)? {
     "POST /accounts/:id/token" | "POST /close" | "POST /receipts/:number/void" => none
     "POST /amendments/:number/sign" | "POST /amendments/:number/decline" => none
     "POST /amendments/:number/withdraw" | "POST /concessions" => none
+    "POST /defects/:line/drop" => none
     else => panic("{route} isn't listed")
   }
 }

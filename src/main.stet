@@ -30,6 +30,7 @@ claim never uses Db.write except [
 // No route acts in anyone's name but its caller's.
 claim before File.revise(_, who, _, _) inside db.change { is_caller(who) }
 claim before File.request(_, who, _, _) inside db.change { is_caller(who) }
+claim before File.drop_line(_, who, _, _) inside db.change { is_caller(who) }
 claim before File.offer(_, who, _, _, _) inside db.change { is_caller(who) }
 claim before File.sign(_, who, _, _) inside db.change { is_caller(who) }
 claim before File.decline(_, who, _) inside db.change { is_caller(who) }

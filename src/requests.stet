@@ -1,4 +1,5 @@
 // The buyer's list of requested repairs.
+import format
 import json { Json }
 import server/db { Tx }
 import server/http { Created }
@@ -15,6 +16,7 @@ pub fn add_routes(edit router: http.Router<Login>) {
   })
 
   router.query("GET /deals/:deal_id/defects", list_defects)
+  router.change("POST /deals/:deal_id/defects/:line/drop", drop_line)
 }
 
 type NewDefects = List<NewDefect> where not it.is_empty(), "can't be empty"
@@ -32,8 +34,29 @@ fn request_repairs(party: Party, edit tx: Tx, request: Request) -> Created<Reque
   Created(Requested { lines })
 }
 
-data Listed is Json { items: List<Defect> }
+data ShownDefect { defect: format.Flat<Defect>, dropped_by: Int?, dropped_at: Moment? }
+ShownDefect is Json { writes_null = true }
+
+data Listed is Json { items: List<ShownDefect> }
 
 fn list_defects(party: Party, edit tx: Tx) -> Listed {
-  Listed { items: storage.load(edit tx, party).defects }
+  file = storage.load(edit tx, party)
+  items = file.defects.map(requested => {
+    drop = file.drops.first_where(each => each.line == requested.line)
+    ShownDefect {
+      defect: format.Flat(requested),
+      dropped_by: drop?.dropped_by,
+      dropped_at: drop?.dropped_at,
+    }
+  })
+
+  Listed { items }
+}
+
+fn drop_line(party: Party, edit tx: Tx, line: Int) {
+  claim before File.drop_line(_, who, named, _) { who == party.account_id and named == line }
+  claim if succeeds { File.drop_line returned _ }
+
+  now = Clock.now()
+  storage.change(edit tx, party, file => file.drop_line(party.account_id, line, now))
 }

@@ -37,11 +37,14 @@ test "a misspelled trade is refused, and isn't taken to mean that no license is 
   })
 }
 
-test "a deal has up to 200 defects" {
+test "a deal has up to 200 defects, counting those that were dropped" {
   with_server(() => {
     sale = Sale()
     defects = List.filled(200, `{"description":"Crack"}`).join(",")
     expect sale.post(sale.buyer, "defects", "\{\"defects\":[{defects}]}").int_at("lines.199") == 200
+    expect outcome(sale.post(sale.buyer, "defects", one_defect)) == "over_quota"
+
+    expect outcome(sale.drop_line(200)) == "204"
     expect outcome(sale.post(sale.buyer, "defects", one_defect)) == "over_quota"
   })
 }

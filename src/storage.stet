@@ -6,7 +6,7 @@ import server/db { Tx }
 import ./access { Party }
 import ./rules/amendment { Amendment, Signature, Status, Terms }
 import ./rules/deal { Deal, Revision, Side }
-import ./rules/defect { Defect }
+import ./rules/defect { Defect, Drop }
 import ./rules/evidence { Receipt, Walkthrough }
 import ./rules/fallbacks { Concession }
 import ./rules/file { File }
@@ -18,6 +18,7 @@ pub fn load(edit tx: Tx, party: Party) -> File {
     row.deal,
     row.closed_at,
     tx.all<Defect>("select * from {party.defects()} order by line"),
+    tx.all<Drop>("select * from {party.drops()} order by line"),
     tx.all<AmendmentRow>("select * from {party.amendments()} order by number").map(from_row),
     tx.all<Receipt>("select * from {party.receipts()} order by number"),
     tx.all<Walkthrough>("select * from {party.walkthroughs()} order by number"),
@@ -44,6 +45,7 @@ fn save(edit tx: Tx, party: Party, before: File, after: File) {
   }
 
   _ = tx.insert_all(party.defects(), after.defects[before.defects.size..])
+  _ = tx.insert_all(party.drops(), after.drops[before.drops.size..])
 
   // An amendment that was countered has to end before the next is added, as only one may be open.
   for at, was in before.amendments {

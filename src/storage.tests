@@ -147,3 +147,27 @@ test "a repair that an older build stored has no fallback until both sides sign 
     expect sale.get("statement").int_at("holdbacks.0.amendment") == 2
   })
 }
+
+// The build before drops had this many migrations.
+const steps_before_drops = 39
+
+// Nothing has been offered for its one line.
+const undecided_deal: Sql = """
+  insert into account (name, role, token_hash)
+  values ('Ann', 'agent', 'a'), ('Bo', 'agent', 'b'), ('Cy', 'coordinator', 'c');
+  insert into deal (address, closing_on, buyer_agent_id, seller_agent_id, coordinator_id)
+  values ('12 Elm Street', '2027-03-31', 1, 2, 3);
+  insert into defect values (1, 1, 'Torn screen', null, '2027-02-01T10:00:00Z')
+  """
+
+test "a line that an older build stored can be dropped" {
+  steps = database.Migrations.steps[..steps_before_drops]
+  test_db.run(main.main, steps, inserts: [undecided_deal], () => {
+    (ann, bo, cy) = (stored_person("ann", 1), stored_person("bo", 2), stored_person("cy", 3))
+    sale = Sale { path: "/deals/1", buyer: ann, seller: bo, coordinator: cy }
+    expect sale.get("defects").json_at("items")
+      == `[{"line":1,"description":"Torn screen","trade":null,`
+        + `"requested_at":"2027-02-01T10:00:00.000Z","dropped_by":null,"dropped_at":null}]`
+    expect outcome(sale.drop_line(1)) == "204" and outcome(sale.close(0, 0)) == "204"
+  })
+}

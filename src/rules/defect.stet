@@ -43,3 +43,7 @@ pub data NewDefect is Json { description: Description, trade: Trade? = none }
 pub data Defect { line: Line, description: Description, trade: Trade?, requested_at: Moment }
 pub Defect is Json { writes_null = true }
 pub Defect is Row
+
+// The buyer's taking back of a line. It's kept beside the defect, which stays as it was sent.
+pub data Drop { line: Line, dropped_by: Int, dropped_at: Moment }
+pub Drop is Row

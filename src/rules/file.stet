@@ -4,7 +4,7 @@
 import time { Date }
 import ./amendment { Amendment, Signature, Term, Terms, Usd }
 import ./deal { Deal, Revision, Side }
-import ./defect { Defect, Line, NewDefect }
+import ./defect { Defect, Drop, Line, NewDefect }
 import ./evidence { NewReceipt, NewWalkthrough, Receipt, Walkthrough }
 import ./fallbacks { Concession, NewConcession }
 import ./obligations { in_force }
@@ -15,6 +15,7 @@ pub type File {
   pub readonly deal: Deal,
   pub readonly closed_at: Moment?,
   pub readonly defects: List<Defect>,
+  pub readonly drops: List<Drop>,
   pub readonly amendments: List<Amendment>,
   pub readonly receipts: List<Receipt>,
   pub readonly walkthroughs: List<Walkthrough>,
@@ -151,11 +152,12 @@ pub type File {
   // And only `close` closes it.
   claim every method except [close] { @closed_at == old @closed_at }
 
-// Returns a file as it was stored. Each list is in the order of its numbers, which count from 1.
+// Returns a file as it was stored. Each numbered list is in the order of its numbers, from 1.
 pub fn File.restore(
   take deal: Deal,
   closed_at: Moment?,
   take defects: List<Defect>,
+  take drops: List<Drop>,
   take amendments: List<Amendment>,
   take receipts: List<Receipt>,
   take walkthroughs: List<Walkthrough>,
@@ -173,7 +175,7 @@ pub fn File.restore(
 
   require every each in concessions { has_ended_up_to(amendments, each.after_amendment) }
 
-  File { deal, closed_at, defects, amendments, receipts, walkthroughs, concessions }
+  File { deal, closed_at, defects, drops, amendments, receipts, walkthroughs, concessions }
 }
 
 // Whether there are this many amendments, and none of those is open.
@@ -285,6 +287,22 @@ pub fn File.request(edit self, who: Int, new: [NewDefect], now: Moment) -> List<
 
   lines
 }
+
+// Takes a line back for good, which waives it with no amendment.
+pub fn File.drop_line(edit self, who: Int, line: Int, now: Moment) {
+  @check_not_closed()
+  if @deal.side_of(who) != :buyer { fail Refusal.only(:buyer_agent) }
+  requested = @defects.first_where(each => each.line == line) else fail Refusal.no_such_number
+  if @is_dropped(requested.line) { fail Refusal.already_dropped(line) }
+
+  // One side can't end an obligation that both have signed for.
+  remedy = obligations.remedy(obligations.agreed(@amendments), requested.line)
+  if remedy is some(:repair | :credit | :holdback) { fail Refusal.already_agreed(line) }
+
+  @drops.push(Drop { line: requested.line, dropped_by: who, dropped_at: now })
+}
+
+pub fn File.is_dropped(self, line: Line) -> Bool { @drops.any(each => each.line == line) }
 
 // ## Amendments
 

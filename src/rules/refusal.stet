@@ -8,6 +8,8 @@ pub type Refusal =
   | changed_sides
   | no_such_number
   | no_such_line(Int)
+  | already_dropped(Int)
+  | already_agreed(Int)
   | must_counter(Int)
   | not_open
   | left_behind(Int)
@@ -63,6 +65,12 @@ pub fn Refusal.to_error(self) -> error.Error {
     )
     :no_such_number => error.not_found()
     :no_such_line(line) => error.conflict("line {line} wasn't requested", code: "no_such_line")
+    :already_dropped(line) =>
+      error.conflict("line {line} has been dropped", code: "already_dropped")
+    :already_agreed(line) => error.conflict(
+      "both sides have signed for line {line}, so it takes an amendment to waive it",
+      code: "already_agreed",
+    )
     :must_counter(number) => error.conflict(
       "amendment {number} is open, so a new one has to name it in `counters`",
       code: "must_counter",

@@ -239,7 +239,10 @@ pub fn of(from: File) -> Statement {
 type State = undecided | open | repaired | credited | held | waived
 
 fn state_of(from: File, agreed: [Obligation], requested: Defect) -> State {
-  remedy = obligations.remedy(agreed, requested.line) else return :undecided
+  remedy = obligations.remedy(agreed, requested.line) else {
+    return if from.is_dropped(requested.line) { :waived } else { :undecided }
+  }
+
   match remedy {
     :repair => if from.is_finished(requested) { :repaired } else { :open }
     :credit => :credited

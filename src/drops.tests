@@ -1,0 +1,137 @@
+// The buyer's agent takes a line back.
+import json { Json }
+import keys
+import server/scenarios { kill, move_clock, start, wait }
+import ./helpers {
+  Sale, add_person, credit, holdback, outcome, receipt, repair, repair_or, waive, with_server,
+}
+
+with scenarios
+with Keys, keys.KeyChecks = helpers.test_keys()
+
+const one_defect: Str = `{"defects":[{"description":"Loose stair rail"}]}`
+const not_dropped: Str = `"dropped_by":null,"dropped_at":null}`
+
+// Line 1 needs an electrician, and lines 2 to 4 need no trade.
+fn with_four_lines(scene: fn(Sale)) {
+  with_server(() => {
+    sale = Sale.with_two_lines()
+    more = `{"defects":[{"description":"Gate sags"},{"description":"Worn carpet"}]}`
+    expect sale.post(sale.buyer, "defects", more).json_at("lines") == "[3,4]"
+    scene(sale)
+  })
+}
+
+data ShownLine is Json { line: Int }
+
+fn undecided(sale: Sale) -> List<Int> {
+  json.decode<List<ShownLine>>(sale.get("statement").json_at("undecided")).map(each => each.line)
+}
+
+fn waived(sale: Sale) -> Text { sale.get("statement").json_at("waived") }
+
+test "a dropped line is waived at once, and stays on file with who dropped it" {
+  with_four_lines(sale => {
+    sent = sale.get("defects")
+    expect sent.text_at("items.2.description") == "Gate sags"
+    wait(1h)
+    expect outcome(sale.drop_line(3)) == "204"
+
+    listed = sale.get("defects")
+    expect listed.int_at("items.size") == 4 and listed.is_time_near("items.2.dropped_at", 0s)
+    for at in [0, 1, 3] {
+      expect listed.json_at("items.{at}") == sent.json_at("items.{at}")
+    }
+
+    for at in 0..4 { expect sent.json_at("items.{at}").ends_with(not_dropped) }
+
+    expect listed.json_at("items.2")
+      == sent.json_at("items.2").trim_suffix(not_dropped)
+        + "\"dropped_by\":{sale.buyer.id},\"dropped_at\":{listed.json_at("items.2.dropped_at")}}"
+
+    for _ in 0..2 {
+      expect undecided(sale) == [1, 2, 4] and waived(sale) == "[3]"
+      expect not sale.get("statement").contains("dropped")
+      expect sale.get("amendments").json_at("items") == "[]"
+      expect sale.get("defects").body == listed.body
+      kill()
+      start([])
+    }
+
+    expect sale.post(sale.buyer, "defects", one_defect).json_at("lines") == "[5]"
+  })
+}
+
+test "a dropped line no longer keeps the deal from closing" {
+  with_four_lines(sale => {
+    sale.agree([repair_or(1, :credit, 400), credit([2], 250), waive(4)])
+    _ = sale.walk(not_done: [1])
+    expect outcome(sale.close(650, 0)) == "undecided"
+
+    expect outcome(sale.drop_line(3)) == "204" and waived(sale) == "[3,4]"
+    expect outcome(sale.close(650, 0)) == "204" and waived(sale) == "[3,4]"
+    expect outcome(sale.drop_line(3)) == "closed"
+  })
+}
+
+test "only the buyer's agent drops a line, and only once" {
+  with_four_lines(sale => {
+    expect outcome(sale.drop_line(2, by: sale.seller)) == "403"
+    expect outcome(sale.drop_line(2, by: sale.coordinator)) == "403"
+    expect outcome(sale.drop_line(2, by: add_person("di", "agent"))) == "404"
+    expect outcome(sale.drop_line(9)) == "404"
+    expect undecided(sale) == [1, 2, 3, 4]
+
+    expect outcome(sale.drop_line(2)) == "204"
+    listed = sale.get("defects").body
+    move_clock(1h)
+    expect outcome(sale.drop_line(2)) == "already_dropped"
+    expect outcome(sale.drop_line(2, by: sale.seller)) == "403"
+    expect sale.get("defects").body == listed
+  })
+}
+
+test "a drop is refused as closed, then for who sent it, and then for an unknown line" {
+  with_four_lines(sale => {
+    unknown = [5, 0, -1, 201, Int.max_value(), Int.min_value()]
+    for line in unknown {
+      expect outcome(sale.drop_line(line)) == "404"
+      expect outcome(sale.drop_line(line, by: sale.seller)) == "403"
+    }
+
+    for line in [4, 2, 3, 1] { _ = sale.drop_line(line) }
+    expect waived(sale) == "[1,2,3,4]" and outcome(sale.close()) == "204"
+    for line in unknown {
+      expect outcome(sale.drop_line(line, by: sale.seller)) == "closed"
+    }
+  })
+}
+
+test "a drop can't end a repair, a credit or a holdback that both sides signed for" {
+  money = each(credit([3, 4], 300), holdback([3, 4], 300))
+  with_four_lines(sale => {
+    sale.agree([repair_or(1, :credit, 400), repair(2), money])
+    _ = sale.walk(done: [2], not_done: [1])
+    before = (sale.get("statement").body, sale.get("defects").body)
+    for line in 1..=4 { expect outcome(sale.drop_line(line)) == "already_agreed" }
+    expect (sale.get("statement").body, sale.get("defects").body) == before
+  })
+}
+
+test "a line that both sides have waived can be dropped, whatever they'd agreed before" {
+  with_four_lines(sale => {
+    sale.agree([credit([2], 100)])
+    sale.agree([waive(2)])
+    expect outcome(sale.drop_line(2)) == "204" and waived(sale) == "[2]"
+    expect sale.get("defects").int_at("items.1.dropped_by") == sale.buyer.id
+  })
+}
+
+test "a dropped line isn't a repair" {
+  with_four_lines(sale => {
+    _ = sale.drop_line(2)
+    expect outcome(sale.post(sale.seller, "receipts", receipt([2]))) == "not_a_repair"
+    expect outcome(sale.walk(done: [2])) == "not_a_repair"
+    expect outcome(sale.concede([2])) == "not_a_repair"
+  })
+}
