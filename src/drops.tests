@@ -3,7 +3,7 @@ import json { Json }
 import keys
 import server/scenarios { kill, move_clock, start, wait }
 import ./helpers {
-  Sale, add_person, credit, holdback, outcome, receipt, repair, repair_or, waive, with_server,
+  Sale, add_person, credit, holdback, outcome, race, receipt, repair, repair_or, waive, with_server,
 }
 
 with scenarios
@@ -133,5 +133,76 @@ test "a dropped line isn't a repair" {
     expect outcome(sale.post(sale.seller, "receipts", receipt([2]))) == "not_a_repair"
     expect outcome(sale.walk(done: [2])) == "not_a_repair"
     expect outcome(sale.concede([2])) == "not_a_repair"
+  })
+}
+
+// ## Amendments
+
+test "an offer stays open when one of its lines is dropped, but can't be signed" {
+  with_four_lines(sale => {
+    (ann, bo) = (sale.buyer, sale.seller)
+    _ = sale.offer(bo, [credit([2, 3], 300)])
+    expect outcome(sale.drop_line(3)) == "204"
+    expect sale.get("statement").int_at("open_amendment") == 1
+    expect outcome(sale.sign(ann, 1)) == "already_dropped"
+    expect outcome(sale.offer(ann, [credit([3, 4], 500)], 1)) == "already_dropped"
+
+    expect sale.offer(ann, [credit([2], 200)], 1).int_at("number") == 2
+    expect outcome(sale.sign(bo, 2)) == "204"
+    expect sale.totals() == (200, 0) and waived(sale) == "[3]" and undecided(sale) == [1, 4]
+  })
+}
+
+test "neither side can offer any term for a dropped line" {
+  with_four_lines(sale => {
+    _ = sale.drop_line(3)
+    for agent in [sale.buyer, sale.seller] {
+      for term in [repair(3), waive(3), credit([3], 5), holdback([4, 3], 5)] {
+        expect outcome(sale.offer(agent, [waive(1), term])) == "already_dropped"
+      }
+    }
+  })
+}
+
+test "any other refusal of an amendment comes before a dropped line" {
+  with_four_lines(sale => {
+    (ann, bo) = (sale.buyer, sale.seller)
+    sale.agree([repair(2), credit([3, 4], 300)])
+    _ = sale.offer(bo, [waive(1), waive(2)])
+    _ = sale.drop_line(1)
+    _ = sale.walk(done: [2])
+
+    expect outcome(sale.sign(bo, 2)) == "403"
+    expect outcome(sale.sign(ann, 2)) == "already_repaired"
+    expect outcome(sale.offer(ann, [waive(1)])) == "must_counter"
+    expect outcome(sale.offer(ann, [waive(1), waive(9)], 2)) == "no_such_line"
+    expect outcome(sale.offer(ann, [waive(1), waive(2)], 2)) == "already_repaired"
+    expect outcome(sale.offer(ann, [waive(1), waive(3)], 2)) == "line_left_behind"
+  })
+}
+
+test "the buyer's agent alone can end an offer that a drop has left unsignable, and then close" {
+  is_by_buyer = each(false, true)
+  with_four_lines(sale => {
+    _ = sale.offer(if is_by_buyer { sale.buyer } else { sale.seller }, [repair(3)])
+    for line in 1..=4 { _ = sale.drop_line(line) }
+    expect outcome(sale.close()) == "amendment_open"
+
+    answer = if is_by_buyer { "withdraw" } else { "decline" }
+    expect outcome(sale.post(sale.buyer, "amendments/1/{answer}")) == "204"
+    expect outcome(sale.close()) == "204"
+  })
+}
+
+test "when a line is dropped as its credit is signed, just one of them happens" {
+  with_four_lines(sale => {
+    _ = sale.offer(sale.buyer, [credit([2, 3], 300)])
+    outcomes = race(() => sale.drop_line(3), () => sale.sign(sale.seller, 1))
+    if outcomes[0] == "204" {
+      expect outcomes[1] == "already_dropped" and sale.totals() == (0, 0) and waived(sale) == "[3]"
+    } else {
+      expect outcomes == ["already_agreed", "204"]
+      expect sale.totals() == (300, 0) and waived(sale) == "[]"
+    }
   })
 }

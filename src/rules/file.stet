@@ -510,6 +510,10 @@ fn File.check_terms(self, terms: Terms) {
   if obligations.left_behind(obligations.agreed(@amendments), terms) is some(line) {
     fail Refusal.left_behind(line)
   }
+
+  for each in @drops {
+    if amendment.names(terms, each.line) { fail Refusal.already_dropped(each.line) }
+  }
 }
 
 // ## Evidence
