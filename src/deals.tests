@@ -226,20 +226,22 @@ type Deed =
   | voided_receipt
   | walkthrough
   | concession
+  | drop
   | request
   | decline
   | void
 
-test "only a signature, a receipt, a walkthrough or a concession ties an agent to a side" {
+test "only a signature, a receipt, a walkthrough, a concession or a drop ties an agent to a side" {
   deed = each(Deed.all)
   with_two_repairs(sale => {
     (ann, bo, di) = (sale.buyer, sale.seller, add_person("di", "agent"))
     sale.agree([helpers.repair_or(1, :credit, 400)])
     _ = sale.post(bo, "receipts", receipt([2]))
     _ = sale.offer(bo, [waive(2)])
+    _ = sale.post(ann, "defects", `{"defects":[{"description":"Gate sags"}]}`)
 
     // Di stands in for one of them, and does just one thing.
-    is_for_buyer = deed is :sign | :walkthrough | :request | :decline
+    is_for_buyer = deed is :sign | :walkthrough | :drop | :request | :decline
     _ = if is_for_buyer { sale.seat(di, bo) } else { sale.seat(ann, di) }
     done = match deed {
       :offer => sale.offer(di, [waive(1)])
@@ -247,6 +249,7 @@ test "only a signature, a receipt, a walkthrough or a concession ties an agent t
       :receipt | :voided_receipt => sale.post(di, "receipts", receipt([2]))
       :walkthrough => sale.post(di, "walkthroughs", `{"not_done":[1]}`)
       :concession => sale.concede([1], by: di)
+      :drop => sale.drop_line(3, by: di)
       :request => sale.post(di, "defects", `{"defects":[{"description":"Crack"}]}`)
       :decline => sale.post(di, "amendments/3/decline")
       :void => sale.post(di, "receipts/1/void")

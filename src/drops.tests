@@ -206,3 +206,28 @@ test "when a line is dropped as its credit is signed, just one of them happens" 
     }
   })
 }
+
+// ## Who dropped it
+
+test "a drop outlasts its agent's place on the deal, and ties them to the buyer's side" {
+  with_four_lines(sale => {
+    (ann, bo, di) = (sale.buyer, sale.seller, add_person("di", "agent"))
+    _ = sale.seat(di, bo)
+    expect outcome(sale.drop_line(2, by: ann)) == "404"
+    expect outcome(sale.drop_line(2, by: di)) == "204"
+
+    _ = sale.seat(ann, bo)
+    expect waived(sale) == "[2]" and outcome(sale.drop_line(2, by: ann)) == "already_dropped"
+    expect sale.get("defects").int_at("items.1.dropped_by") == di.id
+    expect outcome(sale.seat(ann, di)) == "changed_sides"
+    expect outcome(sale.seat(di, bo)) == "204"
+  })
+}
+
+test "when an agent drops a line as they're moved across, just one of them happens" {
+  with_four_lines(sale => {
+    (ann, bo) = (sale.buyer, sale.seller)
+    outcomes = race(() => sale.drop_line(2, by: ann), () => sale.seat(bo, ann))
+    expect outcomes == ["204", "changed_sides"] or outcomes == ["403", "204"]
+  })
+}

@@ -249,6 +249,7 @@ fn File.has_acted_for_seller(self, account_id: Int) -> Bool {
 fn File.has_acted_for_buyer(self, account_id: Int) -> Bool {
   @amendments.any(each => each.buyer_signature?.account_id == account_id)
     or @walkthroughs.any(each => each.recorded_by == account_id)
+    or @drops.any(each => each.dropped_by == account_id)
 }
 
 // ## The request
