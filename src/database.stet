@@ -233,5 +233,8 @@ pub Migrations is db.Schema {
           constraint drop_is_of_a_defect foreign key (deal_id, line) references defect)
         """,
     ).block_rollback(),
+    db_rules.on_update("drop_is_final", "dropped_line", "false").ignorable(),
+    db_rules.on_delete("drop_is_kept", "dropped_line", "false").ignorable(),
+    db_rules.on_insert("no_drop_after_closing", "dropped_line", deal_is_open).ignorable(),
   ]
 }

@@ -62,13 +62,14 @@ test "only the deal's own two agents can be the signers" {
   })
 }
 
-// Runs `scene` on a revised deal whose first line was conceded and then repaired, before and after
-// it closes.
+// Runs `scene` on a revised deal whose first line was conceded and then repaired, and whose second
+// was dropped, before and after it closes.
 fn with_repair(scene: fn()) {
   is_closed = each(false, true)
   with_request(sale => {
     sale.agree([repair_or(1, :credit, 400), waive(2), waive(3), waive(4)])
     _ = sale.concede([1])
+    _ = sale.drop_line(2)
     _ = sale.post(sale.seller, "receipts", receipt([1], :electrical))
     _ = sale.walk(done: [1])
     _ = sale.coordinator.client.patch(sale.path, `{"closing_on":"2027-04-15"}`)
@@ -103,6 +104,19 @@ test "a concession can't be changed or deleted" {
   with_repair(() => {
     expect refused_by("update concession set after_amendment = 0") == "concession_is_final"
     expect refused_by("delete from concession") == "concession_is_kept"
+  })
+}
+
+test "a drop can't be changed or deleted" {
+  with_repair(() => {
+    expect refused_by("update dropped_line set dropped_by = 2") == "drop_is_final"
+    expect refused_by("delete from dropped_line") == "drop_is_kept"
+  })
+}
+
+test "a line can't be dropped before it's requested" {
+  with_request(_ => {
+    expect refused_by("insert into dropped_line values (1, 5, 1, now())") == "drop_is_of_a_defect"
   })
 }
 
@@ -165,6 +179,7 @@ test "a closed deal can't be reopened or added to" {
       == "no_revision_after_closing"
     expect refused_by("insert into concession values (1, 1, array[1], 2, now(), 1)")
       == "no_concession_after_closing"
+    expect refused_by("insert into dropped_line values (1, 2, 1, now())") == "no_drop_after_closing"
   })
 }
 

@@ -231,3 +231,19 @@ test "when an agent drops a line as they're moved across, just one of them happe
     expect outcomes == ["204", "changed_sides"] or outcomes == ["403", "204"]
   })
 }
+
+test "when two drops of a line arrive at once, just one is filed" {
+  with_four_lines(sale => {
+    outcomes = race(() => sale.drop_line(2), () => sale.drop_line(2))
+    expect outcomes.sorted() == ["204", "already_dropped"] and waived(sale) == "[2]"
+  })
+}
+
+test "when a waived line is dropped as the deal closes, it's filed first or not at all" {
+  with_four_lines(sale => {
+    sale.agree([waive(1), waive(2), waive(3), waive(4)])
+    outcomes = race(() => sale.drop_line(1), () => sale.close())
+    is_dropped = not sale.get("defects").json_at("items.0").ends_with(not_dropped)
+    expect outcomes == [if is_dropped { "204" } else { "closed" }, "204"]
+  })
+}

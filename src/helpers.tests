@@ -154,7 +154,7 @@ pub fn race(first: concurrent fn() -> Reply, second: concurrent fn() -> Reply) -
 pub fn refused_by(write: sql.Statement) -> Text? {
   with db.Pool = db.new_pool(), Db = test_db.of_scene() {
     db.transaction(tx => tx.must_change(write)) catch e {
-      if e.cause is :constraint(name) { return name }
+      if e.cause is :constraint(name) | :foreign_key(name) { return name }
       return "{e}".trim_prefix("it broke the rule ")
     }
   }

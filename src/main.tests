@@ -14,6 +14,8 @@ fn set_up_deal(name: Str) -> Customer {
   sale = Sale(name)
   _ = sale.coordinator.client.patch(sale.path, `{"closing_on":"2027-04-15"}`)
   _ = sale.request_four()
+  _ = sale.request_four()
+  _ = sale.drop_line(5)
   _ = sale.offer(sale.seller, [waive(1)])
   _ = sale.post(sale.buyer, "amendments/1/decline")
   _ = sale.offer(sale.buyer, [repair(4)])
@@ -39,6 +41,7 @@ fn set_up_deal(name: Str) -> Customer {
       ([buyer, seller], "select * from deal"),
       ([buyer, seller], "select * from revision"),
       ([seller, coordinator], "select * from defect"),
+      ([seller, coordinator], "select * from dropped_line"),
       ([seller, coordinator], "select * from walkthrough"),
       ([buyer], "select * from receipt"),
       ([buyer, coordinator], "select * from concession"),

@@ -15,7 +15,8 @@ with Keys, keys.KeyChecks = helpers.test_keys()
 fn go_to_closing(sale: Sale) -> Reply {
   _ = sale.coordinator.client.patch(sale.path, `{"closing_on":"2027-04-01"}`)
   _ = sale.request_four()
-  sale.agree([repair_or(1, :credit, 400), credit([2, 3, 4], 500)])
+  _ = sale.drop_line(4)
+  sale.agree([repair_or(1, :credit, 400), credit([2, 3], 500)])
   _ = sale.concede([1])
   _ = sale.post(sale.seller, "receipts", receipt([1], :plumbing))
   _ = sale.post(sale.seller, "receipts/1/void")
@@ -41,6 +42,7 @@ fn keep_a_deal_secret(edit worlds: two_worlds.Worlds) {
   path = "/deals/{secret.int_at("id")}"
   for outsider in outsiders {
     _ = outsider.patch(path, `{"closing_on":"2027-04-15"}`)
+    _ = outsider.post("{path}/defects/4/drop", "")
     _ = outsider.post("{path}/amendments/1/decline", "")
     _ = outsider.post("{path}/amendments/1/withdraw", "")
   }
@@ -84,6 +86,7 @@ test "work on one deal leaves alone another of the same three people" {
   with_request(first => {
     first.agree([repair_or(1, :holdback, 900)])
     _ = first.concede([1])
+    _ = first.drop_line(3)
     _ = first.post(first.seller, "receipts", receipt([1], :plumbing))
     _ = first.walk(not_done: [1])
     _ = first.offer(first.seller, [waive(2)])
