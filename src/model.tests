@@ -51,6 +51,8 @@ data Details { is_moved: Bool = false, is_postponed: Bool = false }
 
 type Step =
   | request(Needs)
+  | drop(Seat, Pick)
+  | drop_undecided(Pick)
   | agree(Choices)
   | offer(Agent, Choices)
   | sign(Agent)
@@ -82,6 +84,7 @@ data ModelLine {
   amendment: Int = 0,
   finding: Finding = :not_seen,
   is_conceded: Bool = false,
+  dropped_by: Int? = none,
   is_paid: Bool = false,  // Closing has applied its fallback.
 }
 
@@ -160,6 +163,15 @@ fn Model.cannot_concede(self, line: Int) -> Text? {
   none
 }
 
+// Returns how a drop of this line is answered. Only an amendment can end what's owed for it.
+fn Model.answer_to_drop(self, by: Seat, line: Int) -> Text {
+  if @is_closed { return "closed" }
+  if by is not :buyer { return "403" }
+  found = @lines.get(line - 1) else return "404"
+  if found.dropped_by is not none { return "already_dropped" }
+  if found.choice is :unnamed | :waive { "204" } else { "already_agreed" }
+}
+
 fn Model.share_a_sum(self, a: Int, b: Int) -> Bool {
   is_money(@lines[a].choice)
     and @lines[a].choice == @lines[b].choice
@@ -170,7 +182,7 @@ fn Model.share_a_sum(self, a: Int, b: Int) -> Bool {
 fn Model.allows(self, choices: [Choice]) -> Bool {
   for at, choice in choices {
     if choice is :unnamed { continue }
-    if @is_repaired(at + 1) { return false }
+    if @is_repaired(at + 1) or @lines[at].dropped_by is not none { return false }
     for other in 0..choices.size {
       if @share_a_sum(at, other) and choices[other] is :unnamed { return false }
     }
@@ -343,6 +355,26 @@ fn Model.take_step(edit self, edit sale: Sale, step: Step) {
       if accepted(reply, not @is_closed and not fitting.is_empty()) {
         for each in fitting { @lines.push(ModelLine { needs: each }) }
       }
+    }
+    :drop(by, pick) => {
+      sender = match by {
+        :buyer => sale.buyer
+        :seller => sale.seller
+        :coordinator => sale.coordinator
+      }
+
+      expected = @answer_to_drop(by, pick + 1)
+      expect helpers.outcome(sale.drop_line(pick + 1, by: sender)) == expected
+      if expected == "204" {
+        @lines[pick].choice = :waive
+        @lines[pick].dropped_by = sender.id
+        @acted.add((sender.id, :buyer))
+      }
+    }
+    :drop_undecided(pick) => {
+      undecided = @numbers().filter(line => @state(line) == "undecided")
+      if undecided.is_empty() { return }
+      @take_step(edit sale, :drop(:buyer, undecided[pick % undecided.size] - 1))
     }
     :agree(choices) => {
       @take_step(edit sale, :offer(:seller, choices))
@@ -588,7 +620,7 @@ data ShownAmendment is Json {
   seller_signature: ShownSigner?,
 }
 
-data ShownDefect is Json { trade: Trade? }
+data ShownDefect is Json { trade: Trade?, dropped_by: Int?, dropped_at: Moment? }
 
 data ShownReceipt is Json {
   trade: Trade?,
@@ -608,8 +640,10 @@ fn listed<T: Json + Owned>(sale: Sale, part: Str) -> List<T> {
 
 // The statement doesn't show all that's on file.
 fn Model.compare_records(self, sale: Sale) {
-  expect listed<ShownDefect>(sale, "defects").map(each => each.trade)
-    == @lines.map(each => trade_of(each.needs))
+  defects = listed<ShownDefect>(sale, "defects")
+  expect defects.map(each => (each.trade, each.dropped_by))
+    == @lines.map(each => (trade_of(each.needs), each.dropped_by))
+  expect defects.all(each => (each.dropped_at is none) == (each.dropped_by is none))
   expect @amendments == listed<ShownAmendment>(sale, "amendments").map(each => ModelAmendment {
     status: each.status,
     buyer_id: each.buyer_signature?.account_id,
