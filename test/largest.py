@@ -1,5 +1,8 @@
 #!/usr/bin/env python3
-"""Fills one deal to every quota with the longest texts, and then reads and closes it."""
+"""Fills one deal to every quota with the longest texts, and then reads and closes it.
+
+Then drops every line of another.
+"""
 from service import ADMIN, TODAY, call, ok, open_deal, server
 
 LINES = list(range(1, 201))
@@ -65,6 +68,9 @@ with server():
     for agent in buyer, seller:
         fill(agent, f"{deal}/amendments", {"terms": credits}, 0)
 
+    status, reply = call(buyer, "POST", f"{deal}/defects/200/drop")
+    assert (status, reply["code"]) == (409, "already_agreed"), reply
+
     sizes = {"defects": 200, "amendments": 200, "walkthroughs": 200, "receipts": 500, "concessions": 200}
     for part, size in sizes.items():
         assert len(ok(coordinator, "GET", f"{deal}/{part}")["items"]) == size
@@ -82,3 +88,14 @@ with server():
     closed = ok(coordinator, "GET", f"{deal}/statement")
     assert closed["at_closing"] == totals == {name: closed[name] for name in totals}, closed
     assert [each["lines"][0] for each in closed["credits"] + closed["holdbacks"]] == LINES
+
+    deal, buyer, seller, coordinator = open_deal()
+    ok(buyer, "POST", f"{deal}/defects", {"defects": defects})
+    for line in reversed(LINES):
+        ok(buyer, "POST", f"{deal}/defects/{line}/drop")
+
+    status, reply = call(seller, "POST", f"{deal}/amendments", {"terms": repairs})
+    assert (status, reply["code"]) == (409, "already_dropped"), reply
+    assert [each["line"] for each in ok(seller, "GET", f"{deal}/defects")["items"] if each["dropped_by"]] == LINES
+    ok(coordinator, "POST", f"{deal}/close", {"credit_total": 0, "holdback_total": 0})
+    assert ok(coordinator, "GET", f"{deal}/statement")["waived"] == LINES

@@ -55,10 +55,24 @@ def race_repair_and_closing(_):
     return deal, coordinator, closed == 204
 
 
+def race_drop_and_credit(_):
+    deal, buyer, seller, coordinator = open_deal()
+    ok(buyer, "POST", f"{deal}/defects", {"defects": [{"description": "Gate"}]})
+    ok(buyer, "POST", f"{deal}/amendments", {"terms": [{"remedy": "credit", "lines": [1], "amount": 250}]})
+    (dropped, _), (signed, _) = at_once([
+        (buyer, f"{deal}/defects/1/drop", None),
+        (seller, f"{deal}/amendments/1/sign", None),
+    ])
+    statement = ok(coordinator, "GET", f"{deal}/statement")
+    found = (dropped, signed, statement["credit_total"], statement["waived"])
+    assert found in [(204, 409, 0, [1]), (409, 204, 250, [])], found
+
+
 with server(PORT), server(PORT + 1):
     with ThreadPoolExecutor(8) as deals:
         results = list(deals.map(race_repair_and_credit, range(40)))
         results += deals.map(race_repair_and_closing, range(40))
+        list(deals.map(race_drop_and_credit, range(40)))
 
     # Receipts that arrive together are all kept, each under a number of its own.
     deal, _, seller, coordinator = agree_on_repair()
