@@ -9,7 +9,7 @@ import ./evidence { NewReceipt, NewWalkthrough, Receipt, Walkthrough }
 import ./fallbacks { Concession, NewConcession }
 import ./obligations { in_force }
 import ./refusal { Quota, Refusal }
-import ./statement { Totals, is_agreed }
+import ./statement { Totals, has_dropped, is_agreed, owes_nothing }
 
 pub type File {
   pub readonly deal: Deal,
@@ -116,6 +116,19 @@ pub type File {
 
   // Only conceding adds a concession, and nothing takes one back.
   claim every method except [concede] { @concessions == old @concessions }
+
+  // Only dropping a line adds a drop, and nothing undoes one.
+  claim every method except [drop_line] { @drops == old @drops }
+
+  // Nothing is owed for a line when it's dropped, or ever after.
+  claim every method {
+    every line: Line {
+      if has_dropped(self, line)
+          and (not has_dropped(old self, line) or owes_nothing(old self, line)) {
+        owes_nothing(self, line)
+      }
+    }
+  }
 
   // A receipt that any action adds names a trade only with a license that has a digit.
   claim every method {
@@ -291,6 +304,23 @@ pub fn File.request(edit self, who: Int, new: [NewDefect], now: Moment) -> List<
 
 // Takes a line back for good, which waives it with no amendment.
 pub fn File.drop_line(edit self, who: Int, line: Int, now: Moment) {
+  claim succeeds
+    == old (@closed_at is none
+      and who == @deal.buyer_agent_id
+      and 1 <= line <= @defects.size
+      and not has_dropped(self, line)
+      and owes_nothing(self, line))
+  claim if fails { identical(self, old self) }
+
+  // One drop is added, of that line, in the name of the account that sent it.
+  claim if succeeds {
+    @drops.last() is some(made)
+      and @drops == old @drops + [made]
+      and made.line == line
+      and made.dropped_by == who
+      and made.dropped_at == now
+  }
+
   @check_not_closed()
   if @deal.side_of(who) != :buyer { fail Refusal.only(:buyer_agent) }
   requested = @defects.first_where(each => each.line == line) else fail Refusal.no_such_number
@@ -770,12 +800,13 @@ pub fn File.close(edit self, who: Int, credit_total: Usd, holdback_total: Usd, n
   // No defect is left hanging.
   claim every each in @defects {
     if succeeds {
-      any agreed in in_force(@amendments) {
-        agreed.covers(each.line)
-          and (agreed.term.remedy is not :repair
-            or @is_finished(each)
-            or fallbacks.is_due(self, agreed, each))
-      }
+      (has_dropped(self, each.line) and owes_nothing(self, each.line))
+        or any agreed in in_force(@amendments) {
+          agreed.covers(each.line)
+            and (agreed.term.remedy is not :repair
+              or @is_finished(each)
+              or fallbacks.is_due(self, agreed, each))
+        }
     }
   }
 
@@ -789,12 +820,20 @@ pub fn File.close(edit self, who: Int, credit_total: Usd, holdback_total: Usd, n
   if who != @deal.coordinator_id { fail Refusal.only(:coordinator) }
 
   final = statement.of(self)
+
+  // What the statement shows as hanging is just what wouldn't end at closing.
+  prove every each in final.undecided { not @ends_at_closing(@defects[each.line - 1]) }
+  prove every open in final.open_repairs {
+    @ends_at_closing(@defects[open.line - 1]) == (open.fallback?.status == :due)
+  }
+
   if final.open_amendment is some(number) { fail Refusal.amendment_open(number) }
   if final.undecided.first() is some(each) { fail Refusal.undecided(each.line) }
   if final.open_repairs.first_where(each => each.fallback?.status != :due) is some(open) {
     fail Refusal.repair_open(open.line)
   }
 
+  prove every each in @defects { @ends_at_closing(each) }
   if final.at_closing != (Totals { credit_total, holdback_total }) { fail Refusal.wrong_totals }
 
   @closed_at = now
@@ -836,6 +875,7 @@ spec fn File.has_opposed(self, account_id: Int, side: Side) -> Bool {
   } else {
     any each in @amendments { each.buyer_signature?.account_id == account_id }
       or any each in @walkthroughs { each.recorded_by == account_id }
+      or any each in @drops { each.dropped_by == account_id }
   }
 }
 
@@ -843,11 +883,12 @@ spec fn File.offers_left(self, side: Side) -> Int {
   100 - @amendments.count(each => each.offered_by == side)
 }
 
-// Whether each line of the terms was requested and isn't repaired, and no sum would be split.
+// Whether each line of the terms was requested and isn't repaired or dropped, and no sum would be
+// split.
 spec fn File.can_amend(self, terms: [Term]) -> Bool {
   obligations.replaces_whole(in_force(@amendments), terms) and every term in terms {
     every line in term.lines {
-      line <= @defects.size and not @is_finished(@defects[line - 1])
+      line <= @defects.size and not @is_finished(@defects[line - 1]) and not has_dropped(self, line)
     }
   }
 }
@@ -877,6 +918,8 @@ spec fn File.can_concede(self, line: Line) -> Bool {
 }
 
 spec fn File.ends_at_closing(self, requested: Defect) -> Bool {
+  if has_dropped(self, requested.line) and owes_nothing(self, requested.line) { return true }
+
   any agreed in in_force(@amendments) {
     agreed.covers(requested.line)
       and (agreed.term.remedy is not :repair

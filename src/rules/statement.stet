@@ -67,11 +67,12 @@ pub fn of(from: File) -> Statement {
     }
   }
 
-  // A defect is undecided just when no signed term covers it, and open just when its agreed repair
-  // isn't finished or paid for.
+  // A defect is undecided just when it isn't dropped and no signed term covers it, and open just
+  // when its agreed repair isn't finished or paid for.
   claim every each in from.defects {
     result.undecided.any(found => found.line == each.line)
-      == not in_force(from.amendments).any(term => term.covers(each.line))
+      == (not has_dropped(from, each.line)
+        and not in_force(from.amendments).any(term => term.covers(each.line)))
   }
 
   claim every each in from.defects {
@@ -81,14 +82,16 @@ pub fn of(from: File) -> Statement {
         and not is_paid(from, each))
   }
 
-  // A defect is repaired or waived just when the agreed terms and the evidence say so.
+  // A defect is repaired or waived just when the agreed terms, the evidence and the drops say so.
   claim every each in from.defects {
     result.repaired.has(each.line)
       == (is_agreed(from, :repair, each.line) and from.is_finished(each))
   }
 
   claim every each in from.defects {
-    result.waived.has(each.line) == is_agreed(from, :waive, each.line)
+    result.waived.has(each.line)
+      == (is_agreed(from, :waive, each.line)
+        or (has_dropped(from, each.line) and owes_nothing(from, each.line)))
   }
 
   // And so is one that's credited or held for.
@@ -381,6 +384,17 @@ spec fn describes(open: OpenRepair, from: File, repair: Defect) -> Bool {
 
 pub spec fn is_agreed(from: File, remedy: Remedy, line: Line) -> Bool {
   any each in in_force(from.amendments) { each.term.remedy == remedy and each.term.lines.has(line) }
+}
+
+pub spec fn has_dropped(from: File, line: Line) -> Bool {
+  any each in from.drops { each.line == line }
+}
+
+// Whether no repair, credit or holdback is in force for this line.
+pub spec fn owes_nothing(from: File, line: Line) -> Bool {
+  every each in in_force(from.amendments) {
+    if each.term.lines.has(line) { each.term.remedy is :waive }
+  }
 }
 
 pub spec fn cents(agreed: [Obligation], remedy: Remedy) -> Int {
