@@ -16,9 +16,10 @@ finer rules.
 It listens on 127.0.0.1:8080, unless you set `HOST` and `PORT`. To try it on a development database
 that needs no setting up, run `kit/bin/with-database tmp/main`.
 
-When you upgrade, stop the older build's copies first. One that has no fallbacks would let an agent
-sign an offer without seeing them, and one that has no revisions would go on changing deals and
-voiding receipts with no record of who did it. Neither will start on a database that this one has used.
+When you upgrade, stop the older build's copies first. One that has no drops would let the agents sign
+a term for a dropped line, which would then count. One that has no fallbacks would let an agent sign
+an offer without seeing them, and one that has no revisions would go on changing deals and voiding
+receipts with no record of who did it. None of them will start on a database that this one has used.
 
 ## An example
 With the server running on an empty database, and the same `ADMIN_TOKEN` set:
@@ -74,6 +75,19 @@ While a repair is open, its entry says whether it `needs_receipt`, and whether t
 found it `done` or `not_done`, or it's `not_seen`. Once the deal has closed, line 2 is in
 `holdbacks` instead, with `"fallback": true`, and the two totals are those of `at_closing`.
 
+## Dropping a line
+The buyer's agent can take a line back by `POST /deals/:id/defects/:line/drop`, with no body and no
+amendment. The line is in `waived` at once, and for good, so a repair that's wanted after all has to
+be requested as a new line. `GET /defects` still lists it, and it counts toward the 200. Each line
+there has `dropped_by` and `dropped_at`, which are null unless it was dropped.
+
+A drop gets the first of these that applies: `closed`, 403, 404 for an unknown line, `already_dropped`
+and `already_agreed`. That last is for a line with a signed repair, credit or holdback, which only an
+amendment can waive.
+
+Offering or signing an amendment that names a dropped line gets `already_dropped`, if no other refusal
+applies. An offer that's open stays open, so it has to be countered, declined or withdrawn before closing.
+
 ## Fallbacks
 A repair term may have a `fallback`, which is a `credit` or a `holdback`. It counts once both sides
 sign, and goes when a signed amendment replaces that term. An open repair's `fallback` is null if it
@@ -119,6 +133,7 @@ Those two lists come 100 at a time, so pass a reply's `next` as `?after=`. The o
 | `PATCH` the deal | Coordinator | Changes the address, the closing day or the people |
 | `GET /revisions` | All three | Lists those changes, oldest first, and is paged in the same way |
 | `POST /defects` | Buyer's agent | Adds lines to the request |
+| `POST /defects/:line/drop` | Buyer's agent | Takes a line back |
 | `POST /amendments` | Either agent | Offers and signs terms. A counteroffer has `"counters": n` |
 | `POST /amendments/:n/sign`, `/decline` | The other agent | Answers the open amendment |
 | `POST /amendments/:n/withdraw` | The agent who offered it | Takes it back |
@@ -138,8 +153,8 @@ the deal's details `before` and `after`. They have no quota.
 
 A `PATCH` can't put an account on one side once it has acted for the other in that deal, and gets
 `changed_sides` if no other refusal applies. Acting is signing any amendment, whatever became of it,
-filing a receipt, void or not, recording a walkthrough or conceding. Time off the deal doesn't clear
-it.
+filing a receipt, void or not, recording a walkthrough, conceding or dropping a line. Time off the deal
+doesn't clear it.
 
 A new receipt's `license` must have a digit from 0 to 9, though licenses aren't looked up. Its
 `completed_on` can't be more than 90 days before the UTC date on which any of its lines was
@@ -158,9 +173,13 @@ These are proved of the code in src/rules/, for every deal:
 - A defect, a receipt, a walkthrough or a concession is filed as it was sent, and the last three in
   their sender's name. Voiding marks just the receipt that was named, with who voided it. Nothing else
   changes or removes any of them.
+- Only the buyer's agent can drop a line, and only one with no repair, credit or holdback in force.
+  The drop is filed in their name, and no action undoes it or gets anything owed for that line.
+- A dropped line that has nothing owed for it is waived on the statement, and doesn't keep the deal
+  from closing. An open offer that names it does, as any open offer would.
 - On the statement, each defect is in exactly one place: undecided, an open repair, repaired, waived,
   one credit or one holdback. That's the place that its signed term calls for, or its fallback's if
-  the deal closed with that due.
+  the deal closed with that due. With no signed term, it's waived if it was dropped, and else undecided.
 - An agreed repair counts as repaired just when the highest-numbered walkthrough to name it found it
   done and, if it needs a trade, there's a receipt of that trade's for it that isn't void. An open
   repair says which of those it lacks.
@@ -196,7 +215,7 @@ These are proved of the routes:
 The proofs stop at a file in memory, and at a request that has been read. These are only tested:
 signing in, keeping deals apart, who may use the routes that aren't under a deal, that the people
 put on a deal have the right roles, which refusal is sent, and all of the HTTP, JSON and SQL, which
-includes loading and saving a file. The tests:
+includes loading and saving a file, and showing who dropped a line. The tests:
 - compare generated histories with a plain model. They have up to six defects, and also revise the
   deal, replace and bring back people, set the clock back and crash the server.
 - play a scene with and without a deal, and compare all that an outside agent and coordinator are
@@ -214,8 +233,9 @@ These are checked at run time:
   agent, and no concession is for an open or a future amendment. A file that fails gets a 500.
 - The database's own rules, which also hold against other programs' inserts, updates and deletes.
   An amendment starts open, keeps its terms and its first signature, is agreed only in the names of
-  the deal's two agents, and is then final. No defect, amendment, receipt, walkthrough, concession
-  or revision is deleted. A defect, a walkthrough, a concession or a revision never changes, and a
-  receipt only by being voided once. Nothing in a closed deal is added, changed or deleted. The
-  database doesn't check that a deal was ready to close, that a new row is true, or that another
-  program's change to a deal or voiding says who made it.
+  the deal's two agents, and is then final. No defect, drop, amendment, receipt, walkthrough,
+  concession or revision is deleted. A defect, a drop, a walkthrough, a concession or a revision never
+  changes, and a receipt only by being voided once. A drop is of a line that was requested. Nothing in
+  a closed deal is added, changed or deleted. The database doesn't check that a deal was ready to
+  close, that nothing is owed for a dropped line, that a new row is true, or that another program's
+  change to a deal or voiding says who made it.
