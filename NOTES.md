@@ -55,7 +55,6 @@
   amendment, or at closing by a fallback that's due. Any other open repair keeps the deal from closing.
 - A concession is for the terms that are in force when it's filed. An offer that's open then and is
   signed later starts unconceded, even if it repeats a term word for word.
-- A concession doesn't lapse when its repair is finished.
 - A concession is refused for its body (400), then as `closed`, then for who sent it (403), then as
   `over_quota`, and only then for its lines.
 - What becomes of held money after closing is left to the escrow holder.

@@ -173,8 +173,8 @@ These are proved of the code in src/rules/, for every deal:
 - A defect, a receipt, a walkthrough or a concession is filed as it was sent, and the last three in
   their sender's name. Voiding marks just the receipt that was named, with who voided it. Nothing else
   changes or removes any of them.
-- Only the buyer's agent can drop a line, and only one with no repair, credit or holdback in force.
-  The drop is filed in their name, and no action undoes it or gets anything owed for that line.
+- Only the buyer's agent can drop a line, and only if no repair, credit or holdback is in force for it.
+  The drop is filed in their name. No action undoes it, or makes anything owed for that line.
 - A dropped line that has nothing owed for it is waived on the statement, and doesn't keep the deal
   from closing. An open offer that names it does, as any open offer would.
 - On the statement, each defect is in exactly one place: undecided, an open repair, repaired, waived,
