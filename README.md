@@ -162,7 +162,10 @@ requested. Otherwise it gets a 400 that names that `field`. A receipt that's alr
 whatever its license or date. A void one shows `voided_by`, which is null if an older build voided it.
 
 ## What's proved, and what's tested
-These are proved of the code in src/rules/, for every deal:
+These are proved of the code in src/rules/, for every deal. A deal's *file* is all that's on record for
+it, and an *action* is one change to that, such as an offer or a drop.
+
+Amendments:
 - The obligations are exactly the terms that both sides signed and haven't since replaced. Only
   signing changes them, and that takes the agent of the side that didn't make the offer.
 - Each signature names the account that gave it. When an amendment is agreed, its two signers are
@@ -170,39 +173,52 @@ These are proved of the code in src/rules/, for every deal:
 - An amendment's terms and signatures never change, and no obligation ends unless each of its lines
   gets a new one.
 - An offer ends only when it's signed, countered, declined or withdrawn, or its agent is replaced.
+- Nobody but a side's own agent can use up that side's offers.
+
+What's on file:
 - A defect, a receipt, a walkthrough or a concession is filed as it was sent, and the last three in
   their sender's name. Voiding marks just the receipt that was named, with who voided it. Nothing else
   changes or removes any of them.
+- No action adds a receipt that names a trade without a digit in its license, or whose work is dated
+  over 90 days before one of its lines was requested.
+- Each change to a deal's details makes one revision, which has both versions and names who made it,
+  and nothing else makes one. Numbering, storing and listing them is only tested.
+
+Dropped lines:
 - Only the buyer's agent can drop a line, and only if no repair, credit or holdback is in force for it.
   The drop is filed in their name. No action undoes it, or makes anything owed for that line.
-- A dropped line that has nothing owed for it is waived on the statement, and doesn't keep the deal
-  from closing. An open offer that names it does, as any open offer would.
-- On the statement, each defect is in exactly one place: undecided, an open repair, repaired, waived,
-  one credit or one holdback. That's the place that its signed term calls for, or its fallback's if
-  the deal closed with that due. With no signed term, it's waived if it was dropped, and else undecided.
-- An agreed repair counts as repaired just when the highest-numbered walkthrough to name it found it
-  done and, if it needs a trade, there's a receipt of that trade's for it that isn't void. An open
-  repair says which of those it lacks.
-- While a defect counts as repaired, no action gets it credited, held for or waived. And one that's
-  credited, held for or waived can't come to count as repaired.
+- A line that's dropped in that way is waived on the statement, and doesn't keep the deal from closing.
+  An open offer that names it does, as any open offer would.
+
+The statement and closing:
+- Each defect is in exactly one place: undecided, an open repair, repaired, waived, one credit or one
+  holdback. Its signed term decides which, or its fallback does if that was due when the deal closed.
+  With no signed term, it's waived if it was dropped, and is otherwise undecided.
+- An agreed repair counts as repaired just when the last walkthrough to name it found it done and, if
+  it needs a trade, it has a receipt of that trade's that isn't void. An open repair says which of
+  those it lacks.
+- No defect is credited, held for or waived while it counts as repaired. But until closing, a later
+  walkthrough or a voided receipt can reopen the repair, and its fallback can then come due.
+- A defect that's credited, held for or waived can't count as repaired, unless both sides sign to make
+  it a repair.
 - An open repair shows the fallback that was signed for, with the status in the table above. A
   concession is for the terms in force when it's filed, and a term that's signed later starts
   unconceded.
-- An agreed repair is in no credit or holdback before closing, or if it counts as repaired. Nor is it
-  while a receipt stands for it, unless the seller has conceded it.
+- A fallback becomes a credit or a holdback only at closing, and never for a repair that counts as
+  repaired. Nor does it for a repair that has a receipt, unless the seller has conceded it. A void
+  receipt doesn't count, and neither does one that lacks the trade which the repair needs.
 - Each sum on the statement has the lines and the amount that were signed for, and says whether it's
   a fallback. The two totals count each credit and holdback that's in force once, and `at_closing`
   adds each due fallback once. The order of the sums is only tested.
 - A deal closes only when no amendment is open and every defect has ended or has a due fallback, and
   only on `at_closing`. Its statement then has those totals, and no action changes it.
-- Each action is accepted just when its caller's part in the deal, the quotas and the deal's state
-  allow it, so a fair one isn't refused. One that's refused changes nothing.
-- Nobody but a side's own agent can use up that side's offers.
-- No action puts an account on one side after it has acted for the other.
-- Each change to a deal's details makes one revision, which has both versions and names who made it,
-  and nothing else makes one. Numbering, storing and listing them is only tested.
-- No action adds a receipt that names a trade without a digit in its license, or whose work is dated
-  over 90 days before one of its lines was requested.
+
+Who may do what:
+- An action is accepted just when its caller's part in the deal, the quotas and the deal's state allow
+  it. One that's refused changes nothing. That doesn't mean that every deal can close, since the
+  quotas can run out with a line still hanging.
+- No action puts an account on one side after it has acted for the other. Requesting a defect,
+  declining an offer and voiding a receipt don't count as acting.
 
 These are proved of the routes:
 - Each route that changes a deal's file takes its action for the signed-in account, with the number
@@ -212,10 +228,11 @@ These are proved of the routes:
 - Apart from opening a deal and the admin's two account routes, no route writes to the database but
   through `storage.change`, or the library's own record of idempotency keys.
 
-The proofs stop at a file in memory, and at a request that has been read. These are only tested:
-signing in, keeping deals apart, who may use the routes that aren't under a deal, that the people
-put on a deal have the right roles, which refusal is sent, and all of the HTTP, JSON and SQL, which
-includes loading and saving a file, and showing who dropped a line. The tests:
+The proofs cover one action at a time, on a file in memory, once its request has been read. These are
+only tested: signing in, keeping deals apart, requests that arrive together, who may use the routes
+that aren't under a deal, that the people put on a deal have the right roles, the times that are
+recorded (from which the 90 days count), which refusal is sent, and all of the HTTP, JSON and SQL,
+which includes loading and saving a file, and showing who dropped a line. The tests:
 - compare generated histories with a plain model. They have up to six defects, and also revise the
   deal, replace and bring back people, set the clock back and crash the server.
 - play a scene with and without a deal, and compare all that an outside agent and coordinator are
