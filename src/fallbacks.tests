@@ -3,6 +3,7 @@ import keys
 import server/scenarios { kill, move_clock, start }
 import ./helpers {
   add_person, credit, holdback, outcome, race, receipt, repair, repair_or, with_fallbacks,
+  with_three_repairs,
 }
 
 with scenarios
@@ -150,6 +151,44 @@ test "when a deal is closed as a due repair's receipt arrives, just one of them 
     refusal = if is_found_done { "wrong_totals" } else { "repair_open" }
     expect outcomes == ["204", "closed"] or outcomes == [refusal, "201"]
     expect sale.totals() == if outcomes[0] == "204" { (800.50, 1800) } else { (250, 0) }
+  })
+}
+
+// ## Work that was found done
+
+test "a repair that was found done waits for its receipt, unless it's conceded" {
+  with_three_repairs(sale => {
+    _ = sale.post(sale.seller, "receipts", receipt([2], :general_contracting))
+    _ = sale.walk(done: [1, 2, 3])
+    expect sale.get("statement").json_at("repaired") == "[3]"
+    expect sale.open_repairs() == "1 awaiting_receipt, 2 awaiting_receipt"
+    expect sale.at_closing() == (0, 0)
+    expect outcome(sale.close(400, 5000)) == "repair_open"
+    expect outcome(sale.close(0, 0)) == "repair_open"
+
+    _ = sale.post(sale.seller, "receipts", receipt([1], :electrical))
+    expect sale.get("statement").json_at("repaired") == "[1,3]"
+    expect outcome(sale.concede([2])) == "201" and sale.open_repairs() == "2 due"
+    expect outcome(sale.close(0, 5000)) == "204"
+
+    closed = sale.get("statement").body
+    kill()
+    start([])
+    expect sale.get("statement").body == closed and sale.totals() == (0, 5000)
+  })
+}
+
+test "voiding a finished repair's receipt doesn't make its fallback due" {
+  with_three_repairs(sale => {
+    _ = sale.post(sale.seller, "receipts", receipt([1], :electrical))
+    _ = sale.post(sale.seller, "receipts", receipt([2], :roofing))
+    _ = sale.walk(done: [1, 2, 3])
+    expect outcome(sale.post(sale.coordinator, "receipts/1/void")) == "204"
+    expect sale.open_repairs() == "1 awaiting_receipt"
+    expect outcome(sale.close(400, 0)) == "repair_open"
+
+    _ = sale.walk(not_done: [1])
+    expect sale.open_repairs() == "1 due" and outcome(sale.close(400, 0)) == "204"
   })
 }
 

@@ -123,6 +123,29 @@ pub fn with_two_repairs(scene: fn(Sale)) {
   })
 }
 
+// A deal whose line 1 needs an electrician, line 2 a roofer, and line 3 no trade.
+pub fn Sale.with_three_lines() -> Sale {
+  sale = Sale()
+  defects = `{"defects":[{"description":"Bad breaker","trade":"electrical"},`
+    + `{"description":"Roof leaks","trade":"roofing"},{"description":"Torn screen"}]}`
+
+  expect sale.post(sale.buyer, "defects", defects).status() == 201
+  sale
+}
+
+// All of that deal's lines are agreed repairs that have fallbacks.
+pub fn with_three_repairs(scene: fn(Sale)) {
+  with_server(() => {
+    sale = Sale.with_three_lines()
+    sale.agree([
+      repair_or(1, :credit, 400),
+      repair_or(2, :holdback, 5000),
+      repair_or(3, :credit, 150),
+    ])
+    scene(sale)
+  })
+}
+
 // The coordinator makes these two the deal's agents.
 pub fn Sale.seat(self, buyer: Person, seller: Person) -> Reply {
   agents = json.object().put("buyer_agent_id", buyer.id).put("seller_agent_id", seller.id)
