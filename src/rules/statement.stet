@@ -118,6 +118,14 @@ pub fn of(from: File) -> Statement {
     }
   }
 
+  // Nor do they pay for work that the buyer last found done, unless they've conceded it.
+  claim every each in from.defects {
+    if is_passed(from, each) {
+      not result.credits.any(sum => sum.lines.has(each.line))
+        and not result.holdbacks.any(sum => sum.lines.has(each.line))
+    }
+  }
+
   // Each sum has the lines and the amount that were signed for, and its amendment's number.
   claim every sum in result.credits { is_owed(sum, from, :credit) }
   claim every sum in result.holdbacks { is_owed(sum, from, :holdback) }
@@ -348,6 +356,16 @@ spec fn is_owed(sum: Sum, from: File, remedy: Remedy) -> Bool {
       and owed.term.fallback?.amount == sum.amount
       and falls_due(from, owed)
   }
+}
+
+// Whether this is an agreed repair that was last found done, and whose term isn't conceded.
+spec fn is_passed(from: File, repair: Defect) -> Bool {
+  evidence.latest_finding(from.walkthroughs, repair.line) is :done
+    and any owed in in_force(from.amendments) {
+      owed.covers(repair.line)
+        and owed.term.remedy is :repair
+        and not fallbacks.has_conceded(from, owed, repair.line)
+    }
 }
 
 // Whether the deal has closed with this repair's fallback due.
