@@ -30,6 +30,9 @@
     is in exactly one place.
 15. A line that I've dropped never keeps my deal from closing.
 16. Only the buyer's agent can drop a line, and the file always shows who did.
+17. A repair that was last found done never costs its fallback unless the seller conceded it. That
+    leaves out a deal that an older build closed.
+18. No upgrade changes what a closed deal owes.
 
 ## Other rules
 - A side's agent signs for it. Buyers, sellers and contractors have no accounts.

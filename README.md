@@ -97,6 +97,7 @@ has none. Otherwise its `status` is the first of these that applies:
 |-|-|
 | `due` | The seller has conceded it |
 | `awaiting_walkthrough` | No walkthrough has named the line |
+| `awaiting_receipt` | The latest walkthrough found it done |
 | `disputed` | A receipt names the line, isn't void, and is of its trade if it needs one |
 | `due` | Otherwise |
 
@@ -104,6 +105,9 @@ A due repair stays open until closing, so the seller can still finish it and owe
 `at_closing` is the two totals plus the fallbacks that are due, and closing applies those with no
 further signature. Any other open repair gets `repair_open`. Credits and holdbacks are listed in the
 order of their amendments, and then of their terms.
+
+A deal that an older build closed keeps the statement that it closed on, which may charge for a repair
+that was found done but had no receipt.
 
 A concession, such as `{"lines": [1, 2]}`, can't be taken back, but is only for the terms then in
 force. It doesn't lapse when the repair is finished. A finished repair costs nothing, but if a later
@@ -198,7 +202,7 @@ The statement and closing:
   it needs a trade, it has a receipt of that trade's that isn't void. An open repair says which of
   those it lacks.
 - No defect is credited, held for or waived while it counts as repaired. But until closing, a later
-  walkthrough or a voided receipt can reopen the repair, and its fallback can then come due.
+  walkthrough or a voided receipt can reopen the repair.
 - A defect that's credited, held for or waived can't count as repaired, unless both sides sign to make
   it a repair.
 - An open repair shows the fallback that was signed for, with the status in the table above. A
@@ -207,6 +211,8 @@ The statement and closing:
 - A fallback becomes a credit or a holdback only at closing, and never for a repair that counts as
   repaired. Nor does it for a repair that has a receipt, unless the seller has conceded it. A void
   receipt doesn't count, and neither does one that lacks the trade which the repair needs.
+- A repair that was last found done never costs its fallback unless the seller has conceded that term.
+  That leaves out deals that an older build closed. Telling those from the rest is only tested.
 - Each sum on the statement has the lines and the amount that were signed for, and says whether it's
   a fallback. The two totals count each credit and holdback that's in force once, and `at_closing`
   adds each due fallback once. The order of the sums is only tested.

@@ -236,5 +236,11 @@ pub Migrations is db.Schema {
     db_rules.on_update("drop_is_final", "dropped_line", "false").ignorable(),
     db_rules.on_delete("drop_is_kept", "dropped_line", "false").ignorable(),
     db_rules.on_insert("no_drop_after_closing", "dropped_line", deal_is_open).ignorable(),
+
+    // An older build would charge for work that was found done.
+    db.step(
+      "add_spared_done_work",
+      "alter table deal add column spared_done_work boolean not null default false",
+    ).block_rollback(),
   ]
 }

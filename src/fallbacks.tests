@@ -76,12 +76,13 @@ test "closing turns each due fallback into its own credit or holdback" {
 
 test "a due repair that's finished before closing costs nothing" {
   with_fallbacks(sale => {
-    _ = sale.walk(done: [1, 2, 3])
+    _ = sale.walk(done: [2, 3], not_done: [1])
     _ = sale.post(sale.seller, "receipts", receipt([1, 2], :plumbing))
     expect sale.get("statement").json_at("repaired") == "[2,3]"
     expect sale.open_repairs() == "1 due" and sale.at_closing() == (650, 0)
 
     _ = sale.post(sale.seller, "receipts", receipt([1], :electrical))
+    _ = sale.walk(done: [1])
     expect sale.get("statement").json_at("repaired") == "[1,2,3]"
     expect outcome(sale.close(650, 0)) == "wrong_totals"
     expect outcome(sale.close(250, 0)) == "204"
@@ -143,6 +144,7 @@ test "when a deal is closed as a due repair's receipt arrives, just one of them 
   is_found_done = each(false, true)
   with_fallbacks(sale => {
     _ = if is_found_done { sale.walk([1], [2, 3]) } else { sale.walk(not_done: [1, 2, 3]) }
+    if is_found_done { _ = sale.concede([1]) }
     outcomes = race(
       () => sale.close(800.50, 1800),
       () => sale.post(sale.seller, "receipts", receipt([1], :electrical)),

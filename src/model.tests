@@ -142,6 +142,7 @@ fn Model.fallback_status(self, line: Int) -> Text? {
   if not has_fallback(found.choice) or @is_repaired(line) { return none }
   if found.is_conceded { return "due" }
   if found.finding is :not_seen { return "awaiting_walkthrough" }
+  if found.finding is :done { return "awaiting_receipt" }
 
   for each in @receipts {
     is_of_its_trade = found.needs is :handyman or each.contractor == found.needs

@@ -17,6 +17,7 @@ pub fn load(edit tx: Tx, party: Party) -> File {
   File.restore(
     row.deal,
     row.closed_at,
+    row.closed_at is not none and not row.spared_done_work,
     tx.all<Defect>("select * from {party.defects()} order by line"),
     tx.all<Drop>("select * from {party.drops()} order by line"),
     tx.all<AmendmentRow>("select * from {party.amendments()} order by number").map(from_row),
@@ -65,10 +66,16 @@ fn save(edit tx: Tx, party: Party, before: File, after: File) {
 
 // ## Rows
 
-data DealRow is Row { id: Int, deal: Deal, closed_at: Moment? }
+// Closing sets `spared_done_work`. An older build left it false.
+data DealRow is Row { id: Int, deal: Deal, closed_at: Moment?, spared_done_work: Bool }
 
 fn deal_row(party: Party, from: File) -> DealRow {
-  DealRow { id: party.deal_id, deal: from.deal, closed_at: from.closed_at }
+  DealRow {
+    id: party.deal_id,
+    deal: from.deal,
+    closed_at: from.closed_at,
+    spared_done_work: from.closed_at is not none and not from.was_closed_by_older_build,
+  }
 }
 
 pub data RevisionRow is Json, Row {

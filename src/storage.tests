@@ -171,3 +171,56 @@ test "a line that an older build stored can be dropped" {
     expect outcome(sale.drop_line(1)) == "204" and outcome(sale.close(0, 0)) == "204"
   })
 }
+
+// The build before `awaiting_receipt` had this many migrations.
+const steps_before_awaiting_receipt = 43
+
+// Three deals, each with the lines and the terms of `with_three_repairs`.
+const three_deals: Sql = """
+  insert into account (name, role, token_hash)
+  values ('Ann', 'agent', 'a'), ('Bo', 'agent', 'b'), ('Cy', 'coordinator', 'c');
+  insert into deal (address, closing_on, buyer_agent_id, seller_agent_id, coordinator_id)
+  select '12 Elm Street', '2027-03-31', 1, 2, 3 from generate_series(1, 3);
+  insert into defect select id, 1, 'Bad breaker', 'electrical', now() from deal;
+  insert into defect select id, 2, 'Roof leaks', 'roofing', now() from deal;
+  insert into defect select id, 3, 'Torn screen', null, now() from deal;
+  insert into amendment select id, 1, 'seller', '[
+    \{"remedy": "repair", "lines": [1], "fallback": \{"remedy": "credit", "amount": 400}},
+    \{"remedy": "repair", "lines": [2], "fallback": \{"remedy": "holdback", "amount": 5000}},
+    \{"remedy": "repair", "lines": [3], "fallback": \{"remedy": "credit", "amount": 150}}]',
+    'offered', null, null, 2, now() from deal;
+  update amendment set status = 'agreed', buyer_signed_by = 1, buyer_signed_at = now()
+  """
+
+// Starts the server on those deals, once that build has added `rows` to them.
+fn with_older_deals(rows: [Sql], scene: fn(Sale, Sale, Sale)) {
+  steps = database.Migrations.steps[..steps_before_awaiting_receipt]
+  test_db.run(main.main, steps, inserts: [three_deals] + rows, () => {
+    (ann, bo, cy) = (stored_person("ann", 1), stored_person("bo", 2), stored_person("cy", 3))
+    sales =
+      [1, 2, 3].map(id => Sale { path: "/deals/{id}", buyer: ann, seller: bo, coordinator: cy })
+    scene(sales[0], sales[1], sales[2])
+  })
+}
+
+// Ann found every line of the first two deals done, with no receipts, and the first closed.
+const found_done: Sql = """
+  insert into walkthrough select id, 1, array[1, 2, 3], array[]::bigint[], '', 1, now() from deal where id < 3;
+  update deal set closed_at = '2027-02-01T10:00:00Z' where id = 1
+  """
+
+test "a deal that closed on work found done keeps its statement, and an open one waits" {
+  with_older_deals([found_done], (closed, open, _) => {
+    expect closed.get("statement").body
+      == `{"undecided":[],"open_repairs":[],"repaired":[3],"waived":[],`
+        + `"credits":[{"amendment":1,"lines":[1],"amount":400.00,"fallback":true}],`
+        + `"holdbacks":[{"amendment":1,"lines":[2],"amount":5000.00,"fallback":true}],`
+        + `"credit_total":400.00,"holdback_total":5000.00,`
+        + `"at_closing":{"credit_total":400.00,"holdback_total":5000.00},`
+        + `"open_amendment":null,"closed_at":"2027-02-01T10:00:00.000Z"}`
+
+    expect open.get("statement").json_at("repaired") == "[3]"
+    expect open.open_repairs() == "1 awaiting_receipt, 2 awaiting_receipt"
+    expect open.at_closing() == (0, 0) and outcome(open.close(400, 5000)) == "repair_open"
+  })
+}

@@ -47,6 +47,7 @@ def race_repair_and_credit(_):
 def race_repair_and_closing(_):
     deal, buyer, seller, coordinator = agree_on_repair(fallback={"remedy": "credit", "amount": 250})
     ok(buyer, "POST", f"{deal}/walkthroughs", {"done": [1]})
+    ok(seller, "POST", f"{deal}/concessions", {"lines": [1]})
     (closed, _), (filed, _) = at_once([
         (coordinator, f"{deal}/close", {"credit_total": 250, "holdback_total": 0}),
         (seller, f"{deal}/receipts", RECEIPT),

@@ -34,7 +34,7 @@ pub fn is_conceded(concessions: [Concession], owed: Obligation, line: Line) -> B
 
 // ## What's due
 
-pub type Status = due | awaiting_walkthrough | disputed
+pub type Status = due | awaiting_walkthrough | awaiting_receipt | disputed
 pub Status is Json
 
 // Where the fallback stands for a repair that isn't finished.
@@ -42,10 +42,10 @@ pub fn status(from: File, owed: Obligation, repair: Defect) -> Status {
   claim result == status_for(from, owed, repair)
 
   if is_conceded(from.concessions, owed, repair.line) { return :due }
-  if evidence.latest_finding(from.walkthroughs, repair.line) is :not_seen {
-    return :awaiting_walkthrough
-  }
 
+  finding = evidence.latest_finding(from.walkthroughs, repair.line)
+  if finding is :not_seen { return :awaiting_walkthrough }
+  if finding is :done and not from.was_closed_by_older_build { return :awaiting_receipt }
   if evidence.has_receipt(from.receipts, repair) { :disputed } else { :due }
 }
 
@@ -98,10 +98,13 @@ pub spec fn status_for(from: File, owed: Obligation, repair: Defect) -> Status {
     visit.done.has(repair.line) or visit.not_done.has(repair.line)
   }
 
+  is_done = evidence.latest_finding(from.walkthroughs, repair.line) is :done
   if has_conceded(from, owed, repair.line) {
     :due
   } else if not is_seen {
     :awaiting_walkthrough
+  } else if is_done and not from.was_closed_by_older_build {
+    :awaiting_receipt
   } else if receipt_stands(from, repair) {
     :disputed
   } else {

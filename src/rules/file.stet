@@ -14,6 +14,11 @@ import ./statement { Totals, has_dropped, is_agreed, owes_nothing }
 pub type File {
   pub readonly deal: Deal,
   pub readonly closed_at: Moment?,
+
+  // Such a build charged the fallback of a repair that was found done but lacked its receipt, and
+  // the deal keeps the statement that it closed on.
+  pub readonly was_closed_by_older_build: Bool,
+
   pub readonly defects: List<Defect>,
   pub readonly drops: List<Drop>,
   pub readonly amendments: List<Amendment>,
@@ -165,10 +170,15 @@ pub type File {
   // And only `close` closes it.
   claim every method except [close] { @closed_at == old @closed_at }
 
+  // A deal that's open follows today's rules, and closes on them.
+  claim @closed_at is not none or not @was_closed_by_older_build
+  claim every method { @was_closed_by_older_build == old @was_closed_by_older_build }
+
 // Returns a file as it was stored. Each numbered list is in the order of its numbers, from 1.
 pub fn File.restore(
   take deal: Deal,
   closed_at: Moment?,
+  was_closed_by_older_build: Bool,
   take defects: List<Defect>,
   take drops: List<Drop>,
   take amendments: List<Amendment>,
@@ -176,6 +186,7 @@ pub fn File.restore(
   take walkthroughs: List<Walkthrough>,
   take concessions: List<Concession>,
 ) -> File {
+  require closed_at is not none or not was_closed_by_older_build
   require every at, each in defects { each.line == at + 1 }
   require every at, each in amendments { each.number == at + 1 }
   require every at, each in receipts { each.number == at + 1 }
@@ -188,7 +199,17 @@ pub fn File.restore(
 
   require every each in concessions { has_ended_up_to(amendments, each.after_amendment) }
 
-  File { deal, closed_at, defects, drops, amendments, receipts, walkthroughs, concessions }
+  File {
+    deal,
+    closed_at,
+    was_closed_by_older_build,
+    defects,
+    drops,
+    amendments,
+    receipts,
+    walkthroughs,
+    concessions,
+  }
 }
 
 // Whether there are this many amendments, and none of those is open.

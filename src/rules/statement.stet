@@ -120,7 +120,7 @@ pub fn of(from: File) -> Statement {
 
   // Nor do they pay for work that the buyer last found done, unless they've conceded it.
   claim every each in from.defects {
-    if is_passed(from, each) {
+    if is_passed(from, each) and not from.was_closed_by_older_build {
       not result.credits.any(sum => sum.lines.has(each.line))
         and not result.holdbacks.any(sum => sum.lines.has(each.line))
     }
@@ -162,7 +162,8 @@ pub fn of(from: File) -> Statement {
   claim result.credit_total == result.credits.sum(each => each.amount)
   claim result.holdback_total == result.holdbacks.sum(each => each.amount)
 
-  // Nothing in a closed file changes, so what was due at closing can be worked out again.
+  // Nothing in a closed file changes, so what was due at closing can be worked out again, by the
+  // rules that it closed on.
   signed = obligations.agreed(from.amendments)
   final = fallbacks.applied(from, signed)
   agreed = if from.closed_at is none { signed } else { final }
@@ -227,6 +228,12 @@ pub fn of(from: File) -> Statement {
     }
   } by {
     only_one(signed, open.line)
+  }
+
+  prove every each in from.defects {
+    if is_passed(from, each) and not from.was_closed_by_older_build { not is_paid(from, each) }
+  } by {
+    only_one(signed, each.line)
   }
 
   Statement {
