@@ -2,7 +2,7 @@ import keys
 import server/scenarios
 import ./helpers {
   Sale, add_person, admin, credit, deal_body, outcome, race, receipt, refused_by, repair, waive,
-  with_request, with_server, with_two_repairs,
+  with_request, with_server, with_three_repairs, with_two_repairs,
 }
 
 with scenarios
@@ -216,6 +216,39 @@ test "a mix-up can be put right until an agent signs, even if that offer is with
     expect outcome(sale.offer(bo, [waive(2)])) == "201"
     expect outcome(sale.post(bo, "amendments/1/withdraw")) == "204"
     expect outcome(sale.seat(buyer: ann, seller: bo)) == "changed_sides"
+  })
+}
+
+test "an agent who requested the defects, or declined an offer, can't cross over" {
+  with_server(() => {
+    sale = Sale.with_three_lines()
+    (ann, bo, di) = (sale.buyer, sale.seller, add_person("di", "agent"))
+    expect outcome(sale.seat(buyer: di, seller: ann)) == "changed_sides"
+    for at in 0..3 {
+      expect sale.get("defects").int_at("items.{at}.requested_by") == ann.id
+      expect sale.get("statement").int_at("undecided.{at}.requested_by") == ann.id
+    }
+
+    _ = sale.offer(ann, [credit([1, 2, 3], 9000)])
+    expect sale.get("amendments/1").json_at("declined_by") == "null"
+    expect outcome(sale.post(bo, "amendments/1/decline")) == "204"
+    expect sale.get("amendments/1").int_at("declined_by") == bo.id
+    expect outcome(sale.seat(buyer: bo, seller: di)) == "changed_sides"
+    expect outcome(sale.drop_line(1, by: bo)) == "403"
+
+    empty = Sale("oak")
+    expect outcome(empty.seat(buyer: empty.seller, seller: empty.buyer)) == "204"
+  })
+}
+
+test "an agent who voided a receipt can't cross over" {
+  with_three_repairs(sale => {
+    (ann, bo, di) = (sale.buyer, sale.seller, add_person("di", "agent"))
+    _ = sale.post(bo, "receipts", receipt([3]))
+    expect outcome(sale.seat(buyer: ann, seller: di)) == "204"
+    expect outcome(sale.post(di, "receipts/1/void")) == "204"
+    expect outcome(sale.seat(buyer: ann, seller: bo)) == "204"
+    expect outcome(sale.seat(buyer: di, seller: bo)) == "changed_sides"
   })
 }
 
