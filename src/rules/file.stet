@@ -95,6 +95,14 @@ pub type File {
     }
   }
 
+  // Each action that an agent can take claims to leave them on file as opposing the other side, and
+  // nothing clears that.
+  claim every method {
+    every account_id: Int, side: Side {
+      if (old self).has_opposed(account_id, side) { @has_opposed(account_id, side) }
+    }
+  }
+
   // Nobody who has acted for one side is moved to the other.
   claim every method {
     every side: Side {
@@ -293,6 +301,7 @@ pub fn File.request(edit self, who: Int, new: [NewDefect], now: Moment) -> List<
   claim succeeds
     == old (@closed_at is none and who == @deal.buyer_agent_id and @defects.size + new.size <= 200)
   claim if fails { identical(self, old self) }
+  claim if succeeds and not new.is_empty() { @has_opposed(who, :seller) }
 
   // Each defect that was sent is filed as it was sent, on the line that the caller is told.
   claim if succeeds {
@@ -332,6 +341,7 @@ pub fn File.drop_line(edit self, who: Int, line: Int, now: Moment) {
       and not has_dropped(self, line)
       and owes_nothing(self, line))
   claim if fails { identical(self, old self) }
+  claim if succeeds { @has_opposed(who, :seller) }
 
   // One drop is added, of that line, in the name of the account that sent it.
   claim if succeeds {
@@ -375,6 +385,7 @@ pub fn File.offer(edit self, who: Int, terms: Terms, counters: Int?, now: Moment
       and @offers_left(if who == @deal.buyer_agent_id { :buyer } else { :seller }) > 0
       and @can_amend(terms))
   claim if fails { identical(self, old self) }
+  claim if succeeds { @is_tied(who) }
 
   // Nobody can use up another side's offers, and so leave a defect with no way to end.
   claim every party: Side {
@@ -423,6 +434,7 @@ pub fn File.offer(edit self, who: Int, terms: Terms, counters: Int?, now: Moment
 pub fn File.sign(edit self, who: Int, number: Int, now: Moment) {
   claim succeeds == old (@awaits(who, number) and @can_amend(@amendments[number - 1].terms))
   claim if fails { identical(self, old self) }
+  claim if succeeds { @is_tied(who) }
 
   // It takes the agent of the side that didn't make the offer.
   claim if succeeds {
@@ -495,6 +507,7 @@ pub fn File.sign(edit self, who: Int, number: Int, now: Moment) {
 pub fn File.decline(edit self, who: Int, number: Int) {
   claim succeeds == old @awaits(who, number)
   claim if fails { identical(self, old self) }
+  claim if succeeds { @is_tied(who) }
   claim if succeeds {
     @amendments.size == number == old @amendments.size
       and @amendments[number - 1].status is :declined
@@ -514,6 +527,7 @@ pub fn File.withdraw(edit self, who: Int, number: Int) {
       and open.number == number
       and open.is_offer_of(who))
   claim if fails { identical(self, old self) }
+  claim if succeeds { @is_tied(who) }
   claim if succeeds {
     @amendments.size == number == old @amendments.size
       and @amendments[number - 1].status is :withdrawn
@@ -586,6 +600,7 @@ pub fn File.add_receipt(edit self, who: Int, new: NewReceipt, now: Moment) -> In
       and @are_repairs(new.lines)
       and @is_recent(new.completed_on, new.lines))
   claim if fails { identical(self, old self) }
+  claim if succeeds { @has_opposed(who, :buyer) }
 
   // One receipt is added, as it was sent, in the name of the account that sent it.
   claim if succeeds {
@@ -632,6 +647,7 @@ pub fn File.void_receipt(edit self, who: Int, number: Int, now: Moment) {
       and 1 <= number <= @receipts.size
       and @receipts[number - 1].voided_at is none)
   claim if fails { identical(self, old self) }
+  claim if succeeds { @has_opposed(who, :buyer) }
 
   // The receipt with that number is voided in the caller's name, and nothing else about any receipt
   // changes.
@@ -665,6 +681,7 @@ pub fn File.add_walkthrough(edit self, who: Int, new: NewWalkthrough, now: Momen
       and @are_repairs(new.done)
       and @are_repairs(new.not_done))
   claim if fails { identical(self, old self) }
+  claim if succeeds { @has_opposed(who, :seller) }
 
   // Whoever is now the seller's agent can't pass the seller's repairs.
   claim if succeeds { who == @deal.buyer_agent_id }
@@ -750,6 +767,7 @@ pub fn File.concede(edit self, who: Int, new: NewConcession, now: Moment) -> Int
       and @concessions.size < 200
       and every line in new.lines { @can_concede(line) })
   claim if fails { identical(self, old self) }
+  claim if succeeds { @has_opposed(who, :buyer) }
 
   // One concession is added, as it was sent, in the name of the account that sent it.
   claim if succeeds {
@@ -898,6 +916,11 @@ spec fn File.has_opposed(self, account_id: Int, side: Side) -> Bool {
       or any each in @walkthroughs { each.recorded_by == account_id }
       or any each in @drops { each.dropped_by == account_id }
   }
+}
+
+// Whether this agent is on file as opposing the side that they aren't on.
+spec fn File.is_tied(self, agent_id: Int) -> Bool {
+  @has_opposed(agent_id, if agent_id == @deal.buyer_agent_id { :seller } else { :buyer })
 }
 
 spec fn File.offers_left(self, side: Side) -> Int {
