@@ -18,7 +18,8 @@
 6. Only a deal's two agents and its coordinator can see it or act on it.
 7. What's on file is what was sent, in the name of whoever sent it, and is never rewritten or removed.
 8. Neither side can take away the other's chance to make an offer.
-9. Nobody who has acted for one side of my deal is ever moved to the other.
+9. Nobody who is on file as having requested, offered, answered, filed, voided, inspected, conceded or
+   dropped anything for one side of my deal is ever moved to the other.
 10. No new receipt counts for a repair with a license that has no digit, or with work done over 90
     days before the request.
 11. Every change to a deal's details, and every voiding, stays on file in the name of whoever made
@@ -37,11 +38,9 @@
 ## Other rules
 - A side's agent signs for it. Buyers, sellers and contractors have no accounts.
 - One agent can't act for both sides of a deal at the same time.
-- Requesting a defect, declining an offer and voiding a receipt don't count as acting for a side.
 - An agent who has acted for both sides of an old deal may stay where they are. Once they're taken
   off it, they can't return to either side.
 - One amendment is open at a time. A new one, from either side, has to name it, and ends it.
-- Who declined an offer isn't kept.
 - The seller refuses a line by offering to have it waived, and it's waived only once the buyer's side
   signs. A line that no signed amendment names stays undecided, unless the buyer's agent drops it.
 - A line that both sides have waived can be dropped too, since nothing is owed for it.

@@ -156,9 +156,11 @@ A `PATCH` that changes something adds a revision, with its `number`, `revised_by
 the deal's details `before` and `after`. They have no quota.
 
 A `PATCH` can't put an account on one side once it has acted for the other in that deal, and gets
-`changed_sides` if no other refusal applies. Acting is signing any amendment, whatever became of it,
-filing a receipt, void or not, recording a walkthrough, conceding or dropping a line. Time off the deal
-doesn't clear it.
+`changed_sides` if no other refusal applies. Acting is requesting or dropping a line, signing or
+declining any amendment, whatever became of it, filing or voiding a receipt, recording a walkthrough or
+conceding. Time off the deal doesn't clear it. A defect shows `requested_by`, and an amendment shows
+`declined_by`, which is null unless it was declined. Where an older build didn't record who acted, the
+field is null, and that act counts for nobody.
 
 A new receipt's `license` must have a digit from 0 to 9, though licenses aren't looked up. Its
 `completed_on` can't be more than 90 days before the UTC date on which any of its lines was
@@ -180,9 +182,10 @@ Amendments:
 - Nobody but a side's own agent can use up that side's offers.
 
 What's on file:
-- A defect, a receipt, a walkthrough or a concession is filed as it was sent, and the last three in
-  their sender's name. Voiding marks just the receipt that was named, with who voided it. Nothing else
-  changes or removes any of them.
+- A defect, a receipt, a walkthrough or a concession is filed as it was sent, in its sender's name.
+  Voiding marks just the receipt that was named, with who voided it. Nothing else changes or removes any
+  of them.
+- A declined amendment names who declined it.
 - No action adds a receipt that names a trade without a digit in its license, or whose work is dated
   over 90 days before one of its lines was requested.
 - Each change to a deal's details makes one revision, which has both versions and names who made it,
@@ -223,8 +226,8 @@ Who may do what:
 - An action is accepted just when its caller's part in the deal, the quotas and the deal's state allow
   it. One that's refused changes nothing. That doesn't mean that every deal can close, since the
   quotas can run out with a line still hanging.
-- No action puts an account on one side after it has acted for the other. Requesting a defect,
-  declining an offer and voiding a receipt don't count as acting.
+- Each action that an agent takes leaves them on file as having acted for their side, for good. No
+  action puts an account on one side once it's on file as having acted for the other.
 
 These are proved of the routes:
 - Each route that changes a deal's file takes its action for the signed-in account, with the number

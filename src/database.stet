@@ -242,5 +242,19 @@ pub Migrations is db.Schema {
       "add_spared_done_work",
       "alter table deal add column spared_done_work boolean not null default false",
     ).block_rollback(),
+
+    // An older build would let an agent who has only requested or declined change sides.
+    db.step(
+      "add_requested_by",
+      "alter table defect add column requested_by bigint references account",
+    ).block_rollback(),
+    db.step(
+      "add_declined_by",
+      """
+        alter table amendment
+          add column declined_by bigint references account,
+          add constraint declined_by_is_of_a_declining check (declined_by is null or status = 'declined')
+        """,
+    ).block_rollback(),
   ]
 }

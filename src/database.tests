@@ -25,7 +25,11 @@ test "an amendment needs two signers to be agreed, and is then final" {
     expect refused_by("update amendment set offered_by = 'buyer' where number = 1")
       == "amendment_is_final"
     expect refused_by("delete from amendment where number = 1") == "amendment_is_kept"
+    expect refused_by("update amendment set declined_by = 1 where number = 2")
+      == "declined_by_is_of_a_declining"
     expect refused_by("update amendment set status = 'declined' where number = 2") is none
+    expect refused_by("update amendment set declined_by = 1 where number = 2")
+      == "amendment_is_final"
   })
 }
 

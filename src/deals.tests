@@ -211,8 +211,8 @@ test "an agent who has left can return only to their own side, and one who did n
 test "a mix-up can be put right until an agent signs, even if that offer is withdrawn" {
   with_server(() => {
     sale = Sale.with_two_lines()
-    (ann, bo) = (sale.buyer, sale.seller)
-    expect outcome(sale.seat(buyer: bo, seller: ann)) == "204"
+    (ann, bo, di) = (sale.buyer, sale.seller, add_person("di", "agent"))
+    expect outcome(sale.seat(buyer: bo, seller: di)) == "204"
     expect outcome(sale.offer(bo, [waive(2)])) == "201"
     expect outcome(sale.post(bo, "amendments/1/withdraw")) == "204"
     expect outcome(sale.seat(buyer: ann, seller: bo)) == "changed_sides"
@@ -264,7 +264,7 @@ type Deed =
   | decline
   | void
 
-test "only a signature, a receipt, a walkthrough, a concession or a drop ties an agent to a side" {
+test "whatever an agent does ties them to that side, and to no other" {
   deed = each(Deed.all)
   with_two_repairs(sale => {
     (ann, bo, di) = (sale.buyer, sale.seller, add_person("di", "agent"))
@@ -292,8 +292,10 @@ test "only a signature, a receipt, a walkthrough, a concession or a drop ties an
     if deed is :voided_receipt { expect outcome(sale.post(di, "receipts/2/void")) == "204" }
 
     moved = if is_for_buyer { sale.seat(ann, di) } else { sale.seat(di, bo) }
-    expect outcome(moved)
-      == if deed is :request | :decline | :void { "204" } else { "changed_sides" }
+    expect outcome(moved) == "changed_sides"
+
+    expect outcome(sale.seat(ann, bo)) == "204"
+    expect outcome(if is_for_buyer { sale.seat(di, bo) } else { sale.seat(ann, di) }) == "204"
   })
 }
 
@@ -324,10 +326,19 @@ test "an agent who changed sides in an old deal may stay, but can't come back af
   })
 }
 
-test "when the agents are swapped as one of them makes a first offer, it's for the side they end on" {
+test "when an agent declines as they're moved across, just one of them happens" {
   with_request(sale => {
-    (ann, bo) = (sale.buyer, sale.seller)
-    outcomes = race(() => sale.offer(bo, [waive(1)]), () => sale.seat(buyer: bo, seller: ann))
+    (bo, di) = (sale.seller, add_person("di", "agent"))
+    _ = sale.offer(sale.buyer, [credit([1], 9000)])
+    outcomes = race(() => sale.post(bo, "amendments/1/decline"), () => sale.seat(bo, di))
+    expect outcomes == ["204", "changed_sides"] or outcomes == ["not_open", "204"]
+  })
+}
+
+test "when an agent is moved across as they make a first offer, it's for the side they end on" {
+  with_request(sale => {
+    (bo, di) = (sale.seller, add_person("di", "agent"))
+    outcomes = race(() => sale.offer(bo, [waive(1)]), () => sale.seat(buyer: bo, seller: di))
 
     expect outcomes == ["201", "204"] or outcomes == ["201", "changed_sides"]
     side = if outcomes[1] == "204" { "buyer" } else { "seller" }

@@ -80,6 +80,7 @@ type Steps = List<Step> where it.size <= 30
 // `amendment` and `choice` together say which sum a line is part of.
 data ModelLine {
   needs: Contractor,
+  requested_by: Int,
   choice: Choice = :unnamed,
   amendment: Int = 0,
   finding: Finding = :not_seen,
@@ -89,7 +90,7 @@ data ModelLine {
 }
 
 data ModelOffer { by: Agent, choices: List<Choice> }
-data ModelAmendment { status: Status, buyer_id: Int?, seller_id: Int? }
+data ModelAmendment { status: Status, buyer_id: Int?, seller_id: Int?, declined_by: Int? = none }
 data ModelReceipt { lines: List<Int>, contractor: Contractor, by: Int, voided_by: Int? = none }
 data ModelWalkthrough { done: List<Int>, not_done: List<Int>, recorded_by: Int }
 data ModelConcession { number: Int, lines: List<Int>, conceded_by: Int }
@@ -354,7 +355,11 @@ fn Model.take_step(edit self, edit sale: Sale, step: Step) {
       defects = fitting.map(each => NewDefect { description: "Crack", trade: trade_of(each) })
       reply = sale.post(sale.buyer, "defects", json.object().put("defects", defects).finish())
       if accepted(reply, not @is_closed and not fitting.is_empty()) {
-        for each in fitting { @lines.push(ModelLine { needs: each }) }
+        for each in fitting {
+          @lines.push(ModelLine { needs: each, requested_by: sale.buyer.id })
+        }
+
+        @acted.add((sale.buyer.id, :buyer))
       }
     }
     :drop(by, pick) => {
@@ -409,7 +414,11 @@ fn Model.take_step(edit self, edit sale: Sale, step: Step) {
     }
     :decline(by) => {
       reply = sale.post(person(sale, by), "amendments/{@amendments.size}/decline")
-      if accepted(reply, @open is some(open) and open.by != by) { @end_offer(:declined) }
+      if accepted(reply, @open is some(open) and open.by != by) {
+        @end_offer(:declined)
+        @amendments[@amendments.size - 1].declined_by = person(sale, by).id
+        @acted.add((person(sale, by).id, by))
+      }
     }
     :withdraw(by) => {
       reply = sale.post(person(sale, by), "amendments/{@amendments.size}/withdraw")
@@ -431,6 +440,7 @@ fn Model.take_step(edit self, edit sale: Sale, step: Step) {
         not @is_closed and at < @receipts.size and @receipts[at].voided_by is none,
       ) {
         @receipts[at].voided_by = keeper(sale, by).id
+        if by is :seller { @acted.add((sale.seller.id, :seller)) }
       }
     }
     :walk(findings, scope) => {
@@ -619,9 +629,10 @@ data ShownAmendment is Json {
   status: Status,
   buyer_signature: ShownSigner?,
   seller_signature: ShownSigner?,
+  declined_by: Int?,
 }
 
-data ShownDefect is Json { trade: Trade?, dropped_by: Int?, dropped_at: Moment? }
+data ShownDefect is Json { trade: Trade?, requested_by: Int, dropped_by: Int?, dropped_at: Moment? }
 
 data ShownReceipt is Json {
   trade: Trade?,
@@ -642,13 +653,14 @@ fn listed<T: Json + Owned>(sale: Sale, part: Str) -> List<T> {
 // The statement doesn't show all that's on file.
 fn Model.compare_records(self, sale: Sale) {
   defects = listed<ShownDefect>(sale, "defects")
-  expect defects.map(each => (each.trade, each.dropped_by))
-    == @lines.map(each => (trade_of(each.needs), each.dropped_by))
+  expect defects.map(each => (each.trade, each.requested_by, each.dropped_by))
+    == @lines.map(each => (trade_of(each.needs), each.requested_by, each.dropped_by))
   expect defects.all(each => (each.dropped_at is none) == (each.dropped_by is none))
   expect @amendments == listed<ShownAmendment>(sale, "amendments").map(each => ModelAmendment {
     status: each.status,
     buyer_id: each.buyer_signature?.account_id,
     seller_id: each.seller_signature?.account_id,
+    declined_by: each.declined_by,
   })
 
   receipts = listed<ShownReceipt>(sale, "receipts")

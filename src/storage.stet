@@ -105,6 +105,7 @@ data AmendmentRow {
   buyer_signed_at: Moment?,
   seller_signed_by: Int?,
   seller_signed_at: Moment?,
+  declined_by: Int?,
 }
 
 AmendmentRow is Row { keyed_by = ["number"] }
@@ -119,6 +120,7 @@ fn to_row(from: Amendment) -> AmendmentRow {
     buyer_signed_at: from.buyer_signature?.at,
     seller_signed_by: from.seller_signature?.account_id,
     seller_signed_at: from.seller_signature?.at,
+    declined_by: from.declined_by,
   }
 }
 
@@ -133,6 +135,7 @@ fn from_row(row: AmendmentRow) -> Amendment {
     status: row.status,
     buyer_signature: signature(row.buyer_signed_by, row.buyer_signed_at),
     seller_signature: signature(row.seller_signed_by, row.seller_signed_at),
+    declined_by: row.declined_by,
   }
 }
 

@@ -166,7 +166,7 @@ test "a line that an older build stored can be dropped" {
     (ann, bo, cy) = (stored_person("ann", 1), stored_person("bo", 2), stored_person("cy", 3))
     sale = Sale { path: "/deals/1", buyer: ann, seller: bo, coordinator: cy }
     expect sale.get("defects").json_at("items")
-      == `[{"line":1,"description":"Torn screen","trade":null,`
+      == `[{"line":1,"description":"Torn screen","trade":null,"requested_by":null,`
         + `"requested_at":"2027-02-01T10:00:00.000Z","dropped_by":null,"dropped_at":null}]`
     expect outcome(sale.drop_line(1)) == "204" and outcome(sale.close(0, 0)) == "204"
   })
@@ -222,5 +222,32 @@ test "a deal that closed on work found done keeps its statement, and an open one
     expect open.get("statement").json_at("repaired") == "[3]"
     expect open.open_repairs() == "1 awaiting_receipt, 2 awaiting_receipt"
     expect open.at_closing() == (0, 0) and outcome(open.close(400, 5000)) == "repair_open"
+  })
+}
+
+// In the first deal, Di stood in for Ann, requested a line and declined an offer. In the second,
+// she stood in for Bo, and voided a receipt.
+const stood_in: Sql = """
+  insert into account (name, role, token_hash) values ('Di', 'agent', 'd');
+  insert into defect values (1, 4, 'Gate sags', null, now());
+  insert into amendment values
+    (1, 2, 'seller', '[\{"remedy": "waive", "lines": [4]}]', 'offered', null, null, 2, now());
+  update amendment set status = 'declined' where number = 2;
+  insert into receipt values (2, 1, 'Ace', null, null, 'A', now(), array[3], 2, now(), now(), 4)
+  """
+
+test "what an older build stored counts for whoever it names, and otherwise for nobody" {
+  with_older_deals([stood_in], (first, second, _) => {
+    di = stored_person("di", 4)
+    for at in 0..4 {
+      expect first.get("defects").json_at("items.{at}.requested_by") == "null"
+    }
+
+    expect first.get("statement").json_at("undecided.0.requested_by") == "null"
+    declined = first.get("amendments/2")
+    expect declined.text_at("status") == "declined" and declined.json_at("declined_by") == "null"
+
+    expect outcome(first.seat(buyer: first.buyer, seller: di)) == "204"
+    expect outcome(second.seat(buyer: di, seller: second.seller)) == "changed_sides"
   })
 }

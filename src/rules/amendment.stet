@@ -54,7 +54,10 @@ pub data Amendment {
   status: Status,
   buyer_signature: Signature?,
   seller_signature: Signature?,
-} where (status is :agreed) == (buyer_signature is not none and seller_signature is not none)
+  declined_by: Int?,  // It's also none if the offer was declined before this was kept.
+}
+  where (status is :agreed) == (buyer_signature is not none and seller_signature is not none),
+    declined_by is none or status is :declined
 
 pub Amendment is Json { writes_null = true }
 
@@ -77,6 +80,7 @@ pub fn offer(number: Int, side: Side, take terms: Terms, signature: Signature) -
     status: :offered,
     buyer_signature: if side is :buyer { signature } else { none },
     seller_signature: if side is :seller { signature } else { none },
+    declined_by: none,
   }
 }
 
@@ -87,6 +91,7 @@ pub fn Amendment.countersigned(self, signature: Signature) -> Amendment {
     status: :agreed,
     buyer_signature: if @offered_by is :buyer { @buyer_signature } else { signature },
     seller_signature: if @offered_by is :seller { @seller_signature } else { signature },
+    declined_by: none,
   }
 }
 

@@ -40,7 +40,14 @@ pub Trade is Row
 // `trade` is the licensed trade that has to make the repair, or none if anyone may.
 pub data NewDefect is Json { description: Description, trade: Trade? = none }
 
-pub data Defect { line: Line, description: Description, trade: Trade?, requested_at: Moment }
+pub data Defect {
+  line: Line,
+  description: Description,
+  trade: Trade?,
+  requested_by: Int?,  // It's none if the defect was requested before this was kept.
+  requested_at: Moment,
+}
+
 pub Defect is Json { writes_null = true }
 pub Defect is Row
 

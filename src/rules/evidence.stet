@@ -39,7 +39,7 @@ pub data Receipt {
   filed_at: Moment,
   voided_at: Moment?,
   voided_by: Int?,  // It's none if the receipt was voided before this was kept.
-} where (trade is none) == (license is none)
+} where (trade is none) == (license is none), voided_by is none or voided_at is not none
 
 pub Receipt is Json { writes_null = true }
 pub Receipt is Row { keyed_by = ["number"] }

@@ -284,12 +284,15 @@ pub fn File.revise(edit self, who: Int, revised: Deal, now: Moment) {
 
 fn File.has_acted_for_seller(self, account_id: Int) -> Bool {
   @amendments.any(each => each.seller_signature?.account_id == account_id)
-    or @receipts.any(each => each.filed_by == account_id)
+    or @amendments.any(each => each.offered_by is :buyer and each.declined_by == account_id)
+    or @receipts.any(each => each.filed_by == account_id or each.voided_by == account_id)
     or @concessions.any(each => each.conceded_by == account_id)
 }
 
 fn File.has_acted_for_buyer(self, account_id: Int) -> Bool {
   @amendments.any(each => each.buyer_signature?.account_id == account_id)
+    or @amendments.any(each => each.offered_by is :seller and each.declined_by == account_id)
+    or @defects.any(each => each.requested_by == account_id)
     or @walkthroughs.any(each => each.recorded_by == account_id)
     or @drops.any(each => each.dropped_by == account_id)
 }
@@ -303,7 +306,8 @@ pub fn File.request(edit self, who: Int, new: [NewDefect], now: Moment) -> List<
   claim if fails { identical(self, old self) }
   claim if succeeds and not new.is_empty() { @has_opposed(who, :seller) }
 
-  // Each defect that was sent is filed as it was sent, on the line that the caller is told.
+  // Each defect that was sent is filed as it was sent, in the caller's name, on the line that
+  // they're told.
   claim if succeeds {
     @defects.size == old @defects.size + new.size
       and result.size == new.size
@@ -311,6 +315,7 @@ pub fn File.request(edit self, who: Int, new: [NewDefect], now: Moment) -> List<
         result[at] == old @defects.size + at + 1
           and @defects[result[at] - 1].description == sent.description
           and @defects[result[at] - 1].trade == sent.trade
+          and @defects[result[at] - 1].requested_by == who
           and @defects[result[at] - 1].requested_at == now
       }
   }
@@ -325,6 +330,7 @@ pub fn File.request(edit self, who: Int, new: [NewDefect], now: Moment) -> List<
       line: lines[at],
       description: each.description,
       trade: each.trade,
+      requested_by: who,
       requested_at: now,
     })
   }
@@ -511,12 +517,14 @@ pub fn File.decline(edit self, who: Int, number: Int) {
   claim if succeeds {
     @amendments.size == number == old @amendments.size
       and @amendments[number - 1].status is :declined
+      and @amendments[number - 1].declined_by == who
   }
 
   @check_not_closed()
   side = @agent_side(who)
-  if side == @find_open(number).offered_by { fail Refusal.only(:other_side) }
-  @end_open_amendment(:declined)
+  open = @find_open(number)
+  if side == open.offered_by { fail Refusal.only(:other_side) }
+  @amendments[@amendments.size - 1] = Amendment { ..open, status: :declined, declined_by: who }
 }
 
 // Takes back one's own open amendment.
@@ -546,7 +554,7 @@ fn File.find_open(self, number: Int) -> Amendment {
 }
 
 fn File.end_open_amendment(edit self, status: amendment.Status) {
-  require status is not :agreed and @closed_at is none
+  require status is :countered | :withdrawn and @closed_at is none
 
   open = @open_amendment() else return
   @amendments[@amendments.size - 1] = Amendment { ..open, status }
@@ -909,10 +917,15 @@ spec fn File.awaits(self, who: Int, number: Int) -> Bool {
 spec fn File.has_opposed(self, account_id: Int, side: Side) -> Bool {
   if side is :buyer {
     any each in @amendments { each.seller_signature?.account_id == account_id }
-      or any each in @receipts { each.filed_by == account_id }
+      or any each in @amendments { each.offered_by is :buyer and each.declined_by == account_id }
+      or any each in @receipts { each.filed_by == account_id or each.voided_by == account_id }
       or any each in @concessions { each.conceded_by == account_id }
   } else {
     any each in @amendments { each.buyer_signature?.account_id == account_id }
+      or any each in @amendments {
+        each.offered_by is :seller and each.declined_by == account_id
+      }
+      or any each in @defects { each.requested_by == account_id }
       or any each in @walkthroughs { each.recorded_by == account_id }
       or any each in @drops { each.dropped_by == account_id }
   }
