@@ -194,6 +194,45 @@ test "voiding a finished repair's receipt doesn't make its fallback due" {
   })
 }
 
+// ## Walkthroughs and new terms
+
+test "a new term waits for a new walkthrough, even if it was on offer during the last" {
+  with_three_repairs(sale => {
+    _ = sale.walk(not_done: [1, 2, 3])
+    expect sale.at_closing() == (550, 5000)
+    _ = sale.offer(sale.seller, [repair_or(1, :credit, 900)])
+    _ = sale.walk(not_done: [1])
+    expect outcome(sale.sign(sale.buyer, 2)) == "204"
+
+    expect sale.get("statement").text_at("open_repairs.0.walkthrough") == "not_seen"
+    expect sale.open_repairs() == "1 awaiting_walkthrough, 2 due, 3 due"
+    expect sale.at_closing() == (150, 5000) and outcome(sale.close(1050, 5000)) == "repair_open"
+
+    _ = sale.walk(not_done: [1])
+    expect outcome(sale.close(1050, 5000)) == "204"
+  })
+}
+
+test "work that's agreed again isn't passed by the walkthrough of the earlier work" {
+  with_three_repairs(sale => {
+    _ = sale.walk(done: [1])
+    sale.agree([credit([1], 900)])
+    sale.agree([repair(1)])
+    _ = sale.post(sale.seller, "receipts", receipt([1], :electrical))
+    expect sale.get("statement").json_at("open_repairs.0")
+      == `{"line":1,"description":"Bad breaker","trade":"electrical",`
+        + `"needs_receipt":false,"walkthrough":"not_seen","fallback":null}`
+
+    _ = sale.walk(done: [1])
+    expect sale.get("statement").json_at("repaired") == "[1]"
+    listed = sale.get("walkthroughs")
+    expect listed.int_at("items.size") == 2
+    for number in 1..=2 {
+      expect listed.contains("\"number\":{number},\"done\":[1],\"not_done\":[],\"note\":\"\",")
+    }
+  })
+}
+
 // ## Concessions
 
 test "a conceded repair is due whatever the evidence says, until it's finished" {
