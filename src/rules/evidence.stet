@@ -112,8 +112,3 @@ pub fn latest_finding(walkthroughs: [Walkthrough], line: Line) -> Finding {
 
   :not_seen
 }
-
-// A receipt alone doesn't finish a repair, and the buyer's word doesn't stand in for a license.
-pub fn is_finished(repair: Defect, receipts: [Receipt], walkthroughs: [Walkthrough]) -> Bool {
-  latest_finding(walkthroughs, repair.line) is :done and not lacks_trade_receipt(receipts, repair)
-}

@@ -43,7 +43,7 @@ pub fn status(from: File, owed: Obligation, repair: Defect) -> Status {
 
   if is_conceded(from.concessions, owed, repair.line) { return :due }
 
-  finding = evidence.latest_finding(from.walkthroughs, repair.line)
+  finding = from.finding(repair.line)
   if finding is :not_seen { return :awaiting_walkthrough }
   if finding is :done and not from.was_closed_by_older_build { return :awaiting_receipt }
   if evidence.has_receipt(from.receipts, repair) { :disputed } else { :due }
@@ -98,7 +98,7 @@ pub spec fn status_for(from: File, owed: Obligation, repair: Defect) -> Status {
     visit.done.has(repair.line) or visit.not_done.has(repair.line)
   }
 
-  is_done = evidence.latest_finding(from.walkthroughs, repair.line) is :done
+  is_done = from.finding(repair.line) is :done
   if has_conceded(from, owed, repair.line) {
     :due
   } else if not is_seen {

@@ -5,7 +5,7 @@ import time { Date }
 import ./amendment { Amendment, Signature, Term, Terms, Usd }
 import ./deal { Deal, Revision, Side }
 import ./defect { Defect, Drop, Line, NewDefect }
-import ./evidence { NewReceipt, NewWalkthrough, Receipt, Walkthrough }
+import ./evidence { Finding, NewReceipt, NewWalkthrough, Receipt, Walkthrough }
 import ./fallbacks { Concession, NewConcession }
 import ./obligations { in_force }
 import ./refusal { Quota, Refusal }
@@ -126,6 +126,11 @@ pub type File {
   claim every method except [request] { @defects == old @defects }
   claim every method except [add_receipt, void_receipt] { @receipts == old @receipts }
   claim every method except [add_walkthrough] { @walkthroughs == old @walkthroughs }
+
+  // Only a walkthrough or a new term changes what a line was found to be.
+  claim every method except [add_walkthrough, sign] {
+    every line: Line { @finding(line) == (old self).finding(line) }
+  }
 
   // Only conceding adds a concession, and nothing takes one back.
   claim every method except [concede] { @concessions == old @concessions }
@@ -488,6 +493,16 @@ pub fn File.sign(edit self, who: Int, number: Int, now: Moment) {
       or every line in each.term.lines { not fallbacks.has_conceded(self, each, line) }
   }
 
+  // It also starts unseen, and every other line keeps its finding.
+  claim every line: Line {
+    @finding(line)
+      == if succeeds and amendment.names(@amendments[number - 1].terms, line) {
+        :not_seen
+      } else {
+        (old self).finding(line)
+      }
+  }
+
   // The seller doesn't take on anything new for a defect that they've already repaired.
   claim every fixed in @defects {
     every each in in_force(@amendments) {
@@ -706,6 +721,18 @@ pub fn File.add_walkthrough(edit self, who: Int, new: NewWalkthrough, now: Momen
       and visit.recorded_at == now
   }
 
+  // It decides the lines that it names, and no others.
+  claim every line: Line {
+    @finding(line)
+      == if succeeds and new.done.has(line) {
+        :done
+      } else if succeeds and new.not_done.has(line) {
+        :not_done
+      } else {
+        (old self).finding(line)
+      }
+  }
+
   @check_not_closed()
   if @deal.side_of(who) != :buyer { fail Refusal.only(:buyer_agent) }
   check_quota(:walkthroughs, @walkthroughs.size + 1)
@@ -724,17 +751,20 @@ pub fn File.add_walkthrough(edit self, who: Int, new: NewWalkthrough, now: Momen
   number
 }
 
-// Whether the receipts and walkthroughs show that this defect has been put right.
+pub fn File.finding(self, line: Line) -> Finding { evidence.latest_finding(@walkthroughs, line) }
+
+// Whether the receipts and walkthroughs show that this defect has been put right. A receipt alone
+// doesn't finish a repair, and the buyer's word doesn't stand in for a license.
 pub fn File.is_finished(self, repair: Defect) -> Bool {
   claim result
-    == (evidence.latest_finding(@walkthroughs, repair.line) is :done
+    == (@finding(repair.line) is :done
       and (repair.trade is none or any receipt in @receipts {
         receipt.trade == repair.trade
           and receipt.lines.has(repair.line)
           and receipt.voided_at is none
       }))
 
-  evidence.is_finished(repair, @receipts, @walkthroughs)
+  @finding(repair.line) is :done and not evidence.lacks_trade_receipt(@receipts, repair)
 }
 
 fn File.check_keeps_receipts(self, who: Int) {

@@ -291,7 +291,7 @@ fn open_repair(from: File, agreed: [Obligation], repair: Defect) -> OpenRepair {
     description: repair.description,
     trade: repair.trade,
     needs_receipt: evidence.lacks_trade_receipt(from.receipts, repair),
-    walkthrough: evidence.latest_finding(from.walkthroughs, repair.line),
+    walkthrough: from.finding(repair.line),
     fallback: open_fallback(from, agreed, repair),
   }
 }
@@ -367,12 +367,11 @@ spec fn is_owed(sum: Sum, from: File, remedy: Remedy) -> Bool {
 
 // Whether this is an agreed repair that was last found done, and whose term isn't conceded.
 spec fn is_passed(from: File, repair: Defect) -> Bool {
-  evidence.latest_finding(from.walkthroughs, repair.line) is :done
-    and any owed in in_force(from.amendments) {
-      owed.covers(repair.line)
-        and owed.term.remedy is :repair
-        and not fallbacks.has_conceded(from, owed, repair.line)
-    }
+  from.finding(repair.line) is :done and any owed in in_force(from.amendments) {
+    owed.covers(repair.line)
+      and owed.term.remedy is :repair
+      and not fallbacks.has_conceded(from, owed, repair.line)
+  }
 }
 
 // Whether the deal has closed with this repair's fallback due.
@@ -404,7 +403,7 @@ spec fn describes(open: OpenRepair, from: File, repair: Defect) -> Bool {
     and open.description == repair.description
     and open.trade == repair.trade
     and open.needs_receipt == (repair.trade is not none and not has_receipt)
-    and open.walkthrough == evidence.latest_finding(from.walkthroughs, repair.line)
+    and open.walkthrough == from.finding(repair.line)
 }
 
 pub spec fn is_agreed(from: File, remedy: Remedy, line: Line) -> Bool {
