@@ -33,7 +33,9 @@
 16. Only the buyer's agent can drop a line, and the file always shows who did.
 17. A repair that was last found done never costs its fallback unless the seller conceded it. That
     leaves out a deal that an older build closed.
-18. No upgrade changes what a closed deal owes.
+18. Only a walkthrough made under a term decides that term. That leaves out a term that was signed
+    under an older build.
+19. No upgrade changes what a closed deal owes.
 
 ## Other rules
 - A side's agent signs for it. Buyers, sellers and contractors have no accounts.
@@ -62,8 +64,8 @@
 - What becomes of held money after closing is left to the escrow holder.
 - The buyer's side says, in the request, which repairs need a licensed trade.
 - A repair that needs no licensed trade needs no receipt. Every repair needs the buyer's walkthrough.
-- A receipt or a walkthrough can name only lines whose agreed term is a repair. It goes on counting
-  if the line is amended and later becomes a repair again.
+- A receipt or a walkthrough can name only lines whose agreed term is a repair. A receipt goes on
+  counting if the line is amended and later becomes a repair again.
 - Until closing, a later walkthrough or a voided receipt can reopen a repair. A walkthrough doesn't
   void a receipt, so a contractor who comes back to finish needs no new one.
 - The latest amendment or walkthrough is the one with the highest number, whatever its time says.

@@ -75,6 +75,10 @@ While a repair is open, its entry says whether it `needs_receipt`, and whether t
 found it `done` or `not_done`, or it's `not_seen`. Once the deal has closed, line 2 is in
 `holdbacks` instead, with `"fallback": true`, and the two totals are those of `at_closing`.
 
+A walkthrough counts only for the terms in force when it's recorded. A line's new term starts
+`not_seen`, even if it repeats the old one or was already on offer. Other lines keep their findings, and
+receipts go on counting. For a term that was signed under an older build, earlier walkthroughs count too.
+
 ## Dropping a line
 The buyer's agent can take a line back by `POST /deals/:id/defects/:line/drop`, with no body and no
 amendment. The line is in `waived` at once, and for good, so a repair that's wanted after all has to
@@ -96,7 +100,7 @@ has none. Otherwise its `status` is the first of these that applies:
 | Status | When |
 |-|-|
 | `due` | The seller has conceded it |
-| `awaiting_walkthrough` | No walkthrough has named the line |
+| `awaiting_walkthrough` | No walkthrough has named the line under its present term |
 | `awaiting_receipt` | The latest walkthrough found it done |
 | `disputed` | A receipt names the line, isn't void, and is of its trade if it needs one |
 | `due` | Otherwise |
@@ -107,7 +111,7 @@ further signature. Any other open repair gets `repair_open`. Credits and holdbac
 order of their amendments, and then of their terms.
 
 A deal that an older build closed keeps the statement that it closed on, which may charge for a repair
-that was found done but had no receipt.
+that was found done but had no receipt, or rest on a walkthrough of an earlier term.
 
 A concession, such as `{"lines": [1, 2]}`, can't be taken back, but is only for the terms then in
 force. It doesn't lapse when the repair is finished. A finished repair costs nothing, but if a later
@@ -201,9 +205,10 @@ The statement and closing:
 - Each defect is in exactly one place: undecided, an open repair, repaired, waived, one credit or one
   holdback. Its signed term decides which, or its fallback does if that was due when the deal closed.
   With no signed term, it's waived if it was dropped, and is otherwise undecided.
-- An agreed repair counts as repaired just when the last walkthrough to name it found it done and, if
-  it needs a trade, it has a receipt of that trade's that isn't void. An open repair says which of
-  those it lacks.
+- Signing makes each line of the amendment `not_seen`, and a walkthrough makes each line that it names
+  `done` or `not_done`. Nothing else changes a line's finding.
+- An agreed repair counts as repaired just when its finding is `done` and, if it needs a trade, it has
+  a receipt of that trade's that isn't void. An open repair says which of those it lacks.
 - No defect is credited, held for or waived while it counts as repaired. But until closing, a later
   walkthrough or a voided receipt can reopen the repair.
 - A defect that's credited, held for or waived can't count as repaired, unless both sides sign to make
@@ -256,7 +261,8 @@ These are checked at run time:
 - The form of each request, and of each row as it's read.
 - What the proofs take for granted of a file, each time that it's loaded: its lists are numbered in
   order with no gap, only the last amendment is open, that one is signed by its side's present
-  agent, and no concession is for an open or a future amendment. A file that fails gets a 500.
+  agent, no concession is for an open or a future amendment, and no amendment comes after a future
+  walkthrough. A file that fails gets a 500.
 - The database's own rules, which also hold against other programs' inserts, updates and deletes.
   An amendment starts open, keeps its terms and its first signature, is agreed only in the names of
   the deal's two agents, and is then final. No defect, drop, amendment, receipt, walkthrough,

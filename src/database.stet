@@ -256,5 +256,11 @@ pub Migrations is db.Schema {
           add constraint declined_by_is_of_a_declining check (declined_by is null or status = 'declined')
         """,
     ).block_rollback(),
+
+    // An older build would let a walkthrough decide a term that was signed after it.
+    db.step(
+      "add_earlier_walkthroughs",
+      "alter table amendment add column earlier_walkthroughs bigint not null default 0",
+    ).block_rollback(),
   ]
 }

@@ -39,6 +39,8 @@ test "a fallback counts once both sides sign, and goes with its term" {
     expect sale.get("statement").json_at("open_repairs") == before
 
     _ = sale.sign(sale.seller, 2)
+    expect sale.open_repairs() == "1 awaiting_walkthrough, 2 null, 3 due"
+    _ = sale.walk(not_done: [1, 2])
     expect sale.open_repairs() == "1 due, 2 null, 3 due"
     expect sale.get("statement").contains(`{"remedy":"holdback","amount":900.00,"status":"due"}`)
   })
@@ -113,6 +115,7 @@ test "a closed deal's sums are in the order of their amendments, and then of the
   with_fallbacks(sale => {
     _ = sale.walk(not_done: [1, 2, 3])
     sale.agree([credit([4], 40), repair_or(2, :credit, 20), credit([1], 10)])
+    _ = sale.walk(not_done: [2])
     expect outcome(sale.close(220.50, 0)) == "204"
     expect sale.get("statement").contains(
       `"credits":[{"amendment":1,"lines":[3],"amount":150.50,"fallback":true},`
@@ -230,6 +233,32 @@ test "work that's agreed again isn't passed by the walkthrough of the earlier wo
     for number in 1..=2 {
       expect listed.contains("\"number\":{number},\"done\":[1],\"not_done\":[],\"note\":\"\",")
     }
+  })
+}
+
+test "a term that's repeated word for word starts unseen too, whatever the clock says" {
+  with_three_repairs(sale => {
+    _ = sale.walk(done: [1], not_done: [2, 3])
+    _ = sale.offer(sale.seller, [repair_or(3, :credit, 150)])
+    _ = sale.post(sale.buyer, "amendments/2/decline")
+    move_clock(-1h)
+    sale.agree([repair_or(1, :credit, 400), repair_or(2, :holdback, 5000)])
+    expect sale.open_repairs() == "1 awaiting_walkthrough, 2 awaiting_walkthrough, 3 due"
+
+    move_clock(-1h)
+    _ = sale.walk(not_done: [2])
+    expect sale.open_repairs() == "1 awaiting_walkthrough, 2 due, 3 due"
+  })
+}
+
+test "when a line is found done as its new term is signed, the order decides which term it's for" {
+  with_three_repairs(sale => {
+    _ = sale.offer(sale.seller, [repair_or(3, :credit, 900)])
+    outcomes = race(() => sale.walk(done: [3]), () => sale.sign(sale.buyer, 2))
+
+    // If the walkthrough came first, it finished the repair, which then can't be amended.
+    expect outcomes == ["201", "204"] or outcomes == ["201", "already_repaired"]
+    expect sale.get("statement").json_at("repaired") == "[3]"
   })
 }
 

@@ -406,6 +406,7 @@ fn Model.take_step(edit self, edit sale: Sale, step: Step) {
           @lines[at].choice = choice
           @lines[at].amendment = @amendments.size
           @lines[at].is_conceded = false
+          @lines[at].finding = :not_seen
         }
 
         @add_signature(by, person(sale, by).id)

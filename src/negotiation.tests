@@ -42,6 +42,13 @@ test "each signature names the agent who gave it, and when" {
   })
 }
 
+test "an amendment doesn't show how many walkthroughs came before it" {
+  with_request(sale => {
+    sale.agree([repair(1)])
+    expect sale.get("amendments/1").body.ends_with(`"},"declined_by":null}`)
+  })
+}
+
 test "a counteroffer names the open amendment, which then can't be signed" {
   with_request(sale => {
     _ = sale.offer(sale.seller, [credit([1], 100)])

@@ -106,6 +106,7 @@ data AmendmentRow {
   seller_signed_by: Int?,
   seller_signed_at: Moment?,
   declined_by: Int?,
+  earlier_walkthroughs: Size,
 }
 
 AmendmentRow is Row { keyed_by = ["number"] }
@@ -121,6 +122,7 @@ fn to_row(from: Amendment) -> AmendmentRow {
     seller_signed_by: from.seller_signature?.account_id,
     seller_signed_at: from.seller_signature?.at,
     declined_by: from.declined_by,
+    earlier_walkthroughs: from.earlier_walkthroughs,
   }
 }
 
@@ -136,6 +138,7 @@ fn from_row(row: AmendmentRow) -> Amendment {
     buyer_signature: signature(row.buyer_signed_by, row.buyer_signed_at),
     seller_signature: signature(row.seller_signed_by, row.seller_signed_at),
     declined_by: row.declined_by,
+    earlier_walkthroughs: row.earlier_walkthroughs,
   }
 }
 

@@ -69,6 +69,15 @@ test "a file isn't used if a concession is for an amendment that's open, or yet 
   })
 }
 
+test "a file isn't used if an amendment is after a walkthrough that's yet to be made" {
+  sim.allow_panics(1)
+  with_request(sale => {
+    _ = sale.offer(sale.buyer, [repair(1)])
+    expect refused_by("update amendment set earlier_walkthroughs = 1") is none
+    expect outcome(sale.get("statement")) == "500"
+  })
+}
+
 // ## What an older build stored
 
 // That build had this many migrations. It took any license and any date, and let the agents swap.
@@ -143,6 +152,7 @@ test "a repair that an older build stored has no fallback until both sides sign 
     expect sale.at_closing() == (0, 0) and outcome(sale.close()) == "repair_open"
 
     sale.agree([repair_or(1, :holdback, 900)])
+    _ = sale.walk(not_done: [1])
     expect sale.open_repairs() == "1 due" and outcome(sale.close(held: 900)) == "204"
     expect sale.get("statement").int_at("holdbacks.0.amendment") == 2
   })
@@ -249,5 +259,35 @@ test "what an older build stored counts for whoever it names, and otherwise for 
 
     expect outcome(first.seat(buyer: first.buyer, seller: di)) == "204"
     expect outcome(second.seat(buyer: di, seller: second.seller)) == "changed_sides"
+  })
+}
+
+// In each deal, Ann found line 1 not done, and Bo then offered to repair it or else credit $900.
+// Ann signed in the first and the third. The first then closed, with its other lines found not
+// done.
+const second_chances: Sql = """
+  insert into walkthrough select id, 1, array[]::bigint[], array[1], '', 1, now() from deal;
+  insert into amendment select id, 2, 'seller',
+    '[\{"remedy": "repair", "lines": [1], "fallback": \{"remedy": "credit", "amount": 900}}]',
+    'offered', null, null, 2, now() from deal;
+  update amendment set status = 'agreed', buyer_signed_by = 1, buyer_signed_at = now()
+  where number = 2 and deal_id <> 2;
+  insert into walkthrough values (1, 2, array[]::bigint[], array[2, 3], '', 1, now());
+  update deal set closed_at = now() where id = 1
+  """
+
+test "an older build's walkthrough counts for terms signed before the upgrade, and not after" {
+  with_older_deals([second_chances], (closed, on_offer, signed) => {
+    expect closed.totals() == (1050, 5000) and closed.open_repairs() == ""
+
+    expect on_offer.open_repairs().starts_with("1 due")
+    expect outcome(on_offer.sign(on_offer.buyer, 2)) == "204"
+    expect on_offer.open_repairs().starts_with("1 awaiting_walkthrough")
+
+    expect signed.open_repairs().starts_with("1 due") and signed.at_closing() == (900, 0)
+    signed.agree([waive(3)])
+    expect signed.open_repairs().starts_with("1 due")
+    signed.agree([repair_or(1, :credit, 900)])
+    expect signed.open_repairs().starts_with("1 awaiting_walkthrough")
   })
 }

@@ -55,11 +55,19 @@ pub data Amendment {
   buyer_signature: Signature?,
   seller_signature: Signature?,
   declined_by: Int?,  // It's also none if the offer was declined before this was kept.
+
+  // How many walkthroughs were on file when it was agreed. They don't count for its terms, and
+  // times can't tell which those are, since a clock may be set back. It's 0 if an older build took
+  // the signature, as every walkthrough counted then.
+  earlier_walkthroughs: Size = 0,
 }
   where (status is :agreed) == (buyer_signature is not none and seller_signature is not none),
     declined_by is none or status is :declined
 
-pub Amendment is Json { writes_null = true }
+pub Amendment is Json {
+  writes_null = true
+  skip earlier_walkthroughs
+}
 
 pub fn Amendment.is_signed_by_both(self) -> Bool {
   @buyer_signature is not none and @seller_signature is not none
@@ -85,13 +93,18 @@ pub fn offer(number: Int, side: Side, take terms: Terms, signature: Signature) -
 }
 
 // Returns the offer with the other side's signature added.
-pub fn Amendment.countersigned(self, signature: Signature) -> Amendment {
+pub fn Amendment.countersigned(
+  self,
+  signature: Signature,
+  earlier_walkthroughs: Size,
+) -> Amendment {
   Amendment {
     ..copy self,
     status: :agreed,
     buyer_signature: if @offered_by is :buyer { @buyer_signature } else { signature },
     seller_signature: if @offered_by is :seller { @seller_signature } else { signature },
     declined_by: none,
+    earlier_walkthroughs,
   }
 }
 

@@ -94,16 +94,11 @@ pub spec fn receipt_stands(from: File, repair: Defect) -> Bool {
 }
 
 pub spec fn status_for(from: File, owed: Obligation, repair: Defect) -> Status {
-  is_seen = any visit in from.walkthroughs {
-    visit.done.has(repair.line) or visit.not_done.has(repair.line)
-  }
-
-  is_done = from.finding(repair.line) is :done
   if has_conceded(from, owed, repair.line) {
     :due
-  } else if not is_seen {
+  } else if from.finding(repair.line) is :not_seen {
     :awaiting_walkthrough
-  } else if is_done and not from.was_closed_by_older_build {
+  } else if from.finding(repair.line) is :done and not from.was_closed_by_older_build {
     :awaiting_receipt
   } else if receipt_stands(from, repair) {
     :disputed

@@ -47,6 +47,9 @@ pub type File {
   // No concession is for an amendment that's still open, or yet to be made.
   claim every each in @concessions { has_ended_up_to(@amendments, each.after_amendment) }
 
+  // No amendment is after a walkthrough that's yet to be made.
+  claim every each in @amendments { each.earlier_walkthroughs <= @walkthroughs.size }
+
   // A defect is never removed or reworded, and keeps the trade that it was requested with.
   claim every method {
     @defects.size >= old @defects.size and @defects[..old @defects.size] == old @defects
@@ -211,6 +214,7 @@ pub fn File.restore(
   }
 
   require every each in concessions { has_ended_up_to(amendments, each.after_amendment) }
+  require every each in amendments { each.earlier_walkthroughs <= walkthroughs.size }
 
   File {
     deal,
@@ -506,7 +510,9 @@ pub fn File.sign(edit self, who: Int, number: Int, now: Moment) {
   // The seller doesn't take on anything new for a defect that they've already repaired.
   claim every fixed in @defects {
     every each in in_force(@amendments) {
-      if @is_finished(fixed) and each.covers(fixed.line) { in_force(old @amendments).has(each) }
+      if (old self).is_finished(fixed) and each.covers(fixed.line) {
+        in_force(old @amendments).has(each)
+      }
     }
   }
 
@@ -518,7 +524,8 @@ pub fn File.sign(edit self, who: Int, number: Int, now: Moment) {
   // They were checked when they were offered, but a repair may have been finished since.
   @check_terms(open.terms)
 
-  @amendments[@amendments.size - 1] = open.countersigned(Signature { account_id: who, at: now })
+  @amendments[@amendments.size - 1] =
+    open.countersigned(Signature { account_id: who, at: now }, @walkthroughs.size)
   prove every was in in_force(old @amendments) {
     in_force(@amendments).has(was) or amendment.touches(open.terms, was.term)
   }
@@ -751,7 +758,12 @@ pub fn File.add_walkthrough(edit self, who: Int, new: NewWalkthrough, now: Momen
   number
 }
 
-pub fn File.finding(self, line: Line) -> Finding { evidence.latest_finding(@walkthroughs, line) }
+// Returns what the buyer last found of this line since its present term was signed.
+pub fn File.finding(self, line: Line) -> Finding {
+  source =
+    @amendments.last_where(each => each.status is :agreed and amendment.names(each.terms, line))
+  evidence.latest_finding(@walkthroughs[(source?.earlier_walkthroughs else 0)..], line)
+}
 
 // Whether the receipts and walkthroughs show that this defect has been put right. A receipt alone
 // doesn't finish a repair, and the buyer's word doesn't stand in for a license.

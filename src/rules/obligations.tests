@@ -4,7 +4,7 @@ import ./amendment { Signature, Terms }
 const signature = Signature { account_id: 1, at: Moment.epoch() }
 
 fn signed(number: Int, terms: Terms) -> Amendment {
-  amendment.offer(number, :seller, terms, signature).countersigned(signature)
+  amendment.offer(number, :seller, terms, signature).countersigned(signature, 0)
 }
 
 fn repair(line: Line) -> Term { Term { remedy: :repair, lines: [line] } }
