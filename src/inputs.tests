@@ -1,8 +1,10 @@
-// What the database can't store is refused as the body is read, and the refusal names its field.
+// What the database can't store, or a route wouldn't use, is refused as the body is read.
 import keys
 import time { Date }
 import server/scenarios { TestClient, checkpoint, fill_in_path, served_routes }
-import ./helpers { Sale, admin, bad_field, deal_body, receipt, with_two_repairs }
+import ./helpers {
+  Sale, admin, bad_field, credit, deal_body, outcome, receipt, with_three_repairs, with_two_repairs,
+}
 
 with scenarios
 with Keys, keys.KeyChecks = helpers.test_keys()
@@ -77,5 +79,22 @@ test "every text and date in every route's body is named if it can't be stored" 
     }
 
     expect not since.was_logged("postgres")
+  })
+}
+
+// ## Bodies that would be ignored
+
+test "a signing or a drop that says something else is refused" {
+  with_three_repairs(sale => {
+    ann = sale.buyer
+    _ = sale.post(ann, "defects", `{"defects":[{"description":"Gate"},{"description":"Rail"}]}`)
+    _ = sale.offer(sale.seller, [credit([4], 300)])
+    expect outcome(sale.post(ann, "amendments/2/sign", `{"amount": 900}`)) == "400"
+    expect outcome(sale.post(ann, "defects/5/drop", `{"line": 4}`)) == "400"
+    shown = sale.get("statement")
+    expect shown.int_at("open_amendment") == 2 and shown.int_at("undecided.size") == 2
+
+    expect outcome(sale.post(ann, "amendments/2/sign", `{}`)) == "204"
+    expect outcome(sale.drop_line(5)) == "204"
   })
 }
