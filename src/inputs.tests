@@ -1,9 +1,11 @@
 // What the database can't store, or a route wouldn't use, is refused as the body is read.
 import keys
 import time { Date }
-import server/scenarios { TestClient, checkpoint, fill_in_path, served_routes }
+import server/scenarios { TestClient, anonymous, checkpoint, fill_in_path, served_routes }
+import server/test_db
 import ./helpers {
-  Sale, admin, bad_field, credit, deal_body, outcome, receipt, with_three_repairs, with_two_repairs,
+  Sale, add_person, admin, bad_field, credit, deal_body, outcome, receipt, with_three_repairs,
+  with_two_repairs,
 }
 
 with scenarios
@@ -96,5 +98,64 @@ test "a signing or a drop that says something else is refused" {
 
     expect outcome(sale.post(ann, "amendments/2/sign", `{}`)) == "204"
     expect outcome(sale.drop_line(5)) == "204"
+  })
+}
+
+// No route has a use for any of these.
+const stray_bodies: [Str] = [
+  `{"stray":1}`,
+  `{"stray":null}`,
+  `{"":{}}`,
+  `[]`,
+  `null`,
+  `0`,
+  `""`,
+  `{`,
+  `{}{}`,
+  " ",
+  "a=1",
+]
+
+test "every POST refuses a body that it has no use for, once it has let its caller in" {
+  with_two_repairs(sale => {
+    outsider = add_person("di", "agent").client
+    for (method, pattern) in served_routes() {
+      if method != "POST" { continue }
+      path = fill_in_path(pattern, ["1"])[0]
+      is_under_deal = pattern.starts_with("/deals/")
+      caller = if is_under_deal { sale.coordinator.client } else { admin() }
+      for body in stray_bodies {
+        expect (path, body, caller.post(path, body).status()) == (path, body, 400)
+        expect anonymous().post(path, body).status() == 401
+        expect outsider.post(path, body).status() == if is_under_deal { 404 } else { 403 }
+      }
+    }
+  })
+}
+
+test "a POST that takes no body accepts an empty one or an empty object, and no other acts" {
+  nothing = each("", `{}`, " \{ }\n")
+  with_two_repairs(sale => {
+    (ann, bo) = (sale.buyer.client, sale.seller.client)
+    _ = sale.request_four()
+    _ = sale.post(sale.seller, "receipts", receipt([2]))
+    for (client, path) in [
+      (ann, "{sale.path}/amendments/2/sign"),
+      (ann, "{sale.path}/amendments/3/decline"),
+      (bo, "{sale.path}/amendments/4/withdraw"),
+      (bo, "{sale.path}/receipts/1/void"),
+      (ann, "{sale.path}/defects/3/drop"),
+      (admin(), "/accounts/{sale.buyer.id}/token"),
+    ] {
+      if path.contains("amendments") { _ = sale.offer(sale.seller, [credit([4], 300)]) }
+      before = test_db.read_rows()
+      for body in stray_bodies {
+        expect (path, body, client.post(path, body).status()) == (path, body, 400)
+      }
+
+      expect test_db.read_rows() == before
+      expect client.post(path, nothing).status() < 300
+      expect test_db.read_rows() != before
+    }
   })
 }
