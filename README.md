@@ -156,6 +156,9 @@ exact to the cent. A refusal has an `error` sentence, and one by a deal's rules 
 `code`. To retry a write safely, send it with an `Idempotency-Key` header. No text can have a NUL,
 and no date the year 0000. Either gets a 400 that names its `field`.
 
+Signing, declining, withdrawing, voiding, dropping and replacing a token take no body. Each accepts an
+empty one or `{}`. Any other gets a 400, before any refusal by the deal's rules, and changes nothing.
+
 A `PATCH` that changes something adds a revision, with its `number`, `revised_by`, `revised_at`, and
 the deal's details `before` and `after`. They have no quota.
 
@@ -253,6 +256,7 @@ which includes loading and saving a file, and showing who dropped a line. The te
   sent. That leaves out timing, and a new deal's id, which tells how many deals there are.
 - replace a token while a request is arriving, on every route.
 - put a NUL in every text of every route's body, and the year 0000 in every date.
+- send every `POST` bodies that it has no use for.
 - open deals as older builds stored them.
 - race requests within one server and across two, retry an offer after crashes, and fill a deal to
   every quota.

@@ -12,5 +12,8 @@ limits src/main.stet
   // A route takes one of that file's callers, which check that the token is still the account's.
   only src/access may use http.SignedIn.admit, http.IfSignedIn.admit, http.MaybeStaff.admit, verbs.HasRole.admit
 
+  // A request is only read through its handler's parameters, one of which is declared there.
+  only src/inputs may use http.Request.any_sent
+
   // A file only comes from its tables, so an action can't swap it for one that breaks the rules.
   only src/storage may use src/rules/file.File.restore

@@ -8,6 +8,7 @@ import server/owned
 import server/row
 import server/verbs { Verbs }
 import ./access { Login, Office, Role }
+import ./inputs { NoBody }
 import ./rules/storable { StorableText }
 
 pub fn add_routes(edit router: http.Router<Login>) {
@@ -40,7 +41,7 @@ fn list_accounts(office: Office, edit tx: Tx, paging: owned.Wanted<100>) -> Page
 }
 
 // The account's last token stops working.
-fn replace_token(admin: Staff<Login>, edit tx: Tx, id: Int) -> http.Response {
+fn replace_token(admin: Staff<Login>, edit tx: Tx, id: Int, _body: NoBody) -> http.Response {
   token = auth.new_token()
   tx.must_change(
     "update {access.accounts_for_admin(admin)} set token_hash = {token.hash} where id = {id}"

@@ -91,8 +91,8 @@ test "a signing or a drop that says something else is refused" {
     ann = sale.buyer
     _ = sale.post(ann, "defects", `{"defects":[{"description":"Gate"},{"description":"Rail"}]}`)
     _ = sale.offer(sale.seller, [credit([4], 300)])
-    expect outcome(sale.post(ann, "amendments/2/sign", `{"amount": 900}`)) == "400"
-    expect outcome(sale.post(ann, "defects/5/drop", `{"line": 4}`)) == "400"
+    expect bad_field(sale.post(ann, "amendments/2/sign", `{"amount": 900}`)) == "amount"
+    expect bad_field(sale.post(ann, "defects/5/drop", `{"line": 4}`)) == "line"
     shown = sale.get("statement")
     expect shown.int_at("open_amendment") == 2 and shown.int_at("undecided.size") == 2
 

@@ -5,6 +5,7 @@ import server/db { Tx }
 import server/http { Created }
 import server/verbs { Verbs }
 import ./access { Login, Party }
+import ./inputs { NoBody }
 import ./rules/amendment { Amendment, Terms }
 import ./rules/file { File }
 import ./storage
@@ -47,7 +48,7 @@ fn show_amendment(party: Party, edit tx: Tx, number: Int) -> Amendment {
   error.found(file.amendments.first_where(each => each.number == number))
 }
 
-fn sign(party: Party, edit tx: Tx, number: Int) {
+fn sign(party: Party, edit tx: Tx, number: Int, _body: NoBody) {
   claim before File.sign(_, who, named, _) { who == party.account_id and named == number }
   claim if succeeds { File.sign returned _ }
 
@@ -55,14 +56,14 @@ fn sign(party: Party, edit tx: Tx, number: Int) {
   storage.change(edit tx, party, file => file.sign(party.account_id, number, now))
 }
 
-fn decline(party: Party, edit tx: Tx, number: Int) {
+fn decline(party: Party, edit tx: Tx, number: Int, _body: NoBody) {
   claim before File.decline(_, who, named) { who == party.account_id and named == number }
   claim if succeeds { File.decline returned _ }
 
   storage.change(edit tx, party, file => file.decline(party.account_id, number))
 }
 
-fn withdraw(party: Party, edit tx: Tx, number: Int) {
+fn withdraw(party: Party, edit tx: Tx, number: Int, _body: NoBody) {
   claim before File.withdraw(_, who, named) { who == party.account_id and named == number }
   claim if succeeds { File.withdraw returned _ }
 

@@ -5,6 +5,7 @@ import server/db { Tx }
 import server/http { Created }
 import server/verbs { Verbs }
 import ./access { Login, Party }
+import ./inputs { NoBody }
 import ./rules/defect { Defect, NewDefect }
 import ./rules/file { File }
 import ./storage
@@ -53,7 +54,7 @@ fn list_defects(party: Party, edit tx: Tx) -> Listed {
   Listed { items }
 }
 
-fn drop_line(party: Party, edit tx: Tx, line: Int) {
+fn drop_line(party: Party, edit tx: Tx, line: Int, _body: NoBody) {
   claim before File.drop_line(_, who, named, _) { who == party.account_id and named == line }
   claim if succeeds { File.drop_line returned _ }
 

@@ -5,6 +5,7 @@ import server/db { Tx }
 import server/http { Created }
 import server/verbs { Verbs }
 import ./access { Login, Party }
+import ./inputs { NoBody }
 import ./rules/defect { Lines }
 import ./rules/evidence { NewReceipt, NewWalkthrough, Receipt, Walkthrough }
 import ./rules/fallbacks { NewConcession }
@@ -38,7 +39,7 @@ fn list_receipts(party: Party, edit tx: Tx) -> Receipts {
   Receipts { items: storage.load(edit tx, party).receipts }
 }
 
-fn void_receipt(party: Party, edit tx: Tx, number: Int) {
+fn void_receipt(party: Party, edit tx: Tx, number: Int, _body: NoBody) {
   claim before File.void_receipt(_, who, named, _) { who == party.account_id and named == number }
   claim if succeeds { File.void_receipt returned _ }
 
