@@ -130,7 +130,7 @@ A deal can have 200 concessions. Each is listed with its `number`, `lines`, `con
 | `GET /accounts` | Admin, coordinators | Lists the accounts |
 | `POST /deals` | Admin, coordinators | Opens a deal |
 | `GET /deals` | Agents, coordinators | Lists the caller's deals. `?closed=false` leaves out closed ones |
-| `GET /healthz` | Anyone | Says whether it's up |
+| `GET /healthz` | Anyone | Gets 200, or 503 while the database is unreachable. It follows a change within five seconds |
 
 Those two lists come 100 at a time, so pass a reply's `next` as `?after=`. The other routes are under
 `/deals/:id`, and are a 404 to all but that deal's three people.
@@ -258,6 +258,7 @@ which includes loading and saving a file, and showing who dropped a line. The te
 - put a NUL in every text of every route's body, and the year 0000 in every date.
 - send every `POST` bodies that it has no use for.
 - open deals as older builds stored them.
+- watch `/healthz` while the database refuses connections, falls silent and comes back.
 - race requests within one server and across two, retry an offer after crashes, and fill a deal to
   every quota.
 

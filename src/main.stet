@@ -13,6 +13,7 @@ import ./accounts
 import ./closing
 import ./database
 import ./deals
+import ./health
 import ./negotiation
 import ./requests
 import ./rules/file { File }
@@ -45,14 +46,16 @@ spec fn is_caller(who: Int) -> Bool {
   any access.Party.admit returned party { party.account_id == who }
 }
 
-fn add_routes(edit router: http.Router<Login>) {
+fn add_routes(edit router: http.Router<Login>, opened: db.Database) {
+  from opened
+
   accounts.add_routes(edit router)
   deals.add_routes(edit router)
   requests.add_routes(edit router)
   negotiation.add_routes(edit router)
   work.add_routes(edit router)
   closing.add_routes(edit router)
-  router.health("/healthz", () => true)
+  router.health("/healthz", () => health.can_reach(opened))
 }
 
 // HOSTS lists the names that the server answers to, and DATABASE_URL names the database.
@@ -83,7 +86,7 @@ pub fn main() {
         http_config,
         request => access.sign_in(request, admin_token),
         http.json_errors,
-        add_routes,
+        router => add_routes(edit router, opened),
       )
     }
   })
