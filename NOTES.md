@@ -1,9 +1,7 @@
 # Notes
 
 ## Open questions
-- May the buyer drop a line for which both sides have signed a repair, a credit or a holdback? The
-  ticket makes no exception, but that would change an obligation on one side's word, against SPEC.md
-  and rule 1. So today it gets 409 `already_agreed`, and still takes an amendment that waives it.
+None.
 
 ## Rules that must always hold
 1. Nothing that I owe or am owed changes unless both sides have signed the same amendment. A fallback

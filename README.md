@@ -16,10 +16,11 @@ finer rules.
 It listens on 127.0.0.1:8080, unless you set `HOST` and `PORT`. To try it on a development database
 that needs no setting up, run `kit/bin/with-database tmp/main`.
 
-When you upgrade, stop the older build's copies first. One that has no drops would let the agents sign
-a term for a dropped line, which would then count. One that has no fallbacks would let an agent sign
-an offer without seeing them, and one that has no revisions would go on changing deals and voiding
-receipts with no record of who did it. None of them will start on a database that this one has used.
+When you upgrade, stop the older build's copies first. One that has no `awaiting_receipt` would go on
+charging for work that was found done. One that has no drops would let the agents sign a term for a
+dropped line, which would then count. One that has no fallbacks would let an agent sign an offer
+without seeing them, and one that has no revisions would go on changing deals and voiding receipts
+with no record of who did it. None of them will start on a database that this one has used.
 
 ## An example
 With the server running on an empty database, and the same `ADMIN_TOKEN` set:
@@ -110,6 +111,9 @@ A due repair stays open until closing, so the seller can still finish it and owe
 further signature. Any other open repair gets `repair_open`. Credits and holdbacks are listed in the
 order of their amendments, and then of their terms.
 
+Closing checks only the two totals, and not which repairs they're for. So give the escrow holder the
+statement as it reads after closing.
+
 A deal that an older build closed keeps the statement that it closed on, which may charge for a repair
 that was found done but had no receipt, or rest on a walkthrough of an earlier term.
 
@@ -126,7 +130,7 @@ A deal can have 200 concessions. Each is listed with its `number`, `lines`, `con
 | Route | Who | What it does |
 |-|-|-|
 | `POST /accounts` | Admin | Adds an `agent` or a `coordinator`, and shows their token once |
-| `POST /accounts/:id/token` | Admin | Replaces a token, which also shuts out someone who has left |
+| `POST /accounts/:id/token` | Admin | Replaces a token, which also shuts out someone who has left. It doesn't withdraw that account's open offers |
 | `GET /accounts` | Admin, coordinators | Lists the accounts |
 | `POST /deals` | Admin, coordinators | Opens a deal |
 | `GET /deals` | Agents, coordinators | Lists the caller's deals. `?closed=false` leaves out closed ones |
@@ -153,8 +157,9 @@ Those two lists come 100 at a time, so pass a reply's `next` as `?after=`. The o
 A `trade` is one of asbestos, chimney, electrical, gas, general_contracting, hvac, lead, mold,
 pest_control, plumbing, pool, radon, roofing, septic, structural and well. Amounts are in dollars,
 exact to the cent. A refusal has an `error` sentence, and one by a deal's rules is a 409 with a
-`code`. To retry a write safely, send it with an `Idempotency-Key` header. No text can have a NUL,
-and no date the year 0000. Either gets a 400 that names its `field`.
+`code`. To retry a write safely, send it with an `Idempotency-Key` header. A key lasts a day, and a
+retry after that is a new write. No text can have a NUL, and no date the year 0000. Either gets a 400
+that names its `field`.
 
 Signing, declining, withdrawing, voiding, dropping and replacing a token take no body. Each accepts an
 empty one or `{}`. Any other gets a 400, before any refusal by the deal's rules, and changes nothing.
@@ -192,7 +197,7 @@ What's on file:
 - A defect, a receipt, a walkthrough or a concession is filed as it was sent, in its sender's name.
   Voiding marks just the receipt that was named, with who voided it. Nothing else changes or removes any
   of them.
-- A declined amendment names who declined it.
+- Declining an offer records who declined it.
 - No action adds a receipt that names a trade without a digit in its license, or whose work is dated
   over 90 days before one of its lines was requested.
 - Each change to a deal's details makes one revision, which has both versions and names who made it,
