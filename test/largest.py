@@ -47,6 +47,10 @@ with server():
     }
     fill(seller, f"{deal}/receipts", receipt, 500)
 
+    # Every line was found done, but has no receipt of its own trade's.
+    statement = ok(coordinator, "GET", f"{deal}/statement")
+    assert [each["fallback"]["status"] for each in statement["open_repairs"]] == ["awaiting_receipt"] * 200
+
     # These cost the most to read, so they're added last. Each new term can be conceded again.
     for _ in range(99):
         for sides in (buyer, seller), (seller, buyer):
@@ -58,9 +62,9 @@ with server():
 
     ok(coordinator, "POST", f"{deal}/receipts/500/void")
 
-    # Every receipt is from the wrong trade.
+    # Every line is conceded, under a term that came after the walkthroughs.
     statement = ok(coordinator, "GET", f"{deal}/statement")
-    assert len(statement["open_repairs"]) == 200
+    assert [each["walkthrough"] for each in statement["open_repairs"]] == ["not_seen"] * 200
     assert statement["at_closing"] == {"credit_total": 0, "holdback_total": 200 * MOST_MONEY}
 
     credits = [{"remedy": "credit", "lines": [line], "amount": MOST_MONEY} for line in LINES]
