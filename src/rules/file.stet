@@ -922,6 +922,7 @@ pub fn File.close(edit self, who: Int, credit_total: Usd, holdback_total: Usd, n
     fail Refusal.repair_open(open.line)
   }
 
+  // With none of those left, every defect ends at closing.
   prove every each in @defects { @ends_at_closing(each) }
   if final.at_closing != (Totals { credit_total, holdback_total }) { fail Refusal.wrong_totals }
 

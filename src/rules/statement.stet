@@ -230,10 +230,9 @@ pub fn of(from: File) -> Statement {
     only_one(signed, open.line)
   }
 
+  // And none is due for work that was found done and isn't conceded.
   prove every each in from.defects {
     if is_passed(from, each) and not from.was_closed_by_older_build { not is_paid(from, each) }
-  } by {
-    only_one(signed, each.line)
   }
 
   Statement {
