@@ -2,7 +2,7 @@ import keys
 import server/scenarios
 import ./helpers {
   Sale, add_person, admin, credit, deal_body, outcome, race, receipt, refused_by, repair, waive,
-  with_request, with_server, with_three_repairs, with_two_repairs,
+  with_request, with_server, with_fallbacks, with_plain_repairs,
 }
 
 with scenarios
@@ -104,7 +104,7 @@ test "when an offer is signed as its agent is replaced, just one of them decides
 // ## Revisions
 
 test "a change to the deal is kept once, with who made it and what it replaced" {
-  with_two_repairs(sale => {
+  with_plain_repairs(sale => {
     (ann, bo, cy) = (sale.buyer, sale.seller, sale.coordinator)
     for _ in 0..2 {
       expect outcome(cy.client.patch(sale.path, `{"address":"99 Oak Avenue"}`)) == "204"
@@ -114,7 +114,7 @@ test "a change to the deal is kept once, with who made it and what it replaced" 
     expect listed.status() == 200 and listed.int_at("items.size") == 1
     expect listed.int_at("items.0.number") == 1 and listed.int_at("items.0.revised_by") == cy.id
     expect listed.is_time_near("items.0.revised_at", 0s)
-    expect listed.json_at("items.0.before") == deal_body("12 Elm Street", ann.id, bo.id, cy.id)
+    expect listed.json_at("items.0.before") == deal_body("1 elm Street", ann.id, bo.id, cy.id)
     expect listed.json_at("items.0.after") == deal_body("99 Oak Avenue", ann.id, bo.id, cy.id)
     expect outcome(add_person("di", "agent").client.get("{sale.path}/revisions")) == "404"
   })
@@ -182,7 +182,7 @@ test "a change is never saved without its revision, whatever failed" {
 // ## Changing sides
 
 test "the seller's agent can't be moved to the buyer's side to pass their own repairs" {
-  with_two_repairs(sale => {
+  with_plain_repairs(sale => {
     (ann, bo) = (sale.buyer, sale.seller)
     _ = sale.post(bo, "receipts", receipt([1], :electrical))
     _ = sale.walk(not_done: [1, 2])
@@ -198,7 +198,7 @@ test "the seller's agent can't be moved to the buyer's side to pass their own re
 }
 
 test "an agent who has left can return only to their own side, and one who did nothing can move" {
-  with_two_repairs(sale => {
+  with_plain_repairs(sale => {
     (ann, bo, di) = (sale.buyer, sale.seller, add_person("di", "agent"))
     expect outcome(sale.seat(buyer: ann, seller: di)) == "204"
     expect outcome(sale.seat(buyer: bo, seller: di)) == "changed_sides"
@@ -209,8 +209,7 @@ test "an agent who has left can return only to their own side, and one who did n
 }
 
 test "a mix-up can be put right until an agent signs, even if that offer is withdrawn" {
-  with_server(() => {
-    sale = Sale.with_two_lines()
+  with_request(sale => {
     (ann, bo, di) = (sale.buyer, sale.seller, add_person("di", "agent"))
     expect outcome(sale.seat(buyer: bo, seller: di)) == "204"
     expect outcome(sale.offer(bo, [waive(2)])) == "201"
@@ -220,11 +219,10 @@ test "a mix-up can be put right until an agent signs, even if that offer is with
 }
 
 test "an agent who requested the defects, or declined an offer, can't cross over" {
-  with_server(() => {
-    sale = Sale.with_three_lines()
+  with_request(sale => {
     (ann, bo, di) = (sale.buyer, sale.seller, add_person("di", "agent"))
     expect outcome(sale.seat(buyer: di, seller: ann)) == "changed_sides"
-    for at in 0..3 {
+    for at in 0..4 {
       expect sale.get("defects").int_at("items.{at}.requested_by") == ann.id
       expect sale.get("statement").int_at("undecided.{at}.requested_by") == ann.id
     }
@@ -242,7 +240,7 @@ test "an agent who requested the defects, or declined an offer, can't cross over
 }
 
 test "an agent who voided a receipt can't cross over" {
-  with_three_repairs(sale => {
+  with_fallbacks(sale => {
     (ann, bo, di) = (sale.buyer, sale.seller, add_person("di", "agent"))
     _ = sale.post(bo, "receipts", receipt([3]))
     expect outcome(sale.seat(buyer: ann, seller: di)) == "204"
@@ -266,12 +264,11 @@ type Deed =
 
 test "whatever an agent does ties them to that side, and to no other" {
   deed = each(Deed.all)
-  with_two_repairs(sale => {
+  with_plain_repairs(sale => {
     (ann, bo, di) = (sale.buyer, sale.seller, add_person("di", "agent"))
     sale.agree([helpers.repair_or(1, :credit, 400)])
     _ = sale.post(bo, "receipts", receipt([2]))
     _ = sale.offer(bo, [waive(2)])
-    _ = sale.post(ann, "defects", `{"defects":[{"description":"Gate sags"}]}`)
 
     // Di stands in for one of them, and does just one thing.
     is_for_buyer = deed is :sign | :walkthrough | :drop | :request | :decline
@@ -283,7 +280,7 @@ test "whatever an agent does ties them to that side, and to no other" {
       :walkthrough => sale.post(di, "walkthroughs", `{"not_done":[1]}`)
       :concession => sale.concede([1], by: di)
       :drop => sale.drop_line(3, by: di)
-      :request => sale.post(di, "defects", `{"defects":[{"description":"Crack"}]}`)
+      :request => sale.request_one(by: di)
       :decline => sale.post(di, "amendments/3/decline")
       :void => sale.post(di, "receipts/1/void")
     }
@@ -300,20 +297,20 @@ test "whatever an agent does ties them to that side, and to no other" {
 }
 
 test "any other refusal of a swap comes first" {
-  with_two_repairs(sale => {
+  with_plain_repairs(sale => {
     (ann, bo, cy) = (sale.buyer, sale.seller, sale.coordinator)
-    swapped = deal_body("12 Elm Street", bo.id, ann.id, cy.id)
+    swapped = deal_body("1 elm Street", bo.id, ann.id, cy.id)
     expect outcome(bo.client.patch(sale.path, swapped)) == "403"
     expect outcome(cy.client.patch(sale.path, deal_body("12 Elm", bo.id, ann.id, 99))) == "400"
 
-    sale.agree([waive(1), waive(2)])
+    sale.agree([waive(1), waive(2), waive(3), waive(4)])
     _ = sale.close()
     expect outcome(cy.client.patch(sale.path, swapped)) == "closed"
   })
 }
 
 test "an agent who changed sides in an old deal may stay, but can't come back after leaving" {
-  with_two_repairs(sale => {
+  with_plain_repairs(sale => {
     (ann, bo, di) = (sale.buyer, sale.seller, add_person("di", "agent"))
     expect refused_by("update deal set buyer_agent_id = {bo.id}, seller_agent_id = {ann.id}")
       is none

@@ -3,24 +3,14 @@ import json { Json }
 import keys
 import server/scenarios { kill, move_clock, start, wait }
 import ./helpers {
-  Sale, add_person, credit, holdback, outcome, race, receipt, repair, repair_or, waive, with_server,
+  Sale, add_person, credit, holdback, outcome, race, receipt, repair, repair_or, waive,
+  with_request,
 }
 
 with scenarios
 with Keys, keys.KeyChecks = helpers.test_keys()
 
-const one_defect: Str = `{"defects":[{"description":"Loose stair rail"}]}`
 const not_dropped: Str = `"dropped_by":null,"dropped_at":null}`
-
-// Line 1 needs an electrician, and lines 2 to 4 need no trade.
-fn with_four_lines(scene: fn(Sale)) {
-  with_server(() => {
-    sale = Sale.with_two_lines()
-    more = `{"defects":[{"description":"Gate sags"},{"description":"Worn carpet"}]}`
-    expect sale.post(sale.buyer, "defects", more).json_at("lines") == "[3,4]"
-    scene(sale)
-  })
-}
 
 data ShownLine is Json { line: Int }
 
@@ -31,9 +21,9 @@ fn undecided(sale: Sale) -> List<Int> {
 fn waived(sale: Sale) -> Text { sale.get("statement").json_at("waived") }
 
 test "a dropped line is waived at once, and stays on file with who dropped it" {
-  with_four_lines(sale => {
+  with_request(sale => {
     sent = sale.get("defects")
-    expect sent.text_at("items.2.description") == "Gate sags"
+    expect sent.text_at("items.2.description") == "Torn screen"
     wait(1h)
     expect outcome(sale.drop_line(3)) == "204"
 
@@ -58,12 +48,12 @@ test "a dropped line is waived at once, and stays on file with who dropped it" {
       start([])
     }
 
-    expect sale.post(sale.buyer, "defects", one_defect).json_at("lines") == "[5]"
+    expect sale.request_one().json_at("lines") == "[5]"
   })
 }
 
 test "a dropped line no longer keeps the deal from closing" {
-  with_four_lines(sale => {
+  with_request(sale => {
     sale.agree([repair_or(1, :credit, 400), credit([2], 250), waive(4)])
     _ = sale.walk(not_done: [1])
     expect outcome(sale.close(650, 0)) == "undecided"
@@ -75,7 +65,7 @@ test "a dropped line no longer keeps the deal from closing" {
 }
 
 test "only the buyer's agent drops a line, and only once" {
-  with_four_lines(sale => {
+  with_request(sale => {
     expect outcome(sale.drop_line(2, by: sale.seller)) == "403"
     expect outcome(sale.drop_line(2, by: sale.coordinator)) == "403"
     expect outcome(sale.drop_line(2, by: add_person("di", "agent"))) == "404"
@@ -92,7 +82,7 @@ test "only the buyer's agent drops a line, and only once" {
 }
 
 test "a drop is refused as closed, then for who sent it, and then for an unknown line" {
-  with_four_lines(sale => {
+  with_request(sale => {
     unknown = [5, 0, -1, 201, Int.max_value(), Int.min_value()]
     for line in unknown {
       expect outcome(sale.drop_line(line)) == "404"
@@ -109,8 +99,9 @@ test "a drop is refused as closed, then for who sent it, and then for an unknown
 
 test "a drop can't end a repair, a credit or a holdback that both sides signed for" {
   money = each(credit([3, 4], 300), holdback([3, 4], 300))
-  with_four_lines(sale => {
+  with_request(sale => {
     sale.agree([repair_or(1, :credit, 400), repair(2), money])
+    _ = sale.post(sale.seller, "receipts", receipt([2], :plumbing))
     _ = sale.walk(done: [2], not_done: [1])
     before = (sale.get("statement").body, sale.get("defects").body)
     for line in 1..=4 { expect outcome(sale.drop_line(line)) == "already_agreed" }
@@ -119,7 +110,7 @@ test "a drop can't end a repair, a credit or a holdback that both sides signed f
 }
 
 test "a line that both sides have waived can be dropped, whatever they'd agreed before" {
-  with_four_lines(sale => {
+  with_request(sale => {
     sale.agree([credit([2], 100)])
     sale.agree([waive(2)])
     expect outcome(sale.drop_line(2)) == "204" and waived(sale) == "[2]"
@@ -128,7 +119,7 @@ test "a line that both sides have waived can be dropped, whatever they'd agreed 
 }
 
 test "a dropped line isn't a repair" {
-  with_four_lines(sale => {
+  with_request(sale => {
     _ = sale.drop_line(2)
     expect outcome(sale.post(sale.seller, "receipts", receipt([2]))) == "not_a_repair"
     expect outcome(sale.walk(done: [2])) == "not_a_repair"
@@ -139,7 +130,7 @@ test "a dropped line isn't a repair" {
 // ## Amendments
 
 test "an offer stays open when one of its lines is dropped, but can't be signed" {
-  with_four_lines(sale => {
+  with_request(sale => {
     (ann, bo) = (sale.buyer, sale.seller)
     _ = sale.offer(bo, [credit([2, 3], 300)])
     expect outcome(sale.drop_line(3)) == "204"
@@ -154,7 +145,7 @@ test "an offer stays open when one of its lines is dropped, but can't be signed"
 }
 
 test "neither side can offer any term for a dropped line" {
-  with_four_lines(sale => {
+  with_request(sale => {
     _ = sale.drop_line(3)
     for agent in [sale.buyer, sale.seller] {
       for term in [repair(3), waive(3), credit([3], 5), holdback([4, 3], 5)] {
@@ -165,11 +156,12 @@ test "neither side can offer any term for a dropped line" {
 }
 
 test "any other refusal of an amendment comes before a dropped line" {
-  with_four_lines(sale => {
+  with_request(sale => {
     (ann, bo) = (sale.buyer, sale.seller)
     sale.agree([repair(2), credit([3, 4], 300)])
     _ = sale.offer(bo, [waive(1), waive(2)])
     _ = sale.drop_line(1)
+    _ = sale.post(bo, "receipts", receipt([2], :plumbing))
     _ = sale.walk(done: [2])
 
     expect outcome(sale.sign(bo, 2)) == "403"
@@ -183,7 +175,7 @@ test "any other refusal of an amendment comes before a dropped line" {
 
 test "the buyer's agent alone can end an offer that a drop has left unsignable, and then close" {
   is_by_buyer = each(false, true)
-  with_four_lines(sale => {
+  with_request(sale => {
     _ = sale.offer(if is_by_buyer { sale.buyer } else { sale.seller }, [repair(3)])
     for line in 1..=4 { _ = sale.drop_line(line) }
     expect outcome(sale.close()) == "amendment_open"
@@ -195,7 +187,7 @@ test "the buyer's agent alone can end an offer that a drop has left unsignable, 
 }
 
 test "when a line is dropped as its credit is signed, just one of them happens" {
-  with_four_lines(sale => {
+  with_request(sale => {
     _ = sale.offer(sale.buyer, [credit([2, 3], 300)])
     outcomes = race(() => sale.drop_line(3), () => sale.sign(sale.seller, 1))
     if outcomes[0] == "204" {
@@ -210,7 +202,7 @@ test "when a line is dropped as its credit is signed, just one of them happens" 
 // ## Who dropped it
 
 test "a drop outlasts its agent's place on the deal, and ties them to the buyer's side" {
-  with_four_lines(sale => {
+  with_request(sale => {
     (ann, bo, di) = (sale.buyer, sale.seller, add_person("di", "agent"))
     _ = sale.seat(di, bo)
     expect outcome(sale.drop_line(2, by: ann)) == "404"
@@ -225,7 +217,7 @@ test "a drop outlasts its agent's place on the deal, and ties them to the buyer'
 }
 
 test "when an agent drops a line as they're moved across, just one of them happens" {
-  with_four_lines(sale => {
+  with_request(sale => {
     (ann, bo) = (sale.buyer, sale.seller)
     outcomes = race(() => sale.drop_line(2, by: ann), () => sale.seat(bo, ann))
     expect outcomes == ["204", "changed_sides"] or outcomes == ["403", "204"]
@@ -233,14 +225,14 @@ test "when an agent drops a line as they're moved across, just one of them happe
 }
 
 test "when two drops of a line arrive at once, just one is filed" {
-  with_four_lines(sale => {
+  with_request(sale => {
     outcomes = race(() => sale.drop_line(2), () => sale.drop_line(2))
     expect outcomes.sorted() == ["204", "already_dropped"] and waived(sale) == "[2]"
   })
 }
 
 test "when a waived line is dropped as the deal closes, it's filed first or not at all" {
-  with_four_lines(sale => {
+  with_request(sale => {
     sale.agree([waive(1), waive(2), waive(3), waive(4)])
     outcomes = race(() => sale.drop_line(1), () => sale.close())
     is_dropped = not sale.get("defects").json_at("items.0").ends_with(not_dropped)

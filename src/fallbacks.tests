@@ -3,7 +3,6 @@ import keys
 import server/scenarios { kill, move_clock, start }
 import ./helpers {
   add_person, credit, holdback, outcome, race, receipt, repair, repair_or, with_fallbacks,
-  with_three_repairs,
 }
 
 with scenarios
@@ -129,7 +128,7 @@ test "a closed deal's sums are in the order of their amendments, and then of the
 test "due fallbacks don't get a deal past any other refusal" {
   with_fallbacks(sale => {
     _ = sale.walk(not_done: [1, 2, 3])
-    _ = sale.post(sale.buyer, "defects", `{"defects":[{"description":"Loose stair rail"}]}`)
+    _ = sale.request_one()
     expect outcome(sale.close(800.50, 1800)) == "undecided"
 
     _ = sale.offer(sale.seller, [holdback([5], 200)])
@@ -162,68 +161,69 @@ test "when a deal is closed as a due repair's receipt arrives, just one of them 
 // ## Work that was found done
 
 test "a repair that was found done waits for its receipt, unless it's conceded" {
-  with_three_repairs(sale => {
+  with_fallbacks(sale => {
     _ = sale.post(sale.seller, "receipts", receipt([2], :general_contracting))
     _ = sale.walk(done: [1, 2, 3])
     expect sale.get("statement").json_at("repaired") == "[3]"
     expect sale.open_repairs() == "1 awaiting_receipt, 2 awaiting_receipt"
-    expect sale.at_closing() == (0, 0)
-    expect outcome(sale.close(400, 5000)) == "repair_open"
-    expect outcome(sale.close(0, 0)) == "repair_open"
+    expect sale.at_closing() == (250, 0)
+    expect outcome(sale.close(650, 1800)) == "repair_open"
+    expect outcome(sale.close(250, 0)) == "repair_open"
 
     _ = sale.post(sale.seller, "receipts", receipt([1], :electrical))
     expect sale.get("statement").json_at("repaired") == "[1,3]"
     expect outcome(sale.concede([2])) == "201" and sale.open_repairs() == "2 due"
-    expect outcome(sale.close(0, 5000)) == "204"
+    expect outcome(sale.close(250, 1800)) == "204"
 
     closed = sale.get("statement").body
     kill()
     start([])
-    expect sale.get("statement").body == closed and sale.totals() == (0, 5000)
+    expect sale.get("statement").body == closed and sale.totals() == (250, 1800)
   })
 }
 
 test "voiding a finished repair's receipt doesn't make its fallback due" {
-  with_three_repairs(sale => {
+  with_fallbacks(sale => {
     _ = sale.post(sale.seller, "receipts", receipt([1], :electrical))
-    _ = sale.post(sale.seller, "receipts", receipt([2], :roofing))
+    _ = sale.post(sale.seller, "receipts", receipt([2], :plumbing))
     _ = sale.walk(done: [1, 2, 3])
     expect outcome(sale.post(sale.coordinator, "receipts/1/void")) == "204"
     expect sale.open_repairs() == "1 awaiting_receipt"
-    expect outcome(sale.close(400, 0)) == "repair_open"
+    expect outcome(sale.close(650, 0)) == "repair_open"
 
     _ = sale.walk(not_done: [1])
-    expect sale.open_repairs() == "1 due" and outcome(sale.close(400, 0)) == "204"
+    expect sale.open_repairs() == "1 due" and outcome(sale.close(650, 0)) == "204"
   })
 }
 
 // ## Walkthroughs and new terms
 
 test "a new term waits for a new walkthrough, even if it was on offer during the last" {
-  with_three_repairs(sale => {
+  with_fallbacks(sale => {
     _ = sale.walk(not_done: [1, 2, 3])
-    expect sale.at_closing() == (550, 5000)
+    expect sale.at_closing() == (800.50, 1800)
     _ = sale.offer(sale.seller, [repair_or(1, :credit, 900)])
     _ = sale.walk(not_done: [1])
     expect outcome(sale.sign(sale.buyer, 2)) == "204"
 
     expect sale.get("statement").text_at("open_repairs.0.walkthrough") == "not_seen"
     expect sale.open_repairs() == "1 awaiting_walkthrough, 2 due, 3 due"
-    expect sale.at_closing() == (150, 5000) and outcome(sale.close(1050, 5000)) == "repair_open"
+    expect sale.at_closing() == (400.50, 1800)
+      and outcome(sale.close(1300.50, 1800)) == "repair_open"
 
     _ = sale.walk(not_done: [1])
-    expect outcome(sale.close(1050, 5000)) == "204"
+    expect outcome(sale.close(1300.50, 1800)) == "204"
   })
 }
 
 test "work that's agreed again isn't passed by the walkthrough of the earlier work" {
-  with_three_repairs(sale => {
+  with_fallbacks(sale => {
     _ = sale.walk(done: [1])
     sale.agree([credit([1], 900)])
     sale.agree([repair(1)])
     _ = sale.post(sale.seller, "receipts", receipt([1], :electrical))
     expect sale.get("statement").json_at("open_repairs.0")
-      == `{"line":1,"description":"Bad breaker","trade":"electrical",`
+      == `{"line":1,"description":"Double-tapped breaker","trade":"electrical",`
         + `"needs_receipt":false,"walkthrough":"not_seen","fallback":null}`
 
     _ = sale.walk(done: [1])
@@ -237,12 +237,12 @@ test "work that's agreed again isn't passed by the walkthrough of the earlier wo
 }
 
 test "a term that's repeated word for word starts unseen too, whatever the clock says" {
-  with_three_repairs(sale => {
+  with_fallbacks(sale => {
     _ = sale.walk(done: [1], not_done: [2, 3])
-    _ = sale.offer(sale.seller, [repair_or(3, :credit, 150)])
+    _ = sale.offer(sale.seller, [repair_or(3, :credit, 150.50)])
     _ = sale.post(sale.buyer, "amendments/2/decline")
     move_clock(-1h)
-    sale.agree([repair_or(1, :credit, 400), repair_or(2, :holdback, 5000)])
+    sale.agree([repair_or(1, :credit, 400), repair_or(2, :holdback, 1800)])
     expect sale.open_repairs() == "1 awaiting_walkthrough, 2 awaiting_walkthrough, 3 due"
 
     move_clock(-1h)
@@ -252,7 +252,7 @@ test "a term that's repeated word for word starts unseen too, whatever the clock
 }
 
 test "when a line is found done as its new term is signed, the order decides which term it's for" {
-  with_three_repairs(sale => {
+  with_fallbacks(sale => {
     _ = sale.offer(sale.seller, [repair_or(3, :credit, 900)])
     outcomes = race(() => sale.walk(done: [3]), () => sale.sign(sale.buyer, 2))
 
@@ -339,7 +339,7 @@ test "only the seller's agent concedes, and the first line that can't be concede
 
 test "a line that's repaired gets that refusal first, and an undecided one isn't a repair" {
   with_fallbacks(sale => {
-    _ = sale.post(sale.buyer, "defects", `{"defects":[{"description":"Loose stair rail"}]}`)
+    _ = sale.request_one()
     expect outcome(sale.concede([5])) == "not_a_repair"
 
     sale.agree([repair(5)])

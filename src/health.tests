@@ -2,7 +2,7 @@
 import keys
 import tasks
 import server/scenarios { PeerResponse, anonymous, set_peer, wait }
-import ./helpers { with_three_repairs }
+import ./helpers { with_fallbacks }
 
 with scenarios
 with Keys, keys.KeyChecks = helpers.test_keys()
@@ -10,7 +10,7 @@ with Keys, keys.KeyChecks = helpers.test_keys()
 fn health() -> Int { anonymous().get("/healthz").status() }
 
 test "the server isn't healthy while its database is cut off" {
-  with_three_repairs(sale => {
+  with_fallbacks(sale => {
     expect health() == 200
 
     set_peer("sql", :down)
@@ -28,7 +28,7 @@ test "the server isn't healthy while its database is cut off" {
 test "within five seconds, the answer follows any outage and any return" {
   outage: PeerResponse = each(:down, :stall, :drop)
   (lasts, is_watched) = (each(6s, 2m), each(false, true))
-  with_three_repairs(sale => {
+  with_fallbacks(sale => {
     for _ in 0..2 {
       _ = tasks.map_index(20, _ => sale.get("statement").status())
       for (database, period, expected) in [(outage, lasts, 503), (PeerResponse.ok, 6s, 200)] {

@@ -9,7 +9,7 @@ import server/test_db
 import ./database
 import ./main
 import ./rules/amendment { Amount, Fallback, Remedy, Term, Usd }
-import ./rules/defect { Line, Lines, Trade }
+import ./rules/defect { Line, Lines, NewDefect, Trade }
 
 const admin_token: Str = "the admin's token for tests"
 
@@ -46,104 +46,27 @@ pub fn deal_body(address: Str, buyer_id: Int, seller_id: Int, coordinator_id: In
     .finish()
 }
 
-pub fn Sale.new(name: Str = "elm") -> Sale {
-  buyer = add_person("{name} buyer", "agent")
-  seller = add_person("{name} seller", "agent")
-  coordinator = add_person("{name} coordinator", "coordinator")
-  body = deal_body("1 {name} Street", buyer.id, seller.id, coordinator.id)
+// The coordinator opens a deal for these three.
+pub fn Sale.open(address: Str, buyer: Person, seller: Person, coordinator: Person) -> Sale {
+  body = deal_body(address, buyer.id, seller.id, coordinator.id)
   id = coordinator.client.post("/deals", body).int_at("id")
   Sale { path: "/deals/{id}", buyer, seller, coordinator }
 }
+
+// A deal with three new people, and no lines yet.
+pub fn Sale.new(name: Str = "elm") -> Sale {
+  buyer = add_person("{name} buyer", "agent")
+  seller = add_person("{name} seller", "agent")
+  Sale.open("1 {name} Street", buyer, seller, add_person("{name} coordinator", "coordinator"))
+}
+
+// Another deal for the same three people.
+pub fn Sale.another(self) -> Sale { Sale.open("2 Ash Lane", @buyer, @seller, @coordinator) }
 
 pub fn Sale.get(self, part: Str) -> Reply { @coordinator.client.get("{@path}/{part}") }
 
 pub fn Sale.post(self, person: Person, part: Str, body: Str = "") -> Reply {
   person.client.post("{@path}/{part}", body)
-}
-
-// Lines 1 and 2 need licensed trades, and 3 and 4 don't.
-pub fn Sale.request_four(self) -> Reply {
-  @post(
-    @buyer,
-    "defects",
-    """
-      \{"defects": [
-        \{"description": "Double-tapped breaker", "trade": "electrical"},
-        \{"description": "Water heater leaks", "trade": "plumbing"},
-        \{"description": "Torn screen"},
-        \{"description": "Gate sags"}]}
-      """,
-  )
-}
-
-pub fn Sale.drop_line(self, line: Int, by: Person? = none) -> Reply {
-  @post(by else @buyer, "defects/{line}/drop")
-}
-
-pub fn with_request(scene: fn(Sale)) {
-  with_server(() => {
-    sale = Sale()
-    _ = sale.request_four()
-    scene(sale)
-  })
-}
-
-// Lines 1 to 3 are agreed repairs that have fallbacks, and line 4 is credited.
-pub fn with_fallbacks(scene: fn(Sale)) {
-  with_request(sale => {
-    sale.agree([
-      repair_or(1, :credit, 400),
-      repair_or(2, :holdback, 1800),
-      repair_or(3, :credit, 150.50),
-      credit([4], 250),
-    ])
-
-    scene(sale)
-  })
-}
-
-// A deal at 12 Elm Street, whose line 1 needs an electrician and whose line 2 needs no trade.
-pub fn Sale.with_two_lines() -> Sale {
-  (buyer, seller) = (add_person("ann", "agent"), add_person("bo", "agent"))
-  coordinator = add_person("cy", "coordinator")
-  body = deal_body("12 Elm Street", buyer.id, seller.id, coordinator.id)
-  id = coordinator.client.post("/deals", body).int_at("id")
-  sale = Sale { path: "/deals/{id}", buyer, seller, coordinator }
-  defects = `[{"description":"Bad breaker","trade":"electrical"},{"description":"Torn screen"}]`
-  expect sale.post(buyer, "defects", "\{\"defects\":{defects}}").status() == 201
-  sale
-}
-
-// Both of that deal's lines are agreed repairs.
-pub fn with_two_repairs(scene: fn(Sale)) {
-  with_server(() => {
-    sale = Sale.with_two_lines()
-    sale.agree([repair(1), repair(2)])
-    scene(sale)
-  })
-}
-
-// A deal whose line 1 needs an electrician, line 2 a roofer, and line 3 no trade.
-pub fn Sale.with_three_lines() -> Sale {
-  sale = Sale()
-  defects = `{"defects":[{"description":"Bad breaker","trade":"electrical"},`
-    + `{"description":"Roof leaks","trade":"roofing"},{"description":"Torn screen"}]}`
-
-  expect sale.post(sale.buyer, "defects", defects).status() == 201
-  sale
-}
-
-// All of that deal's lines are agreed repairs that have fallbacks.
-pub fn with_three_repairs(scene: fn(Sale)) {
-  with_server(() => {
-    sale = Sale.with_three_lines()
-    sale.agree([
-      repair_or(1, :credit, 400),
-      repair_or(2, :holdback, 5000),
-      repair_or(3, :credit, 150),
-    ])
-    scene(sale)
-  })
 }
 
 // The coordinator makes these two the deal's agents.
@@ -183,6 +106,29 @@ pub fn refused_by(write: sql.Statement) -> Text? {
   }
 
   none
+}
+
+// ## The request
+
+const breaker = NewDefect { description: "Double-tapped breaker", trade: :electrical }
+const heater = NewDefect { description: "Water heater leaks", trade: :plumbing }
+const screen = NewDefect { description: "Torn screen" }
+const gate = NewDefect { description: "Gate sags" }
+
+pub fn Sale.request(self, defects: [NewDefect], by: Person? = none) -> Reply {
+  @post(by else @buyer, "defects", json.object().put("defects", defects).finish())
+}
+
+// Line 1 needs an electrician, line 2 a plumber, and lines 3 and 4 no trade.
+pub fn Sale.request_four(self) -> Reply { @request([breaker, heater, screen, gate]) }
+
+// The new line needs no trade.
+pub fn Sale.request_one(self, by: Person? = none) -> Reply {
+  @request([NewDefect { description: "Loose stair rail" }], by)
+}
+
+pub fn Sale.drop_line(self, line: Int, by: Person? = none) -> Reply {
+  @post(by else @buyer, "defects/{line}/drop")
 }
 
 // ## Amendments
@@ -257,4 +203,37 @@ pub fn Sale.open_repairs(self) -> Text {
 pub fn Sale.close(self, credits: Usd = 0, held: Usd = 0, by: Person? = none) -> Reply {
   totals = json.object().put("credit_total", credits).put("holdback_total", held)
   @post(by else @coordinator, "close", totals.finish())
+}
+
+// ## Deals to start from
+
+// The deal has the lines of `request_four`, and nothing has been offered.
+pub fn with_request(scene: fn(Sale)) {
+  with_server(() => {
+    sale = Sale()
+    expect sale.request_four().status() == 201
+    scene(sale)
+  })
+}
+
+// Lines 1 and 2 are then agreed repairs that have no fallbacks. Lines 3 and 4 are undecided.
+pub fn with_plain_repairs(scene: fn(Sale)) {
+  with_request(sale => {
+    sale.agree([repair(1), repair(2)])
+    scene(sale)
+  })
+}
+
+// Or lines 1 to 3 are agreed repairs that have fallbacks, and line 4 is credited.
+pub fn with_fallbacks(scene: fn(Sale)) {
+  with_request(sale => {
+    sale.agree([
+      repair_or(1, :credit, 400),
+      repair_or(2, :holdback, 1800),
+      repair_or(3, :credit, 150.50),
+      credit([4], 250),
+    ])
+
+    scene(sale)
+  })
 }

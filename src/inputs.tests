@@ -4,15 +4,14 @@ import time { Date }
 import server/scenarios { TestClient, anonymous, checkpoint, fill_in_path, served_routes }
 import server/test_db
 import ./helpers {
-  Sale, add_person, admin, bad_field, credit, deal_body, outcome, receipt, with_three_repairs,
-  with_two_repairs,
+  Sale, add_person, admin, bad_field, credit, deal_body, outcome, receipt, with_plain_repairs,
 }
 
 with scenarios
 with Keys, keys.KeyChecks = helpers.test_keys()
 
 test "a NUL or the year 0000 is pointed out, and never gets to the database" {
-  with_two_repairs(sale => {
+  with_plain_repairs(sale => {
     since = checkpoint()
     described = `{"defects":[{"description":"a\u0000b"}]}`
     expect bad_field(sale.post(sale.buyer, "defects", described)) == "defects[0].description"
@@ -60,7 +59,7 @@ fn texts_in(body: Str) -> List<(Text, Text)> {
 }
 
 test "every text and date in every route's body is named if it can't be stored" {
-  with_two_repairs(sale => {
+  with_plain_repairs(sale => {
     since = checkpoint()
     for (method, pattern) in served_routes() {
       if method == "GET" { continue }
@@ -87,17 +86,16 @@ test "every text and date in every route's body is named if it can't be stored" 
 // ## Bodies that would be ignored
 
 test "a signing or a drop that says something else is refused" {
-  with_three_repairs(sale => {
+  with_plain_repairs(sale => {
     ann = sale.buyer
-    _ = sale.post(ann, "defects", `{"defects":[{"description":"Gate"},{"description":"Rail"}]}`)
     _ = sale.offer(sale.seller, [credit([4], 300)])
     expect bad_field(sale.post(ann, "amendments/2/sign", `{"amount": 900}`)) == "amount"
-    expect bad_field(sale.post(ann, "defects/5/drop", `{"line": 4}`)) == "line"
+    expect bad_field(sale.post(ann, "defects/3/drop", `{"line": 4}`)) == "line"
     shown = sale.get("statement")
     expect shown.int_at("open_amendment") == 2 and shown.int_at("undecided.size") == 2
 
     expect outcome(sale.post(ann, "amendments/2/sign", `{}`)) == "204"
-    expect outcome(sale.drop_line(5)) == "204"
+    expect outcome(sale.drop_line(3)) == "204"
   })
 }
 
@@ -117,7 +115,7 @@ const stray_bodies: [Str] = [
 ]
 
 test "every POST refuses a body that it has no use for, once it has let its caller in" {
-  with_two_repairs(sale => {
+  with_plain_repairs(sale => {
     outsider = add_person("di", "agent").client
     for (method, pattern) in served_routes() {
       if method != "POST" { continue }
@@ -135,9 +133,8 @@ test "every POST refuses a body that it has no use for, once it has let its call
 
 test "a POST that takes no body accepts an empty one or an empty object, and no other acts" {
   nothing = each("", `{}`, " \{ }\n")
-  with_two_repairs(sale => {
+  with_plain_repairs(sale => {
     (ann, bo) = (sale.buyer.client, sale.seller.client)
-    _ = sale.request_four()
     _ = sale.post(sale.seller, "receipts", receipt([2]))
     for (client, path) in [
       (ann, "{sale.path}/amendments/2/sign"),

@@ -9,7 +9,8 @@ import ./helpers { Sale, credit, holdback, receipt, repair, repair_or, waive, wi
 with scenarios
 with Keys, keys.KeyChecks = helpers.test_keys()
 
-// A customer is one deal's three people. The deal has been through each kind of step.
+// A customer is one deal's three people. The deal has been through each kind of step, and they
+// have a second that has closed.
 fn set_up_deal(name: Str) -> Customer {
   sale = Sale(name)
   _ = sale.coordinator.client.patch(sale.path, `{"closing_on":"2027-04-15"}`)
@@ -29,10 +30,7 @@ fn set_up_deal(name: Str) -> Customer {
   _ = sale.walk(done: [1, 2])
   _ = sale.offer(sale.buyer, [holdback([2], 500)])
 
-  // A second deal, which has closed.
-  body = helpers.deal_body("2 {name} Street", sale.buyer.id, sale.seller.id, sale.coordinator.id)
-  id = sale.coordinator.client.post("/deals", body).int_at("id")
-  _ = Sale { ..copy sale, path: "/deals/{id}" }.close()
+  _ = sale.another().close()
 
   (buyer, seller, coordinator) = (sale.buyer.client, sale.seller.client, sale.coordinator.client)
   Customer {

@@ -353,8 +353,7 @@ fn Model.take_step(edit self, edit sale: Sale, step: Step) {
     :request(needs) => {
       fitting = needs.first_items(most_lines - @lines.size)
       defects = fitting.map(each => NewDefect { description: "Crack", trade: trade_of(each) })
-      reply = sale.post(sale.buyer, "defects", json.object().put("defects", defects).finish())
-      if accepted(reply, not @is_closed and not fitting.is_empty()) {
+      if accepted(sale.request(defects), not @is_closed and not fitting.is_empty()) {
         for each in fitting {
           @lines.push(ModelLine { needs: each, requested_by: sale.buyer.id })
         }

@@ -31,11 +31,9 @@ fn keep_a_deal_secret(edit worlds: two_worlds.Worlds) {
   coordinator = add_person("cy", "coordinator")
   outsiders = [add_person("di", "agent").client, add_person("ed", "coordinator").client]
   secret = worlds.secretly(owner: buyer.client, outsiders, () => {
-    body = deal_body("1 Elm", buyer.id, seller.id, coordinator.id)
-    opened = coordinator.client.post("/deals", body)
-    sale = Sale { path: "/deals/{opened.int_at("id")}", buyer, seller, coordinator }
+    sale = Sale.open("1 Elm", buyer, seller, coordinator)
     expect go_to_closing(sale).status() == 204
-    opened
+    coordinator.client.get(sale.path)
   })
 
   // The test finds the other writes by itself.
@@ -93,9 +91,7 @@ test "work on one deal leaves alone another of the same three people" {
     _ = first.coordinator.client.patch(first.path, `{"closing_on":"2027-04-15"}`)
     before = whole_file(first)
 
-    body = deal_body("2 Elm", first.buyer.id, first.seller.id, first.coordinator.id)
-    id = first.coordinator.client.post("/deals", body).int_at("id")
-    second = Sale { ..copy first, path: "/deals/{id}" }
+    second = first.another()
     expect go_to_closing(second).status() == 204
     expect second.get("revisions").int_at("items.0.number") == 1
     expect second.get("concessions").int_at("items.0.number") == 1

@@ -5,21 +5,19 @@ import ./helpers { Sale, outcome, with_server }
 with scenarios
 with Keys, keys.KeyChecks = helpers.test_keys()
 
-const one_defect: Str = `{"defects":[{"description":"Loose stair rail"}]}`
-
 test "the buyer's agent lists defects, which are numbered in order" {
   with_server(() => {
     sale = Sale()
     expect sale.request_four().json_at("lines") == "[1,2,3,4]"
-    expect sale.post(sale.buyer, "defects", one_defect).json_at("lines") == "[5]"
+    expect sale.request_one().json_at("lines") == "[5]"
 
     listed = sale.get("defects")
     expect listed.int_at("items.size") == 5
     expect listed.text_at("items.0.trade") == "electrical"
     expect listed.json_at("items.4.trade") == "null"
 
-    expect outcome(sale.post(sale.seller, "defects", one_defect)) == "403"
-    expect outcome(sale.post(sale.coordinator, "defects", one_defect)) == "403"
+    expect outcome(sale.request_one(by: sale.seller)) == "403"
+    expect outcome(sale.request_one(by: sale.coordinator)) == "403"
   })
 }
 
@@ -42,9 +40,9 @@ test "a deal has up to 200 defects, counting those that were dropped" {
     sale = Sale()
     defects = List.filled(200, `{"description":"Crack"}`).join(",")
     expect sale.post(sale.buyer, "defects", "\{\"defects\":[{defects}]}").int_at("lines.199") == 200
-    expect outcome(sale.post(sale.buyer, "defects", one_defect)) == "over_quota"
+    expect outcome(sale.request_one()) == "over_quota"
 
     expect outcome(sale.drop_line(200)) == "204"
-    expect outcome(sale.post(sale.buyer, "defects", one_defect)) == "over_quota"
+    expect outcome(sale.request_one()) == "over_quota"
   })
 }

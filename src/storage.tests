@@ -24,7 +24,7 @@ test "the latest record is the one with the highest number, whatever the clock s
     sale.agree([credit([2], 250)])
     _ = sale.post(sale.seller, "receipts", receipt([3]))
     _ = sale.walk(not_done: [3])
-    _ = sale.post(sale.buyer, "defects", `{"defects":[{"description":"Loose stair rail"}]}`)
+    _ = sale.request_one()
 
     shown = sale.get("statement")
     expect shown.json_at("repaired") == "[1]" and shown.int_at("open_repairs.0.line") == 3
@@ -185,7 +185,7 @@ test "a line that an older build stored can be dropped" {
 // The build before `awaiting_receipt` had this many migrations.
 const steps_before_awaiting_receipt = 43
 
-// Three deals, each with the lines and the terms of `with_three_repairs`.
+// Three deals, each with three agreed repairs that have fallbacks.
 const three_deals: Sql = """
   insert into account (name, role, token_hash)
   values ('Ann', 'agent', 'a'), ('Bo', 'agent', 'b'), ('Cy', 'coordinator', 'c');

@@ -2,7 +2,7 @@ import keys
 import server/scenarios { move_clock }
 import ./helpers {
   Sale, bad_field, credit, outcome, race, receipt, repair, with_request, with_server,
-  with_two_repairs,
+  with_plain_repairs,
 }
 
 with scenarios
@@ -41,7 +41,7 @@ test "a trade needs a license, and an estimate for future work isn't a receipt" 
 }
 
 test "a license needs a digit" {
-  with_two_repairs(sale => {
+  with_plain_repairs(sale => {
     body = receipt([1], :electrical)
 
     // The third is invisible, and the last is an Arabic digit.
@@ -60,8 +60,9 @@ test "a license needs a digit" {
 test "work may be up to 90 days older than the request of each of its lines" {
   with_server(() => {
     move_clock(-51 * 24h)
-    sale = Sale.with_two_lines()
-    sale.agree([repair(1), repair(2)])
+    sale = Sale()
+    _ = sale.request_four()
+    sale.agree([repair(1), repair(3)])
     expect sale.get("defects").text_at("items.0.requested_at").starts_with("2027-01-09")
 
     in_time = receipt([1], :electrical, "2026-10-11")
@@ -72,14 +73,14 @@ test "work may be up to 90 days older than the request of each of its lines" {
     }
 
     move_clock(3 * 24h)
-    _ = sale.post(sale.buyer, "defects", `{"defects":[{"description":"Gate sags"}]}`)
-    sale.agree([repair(3)])
-    for lines in [[2, 3], [3, 2]] {
+    _ = sale.request_one()
+    sale.agree([repair(5)])
+    for lines in [[3, 5], [5, 3]] {
       too_old = receipt(lines, none, "2026-10-11")
       expect bad_field(sale.post(sale.seller, "receipts", too_old)) == "completed_on"
     }
 
-    expect outcome(sale.post(sale.seller, "receipts", receipt([2], none, "2026-10-11"))) == "201"
+    expect outcome(sale.post(sale.seller, "receipts", receipt([3], none, "2026-10-11"))) == "201"
   })
 }
 
@@ -89,11 +90,12 @@ test "the 90 days count back from the request's date in UTC, whenever the receip
 
   with_server(() => {
     move_clock(after_nine)  // That's just before or just after midnight.
-    sale = Sale.with_two_lines()
-    sale.agree([repair(2)])
+    sale = Sale()
+    _ = sale.request_four()
+    sale.agree([repair(3)])
     move_clock(400 * 24h)
-    expect outcome(sale.post(sale.seller, "receipts", receipt([2], none, last_refused))) == "400"
-    expect outcome(sale.post(sale.seller, "receipts", receipt([2], none, first_accepted))) == "201"
+    expect outcome(sale.post(sale.seller, "receipts", receipt([3], none, last_refused))) == "400"
+    expect outcome(sale.post(sale.seller, "receipts", receipt([3], none, first_accepted))) == "201"
   })
 }
 
@@ -127,7 +129,7 @@ test "a receipt is voided once, and stays on file" {
 }
 
 test "a void receipt says who voided it" {
-  with_two_repairs(sale => {
+  with_plain_repairs(sale => {
     _ = sale.post(sale.seller, "receipts", receipt([1], :electrical))
     expect sale.get("receipts").json_at("items.0.voided_by") == "null"
 
