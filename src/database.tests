@@ -4,6 +4,7 @@ import sql
 import server/scenarios
 import ./helpers {
   Sale, add_person, receipt, refused_by, repair, repair_or, waive, with_request, with_server,
+  write_directly,
 }
 
 with scenarios
@@ -27,7 +28,7 @@ test "an amendment needs two signers to be agreed, and is then final" {
     expect refused_by("delete from amendment where number = 1") == "amendment_is_kept"
     expect refused_by("update amendment set declined_by = 1 where number = 2")
       == "declined_by_is_of_a_declining"
-    expect refused_by("update amendment set status = 'declined' where number = 2") is none
+    write_directly("update amendment set status = 'declined' where number = 2")
     expect refused_by("update amendment set declined_by = 1 where number = 2")
       == "amendment_is_final"
   })
@@ -153,7 +154,7 @@ test "a receipt can be voided once, and can't change in any other way" {
     }
 
     expect refused_by("update receipt set voided_by = 2") == "voided_by_is_of_a_voiding"
-    expect refused_by("update receipt set voided_at = now()") is none
+    write_directly("update receipt set voided_at = now()")
     expect refused_by("update receipt set voided_by = 2") == "receipt_is_only_voided"
     expect refused_by("update receipt set voided_at = null") == "receipt_is_only_voided"
   })
@@ -162,7 +163,7 @@ test "a receipt can be voided once, and can't change in any other way" {
 test "a closed deal can't be reopened or added to" {
   with_request(sale => {
     sale.agree([repair(1), waive(2), waive(3), waive(4)])
-    expect refused_by("insert into defect values (1, 5, 'Crack', null, now())") is none
+    write_directly("insert into defect values (1, 5, 'Crack', null, now())")
     sale.agree([waive(5)])
     _ = sale.post(sale.seller, "receipts", receipt([1], :electrical))
     _ = sale.walk(done: [1])
@@ -190,7 +191,7 @@ test "a closed deal can't be reopened or added to" {
 test "an offer can't be answered once another program has closed its deal" {
   with_request(sale => {
     _ = sale.offer(sale.seller, [waive(1)])
-    expect refused_by("update deal set closed_at = now()") is none
+    write_directly("update deal set closed_at = now()")
     expect refused_by("update amendment set status = 'declined'") == "no_answer_after_closing"
   })
 }

@@ -1,8 +1,8 @@
 import keys
 import server/scenarios
 import ./helpers {
-  Sale, add_person, admin, credit, deal_body, outcome, race, receipt, refused_by, repair, waive,
-  with_request, with_server, with_fallbacks, with_plain_repairs,
+  Sale, add_person, admin, credit, deal_body, outcome, race, receipt, repair, waive, with_request,
+  with_server, with_fallbacks, with_plain_repairs, write_directly,
 }
 
 with scenarios
@@ -312,8 +312,7 @@ test "any other refusal of a swap comes first" {
 test "an agent who changed sides in an old deal may stay, but can't come back after leaving" {
   with_plain_repairs(sale => {
     (ann, bo, di) = (sale.buyer, sale.seller, add_person("di", "agent"))
-    expect refused_by("update deal set buyer_agent_id = {bo.id}, seller_agent_id = {ann.id}")
-      is none
+    write_directly("update deal set buyer_agent_id = {bo.id}, seller_agent_id = {ann.id}")
     expect outcome(sale.post(bo, "walkthroughs", `{"done":[2]}`)) == "201"
 
     expect outcome(sale.seat(buyer: bo, seller: di)) == "204"

@@ -95,17 +95,21 @@ pub fn race(first: concurrent fn() -> Reply, second: concurrent fn() -> Reply) -
   )
 }
 
-// Writes straight to the database, as another program might. Returns the name of the rule or the
-// constraint that refused it, or none if it was saved.
-pub fn refused_by(write: sql.Statement) -> Text? {
+// Writes straight to the database, as another program might. It fails unless a row is changed.
+pub fn write_directly(write: sql.Statement) {
   with db.Pool = db.new_pool(), Db = test_db.of_scene() {
-    db.transaction(tx => tx.must_change(write)) catch e {
-      if e.cause is :constraint(name) | :foreign_key(name) { return name }
-      return "{e}".trim_prefix("it broke the rule ")
-    }
+    db.transaction(tx => tx.must_change(write))
+  }
+}
+
+// Returns the name of the rule or the constraint that refuses such a write.
+pub fn refused_by(write: sql.Statement) -> Text {
+  write_directly(write) catch e {
+    if e.cause is :constraint(name) | :foreign_key(name) { return name }
+    return "{e}".trim_prefix("it broke the rule ")
   }
 
-  none
+  panic("the database took the write")
 }
 
 // ## The request

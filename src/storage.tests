@@ -5,7 +5,8 @@ import server/scenarios { move_clock }
 import server/test_db
 import ./database
 import ./helpers {
-  Person, Sale, admin, credit, outcome, receipt, refused_by, repair, repair_or, waive, with_request,
+  Person, Sale, admin, credit, outcome, receipt, repair, repair_or, waive, with_request,
+  write_directly,
 }
 import ./main
 
@@ -41,7 +42,7 @@ test "a file with a gap in its numbers isn't used" {
   stray = each(0..5)
   with_request(sale => {
     sale.agree([waive(1), waive(2), waive(3), waive(4)])
-    expect refused_by(match stray {
+    write_directly(match stray {
       0 => "insert into defect values (1, 6, 'Crack', null, now())"
       1 => """
         insert into amendment
@@ -50,7 +51,7 @@ test "a file with a gap in its numbers isn't used" {
       2 => "insert into receipt values (1, 2, 'Ace', null, null, 'A', now(), array[1], 2, now())"
       3 => "insert into walkthrough values (1, 2, array[1], array[2], '', 1, now())"
       else => "insert into concession values (1, 2, array[1], 2, now(), 1)"
-    }) is none
+    })
 
     expect outcome(sale.get("statement")) == "500"
     expect outcome(sale.close()) == "500"
@@ -63,8 +64,7 @@ test "a file isn't used if a concession is for an amendment that's open, or yet 
   with_request(sale => {
     sale.agree([repair_or(1, :credit, 400)])
     _ = sale.offer(sale.buyer, [repair_or(1, :credit, 900)])
-    expect refused_by("insert into concession values (1, 1, array[1], 2, now(), {after_amendment})")
-      is none
+    write_directly("insert into concession values (1, 1, array[1], 2, now(), {after_amendment})")
     expect outcome(sale.get("statement")) == "500"
   })
 }
@@ -73,7 +73,7 @@ test "a file isn't used if an amendment is after a walkthrough that's yet to be 
   sim.allow_panics(1)
   with_request(sale => {
     _ = sale.offer(sale.buyer, [repair(1)])
-    expect refused_by("update amendment set earlier_walkthroughs = 1") is none
+    write_directly("update amendment set earlier_walkthroughs = 1")
     expect outcome(sale.get("statement")) == "500"
   })
 }
