@@ -208,7 +208,7 @@ test "an agent who has left can return only to their own side, and one who did n
   })
 }
 
-test "a mix-up can be put right until an agent signs, even if that offer is withdrawn" {
+test "an agent can be moved across until they act, and a withdrawn offer counts as acting" {
   with_request(sale => {
     (ann, bo, di) = (sale.buyer, sale.seller, add_person("di", "agent"))
     expect outcome(sale.seat(buyer: bo, seller: di)) == "204"

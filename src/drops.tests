@@ -216,11 +216,29 @@ test "a drop outlasts its agent's place on the deal, and ties them to the buyer'
   })
 }
 
+// Di hasn't acted yet, so nothing but the drop can tie her to the buyer's side.
 test "when an agent drops a line as they're moved across, just one of them happens" {
   with_request(sale => {
-    (ann, bo) = (sale.buyer, sale.seller)
-    outcomes = race(() => sale.drop_line(2, by: ann), () => sale.seat(bo, ann))
+    (ann, bo, di) = (sale.buyer, sale.seller, add_person("di", "agent"))
+    expect outcome(sale.seat(di, bo)) == "204"
+    outcomes = race(() => sale.drop_line(2, by: di), () => sale.seat(ann, di))
     expect outcomes == ["204", "changed_sides"] or outcomes == ["403", "204"]
+    expect waived(sale) == if outcomes[0] == "204" { "[2]" } else { "[]" }
+  })
+}
+
+test "of a drop and a move across that come one after the other, the first happens" {
+  is_drop_first = each(false, true)
+  with_request(sale => {
+    (ann, bo, di) = (sale.buyer, sale.seller, add_person("di", "agent"))
+    expect outcome(sale.seat(di, bo)) == "204"
+    if is_drop_first {
+      expect outcome(sale.drop_line(2, by: di)) == "204"
+      expect outcome(sale.seat(ann, di)) == "changed_sides"
+    } else {
+      expect outcome(sale.seat(ann, di)) == "204"
+      expect outcome(sale.drop_line(2, by: di)) == "403"
+    }
   })
 }
 
