@@ -1,7 +1,10 @@
 import keys
 import tasks
 import server/scenarios { Reply, TestClient, anonymous, fill_in_path, served_routes, wait }
-import ./helpers { Person, add_person, admin, waive, with_request, with_server }
+import ./helpers {
+  Person, add_person, admin, credit, outcome, waive, with_equal_holdbacks, with_request,
+  with_server,
+}
 
 with scenarios
 with Keys, keys.KeyChecks = helpers.test_keys()
@@ -40,6 +43,16 @@ test "a new token ends the last one" {
     expect cy.client.get("/accounts").status() == 401
     expect helpers.with_token("cy", token).get("/accounts").status() == 200
     expect admin().post("/accounts/99/token", "").status() == 404
+  })
+}
+
+test "a new token leaves its agent's offer open, and the old one can't withdraw it" {
+  with_equal_holdbacks(sale => {
+    expect sale.offer(sale.seller, [credit([2], 300)]).int_at("number") == 2
+    expect admin().post("/accounts/{sale.seller.id}/token", "").status() == 201
+    expect outcome(sale.post(sale.seller, "amendments/2/withdraw")) == "401"
+    expect sale.get("amendments/2").text_at("status") == "offered"
+    expect outcome(sale.sign(sale.buyer, 2)) == "204" and sale.totals() == (300, 0)
   })
 }
 

@@ -1,8 +1,9 @@
 import keys
 import server/scenarios
 import ./helpers {
-  Sale, add_person, admin, credit, deal_body, outcome, race, receipt, repair, waive, with_request,
-  with_server, with_fallbacks, with_plain_repairs, write_directly,
+  Sale, add_person, admin, credit, deal_body, outcome, race, receipt, repair, waive,
+  with_equal_holdbacks, with_fallbacks, with_plain_repairs, with_request, with_server,
+  write_directly,
 }
 
 with scenarios
@@ -19,6 +20,21 @@ test "only a deal's three people see it" {
 
     expect admin().get(sale.path).status() == 404
     expect admin().get("/deals").status() == 403
+  })
+}
+
+test "open deals come 100 at a time, and a closed one takes no place on a page" {
+  with_equal_holdbacks(sale => {
+    others = List.filled_by(102, _ => sale.another())
+    expect others[0].path == "/deals/2" and outcome(others[0].close(0, 0)) == "204"
+
+    first = sale.buyer.client.get("/deals?closed=false")
+    expect first.int_at("items.size") == 100 and first.int_at("items.0.id") == 1
+    for at in 1..100 { expect first.int_at("items.{at}.id") == at + 2 }
+
+    last = sale.buyer.client.get("/deals?closed=false&after={first.text_at("next")}")
+    expect last.int_at("items.size") == 2 and not last.contains(`"next"`)
+    expect last.int_at("items.0.id") == 102 and last.int_at("items.1.id") == 103
   })
 }
 

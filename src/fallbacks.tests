@@ -2,7 +2,8 @@
 import keys
 import server/scenarios { kill, move_clock, start }
 import ./helpers {
-  add_person, credit, holdback, outcome, race, receipt, repair, repair_or, with_fallbacks,
+  add_person, credit, holdback, outcome, race, receipt, repair, repair_or, with_equal_holdbacks,
+  with_fallbacks,
 }
 
 with scenarios
@@ -125,6 +126,26 @@ test "a closed deal's sums are in the order of their amendments, and then of the
   })
 }
 
+test "closing goes by the totals, and not by which repairs they were for when they were read" {
+  with_equal_holdbacks(sale => {
+    _ = sale.post(sale.seller, "receipts", receipt([1], :electrical))
+    _ = sale.walk(done: [1, 3], not_done: [2])
+    expect sale.at_closing() == (0, 500)
+
+    _ = sale.walk(done: [2], not_done: [3])
+    expect outcome(sale.close(0, 500)) == "204"
+    closed = sale.get("statement")
+    expect closed.json_at("repaired") == "[1,2]"
+    expect closed.contains(
+      `"holdbacks":[{"amendment":1,"lines":[3],"amount":500.00,"fallback":true}]`
+    )
+
+    // Even then, a stray body is refused first.
+    expect outcome(sale.post(sale.buyer, "amendments/1/sign", `{"amount": 1}`)) == "400"
+    expect outcome(sale.post(sale.buyer, "amendments/1/sign", `{}`)) == "closed"
+  })
+}
+
 test "due fallbacks don't get a deal past any other refusal" {
   with_fallbacks(sale => {
     _ = sale.walk(not_done: [1, 2, 3])
@@ -233,6 +254,23 @@ test "work that's agreed again isn't passed by the walkthrough of the earlier wo
     for number in 1..=2 {
       expect listed.contains("\"number\":{number},\"done\":[1],\"not_done\":[],\"note\":\"\",")
     }
+  })
+}
+
+test "a receipt still counts when its line is credited and then becomes a repair again" {
+  with_equal_holdbacks(sale => {
+    _ = sale.post(sale.seller, "receipts", receipt([1], :electrical))
+    sale.agree([credit([1], 900)])
+    sale.agree([repair_or(1, :credit, 700)])
+    expect sale.open_repairs().starts_with("1 awaiting_walkthrough")
+    expect sale.get("statement").json_at("open_repairs.0.needs_receipt") == "false"
+
+    _ = sale.walk(not_done: [1])
+    expect sale.open_repairs().starts_with("1 disputed")
+
+    _ = sale.walk(done: [1])
+    expect sale.get("statement").json_at("repaired") == "[1]"
+    expect sale.get("receipts").int_at("items.size") == 1
   })
 }
 
@@ -380,6 +418,21 @@ test "a concession is still good if its repair is finished and then reopened" {
 
     _ = sale.walk(not_done: [1])
     expect sale.open_repairs().starts_with("1 due") and sale.at_closing() == (650, 0)
+  })
+}
+
+test "a concession makes work that was found done due, once its receipt is voided" {
+  with_equal_holdbacks(sale => {
+    _ = sale.concede([1])
+    _ = sale.post(sale.seller, "receipts", receipt([1], :electrical))
+    _ = sale.walk(done: [1, 2, 3])
+    expect sale.get("statement").json_at("repaired") == "[1,2,3]" and sale.at_closing() == (0, 0)
+
+    expect outcome(sale.post(sale.coordinator, "receipts/1/void")) == "204"
+    expect sale.open_repairs() == "1 due"
+    expect sale.get("statement").text_at("open_repairs.0.walkthrough") == "done"
+    expect outcome(sale.close(0, 0)) == "wrong_totals"
+    expect outcome(sale.close(400, 0)) == "204"
   })
 }
 

@@ -241,3 +241,19 @@ pub fn with_fallbacks(scene: fn(Sale)) {
     scene(sale)
   })
 }
+
+// This deal has just three lines, and only line 1 needs a trade. All are agreed repairs, and lines
+// 2 and 3 have the same fallback, so the totals can't tell them apart.
+pub fn with_equal_holdbacks(scene: fn(Sale)) {
+  with_server(() => {
+    sale = Sale()
+    expect sale.request([breaker, screen, gate]).status() == 201
+    sale.agree([
+      repair_or(1, :credit, 400),
+      repair_or(2, :holdback, 500),
+      repair_or(3, :holdback, 500),
+    ])
+
+    scene(sale)
+  })
+}

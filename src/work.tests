@@ -1,8 +1,8 @@
 import keys
 import server/scenarios { move_clock }
 import ./helpers {
-  Sale, bad_field, credit, outcome, race, receipt, repair, with_request, with_server,
-  with_plain_repairs,
+  Sale, bad_field, credit, outcome, race, receipt, repair, with_equal_holdbacks, with_plain_repairs,
+  with_request, with_server,
 }
 
 with scenarios
@@ -37,6 +37,15 @@ test "a trade needs a license, and an estimate for future work isn't a receipt" 
     expect outcome(sale.post(sale.seller, "receipts", body.replace(`"L-1"`, "null"))) == "400"
     expect outcome(sale.post(sale.seller, "receipts", body.replace("L-1", " "))) == "400"
     expect outcome(sale.post(sale.seller, "receipts", body.replace("03-01", "03-02"))) == "400"
+  })
+}
+
+test "a receipt may be dated tomorrow once that day has begun somewhere" {
+  with_equal_holdbacks(sale => {
+    move_clock(9h)  // It's 18:00 UTC.
+    expect outcome(sale.post(sale.seller, "receipts", receipt([2], none, "2027-03-02"))) == "201"
+    expect bad_field(sale.post(sale.seller, "receipts", receipt([2], none, "2027-03-03")))
+      == "completed_on"
   })
 }
 
