@@ -5,8 +5,7 @@ import ./amendment { Remedy, Term }
 import ./defect { Defect, Line, Lines }
 import ./evidence
 import ./file { File }
-import ./obligations { Obligation }
-import ./statement
+import ./obligations { Obligation, cents }
 
 // ## Concessions
 
@@ -57,8 +56,7 @@ pub fn applied(from: File, agreed: [Obligation]) -> List<Obligation> {
   }
 
   claim every remedy: Remedy {
-    statement.cents(result, remedy)
-      == statement.cents(agreed, remedy) + due_cents(from, agreed, remedy)
+    cents(result, remedy) == cents(agreed, remedy) + due_cents(from, agreed, remedy)
   }
 
   agreed.map(each => apply(from, each))

@@ -2,14 +2,14 @@
 // `who`, and fails with a Refusal if the rules don't allow it. Its first claim says just when that
 // is, with its own copy of each limit, so that a slip in either is noticed.
 import time { Date }
-import ./amendment { Amendment, Signature, Term, Terms, Usd }
+import ./amendment { Amendment, Remedy, Signature, Term, Terms, Usd }
 import ./deal { Deal, Revision, Side }
 import ./defect { Defect, Drop, Line, NewDefect }
 import ./evidence { Finding, NewReceipt, NewWalkthrough, Receipt, Walkthrough }
 import ./fallbacks { Concession, NewConcession }
 import ./obligations { in_force }
 import ./refusal { Quota, Refusal }
-import ./statement { Totals, has_dropped, is_agreed, owes_nothing }
+import ./statement { Totals }
 
 pub type File {
   pub readonly deal: Deal,
@@ -144,9 +144,9 @@ pub type File {
   // Nothing is owed for a line when it's dropped, or ever after.
   claim every method {
     every line: Line {
-      if has_dropped(self, line)
-          and (not has_dropped(old self, line) or owes_nothing(old self, line)) {
-        owes_nothing(self, line)
+      if @has_dropped(line)
+          and (not (old self).has_dropped(line) or (old self).owes_nothing(line)) {
+        @owes_nothing(line)
       }
     }
   }
@@ -172,8 +172,8 @@ pub type File {
   claim every method {
     every each in old @defects {
       if @is_finished(each)
-          and (not (old self).is_finished(each) or is_agreed(old self, :repair, each.line)) {
-        is_agreed(self, :repair, each.line)
+          and (not (old self).is_finished(each) or (old self).is_agreed(:repair, each.line)) {
+        @is_agreed(:repair, each.line)
       }
     }
   }
@@ -353,8 +353,8 @@ pub fn File.drop_line(edit self, who: Int, line: Int, now: Moment) {
     == old (@closed_at is none
       and who == @deal.buyer_agent_id
       and 1 <= line <= @defects.size
-      and not has_dropped(self, line)
-      and owes_nothing(self, line))
+      and not @has_dropped(line)
+      and @owes_nothing(line))
   claim if fails { identical(self, old self) }
   claim if succeeds { @has_opposed(who, :seller) }
 
@@ -881,15 +881,15 @@ pub fn File.close(edit self, who: Int, credit_total: Usd, holdback_total: Usd, n
       and who == @deal.coordinator_id
       and @open_amendment() is none
       and every each in @defects { @ends_at_closing(each) }
-      and credit_total.units == statement.closing_cents(self, :credit)
-      and holdback_total.units == statement.closing_cents(self, :holdback))
+      and credit_total.units == @closing_cents(:credit)
+      and holdback_total.units == @closing_cents(:holdback))
   claim if fails { identical(self, old self) }
   claim if succeeds { who == @deal.coordinator_id and @closed_at == now }
 
   // No defect is left hanging.
   claim every each in @defects {
     if succeeds {
-      (has_dropped(self, each.line) and owes_nothing(self, each.line))
+      (@has_dropped(each.line) and @owes_nothing(each.line))
         or any agreed in in_force(@amendments) {
           agreed.covers(each.line)
             and (agreed.term.remedy is not :repair
@@ -947,6 +947,22 @@ fn check_quota(quota: Quota, count: Int) {
 
 // ## Terms for the claims
 
+// Whether this remedy is in force for this line.
+pub spec fn File.is_agreed(self, remedy: Remedy, line: Line) -> Bool {
+  any each in in_force(@amendments) { each.term.remedy == remedy and each.term.lines.has(line) }
+}
+
+pub spec fn File.has_dropped(self, line: Line) -> Bool {
+  any each in @drops { each.line == line }
+}
+
+// Whether no repair, credit or holdback is in force for this line.
+pub spec fn File.owes_nothing(self, line: Line) -> Bool {
+  every each in in_force(@amendments) {
+    if each.term.lines.has(line) { each.term.remedy is :waive }
+  }
+}
+
 // Whether the amendment with this number is open, and it's for `who` to answer.
 spec fn File.awaits(self, who: Int, number: Int) -> Bool {
   @closed_at is none
@@ -988,13 +1004,13 @@ spec fn File.offers_left(self, side: Side) -> Int {
 spec fn File.can_amend(self, terms: [Term]) -> Bool {
   obligations.replaces_whole(in_force(@amendments), terms) and every term in terms {
     every line in term.lines {
-      line <= @defects.size and not @is_finished(@defects[line - 1]) and not has_dropped(self, line)
+      line <= @defects.size and not @is_finished(@defects[line - 1]) and not @has_dropped(line)
     }
   }
 }
 
 spec fn File.are_repairs(self, lines: [Line]) -> Bool {
-  every line in lines { line <= @defects.size and is_agreed(self, :repair, line) }
+  every line in lines { line <= @defects.size and @is_agreed(:repair, line) }
 }
 
 // Whether the work was done no more than 90 days before each of these lines was requested.
@@ -1018,7 +1034,7 @@ spec fn File.can_concede(self, line: Line) -> Bool {
 }
 
 spec fn File.ends_at_closing(self, requested: Defect) -> Bool {
-  if has_dropped(self, requested.line) and owes_nothing(self, requested.line) { return true }
+  if @has_dropped(requested.line) and @owes_nothing(requested.line) { return true }
 
   any agreed in in_force(@amendments) {
     agreed.covers(requested.line)
@@ -1026,4 +1042,10 @@ spec fn File.ends_at_closing(self, requested: Defect) -> Bool {
         or @is_finished(requested)
         or fallbacks.is_due(self, agreed, requested))
   }
+}
+
+// What closing comes to in credits or in holdbacks: those in force, and the fallbacks that are due.
+pub spec fn File.closing_cents(self, remedy: Remedy) -> Int {
+  obligations.cents(in_force(@amendments), remedy)
+    + fallbacks.due_cents(self, in_force(@amendments), remedy)
 }

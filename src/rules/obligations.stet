@@ -107,3 +107,10 @@ pub spec fn replaces_whole(obligations: [Obligation], terms: [Term]) -> Bool {
     }
   }
 }
+
+// The total of the credits or of the holdbacks.
+pub spec fn cents(obligations: [Obligation], remedy: Remedy) -> Int {
+  obligations.sum(each => {
+    if each.term.remedy == remedy and each.term.amount is some(amount) { amount.units } else { 0 }
+  })
+}

@@ -3,9 +3,9 @@ import json { Json }
 import ./amendment { Amount, Remedy, Usd }
 import ./defect { Defect, Description, Line, Lines, Trade }
 import ./evidence { Finding }
-import ./fallbacks { due_cents, falls_due, is_due }
+import ./fallbacks { falls_due, is_due }
 import ./file { File }
-import ./obligations { Obligation, in_force }
+import ./obligations { Obligation, cents, in_force }
 
 // An agreed repair that isn't finished, and what it still lacks.
 pub data OpenRepair {
@@ -55,7 +55,7 @@ pub fn of(from: File) -> Statement {
   // A repair that needs a licensed trade is open unless a receipt of that trade's stands for it, or
   // closing has turned it into money.
   claim every each in from.defects {
-    if is_agreed(from, :repair, each.line)
+    if from.is_agreed(:repair, each.line)
         and each.trade is some(trade)
         and not is_paid(from, each) {
       result.open_repairs.any(open => open.line == each.line) or any receipt in from.receipts {
@@ -71,13 +71,13 @@ pub fn of(from: File) -> Statement {
   // when its agreed repair isn't finished or paid for.
   claim every each in from.defects {
     result.undecided.any(found => found.line == each.line)
-      == (not has_dropped(from, each.line)
+      == (not from.has_dropped(each.line)
         and not in_force(from.amendments).any(term => term.covers(each.line)))
   }
 
   claim every each in from.defects {
     result.open_repairs.any(open => open.line == each.line)
-      == (is_agreed(from, :repair, each.line)
+      == (from.is_agreed(:repair, each.line)
         and not from.is_finished(each)
         and not is_paid(from, each))
   }
@@ -85,30 +85,30 @@ pub fn of(from: File) -> Statement {
   // A defect is repaired or waived just when the agreed terms, the evidence and the drops say so.
   claim every each in from.defects {
     result.repaired.has(each.line)
-      == (is_agreed(from, :repair, each.line) and from.is_finished(each))
+      == (from.is_agreed(:repair, each.line) and from.is_finished(each))
   }
 
   claim every each in from.defects {
     result.waived.has(each.line)
-      == (is_agreed(from, :waive, each.line)
-        or (has_dropped(from, each.line) and owes_nothing(from, each.line)))
+      == (from.is_agreed(:waive, each.line)
+        or (from.has_dropped(each.line) and from.owes_nothing(each.line)))
   }
 
   // And so is one that's credited or held for.
   claim every each in from.defects {
     result.credits.any(sum => sum.lines.has(each.line))
-      == (is_agreed(from, :credit, each.line) or is_paid_by(from, :credit, each))
+      == (from.is_agreed(:credit, each.line) or is_paid_by(from, :credit, each))
   }
 
   claim every each in from.defects {
     result.holdbacks.any(sum => sum.lines.has(each.line))
-      == (is_agreed(from, :holdback, each.line) or is_paid_by(from, :holdback, each))
+      == (from.is_agreed(:holdback, each.line) or is_paid_by(from, :holdback, each))
   }
 
   // The seller pays nothing for a repair that's finished, or before closing. Nor do they for one
   // that has a receipt, whatever the buyer says, unless they've conceded it.
   claim every each in from.defects {
-    if is_agreed(from, :repair, each.line)
+    if from.is_agreed(:repair, each.line)
         and (from.is_finished(each)
           or from.closed_at is none
           or (fallbacks.receipt_stands(from, each)
@@ -149,8 +149,8 @@ pub fn of(from: File) -> Statement {
 
   // The totals count each credit and holdback that's in force, once. `at_closing` adds each
   // fallback that's due, once, and so do a closed deal's totals.
-  claim result.at_closing.credit_total.units == closing_cents(from, :credit)
-  claim result.at_closing.holdback_total.units == closing_cents(from, :holdback)
+  claim result.at_closing.credit_total.units == from.closing_cents(:credit)
+  claim result.at_closing.holdback_total.units == from.closing_cents(:holdback)
   claim if from.closed_at is none {
     result.credit_total.units == cents(in_force(from.amendments), :credit)
       and result.holdback_total.units == cents(in_force(from.amendments), :holdback)
@@ -212,7 +212,7 @@ pub fn of(from: File) -> Statement {
 
   // And the remedy that a state goes by is the only one agreed for that line.
   prove every line: Line, remedy: Remedy {
-    is_agreed(from, remedy, line) == (obligations.remedy(signed, line) == remedy)
+    from.is_agreed(remedy, line) == (obligations.remedy(signed, line) == remedy)
   } by {
     count_of_line(signed, remedy, line)
   }
@@ -403,31 +403,6 @@ spec fn describes(open: OpenRepair, from: File, repair: Defect) -> Bool {
     and open.trade == repair.trade
     and open.needs_receipt == (repair.trade is not none and not has_receipt)
     and open.walkthrough == from.finding(repair.line)
-}
-
-pub spec fn is_agreed(from: File, remedy: Remedy, line: Line) -> Bool {
-  any each in in_force(from.amendments) { each.term.remedy == remedy and each.term.lines.has(line) }
-}
-
-pub spec fn has_dropped(from: File, line: Line) -> Bool {
-  any each in from.drops { each.line == line }
-}
-
-// Whether no repair, credit or holdback is in force for this line.
-pub spec fn owes_nothing(from: File, line: Line) -> Bool {
-  every each in in_force(from.amendments) {
-    if each.term.lines.has(line) { each.term.remedy is :waive }
-  }
-}
-
-pub spec fn cents(agreed: [Obligation], remedy: Remedy) -> Int {
-  agreed.sum(each => {
-    if each.term.remedy == remedy and each.term.amount is some(amount) { amount.units } else { 0 }
-  })
-}
-
-pub spec fn closing_cents(from: File, remedy: Remedy) -> Int {
-  cents(in_force(from.amendments), remedy) + due_cents(from, in_force(from.amendments), remedy)
 }
 
 // A line has at most one obligation, so the first that's found is the only one.
