@@ -24,6 +24,10 @@ pub type Side = buyer | seller
 pub Side is Json
 pub Side is Row
 
+pub spec fn Side.other(self) -> Side {
+  if self is :buyer { :seller } else { :buyer }
+}
+
 // Returns the side that this account signs for, if it's one of the agents.
 pub fn Deal.side_of(self, account_id: Int) -> Side? {
   if account_id == @buyer_agent_id { return :buyer }

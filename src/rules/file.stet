@@ -98,11 +98,11 @@ pub type File {
     }
   }
 
-  // Each action that an agent can take claims to leave them on file as opposing the other side, and
-  // nothing clears that.
+  // Each action that an agent can take claims to leave them on file as having acted for their side,
+  // and nothing clears that.
   claim every method {
     every account_id: Int, side: Side {
-      if (old self).has_opposed(account_id, side) { @has_opposed(account_id, side) }
+      if (old self).has_acted_for(account_id, side) { @has_acted_for(account_id, side) }
     }
   }
 
@@ -110,16 +110,16 @@ pub type File {
   claim every method {
     every side: Side {
       @deal.agent_for(side) == (old @deal).agent_for(side)
-        or not @has_opposed(@deal.agent_for(side), side)
+        or not @has_acted_for(@deal.agent_for(side), side.other())
     }
   }
 
-  // No action leaves a side with an agent who has worked against it, unless it had one already. A
+  // No action leaves a side with an agent who has acted for the other, unless it had one already. A
   // file doesn't know that a coordinator, who may file receipts, is never an agent.
   claim every method {
     every side: Side {
-      if @has_opposed(@deal.agent_for(side), side) {
-        (old self).has_opposed((old @deal).agent_for(side), side)
+      if @has_acted_for(@deal.agent_for(side), side.other()) {
+        (old self).has_acted_for((old @deal).agent_for(side), side.other())
           or @deal.agent_for(side) == @deal.coordinator_id
       }
     }
@@ -242,7 +242,7 @@ pub fn File.revise(edit self, who: Int, revised: Deal, now: Moment) {
   claim succeeds
     == old (@closed_at is none and who == @deal.coordinator_id and every side: Side {
       revised.agent_for(side) == @deal.agent_for(side)
-        or not @has_opposed(revised.agent_for(side), side)
+        or not @has_acted_for(revised.agent_for(side), side.other())
     })
 
   claim if fails { identical(self, old self) }
@@ -313,7 +313,7 @@ pub fn File.request(edit self, who: Int, new: [NewDefect], now: Moment) -> List<
   claim succeeds
     == old (@closed_at is none and who == @deal.buyer_agent_id and @defects.size + new.size <= 200)
   claim if fails { identical(self, old self) }
-  claim if succeeds and not new.is_empty() { @has_opposed(who, :seller) }
+  claim if succeeds and not new.is_empty() { @has_acted_for(who, :buyer) }
 
   // Each defect that was sent is filed as it was sent, in the caller's name, on the line that
   // they're told.
@@ -356,7 +356,7 @@ pub fn File.drop_line(edit self, who: Int, line: Int, now: Moment) {
       and not @has_dropped(line)
       and @owes_nothing(line))
   claim if fails { identical(self, old self) }
-  claim if succeeds { @has_opposed(who, :seller) }
+  claim if succeeds { @has_acted_for(who, :buyer) }
 
   // One drop is added, of that line, in the name of the account that sent it.
   claim if succeeds {
@@ -397,10 +397,10 @@ pub fn File.offer(edit self, who: Int, terms: Terms, counters: Int?, now: Moment
     == old (@closed_at is none
       and (who == @deal.buyer_agent_id or who == @deal.seller_agent_id)
       and counters == @open_amendment()?.number
-      and @offers_left(if who == @deal.buyer_agent_id { :buyer } else { :seller }) > 0
+      and @offers_left(@own_side(who)) > 0
       and @can_amend(terms))
   claim if fails { identical(self, old self) }
-  claim if succeeds { @is_tied(who) }
+  claim if succeeds { @has_acted_for(who, @own_side(who)) }
 
   // Nobody can use up another side's offers, and so leave a defect with no way to end.
   claim every party: Side {
@@ -449,7 +449,7 @@ pub fn File.offer(edit self, who: Int, terms: Terms, counters: Int?, now: Moment
 pub fn File.sign(edit self, who: Int, number: Int, now: Moment) {
   claim succeeds == old (@awaits(who, number) and @can_amend(@amendments[number - 1].terms))
   claim if fails { identical(self, old self) }
-  claim if succeeds { @is_tied(who) }
+  claim if succeeds { @has_acted_for(who, @own_side(who)) }
 
   // It takes the agent of the side that didn't make the offer.
   claim if succeeds {
@@ -535,7 +535,7 @@ pub fn File.sign(edit self, who: Int, number: Int, now: Moment) {
 pub fn File.decline(edit self, who: Int, number: Int) {
   claim succeeds == old @awaits(who, number)
   claim if fails { identical(self, old self) }
-  claim if succeeds { @is_tied(who) }
+  claim if succeeds { @has_acted_for(who, @own_side(who)) }
   claim if succeeds {
     @amendments.size == number == old @amendments.size
       and @amendments[number - 1].status is :declined
@@ -557,7 +557,7 @@ pub fn File.withdraw(edit self, who: Int, number: Int) {
       and open.number == number
       and open.is_offer_of(who))
   claim if fails { identical(self, old self) }
-  claim if succeeds { @is_tied(who) }
+  claim if succeeds { @has_acted_for(who, @own_side(who)) }
   claim if succeeds {
     @amendments.size == number == old @amendments.size
       and @amendments[number - 1].status is :withdrawn
@@ -630,7 +630,7 @@ pub fn File.add_receipt(edit self, who: Int, new: NewReceipt, now: Moment) -> In
       and @are_repairs(new.lines)
       and @is_recent(new.completed_on, new.lines))
   claim if fails { identical(self, old self) }
-  claim if succeeds { @has_opposed(who, :buyer) }
+  claim if succeeds { @has_acted_for(who, :seller) }
 
   // One receipt is added, as it was sent, in the name of the account that sent it.
   claim if succeeds {
@@ -677,7 +677,7 @@ pub fn File.void_receipt(edit self, who: Int, number: Int, now: Moment) {
       and 1 <= number <= @receipts.size
       and @receipts[number - 1].voided_at is none)
   claim if fails { identical(self, old self) }
-  claim if succeeds { @has_opposed(who, :buyer) }
+  claim if succeeds { @has_acted_for(who, :seller) }
 
   // The receipt with that number is voided in the caller's name, and nothing else about any receipt
   // changes.
@@ -711,7 +711,7 @@ pub fn File.add_walkthrough(edit self, who: Int, new: NewWalkthrough, now: Momen
       and @are_repairs(new.done)
       and @are_repairs(new.not_done))
   claim if fails { identical(self, old self) }
-  claim if succeeds { @has_opposed(who, :seller) }
+  claim if succeeds { @has_acted_for(who, :buyer) }
 
   // Whoever is now the seller's agent can't pass the seller's repairs.
   claim if succeeds { who == @deal.buyer_agent_id }
@@ -817,7 +817,7 @@ pub fn File.concede(edit self, who: Int, new: NewConcession, now: Moment) -> Int
       and @concessions.size < 200
       and every line in new.lines { @can_concede(line) })
   claim if fails { identical(self, old self) }
-  claim if succeeds { @has_opposed(who, :buyer) }
+  claim if succeeds { @has_acted_for(who, :seller) }
 
   // One concession is added, as it was sent, in the name of the account that sent it.
   claim if succeeds {
@@ -972,9 +972,10 @@ spec fn File.awaits(self, who: Int, number: Int) -> Bool {
       == (if open.offered_by is :buyer { @deal.seller_agent_id } else { @deal.buyer_agent_id })
 }
 
-// Whether anything on file shows this account acting for the side that's across from `side`.
-spec fn File.has_opposed(self, account_id: Int, side: Side) -> Bool {
-  if side is :buyer {
+// Whether anything on file shows this account acting for this side. The code has its own copy, in
+// `has_acted_for_seller` and `has_acted_for_buyer`, so that a slip in either is noticed.
+spec fn File.has_acted_for(self, account_id: Int, side: Side) -> Bool {
+  if side is :seller {
     any each in @amendments { each.seller_signature?.account_id == account_id }
       or any each in @amendments { each.offered_by is :buyer and each.declined_by == account_id }
       or any each in @receipts { each.filed_by == account_id or each.voided_by == account_id }
@@ -990,9 +991,9 @@ spec fn File.has_opposed(self, account_id: Int, side: Side) -> Bool {
   }
 }
 
-// Whether this agent is on file as opposing the side that they aren't on.
-spec fn File.is_tied(self, agent_id: Int) -> Bool {
-  @has_opposed(agent_id, if agent_id == @deal.buyer_agent_id { :seller } else { :buyer })
+// The side of one of the deal's two agents.
+spec fn File.own_side(self, agent_id: Int) -> Side {
+  if agent_id == @deal.buyer_agent_id { :buyer } else { :seller }
 }
 
 spec fn File.offers_left(self, side: Side) -> Int {
