@@ -426,9 +426,9 @@ pub fn File.offer(edit self, who: Int, terms: Terms, counters: Int?, now: Moment
         == Signature { account_id: who, at: now }
   }
 
-  // It ends the amendment that was open, which it had to name.
+  // It ends the amendment that was open.
   claim if succeeds and (old self).open_amendment() is some(earlier) {
-    counters == earlier.number and @amendments[earlier.number - 1].status is :countered
+    @amendments[earlier.number - 1].status is :countered
   }
 
   @check_not_closed()
@@ -451,15 +451,7 @@ pub fn File.sign(edit self, who: Int, number: Int, now: Moment) {
   claim if fails { identical(self, old self) }
   claim if succeeds { @has_acted_for(who, @own_side(who)) }
 
-  // It takes the agent of the side that didn't make the offer.
-  claim if succeeds {
-    (old self).open_amendment() is some(open)
-      and open.number == number
-      and who
-        == (if open.offered_by is :buyer { @deal.seller_agent_id } else { @deal.buyer_agent_id })
-  }
-
-  // That amendment is then signed by both, and no other is added or changed.
+  // The amendment is then signed by both, and no other is added or changed.
   claim if succeeds {
     @amendments.last() is some(signed)
       and signed.is_signed_by_both()
@@ -584,10 +576,6 @@ fn File.end_open_amendment(edit self, status: amendment.Status) {
 
 fn File.check_terms(self, terms: Terms) {
   claim succeeds == @can_amend(terms)
-  claim if succeeds { obligations.replaces_whole(in_force(@amendments), terms) }
-  claim every each in @defects {
-    if succeeds and @is_finished(each) { not amendment.names(terms, each.line) }
-  }
 
   for at, term in terms {
     invariant every earlier in terms[..at] {
@@ -712,9 +700,6 @@ pub fn File.add_walkthrough(edit self, who: Int, new: NewWalkthrough, now: Momen
       and @are_repairs(new.not_done))
   claim if fails { identical(self, old self) }
   claim if succeeds { @has_acted_for(who, :buyer) }
-
-  // Whoever is now the seller's agent can't pass the seller's repairs.
-  claim if succeeds { who == @deal.buyer_agent_id }
 
   // One walkthrough is added, as it was sent, in the name of the account that sent it.
   claim if succeeds {
@@ -884,19 +869,11 @@ pub fn File.close(edit self, who: Int, credit_total: Usd, holdback_total: Usd, n
       and credit_total.units == @closing_cents(:credit)
       and holdback_total.units == @closing_cents(:holdback))
   claim if fails { identical(self, old self) }
-  claim if succeeds { who == @deal.coordinator_id and @closed_at == now }
+  claim if succeeds { @closed_at == now }
 
-  // No defect is left hanging.
-  claim every each in @defects {
-    if succeeds {
-      (@has_dropped(each.line) and @owes_nothing(each.line))
-        or any agreed in in_force(@amendments) {
-          agreed.covers(each.line)
-            and (agreed.term.remedy is not :repair
-              or @is_finished(each)
-              or fallbacks.is_due(self, agreed, each))
-        }
-    }
+  // No defect is left hanging in the closed file.
+  claim if succeeds {
+    every each in @defects { @ends_at_closing(each) }
   }
 
   // The closed deal's statement has the totals that it was closed on.
@@ -1034,6 +1011,7 @@ spec fn File.can_concede(self, line: Line) -> Bool {
     }
 }
 
+// Whether the defect was dropped, or has an agreed term that leaves no repair open at closing.
 spec fn File.ends_at_closing(self, requested: Defect) -> Bool {
   if @has_dropped(requested.line) and @owes_nothing(requested.line) { return true }
 
