@@ -20,7 +20,7 @@ import ./rules/file { File }
 import ./storage
 import ./work
 
-// No route writes to a deal's file but by the actions in src/rules/file.stet.
+// No route writes to a deal's file but by the actions in src/rules/file/.
 claim never uses Db.write except [
   storage.change,
   deals.open_deal,
