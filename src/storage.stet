@@ -15,15 +15,16 @@ import ./rules/refusal { Refusal }
 pub fn load(edit tx: Tx, party: Party) -> File {
   row = error.found(tx.find<DealRow>(party.deal(), party.deal_id))
   File.restore(
-    row.deal,
-    row.closed_at,
-    row.closed_at is not none and not row.spared_done_work,
-    tx.all<Defect>("select * from {party.defects()} order by line"),
-    tx.all<Drop>("select * from {party.drops()} order by line"),
-    tx.all<AmendmentRow>("select * from {party.amendments()} order by number").map(from_row),
-    tx.all<Receipt>("select * from {party.receipts()} order by number"),
-    tx.all<Walkthrough>("select * from {party.walkthroughs()} order by number"),
-    tx.all<Concession>("select * from {party.concessions()} order by number"),
+    deal: row.deal,
+    closed_at: row.closed_at,
+    spared_done_work: row.spared_done_work,
+    defects: tx.all<Defect>("select * from {party.defects()} order by line"),
+    drops: tx.all<Drop>("select * from {party.drops()} order by line"),
+    amendments: tx.all<AmendmentRow>("select * from {party.amendments()} order by number")
+      .map(from_row),
+    receipts: tx.all<Receipt>("select * from {party.receipts()} order by number"),
+    walkthroughs: tx.all<Walkthrough>("select * from {party.walkthroughs()} order by number"),
+    concessions: tx.all<Concession>("select * from {party.concessions()} order by number"),
   )
 }
 
@@ -66,7 +67,6 @@ fn save(edit tx: Tx, party: Party, before: File, after: File) {
 
 // ## Rows
 
-// Closing sets `spared_done_work`. An older build left it false.
 data DealRow is Row { id: Int, deal: Deal, closed_at: Moment?, spared_done_work: Bool }
 
 fn deal_row(party: Party, from: File) -> DealRow {
@@ -74,7 +74,7 @@ fn deal_row(party: Party, from: File) -> DealRow {
     id: party.deal_id,
     deal: from.deal,
     closed_at: from.closed_at,
-    spared_done_work: from.closed_at is not none and not from.was_closed_by_older_build,
+    spared_done_work: from.spared_done_work,
   }
 }
 

@@ -44,7 +44,7 @@ pub fn status(from: File, owed: Obligation, repair: Defect) -> Status {
 
   finding = from.finding(repair.line)
   if finding is :not_seen { return :awaiting_walkthrough }
-  if finding is :done and not from.was_closed_by_older_build { return :awaiting_receipt }
+  if finding is :done and from.spares_done_work() { return :awaiting_receipt }
   if evidence.has_receipt(from.receipts, repair) { :disputed } else { :due }
 }
 
@@ -96,7 +96,7 @@ pub spec fn status_for(from: File, owed: Obligation, repair: Defect) -> Status {
     :due
   } else if from.finding(repair.line) is :not_seen {
     :awaiting_walkthrough
-  } else if from.finding(repair.line) is :done and not from.was_closed_by_older_build {
+  } else if from.finding(repair.line) is :done and from.spares_done_work() {
     :awaiting_receipt
   } else if receipt_stands(from, repair) {
     :disputed

@@ -21,9 +21,9 @@ pub type File {
   pub readonly deal: Deal,
   pub readonly closed_at: Moment?,
 
-  // Such a build charged the fallback of a repair that was found done but lacked its receipt, and
-  // the deal keeps the statement that it closed on.
-  pub readonly was_closed_by_older_build: Bool,
+  // Whether the deal closed under the rule that work which was found done costs nothing unless it's
+  // conceded. It's false for an open deal, and for one that closed before there was such a rule.
+  pub readonly spared_done_work: Bool,
 
   pub readonly defects: List<Defect>,
   pub readonly drops: List<Drop>,
@@ -190,17 +190,18 @@ pub type File {
   }
 
   // And only `close` closes it.
-  claim every method except [close] { @closed_at == old @closed_at }
+  claim every method except [close] {
+    @closed_at == old @closed_at and @spared_done_work == old @spared_done_work
+  }
 
-  // A deal that's open follows today's rules, and closes on them.
-  claim @closed_at is not none or not @was_closed_by_older_build
-  claim every method { @was_closed_by_older_build == old @was_closed_by_older_build }
+  // A deal closes on the rule that it followed while it was open.
+  claim every method { @spares_done_work() == (old self).spares_done_work() }
 
 // Returns a file as it was stored. Each numbered list is in the order of its numbers, from 1.
 pub fn File.restore(
   take deal: Deal,
   closed_at: Moment?,
-  was_closed_by_older_build: Bool,
+  spared_done_work: Bool,
   take defects: List<Defect>,
   take drops: List<Drop>,
   take amendments: List<Amendment>,
@@ -208,7 +209,6 @@ pub fn File.restore(
   take walkthroughs: List<Walkthrough>,
   take concessions: List<Concession>,
 ) -> File {
-  require closed_at is not none or not was_closed_by_older_build
   require every at, each in defects { each.line == at + 1 }
   require every at, each in amendments { each.number == at + 1 }
   require every at, each in receipts { each.number == at + 1 }
@@ -225,7 +225,7 @@ pub fn File.restore(
   File {
     deal,
     closed_at,
-    was_closed_by_older_build,
+    spared_done_work,
     defects,
     drops,
     amendments,

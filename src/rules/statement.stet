@@ -120,7 +120,7 @@ pub fn of(from: File) -> Statement {
 
   // Nor do they pay for work that the buyer last found done, unless they've conceded it.
   claim every each in from.defects {
-    if is_passed(from, each) and not from.was_closed_by_older_build {
+    if is_passed(from, each) and from.spares_done_work() {
       not result.credits.any(sum => sum.lines.has(each.line))
         and not result.holdbacks.any(sum => sum.lines.has(each.line))
     }
@@ -232,7 +232,7 @@ pub fn of(from: File) -> Statement {
 
   // And none is due for work that was found done and isn't conceded.
   prove every each in from.defects {
-    if is_passed(from, each) and not from.was_closed_by_older_build { not is_paid(from, each) }
+    if is_passed(from, each) and from.spares_done_work() { not is_paid(from, each) }
   }
 
   Statement {

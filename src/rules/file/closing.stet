@@ -1,4 +1,4 @@
-// The coordinator closes the deal.
+// The coordinator closes the deal, which fixes the rule that its statement follows.
 part of file
 
 // Closes the deal on the totals that the coordinator is settling with. They're refused if they
@@ -47,4 +47,20 @@ pub fn File.close(edit self, who: Int, credit_total: Usd, holdback_total: Usd, n
   if final.at_closing != (Totals { credit_total, holdback_total }) { fail Refusal.wrong_totals }
 
   @closed_at = now
+  @spared_done_work = true
+
+  // The same fallbacks are due as before, so they come to the same totals.
+  prove every owed in in_force(@amendments) {
+    fallbacks.falls_due(self, owed) == fallbacks.falls_due(old self, owed)
+  }
+
+  prove every remedy: Remedy { @closing_cents(remedy) == (old self).closing_cents(remedy) }
+}
+
+// Whether a repair that was found done waits for its receipt, instead of costing its fallback. A
+// closed deal keeps the rule that it closed on, and so its statement.
+pub fn File.spares_done_work(self) -> Bool {
+  claim result == if @closed_at is none { true } else { @spared_done_work }
+
+  @closed_at is none or @spared_done_work
 }
