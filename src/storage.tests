@@ -80,15 +80,40 @@ test "a file isn't used if an amendment is after a walkthrough that's yet to be 
 
 // ## What an older build stored
 
-// That build had this many migrations. It took any license and any date, and let the agents swap.
-const older_steps = 29
+// Each build is named for the first thing that it lacked, and had run this many migrations.
+table Build               | migrations: Int {
+  before_revisions        | 29
+  before_fallbacks        | 34
+  before_drops            | 39
+  before_awaiting_receipt | 43
+}
 
-// Ann, who is 1, was for the buyer, and Bo, who is 2, was for the seller.
-const older_deal: Sql = """
+// Three deals with no lines. Ann, who is 1, is for the buyer, and Bo, who is 2, is for the seller.
+const opened_deals: Sql = """
   insert into account (name, role, token_hash)
   values ('Ann', 'agent', 'a'), ('Bo', 'agent', 'b'), ('Cy', 'coordinator', 'c');
   insert into deal (address, closing_on, buyer_agent_id, seller_agent_id, coordinator_id)
-  values ('12 Elm Street', '2027-03-31', 1, 2, 3);
+  select '12 Elm Street', '2027-03-31', 1, 2, 3 from generate_series(1, 3)
+  """
+
+fn stored_person(name: Str, id: Int) -> Person {
+  token = admin().post("/accounts/{id}/token", "").text_at("token")
+  Person { id, client: helpers.with_token(name, token) }
+}
+
+// Starts today's server on a database in which `build` opened those deals, and then wrote `rows`.
+fn after_upgrade_from(build: Build, rows: [Sql], scene: fn(Sale, Sale, Sale)) {
+  steps = database.Migrations.steps[..build.migrations]
+  test_db.run(main.main, steps, inserts: [opened_deals] + rows, () => {
+    (ann, bo, cy) = (stored_person("ann", 1), stored_person("bo", 2), stored_person("cy", 3))
+    sales =
+      [1, 2, 3].map(id => Sale { path: "/deals/{id}", buyer: ann, seller: bo, coordinator: cy })
+    scene(sales[0], sales[1], sales[2])
+  })
+}
+
+// The first deal has two repairs, whose receipts would now be refused for their license and dates.
+const doubtful_receipts: Sql = """
   insert into defect values (1, 1, 'Bad breaker', 'electrical', now()), (1, 2, 'Torn screen', null, now());
   insert into amendment values (1, 1, 'seller',
     '[\{"remedy": "repair", "lines": [1]}, \{"remedy": "repair", "lines": [2]}]',
@@ -99,21 +124,14 @@ const older_deal: Sql = """
     (1, 2, 'Ace', null, null, 'B', '1999-01-01', array[2], 2, now(), now())
   """
 
-const older_swap: Sql = """
+// The agents then swapped sides, and Bo passed his own repairs.
+const swapped_sides: Sql = """
   update deal set buyer_agent_id = 2, seller_agent_id = 1;
   insert into walkthrough values (1, 1, array[1, 2], array[]::bigint[], '', 2, now())
   """
 
-fn stored_person(name: Str, id: Int) -> Person {
-  token = admin().post("/accounts/{id}/token", "").text_at("token")
-  Person { id, client: helpers.with_token(name, token) }
-}
-
 test "a deal that an older build stored still counts its repairs, and can be revised and closed" {
-  steps = database.Migrations.steps[..older_steps]
-  test_db.run(main.main, steps, inserts: [older_deal, older_swap], () => {
-    (ann, bo, cy) = (stored_person("ann", 1), stored_person("bo", 2), stored_person("cy", 3))
-    sale = Sale { path: "/deals/1", buyer: bo, seller: ann, coordinator: cy }
+  after_upgrade_from(:before_revisions, [doubtful_receipts, swapped_sides], (sale, _, _) => {
     expect sale.get("statement").json_at("repaired") == "[1,2]"
     receipts = sale.get("receipts")
     expect receipts.text_at("items.0.license") == "n/a"
@@ -121,21 +139,14 @@ test "a deal that an older build stored still counts its repairs, and can be rev
     expect receipts.json_at("items.1.voided_by") == "null"
     expect sale.get("revisions").json_at("items") == "[]"
 
-    expect outcome(cy.client.patch(sale.path, `{"closing_on":"2027-04-15"}`)) == "204"
+    expect outcome(sale.coordinator.client.patch(sale.path, `{"closing_on":"2027-04-15"}`)) == "204"
     expect outcome(sale.close()) == "204"
     expect sale.get("revisions").int_at("items.0.number") == 1
   })
 }
 
-// The build before fallbacks had this many migrations.
-const steps_before_fallbacks = 34
-
-// Ann found the repair of its one line not done.
-const unfinished_deal: Sql = """
-  insert into account (name, role, token_hash)
-  values ('Ann', 'agent', 'a'), ('Bo', 'agent', 'b'), ('Cy', 'coordinator', 'c');
-  insert into deal (address, closing_on, buyer_agent_id, seller_agent_id, coordinator_id)
-  values ('12 Elm Street', '2027-03-31', 1, 2, 3);
+// Ann found the repair of the first deal's one line not done.
+const unfinished_repair: Sql = """
   insert into defect values (1, 1, 'Torn screen', null, now());
   insert into amendment values
     (1, 1, 'seller', '[\{"remedy": "repair", "lines": [1]}]', 'offered', null, null, 2, now());
@@ -144,10 +155,7 @@ const unfinished_deal: Sql = """
   """
 
 test "a repair that an older build stored has no fallback until both sides sign one" {
-  steps = database.Migrations.steps[..steps_before_fallbacks]
-  test_db.run(main.main, steps, inserts: [unfinished_deal], () => {
-    (ann, bo, cy) = (stored_person("ann", 1), stored_person("bo", 2), stored_person("cy", 3))
-    sale = Sale { path: "/deals/1", buyer: ann, seller: bo, coordinator: cy }
+  after_upgrade_from(:before_fallbacks, [unfinished_repair], (sale, _, _) => {
     expect sale.get("statement").json_at("open_repairs.0.fallback") == "null"
     expect sale.at_closing() == (0, 0) and outcome(sale.close()) == "repair_open"
 
@@ -158,23 +166,13 @@ test "a repair that an older build stored has no fallback until both sides sign 
   })
 }
 
-// The build before drops had this many migrations.
-const steps_before_drops = 39
-
-// Nothing has been offered for its one line.
-const undecided_deal: Sql = """
-  insert into account (name, role, token_hash)
-  values ('Ann', 'agent', 'a'), ('Bo', 'agent', 'b'), ('Cy', 'coordinator', 'c');
-  insert into deal (address, closing_on, buyer_agent_id, seller_agent_id, coordinator_id)
-  values ('12 Elm Street', '2027-03-31', 1, 2, 3);
+// Nothing has been offered for the first deal's one line.
+const undecided_line: Sql = """
   insert into defect values (1, 1, 'Torn screen', null, '2027-02-01T10:00:00Z')
   """
 
 test "a line that an older build stored can be dropped" {
-  steps = database.Migrations.steps[..steps_before_drops]
-  test_db.run(main.main, steps, inserts: [undecided_deal], () => {
-    (ann, bo, cy) = (stored_person("ann", 1), stored_person("bo", 2), stored_person("cy", 3))
-    sale = Sale { path: "/deals/1", buyer: ann, seller: bo, coordinator: cy }
+  after_upgrade_from(:before_drops, [undecided_line], (sale, _, _) => {
     expect sale.get("defects").json_at("items")
       == `[{"line":1,"description":"Torn screen","trade":null,"requested_by":null,`
         + `"requested_at":"2027-02-01T10:00:00.000Z","dropped_by":null,"dropped_at":null}]`
@@ -182,15 +180,8 @@ test "a line that an older build stored can be dropped" {
   })
 }
 
-// The build before `awaiting_receipt` had this many migrations.
-const steps_before_awaiting_receipt = 43
-
-// Three deals, each with three agreed repairs that have fallbacks.
-const three_deals: Sql = """
-  insert into account (name, role, token_hash)
-  values ('Ann', 'agent', 'a'), ('Bo', 'agent', 'b'), ('Cy', 'coordinator', 'c');
-  insert into deal (address, closing_on, buyer_agent_id, seller_agent_id, coordinator_id)
-  select '12 Elm Street', '2027-03-31', 1, 2, 3 from generate_series(1, 3);
+// Each deal has three agreed repairs that have fallbacks.
+const agreed_fallbacks: Sql = """
   insert into defect select id, 1, 'Bad breaker', 'electrical', now() from deal;
   insert into defect select id, 2, 'Roof leaks', 'roofing', now() from deal;
   insert into defect select id, 3, 'Torn screen', null, now() from deal;
@@ -202,17 +193,6 @@ const three_deals: Sql = """
   update amendment set status = 'agreed', buyer_signed_by = 1, buyer_signed_at = now()
   """
 
-// Starts the server on those deals, once that build has added `rows` to them.
-fn with_older_deals(rows: [Sql], scene: fn(Sale, Sale, Sale)) {
-  steps = database.Migrations.steps[..steps_before_awaiting_receipt]
-  test_db.run(main.main, steps, inserts: [three_deals] + rows, () => {
-    (ann, bo, cy) = (stored_person("ann", 1), stored_person("bo", 2), stored_person("cy", 3))
-    sales =
-      [1, 2, 3].map(id => Sale { path: "/deals/{id}", buyer: ann, seller: bo, coordinator: cy })
-    scene(sales[0], sales[1], sales[2])
-  })
-}
-
 // Ann found every line of the first two deals done, with no receipts, and the first closed.
 const found_done: Sql = """
   insert into walkthrough select id, 1, array[1, 2, 3], array[]::bigint[], '', 1, now() from deal where id < 3;
@@ -220,7 +200,8 @@ const found_done: Sql = """
   """
 
 test "a deal that closed on work found done keeps its statement, and an open one waits" {
-  with_older_deals([found_done], (closed, open, _) => {
+  rows = [agreed_fallbacks, found_done]
+  after_upgrade_from(:before_awaiting_receipt, rows, (closed, open, _) => {
     expect closed.get("statement").body
       == `{"undecided":[],"open_repairs":[],"repaired":[3],"waived":[],`
         + `"credits":[{"amendment":1,"lines":[1],"amount":400.00,"fallback":true}],`
@@ -247,7 +228,7 @@ const stood_in: Sql = """
   """
 
 test "what an older build stored counts for whoever it names, and otherwise for nobody" {
-  with_older_deals([stood_in], (first, second, _) => {
+  after_upgrade_from(:before_awaiting_receipt, [agreed_fallbacks, stood_in], (first, second, _) => {
     di = stored_person("di", 4)
     for at in 0..4 {
       expect first.get("defects").json_at("items.{at}.requested_by") == "null"
@@ -277,7 +258,8 @@ const second_chances: Sql = """
   """
 
 test "an older build's walkthrough counts for terms signed before the upgrade, and not after" {
-  with_older_deals([second_chances], (closed, on_offer, signed) => {
+  rows = [agreed_fallbacks, second_chances]
+  after_upgrade_from(:before_awaiting_receipt, rows, (closed, on_offer, signed) => {
     expect closed.totals() == (1050, 5000) and closed.open_repairs() == ""
 
     expect on_offer.open_repairs().starts_with("1 due")
