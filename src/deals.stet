@@ -66,8 +66,8 @@ fn check_people(edit tx: Tx, new: Deal) {
   }
 }
 
-data Listed is Row { id: Int, deal: format.Flat<Deal>, closed_at: Moment? }
-Listed is Json { writes_null = true }
+data ShownDeal is Row { id: Int, deal: format.Flat<Deal>, closed_at: Moment? }
+ShownDeal is Json { writes_null = true }
 
 data Filter is http.Query { closed: Bool? = none }
 
@@ -76,12 +76,12 @@ fn list_deals(
   edit tx: Tx,
   filter: Filter,
   paging: owned.Wanted<100>,
-) -> Page<Listed> {
+) -> Page<ShownDeal> {
   var rows = member.deals()
   if filter.closed is some(closed) { rows = rows.where("(closed_at is not null) = {closed}") }
-  tx.page<Listed>(rows, "id", paging.page())
+  tx.page<ShownDeal>(rows, "id", paging.page())
 }
 
-fn show_deal(party: Party, edit tx: Tx) -> Listed {
-  error.found(tx.find<Listed>(party.deal(), party.deal_id))
+fn show_deal(party: Party, edit tx: Tx) -> ShownDeal {
+  error.found(tx.find<ShownDeal>(party.deal(), party.deal_id))
 }

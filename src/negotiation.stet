@@ -6,6 +6,7 @@ import server/http { Created }
 import server/verbs { Verbs }
 import ./access { Login, Party }
 import ./inputs { NoBody }
+import ./replies { Added, Items }
 import ./rules/amendment { Amendment, Terms }
 import ./rules/file { File }
 import ./storage
@@ -20,9 +21,8 @@ pub fn add_routes(edit router: http.Router<Login>) {
 }
 
 data Offer is Json { terms: Terms, counters: Int? = none }
-data Offered is Json { number: Int }
 
-fn offer(party: Party, edit tx: Tx, new: Offer) -> Created<Offered> {
+fn offer(party: Party, edit tx: Tx, new: Offer) -> Created<Added> {
   claim before File.offer(_, who, terms, counters, _) {
     who == party.account_id and terms == new.terms and counters == new.counters
   }
@@ -34,13 +34,11 @@ fn offer(party: Party, edit tx: Tx, new: Offer) -> Created<Offered> {
     file.offer(party.account_id, new.terms, new.counters, now)
   })
 
-  Created(Offered { number })
+  Created(Added { number })
 }
 
-data Listed is Json { items: List<Amendment> }
-
-fn list_amendments(party: Party, edit tx: Tx) -> Listed {
-  Listed { items: storage.load(edit tx, party).amendments }
+fn list_amendments(party: Party, edit tx: Tx) -> Items<Amendment> {
+  Items { items: storage.load(edit tx, party).amendments }
 }
 
 fn show_amendment(party: Party, edit tx: Tx, number: Int) -> Amendment {

@@ -6,6 +6,7 @@ import server/http { Created }
 import server/verbs { Verbs }
 import ./access { Login, Party }
 import ./inputs { NoBody }
+import ./replies { Items }
 import ./rules/defect { Defect, NewDefect }
 import ./rules/file { File }
 import ./storage
@@ -38,9 +39,7 @@ fn request_repairs(party: Party, edit tx: Tx, request: Request) -> Created<Reque
 data ShownDefect { defect: format.Flat<Defect>, dropped_by: Int?, dropped_at: Moment? }
 ShownDefect is Json { writes_null = true }
 
-data Listed is Json { items: List<ShownDefect> }
-
-fn list_defects(party: Party, edit tx: Tx) -> Listed {
+fn list_defects(party: Party, edit tx: Tx) -> Items<ShownDefect> {
   file = storage.load(edit tx, party)
   items = file.defects.map(requested => {
     drop = file.drops.first_where(each => each.line == requested.line)
@@ -51,7 +50,7 @@ fn list_defects(party: Party, edit tx: Tx) -> Listed {
     }
   })
 
-  Listed { items }
+  Items { items }
 }
 
 fn drop_line(party: Party, edit tx: Tx, line: Int, _body: NoBody) {

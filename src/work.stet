@@ -1,14 +1,13 @@
 // The records of what was done: contractors' receipts, the buyer's walkthroughs and the seller's
 // concessions.
-import json { Json }
 import server/db { Tx }
 import server/http { Created }
 import server/verbs { Verbs }
 import ./access { Login, Party }
 import ./inputs { NoBody }
-import ./rules/defect { Lines }
+import ./replies { Added, Items }
 import ./rules/evidence { NewReceipt, NewWalkthrough, Receipt, Walkthrough }
-import ./rules/fallbacks { NewConcession }
+import ./rules/fallbacks { Concession, NewConcession }
 import ./rules/file { File }
 import ./storage
 
@@ -22,8 +21,6 @@ pub fn add_routes(edit router: http.Router<Login>) {
   router.query("GET /deals/:deal_id/concessions", list_concessions)
 }
 
-data Added is Json { number: Int }
-
 fn add_receipt(party: Party, edit tx: Tx, new: NewReceipt) -> Created<Added> {
   claim before File.add_receipt(_, who, sent, _) { who == party.account_id and sent == new }
   claim if succeeds { File.add_receipt returned _ }
@@ -33,10 +30,8 @@ fn add_receipt(party: Party, edit tx: Tx, new: NewReceipt) -> Created<Added> {
   Created(Added { number })
 }
 
-data Receipts is Json { items: List<Receipt> }
-
-fn list_receipts(party: Party, edit tx: Tx) -> Receipts {
-  Receipts { items: storage.load(edit tx, party).receipts }
+fn list_receipts(party: Party, edit tx: Tx) -> Items<Receipt> {
+  Items { items: storage.load(edit tx, party).receipts }
 }
 
 fn void_receipt(party: Party, edit tx: Tx, number: Int, _body: NoBody) {
@@ -56,10 +51,8 @@ fn add_walkthrough(party: Party, edit tx: Tx, new: NewWalkthrough) -> Created<Ad
   Created(Added { number })
 }
 
-data Walkthroughs is Json { items: List<Walkthrough> }
-
-fn list_walkthroughs(party: Party, edit tx: Tx) -> Walkthroughs {
-  Walkthroughs { items: storage.load(edit tx, party).walkthroughs }
+fn list_walkthroughs(party: Party, edit tx: Tx) -> Items<Walkthrough> {
+  Items { items: storage.load(edit tx, party).walkthroughs }
 }
 
 fn concede(party: Party, edit tx: Tx, new: NewConcession) -> Created<Added> {
@@ -71,16 +64,6 @@ fn concede(party: Party, edit tx: Tx, new: NewConcession) -> Created<Added> {
   Created(Added { number })
 }
 
-data ShownConcession { number: Int, lines: Lines, conceded_by: Int, conceded_at: Moment }
-data Concessions is Json { items: List<ShownConcession> }
-
-fn list_concessions(party: Party, edit tx: Tx) -> Concessions {
-  items = storage.load(edit tx, party).concessions.map(each => ShownConcession {
-    number: each.number,
-    lines: each.lines,
-    conceded_by: each.conceded_by,
-    conceded_at: each.conceded_at,
-  })
-
-  Concessions { items }
+fn list_concessions(party: Party, edit tx: Tx) -> Items<Concession> {
+  Items { items: storage.load(edit tx, party).concessions }
 }

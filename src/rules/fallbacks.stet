@@ -20,10 +20,12 @@ pub data Concession {
   conceded_at: Moment,
 
   // The latest amendment that was no longer open. The concession isn't for a later one's terms.
-  // Times can't tell that, since a clock may be set back.
-  after_amendment: Int,
+  // Times can't tell that, since a clock may be set back. The default is only there so that JSON
+  // can skip this field.
+  after_amendment: Int = 0,
 }
 
+pub Concession is Json { skip after_amendment }
 pub Concession is Row
 
 // Whether the seller has conceded this line under `owed`, which is its present term.
