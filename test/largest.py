@@ -1,42 +1,41 @@
 #!/usr/bin/env python3
 """Fills one deal to every quota with the longest texts, and then reads and closes it.
 
-Then drops every line of another.
+Each request reads the whole file, so the order of the steps decides how long this takes. Those that
+add the least to the file for each request come first.
 """
-from service import ADMIN, TODAY, call, ok, open_deal, server
-
-LINES = list(range(1, 201))
-WIDE = "\N{HOUSE BUILDING}"  # It's 12 bytes once it's escaped.
-MOST_MONEY = 100_000_000
+from limits import DEFECTS, LINES, MOST_MONEY, REPAIRS, WIDE
+from service import ADMIN, TODAY, ok, open_deal, refusal, server
 
 
-def fill(token, path, body, quota):
-    for _ in range(quota):
+def fill(token, path, body, room):
+    """Sends the body as many times as its quota has room for, and checks that it's then full."""
+    for _ in range(room):
         ok(token, "POST", path, body)
-    status, reply = call(token, "POST", path, body)
-    assert (status, reply["code"]) == (409, "over_quota"), reply
+    assert refusal(token, "POST", path, body) == "over_quota"
 
 
-def agree(terms, offered_by, signed_by):
-    number = ok(offered_by, "POST", f"{deal}/amendments", {"terms": terms})["number"]
-    ok(signed_by, "POST", f"{deal}/amendments/{number}/sign")
+def agree(deal, terms, offered_by, signed_by):
+    number = ok(offered_by, "POST", f"{deal.path}/amendments", {"terms": terms})["number"]
+    ok(signed_by, "POST", f"{deal.path}/amendments/{number}/sign")
 
 
-with server():
-    deal, buyer, seller, coordinator = open_deal()
+def statement(deal):
+    return ok(deal.coordinator, "GET", f"{deal.path}/statement")
 
-    # Revisions have no quota. These fill several pages.
+
+def revise_often(deal):
+    """Revisions have no quota. These fill several pages."""
     for number in range(1, 301):
-        ok(coordinator, "PATCH", deal, {"address": f"{number:03}" + WIDE * 297})
+        ok(deal.coordinator, "PATCH", deal.path, {"address": f"{number:03}" + WIDE * 297})
 
-    defects = [{"description": WIDE * 500, "trade": "general_contracting"} for _ in LINES]
-    fill(buyer, f"{deal}/defects", {"defects": defects}, 1)
 
-    fallback = {"remedy": "holdback", "amount": MOST_MONEY}
-    repairs = [{"remedy": "repair", "lines": [line], "fallback": fallback} for line in LINES]
-    agree(repairs, seller, buyer)
+def agree_on_every_line(deal):
+    fill(deal.buyer, f"{deal.path}/defects", {"defects": DEFECTS}, 1)
+    agree(deal, REPAIRS, deal.seller, deal.buyer)
 
-    fill(buyer, f"{deal}/walkthroughs", {"done": LINES, "note": WIDE * 2000}, 200)
+
+def fill_evidence(deal):
     receipt = {
         "contractor": WIDE * 100,
         "trade": "plumbing",
@@ -45,61 +44,75 @@ with server():
         "completed_on": TODAY,
         "lines": LINES,
     }
-    fill(seller, f"{deal}/receipts", receipt, 500)
+    fill(deal.seller, f"{deal.path}/receipts", receipt, 500)
+    fill(deal.buyer, f"{deal.path}/walkthroughs", {"done": LINES, "note": WIDE * 2000}, 200)
 
     # Every line was found done, but has no receipt of its own trade's.
-    statement = ok(coordinator, "GET", f"{deal}/statement")
-    assert [each["fallback"]["status"] for each in statement["open_repairs"]] == ["awaiting_receipt"] * 200
+    assert [each["fallback"]["status"] for each in statement(deal)["open_repairs"]] == ["awaiting_receipt"] * 200
 
-    # These cost the most to read, so they're added last. Each new term can be conceded again.
+
+def fill_concessions(deal):
+    """Each new term can be conceded again. This leaves room for just one more amendment, the buyer's."""
+    concessions = f"{deal.path}/concessions"
     for _ in range(99):
-        for sides in (buyer, seller), (seller, buyer):
-            ok(seller, "POST", f"{deal}/concessions", {"lines": LINES})
-            agree(repairs, *sides)
+        for sides in (deal.buyer, deal.seller), (deal.seller, deal.buyer):
+            ok(deal.seller, "POST", concessions, {"lines": LINES})
+            agree(deal, REPAIRS, *sides)
 
-    ok(seller, "POST", f"{deal}/concessions", {"lines": LINES[1:]})
-    fill(seller, f"{deal}/concessions", {"lines": LINES[:1]}, 1)
-
-    ok(coordinator, "POST", f"{deal}/receipts/500/void")
+    ok(deal.seller, "POST", concessions, {"lines": LINES[1:]})
+    fill(deal.seller, concessions, {"lines": LINES[:1]}, 1)
+    ok(deal.coordinator, "POST", f"{deal.path}/receipts/500/void")
 
     # Every line is conceded, under a term that came after the walkthroughs.
-    statement = ok(coordinator, "GET", f"{deal}/statement")
-    assert [each["walkthrough"] for each in statement["open_repairs"]] == ["not_seen"] * 200
-    assert statement["at_closing"] == {"credit_total": 0, "holdback_total": 200 * MOST_MONEY}
+    shown = statement(deal)
+    assert [each["walkthrough"] for each in shown["open_repairs"]] == ["not_seen"] * 200
+    assert shown["at_closing"] == {"credit_total": 0, "holdback_total": 200 * MOST_MONEY}
 
+
+def credit_half_with_last_offer(deal):
     credits = [{"remedy": "credit", "lines": [line], "amount": MOST_MONEY} for line in LINES]
-    agree(credits[:100], buyer, seller)
-    for agent in buyer, seller:
-        fill(agent, f"{deal}/amendments", {"terms": credits}, 0)
+    agree(deal, credits[:100], deal.buyer, deal.seller)
+    for agent in deal.buyer, deal.seller:
+        assert refusal(agent, "POST", f"{deal.path}/amendments", {"terms": credits}) == "over_quota"
 
-    status, reply = call(buyer, "POST", f"{deal}/defects/200/drop")
-    assert (status, reply["code"]) == (409, "already_agreed"), reply
+    assert refusal(deal.buyer, "POST", f"{deal.path}/defects/200/drop") == "already_agreed"
 
+
+def replace_buyers_agent(deal):
+    newcomer = ok(ADMIN, "POST", "/accounts", {"name": "Di", "role": "agent"})
+    ok(deal.coordinator, "PATCH", deal.path, {"buyer_agent_id": newcomer["id"]})
+
+
+def read_every_list(deal):
     sizes = {"defects": 200, "amendments": 200, "walkthroughs": 200, "receipts": 500, "concessions": 200}
     for part, size in sizes.items():
-        assert len(ok(coordinator, "GET", f"{deal}/{part}")["items"]) == size
+        assert len(ok(deal.coordinator, "GET", f"{deal.path}/{part}")["items"]) == size
 
-    newcomer = ok(ADMIN, "POST", "/accounts", {"name": "Di", "role": "agent"})
-    ok(coordinator, "PATCH", deal, {"buyer_agent_id": newcomer["id"]})
-
-    pages = [ok(coordinator, "GET", f"{deal}/revisions")]
+    pages = [ok(deal.coordinator, "GET", f"{deal.path}/revisions")]
     while "next" in pages[-1]:
-        pages.append(ok(coordinator, "GET", f"{deal}/revisions?after={pages[-1]['next']}"))
+        pages.append(ok(deal.coordinator, "GET", f"{deal.path}/revisions?after={pages[-1]['next']}"))
     assert [each["number"] for page in pages for each in page["items"]] == list(range(1, 302))
 
+
+def close(deal):
     totals = {"credit_total": 100 * MOST_MONEY, "holdback_total": 100 * MOST_MONEY}
-    ok(coordinator, "POST", f"{deal}/close", totals)
-    closed = ok(coordinator, "GET", f"{deal}/statement")
+    ok(deal.coordinator, "POST", f"{deal.path}/close", totals)
+    closed = statement(deal)
     assert closed["at_closing"] == totals == {name: closed[name] for name in totals}, closed
     assert [each["lines"][0] for each in closed["credits"] + closed["holdbacks"]] == LINES
 
-    deal, buyer, seller, coordinator = open_deal()
-    ok(buyer, "POST", f"{deal}/defects", {"defects": defects})
-    for line in reversed(LINES):
-        ok(buyer, "POST", f"{deal}/defects/{line}/drop")
 
-    status, reply = call(seller, "POST", f"{deal}/amendments", {"terms": repairs})
-    assert (status, reply["code"]) == (409, "already_dropped"), reply
-    assert [each["line"] for each in ok(seller, "GET", f"{deal}/defects")["items"] if each["dropped_by"]] == LINES
-    ok(coordinator, "POST", f"{deal}/close", {"credit_total": 0, "holdback_total": 0})
-    assert ok(coordinator, "GET", f"{deal}/statement")["waived"] == LINES
+def main():
+    with server():
+        deal = open_deal()
+        revise_often(deal)
+        agree_on_every_line(deal)
+        fill_evidence(deal)
+        fill_concessions(deal)
+        credit_half_with_last_offer(deal)
+        replace_buyers_agent(deal)
+        read_every_list(deal)
+        close(deal)
+
+
+main()

@@ -1,4 +1,5 @@
 """Starts the built program and calls it, for the scripts beside this file."""
+import collections
 import contextlib
 import json
 import os
@@ -22,8 +23,8 @@ def call(token, method, path, body=None, port=PORT):
     )
     try:
         reply = urllib.request.urlopen(request, timeout=60)
-    except urllib.error.HTTPError as refusal:
-        reply = refusal
+    except urllib.error.HTTPError as error:
+        reply = error
     return reply.status, json.loads(reply.read() or "null")
 
 
@@ -31,6 +32,13 @@ def ok(token, method, path, body=None, port=PORT):
     status, reply = call(token, method, path, body, port)
     assert status < 300, (method, path, status, reply)
     return reply
+
+
+def refusal(token, method, path, body=None):
+    """Returns the code of the 409 that this request has to get."""
+    status, reply = call(token, method, path, body)
+    assert status == 409, (method, path, status, reply)
+    return reply["code"]
 
 
 @contextlib.contextmanager
@@ -53,8 +61,11 @@ def server(port=PORT):
         process.wait()
 
 
+# A deal's path, and the tokens of its buyer's agent, seller's agent and coordinator.
+Deal = collections.namedtuple("Deal", "path buyer seller coordinator")
+
+
 def open_deal():
-    """Returns a new deal's path, and the tokens of its buyer's agent, seller's agent and coordinator."""
     buyer, seller, coordinator = (
         ok(ADMIN, "POST", "/accounts", {"name": role, "role": role})
         for role in ("agent", "agent", "coordinator")
@@ -66,4 +77,4 @@ def open_deal():
         "seller_agent_id": seller["id"],
         "coordinator_id": coordinator["id"],
     })
-    return f"/deals/{deal['id']}", buyer["token"], seller["token"], coordinator["token"]
+    return Deal(f"/deals/{deal['id']}", buyer["token"], seller["token"], coordinator["token"])
