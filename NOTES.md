@@ -27,14 +27,12 @@ None.
 13. Neither side can take away the other's chance to make an offer.
 14. Nobody who is on file as having acted for one side of my deal is ever moved to the other.
 
-Rules 6, 7 and 12 have exceptions for what older builds stored, which README.md gives.
+Rules 6, 7 and 12 have exceptions for what older builds stored, which README.md gives under
+Upgrading.
 
 ## Other rules
 ### People
-- A side's agent signs for it. Buyers, sellers and contractors have no accounts.
 - One agent can't act for both sides of a deal at the same time.
-- An agent who has acted for both sides of an old deal may stay where they are. Once they're taken
-  off it, they can't return to either side.
 - Replacing an agent withdraws their open offer. What they've already agreed or recorded stands.
   If they retry a saved write with its `Idempotency-Key`, they get `already_done`, and not its reply.
 - A token that's replaced stops working at once, even for a request that's still arriving. Only one
@@ -42,12 +40,9 @@ Rules 6, 7 and 12 have exceptions for what older builds stored, which README.md 
 - The admin can issue anyone's token, and so act as them.
 
 ### The request and its amendments
-- The buyer's agent may add defects until closing, and says which need a licensed trade.
-- One amendment is open at a time. A new one, from either side, has to name it, and ends it.
-- The seller refuses a line by offering to have it waived.
 - A line that both sides have waived can be dropped too.
-- An amendment changes only the lines that it names. If one of them shares a credit or a holdback
-  with others, it has to name those too, and the old sum is dropped whole.
+- If a line shares a credit or a holdback with others, an amendment that names it has to name those
+  too, and the old sum is dropped whole.
 - A repair or a waiver is for one line. A credit or a holdback may be for several, and is from $0.01
   to $100,000,000.
 - An amendment can't be offered or signed while one of its lines counts as repaired. Until then, even a

@@ -1,29 +1,37 @@
 # Repairs Before Closing Day
 
-A brokerage's HTTP service, on Postgres, that follows a home inspection's repair requests to closing
-day. The buyer's agent lists the defects, and the two agents exchange numbered amendments until both
-sign one. Receipts and the buyer's walkthrough then show what was done. Unfinished work becomes a
-credit or held money, by a fallback that was agreed with the repair or by a further amendment. The
-closing coordinator gets the open repairs, the credits and the money to hold back. NOTES.md has the
-finer rules.
+This is an HTTP service for a real estate brokerage. It follows the repairs that a buyer asks for after
+a home inspection, and tells the closing coordinator which are still open, what the seller credits the
+buyer, and how much money to hold back. It keeps its data in Postgres.
+
+Each sale is a *deal* with three people: the buyer's agent, the seller's agent and a coordinator. An
+agent signs for their side, so buyers, sellers and contractors need no accounts. A deal goes like this:
+
+1. The buyer's agent lists the defects, each on a numbered *line*.
+2. The agents exchange numbered *amendments* until both sign one. Its *terms* say which lines are to be
+   repaired, credited, covered by held money or waived.
+3. Contractors' receipts and the buyer's walkthrough show which repairs were made.
+4. An unfinished repair becomes money, by a *fallback* that was agreed with it or by a further amendment.
+5. The coordinator reads the deal's *statement*, and closes the deal on its totals.
 
 ## Running it
-`stet build` writes the program to tmp/main. It needs Postgres 14 or later, and creates its tables.
+Build the program, choose a token for the admin, and start it on a development database that needs no
+setting up:
 
+    stet build
     export ADMIN_TOKEN=$(openssl rand -hex 16)
+    kit/bin/with-database tmp/main &
+
+For real use it needs Postgres 14 or later, in which it creates its own tables:
+
     DATABASE_URL=postgres://user:password@localhost/repairs tmp/main
 
-It listens on 127.0.0.1:8080, unless you set `HOST` and `PORT`. To try it on a development database
-that needs no setting up, run `kit/bin/with-database tmp/main`.
-
-When you upgrade, stop the older build's copies first. One that has no `awaiting_receipt` would go on
-charging for work that was found done. One that has no drops would let the agents sign a term for a
-dropped line, which would then count. One that has no fallbacks would let an agent sign an offer
-without seeing them, and one that has no revisions would go on changing deals and voiding receipts
-with no record of who did it. None of them will start on a database that this one has used.
+It listens on 127.0.0.1:8080, unless you set `HOST` and `PORT`. If an older build has used the database,
+read [Upgrading](#upgrading) first.
 
 ## An example
-With the server running on an empty database, and the same `ADMIN_TOKEN` set:
+This takes one deal from its request to its closing. Run it in the same shell, once the server has
+started on an empty database.
 
 ```sh
 get() { curl -s "127.0.0.1:8080$2" -H "Authorization: Bearer $1"; }
@@ -72,61 +80,12 @@ The statement is:
  "open_amendment": null, "closed_at": null}
 ```
 
-While a repair is open, its entry says whether it `needs_receipt`, and whether the `walkthrough`
-found it `done` or `not_done`, or it's `not_seen`. Once the deal has closed, line 2 is in
-`holdbacks` instead, with `"fallback": true`, and the two totals are those of `at_closing`.
-
-A walkthrough counts only for the terms in force when it's recorded. A line's new term starts
-`not_seen`, even if it repeats the old one or was already on offer. Other lines keep their findings, and
-receipts go on counting. For a term that was signed under an older build, earlier walkthroughs count too.
-
-## Dropping a line
-The buyer's agent can take a line back by `POST /deals/:id/defects/:line/drop`, with no body and no
-amendment. The line is in `waived` at once, and for good, so a repair that's wanted after all has to
-be requested as a new line. `GET /defects` still lists it, and it counts toward the 200. Each line
-there has `dropped_by` and `dropped_at`, which are null unless it was dropped.
-
-A drop gets the first of these that applies: `closed`, 403, 404 for an unknown line, `already_dropped`
-and `already_agreed`. That last is for a line with a signed repair, credit or holdback, which only an
-amendment can waive.
-
-Offering or signing an amendment that names a dropped line gets `already_dropped`, if no other refusal
-applies. An offer that's open stays open, so it has to be countered, declined or withdrawn before closing.
-
-## Fallbacks
-A repair term may have a `fallback`, which is a `credit` or a `holdback`. It counts once both sides
-sign, and goes when a signed amendment replaces that term. An open repair's `fallback` is null if it
-has none. Otherwise its `status` is the first of these that applies:
-
-| Status | When |
-|-|-|
-| `due` | The seller has conceded it |
-| `awaiting_walkthrough` | No walkthrough has named the line under its present term |
-| `awaiting_receipt` | The latest walkthrough found it done |
-| `disputed` | A receipt names the line, isn't void, and is of its trade if it needs one |
-| `due` | Otherwise |
-
-A due repair stays open until closing, so the seller can still finish it and owe nothing.
-`at_closing` is the two totals plus the fallbacks that are due, and closing applies those with no
-further signature. Any other open repair gets `repair_open`. Credits and holdbacks are listed in the
-order of their amendments, and then of their terms.
-
-Closing checks only the two totals, and not which repairs they're for. So give the escrow holder the
-statement as it reads after closing.
-
-A deal that an older build closed keeps the statement that it closed on, which may charge for a repair
-that was found done but had no receipt, or rest on a walkthrough of an earlier term.
-
-A concession, such as `{"lines": [1, 2]}`, can't be taken back, but is only for the terms then in
-force. It doesn't lapse when the repair is finished. A finished repair costs nothing, but if a later
-walkthrough or a voided receipt reopens it, its fallback is due again, even while a receipt stands.
-
-If a line can't be conceded, nothing is filed, and the first such line gets the first of
-`no_such_line`, `not_a_repair`, `already_repaired`, `no_fallback` and `already_conceded` that applies.
-A deal can have 200 concessions. Each is listed with its `number`, `lines`, `conceded_by` and
-`conceded_at`.
+Once the deal has closed, line 2 is in `holdbacks` instead, with `"fallback": true`, and the two totals
+are those of `at_closing`. When you're done, `kill %1` stops the server.
 
 ## Routes
+A caller sends their token in an `Authorization: Bearer` header.
+
 | Route | Who | What it does |
 |-|-|-|
 | `POST /accounts` | Admin | Adds an `agent` or a `coordinator`, and shows their token once |
@@ -154,34 +113,110 @@ Those two lists come 100 at a time, so pass a reply's `next` as `?after=`. The o
 | `POST /concessions` | Seller's agent | Accepts that repairs are unfinished, so their fallbacks are due |
 | `POST /close` | Coordinator | Closes the deal, on the two totals of the statement's `at_closing` |
 
-A `trade` is one of asbestos, chimney, electrical, gas, general_contracting, hvac, lead, mold,
-pest_control, plumbing, pool, radon, roofing, septic, structural and well. Amounts are in dollars,
-exact to the cent. A refusal has an `error` sentence, and one by a deal's rules is a 409 with a
-`code`. To retry a write safely, send it with an `Idempotency-Key` header. A key lasts a day, and a
-retry after that is a new write. No text can have a NUL, and no date the year 0000. Either gets a 400
-that names its `field`.
+Bodies are JSON, and amounts are in dollars, exact to the cent. A refusal has an `error` sentence, and
+one by a deal's rules is a 409 with a `code`. No text can have a NUL, and no date the year 0000. Either
+gets a 400 that names its `field`.
 
 Signing, declining, withdrawing, voiding, dropping and replacing a token take no body. Each accepts an
 empty one or `{}`. Any other gets a 400, before any refusal by the deal's rules, and changes nothing.
 
+To retry a write safely, send it with an `Idempotency-Key` header. A key lasts a day, and a retry after
+that is a new write.
+
+## The rules of a deal
+NOTES.md has the quotas and the finer points.
+
+### The request
+The buyer's agent may add defects until closing. Each shows who it was `requested_by`, and has a `trade`
+if its repair needs a licensed one. The trades are asbestos, chimney, electrical, gas,
+general_contracting, hvac, lead, mold, pest_control, plumbing, pool, radon, roofing, septic, structural
+and well.
+
+The buyer's agent can also *drop* a line, which takes no amendment. The line is in `waived` at once, and
+for good, so a repair that's wanted after all has to be requested as a new line. `GET /defects` still
+lists it, and it counts toward a deal's 200 defects. Each line there has `dropped_by` and `dropped_at`,
+which are null unless it was dropped.
+
+A drop gets the first of these that applies: `closed`, 403, 404 for an unknown line, `already_dropped`
+and `already_agreed`. That last is for a line with a signed repair, credit or holdback, which only an
+amendment can waive.
+
+### Amendments
+A term's `remedy` is `repair`, `credit`, `holdback` or `waive`. The seller refuses a line by offering to
+have it waived. An amendment changes nothing until the other side signs it, and then changes only the
+lines that it names. A line that no signed amendment names is undecided, unless it was dropped.
+
+One amendment is open at a time. A new one, from either side, has to name it in `counters`, and ends it.
+An amendment's `declined_by` is null unless it was declined.
+
+Offering or signing an amendment that names a dropped line gets `already_dropped`, if no other refusal
+applies. An offer that's open stays open, so it has to be countered, declined or withdrawn before closing.
+
+### Receipts and walkthroughs
+A repair is finished, and counts as repaired, when the buyer's latest walkthrough of it found it done
+and, if it needs a trade, a receipt of that trade's names it. Until then, its entry on the statement says
+whether it `needs_receipt`, and whether the `walkthrough` found it `done` or `not_done`, or it's
+`not_seen`.
+
+A new receipt's `license` must have a digit from 0 to 9, though licenses aren't looked up. Its
+`completed_on` can't be more than 90 days before the UTC date on which any of its lines was requested.
+Otherwise it gets a 400 that names that `field`. A receipt that's voided stays on file, shows who it was
+`voided_by`, and no longer counts.
+
+A walkthrough counts only for the terms in force when it's recorded. A line's new term starts
+`not_seen`, even if it repeats the old one or was already on offer. Other lines keep their findings, and
+receipts go on counting.
+
+### Fallbacks and concessions
+A repair term may have a `fallback`, which is a `credit` or a `holdback`. It counts once both sides
+sign, and goes when a signed amendment replaces that term. An open repair's `fallback` is null if it
+has none. Otherwise its `status` is the first of these that applies:
+
+| Status | When |
+|-|-|
+| `due` | The seller has conceded it |
+| `awaiting_walkthrough` | No walkthrough has named the line under its present term |
+| `awaiting_receipt` | The latest walkthrough found it done |
+| `disputed` | A receipt names the line, isn't void, and is of its trade if it needs one |
+| `due` | Otherwise |
+
+A due repair stays open until closing, so the seller can still finish it and owe nothing.
+
+By a *concession*, such as `{"lines": [1, 2]}`, the seller's agent accepts that those repairs are
+unfinished. It can't be taken back, but is only for the terms then in force, and not for an offer that's
+still open. A finished repair costs nothing, but its concession doesn't lapse. So if a later walkthrough
+or a voided receipt reopens the repair, its fallback is due again, even while a receipt stands.
+
+If a line can't be conceded, nothing is filed, and the first such line gets the first of
+`no_such_line`, `not_a_repair`, `already_repaired`, `no_fallback` and `already_conceded` that applies.
+A deal can have 200 concessions. Each is listed with its `number`, `lines`, `conceded_by` and
+`conceded_at`.
+
+### Closing
+The statement's `at_closing` is its two totals plus the fallbacks that are due, and closing applies
+those with no further signature. Any other open repair gets `repair_open`. A deal also can't close while
+a line is undecided or an amendment is open. Credits and holdbacks are listed in the order of their
+amendments, and then of their terms.
+
+Closing checks only the two totals, and not which repairs they're for. So give the escrow holder the
+statement as it reads after closing.
+
+### Changing a deal's details or people
 A `PATCH` that changes something adds a revision, with its `number`, `revised_by`, `revised_at`, and
 the deal's details `before` and `after`. They have no quota.
 
 A `PATCH` can't put an account on one side once it has acted for the other in that deal, and gets
-`changed_sides` if no other refusal applies. Acting is requesting or dropping a line, signing or
-declining any amendment, whatever became of it, filing or voiding a receipt, recording a walkthrough or
-conceding. Time off the deal doesn't clear it. A defect shows `requested_by`, and an amendment shows
-`declined_by`, which is null unless it was declined. Where an older build didn't record who acted, the
-field is null, and that act counts for nobody.
-
-A new receipt's `license` must have a digit from 0 to 9, though licenses aren't looked up. Its
-`completed_on` can't be more than 90 days before the UTC date on which any of its lines was
-requested. Otherwise it gets a 400 that names that `field`. A receipt that's already on file counts,
-whatever its license or date. A void one shows `voided_by`, which is null if an older build voided it.
+`changed_sides` if no other refusal applies. Acting is requesting or dropping a line, offering, signing
+or declining any amendment, whatever became of it, filing or voiding a receipt, recording a walkthrough
+or conceding. Time off the deal doesn't clear it.
 
 ## What's proved, and what's tested
-These are proved of the code in src/rules/, for every deal. A deal's *file* is all that's on record for
-it, and an *action* is one change to that, such as an offer or a drop.
+A deal's *file* is all that's on record for it, and an *action* is one change to that, such as an offer
+or a drop. The proofs cover one action at a time, on a file in memory, once its request has been read.
+`stet prove --thorough` checks them, and `stet test --thorough --scripts` runs the tests.
+
+### Proved of the rules
+These hold of the code in src/rules/, for every deal.
 
 Amendments:
 - The obligations are exactly the terms that both sides signed and haven't since replaced. Only
@@ -228,7 +263,7 @@ The statement and closing:
   repaired. Nor does it for a repair that has a receipt, unless the seller has conceded it. A void
   receipt doesn't count, and neither does one that lacks the trade which the repair needs.
 - A repair that was last found done never costs its fallback unless the seller has conceded that term.
-  That leaves out deals that an older build closed. Telling those from the rest is only tested.
+  That leaves out a deal that closed before this was the rule (see [Upgrading](#upgrading)).
 - Each sum on the statement has the lines and the amount that were signed for, and says whether it's
   a fallback. The two totals count each credit and holdback that's in force once, and `at_closing`
   adds each due fallback once. The order of the sums is only tested.
@@ -242,7 +277,7 @@ Who may do what:
 - Each action that an agent takes leaves them on file as having acted for their side, for good. No
   action puts an account on one side once it's on file as having acted for the other.
 
-These are proved of the routes:
+### Proved of the routes
 - Each route that changes a deal's file takes its action for the signed-in account, with the number
   and the body that its handler was given, and doesn't succeed unless that action did. For `PATCH`,
   applying the body is only tested.
@@ -250,11 +285,15 @@ These are proved of the routes:
 - Apart from opening a deal and the admin's two account routes, no route writes to the database but
   through `storage.change`, or the library's own record of idempotency keys.
 
-The proofs cover one action at a time, on a file in memory, once its request has been read. These are
-only tested: signing in, keeping deals apart, requests that arrive together, who may use the routes
-that aren't under a deal, that the people put on a deal have the right roles, the times that are
-recorded (from which the 90 days count), which refusal is sent, and all of the HTTP, JSON and SQL,
-which includes loading and saving a file, and showing who dropped a line. The tests:
+### Only tested
+- All of the HTTP, JSON and SQL is only tested. That includes loading and saving a file, and showing who
+  dropped a line.
+- So are signing in, keeping deals apart, who may use the routes that aren't under a deal, and that the
+  people put on a deal have the right roles.
+- So are requests that arrive together, which refusal is sent, and the times that are recorded, from
+  which the 90 days count.
+
+The tests go through the rules one by one, and they also:
 - compare generated histories with a plain model. They have up to six defects, and also revise the
   deal, replace and bring back people, set the clock back and crash the server.
 - play a scene with and without a deal, and compare all that an outside agent and coordinator are
@@ -262,18 +301,17 @@ which includes loading and saving a file, and showing who dropped a line. The te
 - replace a token while a request is arriving, on every route.
 - put a NUL in every text of every route's body, and the year 0000 in every date.
 - send every `POST` bodies that it has no use for.
-- open deals as older builds stored them.
 - watch `/healthz` while the database refuses connections, falls silent and comes back.
 - race requests within one server and across two, retry an offer after crashes, and fill a deal to
   every quota.
 
-These are checked at run time:
-- The form of each request, and of each row as it's read.
-- What the proofs take for granted of a file, each time that it's loaded: its lists are numbered in
-  order with no gap, only the last amendment is open, that one is signed by its side's present
-  agent, no concession is for an open or a future amendment, and no amendment comes after a future
-  walkthrough. A file that fails gets a 500.
-- The database's own rules, which also hold against other programs' inserts, updates and deletes.
+### Checked as it runs
+- The form of each request is checked, and so is that of each row as it's read.
+- Each time that a file is loaded, what the proofs take for granted is checked: its lists are numbered
+  in order with no gap, only the last amendment is open, that one is signed by its side's present agent,
+  no concession is for an open or a future amendment, and no amendment comes after a future walkthrough.
+  A file that fails gets a 500.
+- The database has its own rules, which also hold against other programs' inserts, updates and deletes.
   An amendment starts open, keeps its terms and its first signature, is agreed only in the names of
   the deal's two agents, and is then final. No defect, drop, amendment, receipt, walkthrough,
   concession or revision is deleted. A defect, a drop, a walkthrough, a concession or a revision never
@@ -281,3 +319,26 @@ These are checked at run time:
   a closed deal is added, changed or deleted. The database doesn't check that a deal was ready to
   close, that nothing is owed for a dropped line, that a new row is true, or that another program's
   change to a deal or voiding says who made it.
+
+## Upgrading
+Stop the older build's copies before you start this one. A build in this table won't start on a database
+that this one has used, but a copy that's still running would break today's rules:
+
+| A build that has no | Would |
+|-|-|
+| `awaiting_receipt` | Go on charging for work that was found done |
+| Drops | Let the agents sign a term for a dropped line, which would then count |
+| Fallbacks | Let an agent sign an offer without seeing them |
+| Revisions | Go on changing deals and voiding receipts with no record of who did it |
+
+What an older build stored isn't rewritten, so it has these exceptions to the rules above:
+- A deal that closed before there was `awaiting_receipt` keeps the statement that it closed on. That may
+  charge for a repair that was found done but had no receipt, or rest on a walkthrough of an earlier term.
+- For a term that was signed before then, earlier walkthroughs count too.
+- A receipt that's already on file counts, whatever its license or date.
+- Where a build didn't record who acted, `requested_by`, `declined_by` or `voided_by` is null, and that
+  act counts for nobody. A change to a deal that was made before there were revisions isn't listed.
+- An agent who has already acted for both sides of a deal may stay where they are. Once they're taken
+  off it, they can't return to either side.
+
+Opening deals as older builds stored them, and telling those from the rest, is only tested.
